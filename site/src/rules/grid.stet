@@ -1,0 +1,60 @@
+// A rectangle of cells, and the positions in it.
+
+// A map can be this many cells wide, and as many high.
+pub const longest_side = 128
+
+pub type Side = Int where 1 <= it <= longest_side
+
+// A cell's position, counted from 0 at the top left. It may be off the map.
+pub data Spot { x: Int, y: Int }
+
+pub fn Spot.moved(self, east: Int, south: Int) -> Spot { Spot { x: @x + east, y: @y + south } }
+
+// The four cells that share a side with this one.
+pub fn Spot.beside(self) -> [Spot; 4] { [@moved(0, -1), @moved(1, 0), @moved(0, 1), @moved(-1, 0)] }
+
+// The eight cells that touch this one, clockwise from the north.
+pub fn Spot.around(self) -> [Spot; 8] {
+  [
+    @moved(0, -1), @moved(1, -1), @moved(1, 0), @moved(1, 1),
+    @moved(0, 1), @moved(-1, 1), @moved(-1, 0), @moved(-1, -1),
+  ]
+}
+
+// People count from 1, as their editors do.
+pub fn Spot.label(self) -> Text { "column {@x + 1}, row {@y + 1}" }
+
+pub type Grid<T> {
+  pub readonly width: Side,
+  pub readonly height: Side,
+  pub readonly rows: List<List<T>>,
+}
+  claim @rows.size == @height and every row in @rows { row.size == @width }
+
+pub fn Grid.filled<T: Copy>(width: Side, height: Side, value: T) -> Grid<T> {
+  Grid { width, height, rows: List.filled(height, List.filled(width, value)) }
+}
+
+pub fn Grid.filled_by<T>(width: Side, height: Side, value_at: fn(Spot) -> T) -> Grid<T> {
+  rows = List.filled_by(height, y => List.filled_by(width, x => value_at(Spot { x, y })))
+  Grid { width, height, rows }
+}
+
+pub fn Grid.has(self, spot: Spot) -> Bool { 0 <= spot.x < @width and 0 <= spot.y < @height }
+
+pub fn Grid.at(self, spot: Spot) -> read T { @rows[spot.y][spot.x] }
+
+pub fn Grid.set(edit self, spot: Spot, take value: T) { @rows[spot.y][spot.x] = value }
+
+// Every position, in reading order.
+pub fn Grid.spots(self) -> List<Spot> {
+  var spots = List<Spot>()
+  for y in 0..@height {
+    for x in 0..@width { spots.push(Spot { x, y }) }
+  }
+
+  spots
+}
+
+// The positions on the map that touch this one, at a side or a corner.
+pub fn Grid.around(self, spot: Spot) -> List<Spot> { spot.around().filter(near => @has(near)) }

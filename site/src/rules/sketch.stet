@@ -1,0 +1,132 @@
+// Reads the text that a designer types. Whatever it has to guess at, it reports as a doubt.
+import ./grid { Grid, Side, Spot }
+import ./terrain { Terrain }
+
+pub type Digit = Int where 1 <= it <= 9
+
+// A location that has to stay reachable.
+pub data Mark { key digit: Digit, name: Text, spot: Spot }
+
+pub data Sketch { ground: Grid<Terrain>, locks: Grid<Bool>, marks: List<Mark> }
+
+pub fn Sketch.is_locked(self, spot: Spot) -> Bool { @locks.has(spot) and @locks.at(spot) }
+
+pub fn Sketch.mark_at(self, spot: Spot) -> Mark? { @marks.first_where(mark => mark.spot == spot) }
+
+// What one character of a sketch stands for.
+pub type Symbol = plain(Terrain) | locked(Terrain) | mark(Digit) | unknown
+
+pub fn Symbol.of(character: Char) -> Symbol {
+  match character {
+    '~' | 'w' | ' ' => :plain(:water)
+    '.' | 's' => :plain(:sand)
+    '*' | 'f' | 't' | 'T' => :plain(:forest)
+    '^' | 'r' | '#' => :plain(:rock)
+    'W' => :locked(:water)
+    'S' => :locked(:sand)
+    'F' => :locked(:forest)
+    'R' => :locked(:rock)
+    else => if digit_of(character) is some(digit) { :mark(digit) } else { :unknown }
+  }
+}
+
+fn digit_of(character: Char) -> Digit? { Digit.of(try character.to_digit(10)) }
+
+fn Symbol.terrain(self) -> Terrain? {
+  match self {
+    :plain(terrain) | :locked(terrain) => terrain
+    else => none
+  }
+}
+
+// A character that wasn't taken at its word. It's unknown, or else it repeats a mark.
+pub data Doubt { spot: Spot, character: Char, read_as: Terrain }
+
+pub data Reading {
+  sketch: Sketch,
+  // For each row of the map, the line of the text that it came from, counted from 0.
+  row_lines: List<Size>,
+  doubts: List<Doubt>,
+  short_rows: Size,
+}
+
+pub type Unreadable = empty | too_large(width: Int, height: Int)
+
+pub fn read_sketch(text: Str) -> Reading fails Unreadable {
+  lines = text.lines()
+  row_lines = find_rows(lines)
+  if row_lines.is_empty() { fail Unreadable.empty }
+  rows = row_lines.map(line => characters(lines[line].trim_end()))
+  longest = rows.map(row => row.size).max() else 0
+  (some(width), some(height)) =
+    (Side.of(longest), Side.of(rows.size)) else fail Unreadable.too_large(longest, rows.size)
+
+  typed = Grid.filled_by(width, height, spot => rows[spot.y].get(spot.x) else ' ')
+  symbols = Grid.filled_by(width, height, spot => Symbol.of(typed.at(spot)))
+  sketch = Sketch {
+    ground: Grid.filled_by(width, height, spot => terrain_at(symbols, spot)),
+    locks: Grid.filled_by(width, height, spot => symbols.at(spot) is :locked(_)),
+    marks: find_marks(symbols, lines),
+  }
+
+  short_rows = rows.count(row => row.size < width)
+  Reading { doubts: find_doubts(typed, sketch), sketch, row_lines, short_rows }
+}
+
+pub fn characters(line: Str) -> List<Char> {
+  var found = List<Char>()
+  for character in line.chars { found.push(character) }
+  found
+}
+
+// Every line is a row, apart from those that name a mark, and blank ones before or after the map.
+fn find_rows(lines: [Str]) -> List<Size> {
+  var rows = List<Size>()
+  for index, line in lines {
+    if naming(line) is none and not (rows.is_empty() and line.is_blank()) { rows.push(index) }
+  }
+
+  while rows.last() is some(index) and lines[index].is_blank() { rows.pop() }
+  rows
+}
+
+// Reads a line such as "1 = Camp".
+pub fn naming(line: Str) -> (Digit, Text)? {
+  (before, some(name)) = line.cut('=') else return none
+  if before.trim().size != 1 { return none }
+  (try Digit.of(try before.trim().to_int()), name.trim())
+}
+
+// A mark stands on the sand or forest beside it, and an unknown character copies its neighbors.
+fn terrain_at(symbols: Grid<Symbol>, spot: Spot) -> Terrain {
+  match symbols.at(spot) {
+    :plain(terrain) | :locked(terrain) => terrain
+    :mark(_) => commonest([:sand, :forest], symbols, spot.beside())
+    :unknown => commonest(Terrain.all, symbols, spot.around())
+  }
+}
+
+// The first of the choices wins a tie.
+fn commonest(choices: [Terrain], symbols: Grid<Symbol>, spots: [Spot]) -> Terrain {
+  nearby =
+    spots.filter_map(spot => if symbols.has(spot) { symbols.at(spot).terrain() } else { none })
+  choices.min_by(choice => -nearby.count(terrain => terrain == choice)) else panic("no choices")
+}
+
+fn find_marks(symbols: Grid<Symbol>, lines: [Str]) -> List<Mark> {
+  names = Map.of(lines.filter_map(naming).filter(((_, name)) => name != ""), entry => entry)
+  var marks = List<Mark>()
+  for spot in symbols.spots() {
+    if symbols.at(spot) is :mark(digit) and not marks.any(mark => mark.digit == digit) {
+      marks.push(Mark { digit, name: names.get(digit) else "Mark {digit}", spot })
+    }
+  }
+
+  marks.sorted_by(mark => mark.digit)
+}
+
+fn find_doubts(typed: Grid<Char>, sketch: Sketch) -> List<Doubt> {
+  typed.spots()
+    .filter(spot => Symbol.of(typed.at(spot)).terrain() is none and sketch.mark_at(spot) is none)
+    .map(spot => Doubt { spot, character: typed.at(spot), read_as: sketch.ground.at(spot) })
+}

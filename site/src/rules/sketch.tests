@@ -1,0 +1,51 @@
+import ./helpers { rows_of, sketch_of }
+
+test "each terrain has a symbol and some other spellings" {
+  expect rows_of(sketch_of("~.*^ wsfr ~.t# ~.T#").ground) == "~.*^ ~.*^ ~.*^ ~.*^"
+}
+
+test "a terrain's capital locks its cell" {
+  sketch = sketch_of("WSFR wsTr")
+  expect rows_of(sketch.ground) == "~.*^ ~.*^"
+  expect sketch.locks.rows == [[true, true, true, true], [false, false, false, false]]
+}
+
+test "the symbols that the page writes read back" (terrain: Terrain) {
+  expect Symbol.of(terrain.symbol) == :plain(terrain)
+  expect Symbol.of(terrain.locked_symbol) == :locked(terrain)
+}
+
+test "spaces, short rows and blank rows inside the map are water" {
+  reading = read_sketch("\r\n  \r\n ..  \r\n\r\n.***\r\n\r\n")
+  expect rows_of(reading.sketch.ground) == "~..~ ~~~~ .***"
+  expect reading.row_lines == [2, 3, 4]
+  expect reading.short_rows == 2
+}
+
+test "a digit marks a location on the ground beside it, and a line can name it" {
+  sketch = read_sketch("2 = Båthus\n*2*~1\n\n3 = Nowhere\n1 =").sketch
+  expect rows_of(sketch.ground) == "***~."
+  expect sketch.marks == [
+    Mark { digit: 1, name: "Mark 1", spot: Spot { x: 4, y: 0 } },
+    Mark { digit: 2, name: "Båthus", spot: Spot { x: 1, y: 0 } },
+  ]
+}
+
+test "an unknown character or a repeated mark is a doubt" {
+  expect read_sketch("^ö^1\n^^.1").doubts == [
+    Doubt { spot: Spot { x: 1, y: 0 }, character: 'ö', read_as: :rock },
+    Doubt { spot: Spot { x: 3, y: 1 }, character: '1', read_as: :sand },
+  ]
+}
+
+test "a sketch with no rows, or too many cells along a side, is refused" {
+  expect read_sketch(" \n1 = Camp\n") fails :empty
+  expect read_sketch(".".repeat(129)) fails :too_large(129, 1)
+  expect read_sketch(".\n".repeat(129)) fails :too_large(1, 129)
+  expect read_sketch("{".".repeat(128)}\n".repeat(128)).sketch.ground.height == 128
+}
+
+test "any text is read or refused, and its marks can be stood on" (text: Text) {
+  reading = read_sketch(text) catch _ { return }
+  expect reading.sketch.marks.all(mark => reading.sketch.ground.at(mark.spot).is_walkable)
+}
