@@ -1,6 +1,7 @@
 // Reads the text that a designer types. Whatever it has to guess at, it reports as a doubt.
 import ./grid { Grid, Side, Spot }
 import ./terrain { Terrain }
+import ./walking { can_stand }
 
 pub type Digit = Int where 1 <= it <= 9
 
@@ -8,6 +9,7 @@ pub type Digit = Int where 1 <= it <= 9
 pub data Mark { key digit: Digit, name: Text, spot: Spot }
 
 pub data Sketch { ground: Grid<Terrain>, locks: Grid<Bool>, marks: List<Mark> }
+  where marks.all(mark => can_stand(ground, mark.spot))
 
 pub fn Sketch.is_locked(self, spot: Spot) -> Bool { @locks.has(spot) and @locks.at(spot) }
 

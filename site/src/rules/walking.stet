@@ -20,20 +20,56 @@ pub spec fn is_walk(ground: Grid<Terrain>, path: [Spot], from: Spot, to: Spot) -
     and (every i in 1..path.size { is_step(path[i - 1], path[i]) })
 }
 
+// This lets a claim speak of walks of any length, where a plain List has a limit.
+pub spec data Walk { path: List<Spot> }
+
 pub spec fn can_walk(ground: Grid<Terrain>, from: Spot, to: Spot) -> Bool {
-  any path: List<Spot> { is_walk(ground, path, from, to) }
+  any walk: Walk { is_walk(ground, walk.path, from, to) }
+}
+
+pub proof fn walk_along(ground: Grid<Terrain>, walk: Walk, from: Spot, to: Spot) {
+  require is_walk(ground, walk.path, from, to)
+  claim can_walk(ground, from, to)
+}
+
+pub proof fn walk_back(ground: Grid<Terrain>, a: Spot, b: Spot) {
+  require can_walk(ground, a, b)
+  claim can_walk(ground, b, a)
+
+  prove every there: Walk {
+    if is_walk(ground, there.path, a, b) { can_walk(ground, b, a) }
+  } by {
+    walk_along(ground, Walk { path: there.path.reversed() }, b, a)
+  }
+}
+
+// Two cells that can both walk to a third can walk to each other.
+pub proof fn walks_meet(ground: Grid<Terrain>, a: Spot, b: Spot, middle: Spot) {
+  require can_walk(ground, a, middle) and can_walk(ground, b, middle)
+  claim can_walk(ground, a, b)
+
+  walk_back(ground, b, middle)
+  prove every first: Walk {
+    every second: Walk {
+      if is_walk(ground, first.path, a, middle) and is_walk(ground, second.path, middle, b) {
+        can_walk(ground, a, b)
+      }
+    }
+  } by {
+    walk_along(ground, Walk { path: first.path + second.path[1..] }, a, b)
+  }
 }
 
 // Returns a shortest walk, with both of its ends.
 pub fn find_walk(ground: Grid<Terrain>, from: Spot, to: Spot) -> List<Spot>? {
   claim if result is some(path) { is_walk(ground, path, from, to) }
-  claim if result is none { not can_walk(ground, from, to) }
+  claim (result is not none) == can_walk(ground, from, to)
 
   if not can_stand(ground, to) { return none }
   onward = flood(ground, to)
   if not is_reached(onward, from) {
-    prove every path: List<Spot> { not is_walk(ground, path, from, to) } by {
-      if is_walk(ground, path, from, to) { flood_covers_walk(ground, onward, path, 0) }
+    prove every walk: Walk { not is_walk(ground, walk.path, from, to) } by {
+      if is_walk(ground, walk.path, from, to) { flood_covers_walk(ground, onward, walk.path, 0) }
     }
 
     return none
@@ -47,6 +83,7 @@ pub fn find_walk(ground: Grid<Terrain>, from: Spot, to: Spot) -> List<Spot>? {
     path.push(here)
   }
 
+  proof walk_along(ground, Walk { path }, from, to)
   path
 }
 

@@ -1,0 +1,38 @@
+import ./helpers { rows_of, sketch_of }
+
+fn turn(x: Int, y: Int, terrain: Terrain) -> Change { Change { spot: Spot { x, y }, terrain } }
+
+test "a repair that touches a locked cell is refused whole" {
+  var site = Worksite(sketch_of(".S."))
+  expect site.repair([turn(0, 0, :rock), turn(1, 0, :rock)]) fails :locked
+  expect rows_of(site.ground) == "..."
+  site.repair([turn(0, 0, :rock), turn(1, 0, :sand)])
+  expect rows_of(site.ground) == "^.."
+}
+
+test "a route may be moved, but the last way through is kept" {
+  var site = Worksite(sketch_of("1.2 ..."))
+  site.repair([turn(1, 0, :water)])
+  expect site.repair([turn(1, 1, :rock)]) fails :cuts_route(
+    Mark { digit: 1, .. },
+    Mark { digit: 2, .. },
+  )
+  site.repair([turn(1, 1, :forest)])
+  expect rows_of(site.ground) == ".~. .*."
+}
+
+test "each island's routes are kept, and one that a repair opened needn't be" {
+  var site = Worksite(sketch_of("1.3~2.4"))
+  expect site.hubs == [0, 1, 0, 1]
+  expect site.repair([turn(5, 0, :water)]) fails :cuts_route(
+    Mark { digit: 2, .. },
+    Mark { digit: 4, .. },
+  )
+  site.repair([turn(3, 0, :sand)])
+  site.repair([turn(3, 0, :rock)])
+}
+
+test "a lone mark isn't drowned" {
+  var site = Worksite(sketch_of("~1~"))
+  expect site.repair([turn(1, 0, :water)]) fails :cuts_route(_, _)
+}
