@@ -1,0 +1,21 @@
+// Choices that look random, but depend only on the seed and the place. So editing one end of a map
+// doesn't reshuffle the other.
+import ./grid { Spot }
+
+pub type Seed = Int where 0 <= it <= 4_294_967_295, "A seed is a whole number from 0 to 4294967295."
+
+// Returns a number from 0 up to `count`. Each `draw` at a place is a separate roll.
+pub fn roll(seed: Seed, spot: Spot, count: Int, draw: Int = 0) -> Int {
+  require count > 0
+  claim 0 <= result < count
+
+  Int(stir(stir(stir(stir(0x9e3779b9, seed), spot.x), spot.y), draw)) % count
+}
+
+// The last step of MurmurHash3.
+fn stir(state: u32, value: Int) -> u32 {
+  var bits = state ^ u32.wrap(value)
+  bits = (bits ^ (bits >> 16)) *% 0x85ebca6b
+  bits = (bits ^ (bits >> 13)) *% 0xc2b2ae35
+  bits ^ (bits >> 16)
+}

@@ -1,0 +1,35 @@
+import ./helpers { sketch_of }
+import ./kit { transitions }
+
+fn lay(rows: Str, kit: Kit = Kit.of(transitions[..3]), seed: Seed = 1) -> Grid<Laid> {
+  lay_tiles(sketch_of(rows).ground, kit, seed)
+}
+
+fn numbers(tiles: Grid<Laid>) -> List<List<Int>> {
+  tiles.rows.map(row => row.map(laid => Int(laid.number)))
+}
+
+test "an island gets edges and outer corners around a plain middle" {
+  expect numbers(lay("~~~~~ ~...~ ~...~ ~...~ ~~~~~"))
+    == [[0, 0, 0, 0, 0], [0, 4, 5, 1, 0], [0, 20, 85, 65, 0], [0, 16, 80, 64, 0], [0, 0, 0, 0, 0]]
+}
+
+test "a pond gets inner corners, and the ground carries on past the border" {
+  expect numbers(lay("... .~. ...")) == [[81, 80, 84], [65, 0, 20], [69, 5, 21]]
+}
+
+test "a sliver is flagged, and keeps its terrain as a plain tile" {
+  expect lay("~.~").rows[0][1] == Laid { number: 85, flag: :sliver }
+}
+
+test "a tile that hasn't been made is flagged with the one that's wanted" {
+  expect lay("~**").rows[0][1] == Laid { number: 170, flag: :missing_art(Tile.numbered(40)) }
+  expect lay("~**", kit: Kit.of(transitions)).rows[0][1] == Laid { number: 40, flag: none }
+}
+
+test "the seed picks among the looks that there are" {
+  sea = "~".repeat(40)
+  two_looks = Kit.of([], looks: 2)
+  expect Set.of(numbers(lay(sea, kit: two_looks))[0]) == Set.of([0, 256])
+  expect lay(sea, kit: two_looks, seed: 1) != lay(sea, kit: two_looks, seed: 2)
+}
