@@ -75,6 +75,14 @@ pub fn Worksite.repair(edit self, changes: [Change]) fails Refusal {
   (@ground, @trails) = (ground, trails)
 }
 
+// The same, for a caller that has something else to try. Returns why the repair was refused.
+pub fn Worksite.attempt(edit self, changes: [Change]) -> Refusal? {
+  claim @sketch == old @sketch
+
+  @repair(changes) catch refusal { return refusal }
+  none
+}
+
 fn changed(take ground: Grid<Terrain>, changes: [Change]) -> Grid<Terrain> {
   claim differs_only_at(result, old ground, changes)
 

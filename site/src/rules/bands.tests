@@ -1,0 +1,44 @@
+import ./helpers { rows_of, sketch_of }
+import ./kit { Transition }
+
+fn banded(rows: Str, kit: Kit = Kit.starter()) -> (Text, List<Holdup>) {
+  var site = Worksite(sketch_of(rows))
+  holdups = insert_bands(edit site, kit)
+  (rows_of(site.ground), holdups)
+}
+
+test "sand is cut from a forest that meets water, even at a corner" {
+  expect banded("~~***") == ("~~.**", [])
+  expect banded("~** *** ***").0 == "~.* ..* ***"
+}
+
+test "rock that meets water gets two bands, or one if it can meet sand" {
+  expect banded("~^^^^").0 == "~.*^^"
+  expect banded("~^^^^", kit: Kit.of(transitions[..4])).0 == "~.^^^"
+}
+
+test "nothing is inserted if the tiles are made, or if no band would help" {
+  expect banded("~~***", kit: Kit.of(transitions)) == ("~~***", [])
+  expect banded("~~***", kit: Kit.of([])) == ("~~***", [])
+}
+
+test "a locked shore pushes its bands out into the water" {
+  expect banded("~~~~R^^") == ("~~.*^^^", [])
+}
+
+test "two locked cells that can't meet are left, and say why" {
+  (rows, holdups) = banded("~WF*")
+  expect rows == "~~**"
+  expect holdups.map(holdup => holdup.refusal) == [:locked, :locked]
+}
+
+test "a band of water stops short of cutting a route" {
+  moats = Kit.of([
+    Transition { upper: :sand, lower: :water },
+    Transition { upper: :forest, lower: :water },
+  ])
+  expect banded("...***", kit: moats).0 == "...~**"
+  (rows, holdups) = banded("1..**2", kit: moats)
+  expect rows == "...***"
+  expect holdups[0].refusal is :cuts_route(_, _)
+}
