@@ -44,13 +44,23 @@ pub fn Grid.has(self, spot: Spot) -> Bool { 0 <= spot.x < @width and 0 <= spot.y
 
 pub fn Grid.at(self, spot: Spot) -> read T { @rows[spot.y][spot.x] }
 
+// Past the border, this gives the nearest cell on the map.
+pub fn Grid.nearest(self, spot: Spot) -> read T {
+  @rows[spot.y.clamp(0, @height - 1)][spot.x.clamp(0, @width - 1)]
+}
+
 pub fn Grid.set(edit self, spot: Spot, take value: T) { @rows[spot.y][spot.x] = value }
 
 // Every position, in reading order.
 pub fn Grid.spots(self) -> List<Spot> {
+  @spots_from(Spot { x: 0, y: 0 }, Spot { x: @width - 1, y: @height - 1 })
+}
+
+// The part of a box that's on the map, given its top left and bottom right cells.
+pub fn Grid.spots_from(self, first: Spot, last: Spot) -> List<Spot> {
   var spots = List<Spot>()
-  for y in 0..@height {
-    for x in 0..@width { spots.push(Spot { x, y }) }
+  for y in max(first.y, 0)..min(last.y + 1, @height) {
+    for x in max(first.x, 0)..min(last.x + 1, @width) { spots.push(Spot { x, y }) }
   }
 
   spots

@@ -1,0 +1,47 @@
+// The third stage, which widens ground that's too thin for any tile to draw.
+import ./chance { Seed }
+import ./grid { Spot }
+import ./kit { Kit }
+import ./planner { Planner }
+import ./worksite { Holdup, Refusal, Worksite }
+
+// One repair can make room for another that had no good plan before.
+const most_sweeps = 4
+
+pub fn widen_slivers(edit site: Worksite, kit: Kit, seed: Seed) -> List<Holdup> {
+  claim site.sketch == old site.sketch
+
+  var planner = Planner(site.ground, kit, seed), holdups = List<Holdup>()
+  for _ in 0..most_sweeps {
+    before = copy site.ground
+    holdups.clear()
+    for spot in before.spots() {
+      if not planner.needs_repair(spot) { continue }
+      if mend(edit site, edit planner, spot) is some(refusal) {
+        holdups.push(Holdup { spot, refusal })
+      }
+    }
+
+    if site.ground == before { break }
+  }
+
+  holdups.filter(holdup => planner.needs_repair(holdup.spot))
+}
+
+// Makes the cheapest repair that the site allows. If it allows none, returns why it refused that
+// one.
+fn mend(edit site: Worksite, edit planner: Planner, spot: Spot) -> Refusal? {
+  claim site.sketch == old site.sketch
+
+  var refusals = List<Refusal>()
+  for changes in planner.plans_for(spot) {
+    if site.attempt(changes) is some(refusal) {
+      refusals.push(refusal)
+    } else {
+      planner.apply(changes)
+      return none
+    }
+  }
+
+  refusals.first()
+}
