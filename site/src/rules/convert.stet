@@ -1,0 +1,76 @@
+// Runs the stages in order, and keeps what each one did.
+import ./bands { insert_bands }
+import ./chance { Seed }
+import ./grid { Grid, Spot }
+import ./kit { Kit }
+import ./sketch { Sketch }
+import ./slivers { widen_slivers }
+import ./specks { SpeckSize, remove_specks }
+import ./terrain { Terrain }
+import ./tiling { Laid, agree_or_are_flagged, draw_ground, lay_tiles }
+import ./worksite { Holdup, Worksite, keeps_locks, keeps_routes }
+
+pub table Stage | title: Str | task: Str {
+  specks        | "Specks"   | "Remove specks"
+  bands         | "Bands"    | "Insert bands"
+  slivers       | "Slivers"  | "Widen slivers"
+}
+
+pub data Settings { seed: Seed = 1, speck_size: SpeckSize = 2, skipped: Set<Stage> = Set() }
+
+// The ground that a stage left, the cells that it changed, and the repairs that it couldn't make.
+pub data Outcome { stage: Stage, ground: Grid<Terrain>, changed: List<Spot>, holdups: List<Holdup> }
+
+// The preview and the exports are all made from one of these, and it can't break the rules.
+pub type Conversion {
+  pub readonly sketch: Sketch,
+  pub readonly kit: Kit,
+  pub readonly seed: Seed,
+  pub readonly outcomes: List<Outcome>,
+  pub readonly ground: Grid<Terrain>,
+  pub readonly tiles: Grid<Laid>,
+  // For each mark, the position among the marks of the first one that the sketch joins it to.
+  pub readonly hubs: List<Size>,
+}
+  claim keeps_locks(@sketch, @ground)
+  claim keeps_routes(@sketch, @ground)
+  claim draw_ground(@tiles, @ground, @kit)
+  claim agree_or_are_flagged(@tiles)
+
+pub fn convert(sketch: Sketch, kit: Kit, settings: Settings) -> Conversion {
+  claim result.sketch == sketch and result.kit == kit
+
+  var site = Worksite(sketch), outcomes = List<Outcome>()
+  for stage in Stage.all {
+    invariant site.sketch == sketch
+
+    before = copy site.ground
+    holdups = run(stage, edit site, kit, settings)
+    changed = before.spots().filter(spot => before.at(spot) != site.ground.at(spot))
+    outcomes.push(Outcome { stage, ground: site.ground, changed, holdups })
+  }
+
+  tiles = lay_tiles(site.ground, kit, settings.seed)
+  Conversion {
+    sketch,
+    kit,
+    seed: settings.seed,
+    outcomes,
+    ground: site.ground,
+    tiles,
+    hubs: site.hubs,
+  }
+}
+
+fn run(stage: Stage, edit site: Worksite, kit: Kit, settings: Settings) -> List<Holdup> {
+  claim site.sketch == old site.sketch
+
+  if settings.skipped.has(stage) { return [] }
+  match stage {
+    :specks => remove_specks(edit site, settings.speck_size, settings.seed)
+    :bands => insert_bands(edit site, kit)
+    :slivers => widen_slivers(edit site, kit, settings.seed)
+  }
+}
+
+pub fn Conversion.outcome(self, stage: Stage) -> read Outcome { @outcomes[Int(stage)] }

@@ -1,0 +1,112 @@
+import ./chance { roll }
+import ./helpers { rows_of, sketch_of }
+import ./islands { rough_island }
+import ./kit { transitions }
+import ./sketch { read_sketch }
+
+fn flag_count(conversion: Conversion) -> Int {
+  conversion.tiles.rows.sum(row => row.count(laid => laid.flag is not none))
+}
+
+// Characters at random, with a mark in each of the first few places where the dice fall.
+fn scribble(seed: Seed, size: Int, characters: Str, mark_count: Int = 0) -> Text {
+  var rows = List.filled_by(size, y => List.filled_by(size, x => {
+    "{Char(characters[roll(seed, Spot { x, y }, characters.size, draw: 7)])}"
+  }))
+
+  for digit in 1..=mark_count {
+    dice = Spot { x: digit, y: -1 }
+    rows[roll(seed, dice, size)][roll(seed, dice, size, draw: 1)] = "{digit}"
+  }
+
+  rows.map(row => row.join("")).join(" ")
+}
+
+test "each stage starts from the last one's ground, and lists the cells that it changed" {
+  sketch = sketch_of("~****~^~~.W ~****~~~~.W ~****~~~~.W")
+  conversion = convert(sketch, Kit.starter(), Settings {})
+  expect conversion.outcomes.map(outcome => Text(rows_of(outcome.ground).first_bytes(11)))
+    == ["~****~~~~.~", "~.**.~~~~.~", "~.**.~~~..~"]
+  expect conversion.outcomes.map(outcome => outcome.changed.size) == [1, 6, 3]
+  expect flag_count(conversion) == 0
+}
+
+test "a stage that's switched off changes nothing" {
+  sketch = sketch_of("~~~~~ ~*~~~ ~~~~~")
+  conversion = convert(sketch, Kit.starter(), Settings { skipped: Set.of(Stage.all) })
+  expect conversion.ground == sketch.ground and flag_count(conversion) == 1
+}
+
+test "a made-up island is mended in full, and is then left alone" {
+  seed = each(0..20)
+  settings = Settings { seed, skipped: Set.of([Stage.specks]) }
+  first = convert(read_sketch(rough_island(seed, 48, 32)).sketch, Kit.starter(), settings)
+  expect flag_count(first) == 0
+  expect convert(sketch_of(rows_of(first.ground)), Kit.starter(), settings).ground == first.ground
+}
+
+// This model sees only the tile numbers, as a game would, and shares no code with the converter.
+fn corner_digits(number: Int) -> List<Int> {
+  if number >= 256 { return List.filled(4, number % 4) }
+  [number / 64, number / 16 % 4, number / 4 % 4, number % 4]
+}
+
+// Gives the cells that can be walked between the same label, by passing the smallest one along.
+fn regions(levels: List<List<Int>>) -> List<List<Int>> {
+  size = levels.size
+  var labels = List.filled_by(size, y => List.filled_by(size, x => {
+    if levels[y][x] is 1 | 2 { y * size + x } else { -1 }
+  }))
+
+  loop {
+    before = copy labels
+    for y in 0..size {
+      for x in 0..size {
+        for (near_x, near_y) in [(x - 1, y), (x + 1, y), (x, y - 1), (x, y + 1)] {
+          label = before.get(near_y)?.get(near_x) else continue
+          if 0 <= label < labels[y][x] { labels[y][x] = label }
+        }
+      }
+    }
+
+    if labels == before { return labels }
+  }
+}
+
+test "a scribble's tile numbers keep every rule, with any kit" (seed: Seed, kit_bits: u8) {
+  size = 9
+  sketch = sketch_of(scribble(seed, size, "~~~....****^^^WSFR", mark_count: 5))
+  kit = Kit.of(
+    List.filled_by(6, i => i).filter(i => (kit_bits >> i) & 1 == 1).map(i => transitions[i])
+  )
+  tiles = convert(sketch, kit, Settings { seed }).tiles
+  corners = tiles.rows.map(row => row.map(laid => corner_digits(laid.number)))
+  typed = sketch.ground.rows.map(row => row.map(terrain => Int(terrain)))
+  drawn = corners.map(row => row.map(digits => digits.max() else 0))
+
+  for spot in tiles.spots() {
+    Spot { x, y } = spot
+    if sketch.locks.at(spot) { expect drawn[y][x] == typed[y][x] }
+    if tiles.at(spot).flag is not none { continue }
+    if x + 1 < size and tiles.rows[y][x + 1].flag is none {
+      expect corners[y][x][1..3] == [corners[y][x + 1][0], corners[y][x + 1][3]]
+    }
+
+    if y + 1 < size and tiles.rows[y + 1][x].flag is none {
+      expect corners[y][x][2..4] == [corners[y + 1][x][1], corners[y + 1][x][0]]
+    }
+  }
+
+  (was, now) = (regions(typed), regions(drawn))
+  for a in sketch.marks.map(mark => mark.spot) {
+    for b in sketch.marks.map(mark => mark.spot) {
+      if was[a.y][a.x] == was[b.y][b.x] { expect 0 <= now[a.y][a.x] == now[b.y][b.x] }
+    }
+  }
+}
+
+test "even a scribble is mended in full, if nothing in it is locked or marked" {
+  seed = each(0..20)
+  sketch = sketch_of(scribble(seed, 20, "~.*^"))
+  expect flag_count(convert(sketch, Kit.starter(), Settings { seed })) == 0
+}
