@@ -74,3 +74,7 @@ fn run(stage: Stage, edit site: Worksite, kit: Kit, settings: Settings) -> List<
 }
 
 pub fn Conversion.outcome(self, stage: Stage) -> read Outcome { @outcomes[Int(stage)] }
+
+pub fn Conversion.flagged(self) -> List<Spot> {
+  @tiles.spots().filter(spot => @tiles.at(spot).flag is not none)
+}

@@ -4,10 +4,6 @@ import ./islands { rough_island }
 import ./kit { transitions }
 import ./sketch { read_sketch }
 
-fn flag_count(conversion: Conversion) -> Int {
-  conversion.tiles.rows.sum(row => row.count(laid => laid.flag is not none))
-}
-
 // Characters at random, with a mark in each of the first few places where the dice fall.
 fn scribble(seed: Seed, size: Int, characters: Str, mark_count: Int = 0) -> Text {
   var rows = List.filled_by(size, y => List.filled_by(size, x => {
@@ -28,20 +24,20 @@ test "each stage starts from the last one's ground, and lists the cells that it 
   expect conversion.outcomes.map(outcome => Text(rows_of(outcome.ground).first_bytes(11)))
     == ["~****~~~~.~", "~.**.~~~~.~", "~.**.~~~..~"]
   expect conversion.outcomes.map(outcome => outcome.changed.size) == [1, 6, 3]
-  expect flag_count(conversion) == 0
+  expect conversion.flagged() == []
 }
 
 test "a stage that's switched off changes nothing" {
   sketch = sketch_of("~~~~~ ~*~~~ ~~~~~")
   conversion = convert(sketch, Kit.starter(), Settings { skipped: Set.of(Stage.all) })
-  expect conversion.ground == sketch.ground and flag_count(conversion) == 1
+  expect conversion.ground == sketch.ground and conversion.flagged() == [Spot { x: 1, y: 1 }]
 }
 
 test "a made-up island is mended in full, and is then left alone" {
   seed = each(0..20)
   settings = Settings { seed, skipped: Set.of([Stage.specks]) }
   first = convert(read_sketch(rough_island(seed, 48, 32)).sketch, Kit.starter(), settings)
-  expect flag_count(first) == 0
+  expect first.flagged() == []
   expect convert(sketch_of(rows_of(first.ground)), Kit.starter(), settings).ground == first.ground
 }
 
@@ -108,5 +104,5 @@ test "a scribble's tile numbers keep every rule, with any kit" (seed: Seed, kit_
 test "even a scribble is mended in full, if nothing in it is locked or marked" {
   seed = each(0..20)
   sketch = sketch_of(scribble(seed, 20, "~.*^"))
-  expect flag_count(convert(sketch, Kit.starter(), Settings { seed })) == 0
+  expect convert(sketch, Kit.starter(), Settings { seed }).flagged() == []
 }

@@ -40,6 +40,10 @@ pub fn Grid.filled_by<T>(width: Side, height: Side, value_at: fn(Spot) -> T) -> 
   Grid { width, height, rows }
 }
 
+pub fn Grid.map<T, R>(self, convert: fn(T) -> R) -> Grid<R> {
+  Grid { width: @width, height: @height, rows: @rows.map(row => row.map(convert)) }
+}
+
 pub fn Grid.has(self, spot: Spot) -> Bool { 0 <= spot.x < @width and 0 <= spot.y < @height }
 
 pub fn Grid.at(self, spot: Spot) -> read T { @rows[spot.y][spot.x] }

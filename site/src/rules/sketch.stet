@@ -64,10 +64,10 @@ pub fn read_sketch(text: Str) -> Reading fails Unreadable {
     (Side.of(longest), Side.of(rows.size)) else fail Unreadable.too_large(longest, rows.size)
 
   typed = Grid.filled_by(width, height, spot => rows[spot.y].get(spot.x) else ' ')
-  symbols = Grid.filled_by(width, height, spot => Symbol.of(typed.at(spot)))
+  symbols = typed.map(character => Symbol.of(character))
   sketch = Sketch {
     ground: Grid.filled_by(width, height, spot => terrain_at(symbols, spot)),
-    locks: Grid.filled_by(width, height, spot => symbols.at(spot) is :locked(_)),
+    locks: symbols.map(symbol => symbol is :locked(_)),
     marks: find_marks(symbols, lines),
   }
 

@@ -1,0 +1,30 @@
+~~~~~~~~~~~~~~~~~~~~~~~~~~~~~~~~~~~~~~~~~~~~
+~~~~~~~~~~~~~~~~~~~~~~~~~~~~~~~~~~~~~~~~.~~~
+~~~~~~~~~~~~~~~*******~~~~~~~~~~~~~~~~~~~~~~
+~~~~~~~~~~~*************~~~~~~~~~~~...~~~~~~
+~~~*~~~~~*****************~~~~~~~..***..~~~~
+~~~~~~~~******^^^^^*********~~~~~.**RR*.~~~~
+~~~~~~~******^^^^^^^^********~~~~.**RR*..~~~
+~~~~~~*****^^^^^*^^^^^********~~~..*3**.~~~~
+~~~~~*****^^^^^^^^^^^^********~~~~.....~~~~~
+~~~~~******^^^^^^^^^^****^*****~~~~.~~~~~~~~
+~~~~********^^^2^^^************~~~~.~~~~~~~~
+~~~~***~********************....~~~.~~~~~~~~
+~~~~**************************.....~~~~~~~~~
+~~~~~*********.*******~~~~******....~~~~~~~~
+~~~~~..**************~~~~~~******..~~~~~~~~~
+~~~~...***************~~~~~*******.~~~~^~~~~
+~~~~....****************~~********~~~~~~~~~~
+~~~~.....****^^^^^^*****~*********~~~~~~~~~~
+~~~~~.....**************~********~~~~~~~~~~~
+~~~~~..1....***********.~.*****~~~~~~^^^^~~~
+~~~~~~.........*****....~...*~~~~~~~^^^^^^~~
+~~~~~~~SS...*...........~....~~~~~~~^^^^^^~~
+~~~~~~~SS~~~......~~~~..~..........~~^^^^~~~
+~~~~~~~SS~~~~~~~~~~~~~~~~~~~~~~~~~~~~~~~~~~~
+~~~~~~~~~~~~~~~~.~~~~~~~~~~~~~~~~~~~~~~~~~~~
+~~~~~~~~~~~~~~~~~~~~~~~~~~~~~~~~~~~~~~~~~~~~
+
+1 = Camp
+2 = Mine
+3 = Lighthouse

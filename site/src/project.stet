@@ -1,0 +1,11 @@
+// All that a designer gives the converter.
+import ./rules/convert { Settings }
+import ./rules/kit { Kit }
+
+const first_sketch: Str = embed "../samples/granholmen.txt"
+
+pub data Project { sketch: Text, kit: Kit, settings: Settings }
+
+pub fn Project.example() -> Project {
+  Project { sketch: first_sketch, kit: Kit.starter(), settings: Settings {} }
+}
