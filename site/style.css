@@ -31,6 +31,11 @@
 .top h1 { display: flex; align-items: center; gap: 0.5rem; margin: 0 auto 0 0; font-size: 1.1rem }
 .top h1 svg { color: var(--primary-text) }
 
+.side { display: flex; flex-direction: column; height: 100% }
+.side > [role="tablist"] { flex: none; align-items: stretch; height: 3.4rem; padding: 0 0.9rem }
+.side > [role="tablist"] [role="tab"] { height: auto }
+
+.side-body { flex: 1; min-height: 0; margin: 0; overflow-y: auto }
 .side-body { display: grid; grid-template-columns: minmax(0, 1fr); align-content: start; gap: 0.9rem; padding: 0.9rem }
 .side-body h2 { margin: 0 0 0.45rem; font-size: 0.92rem }
 .side-body p { margin: 0 }
@@ -52,13 +57,32 @@
 .legend dd { margin: 0 }
 .legend dt kbd { min-width: 1.5rem; border: 0; background: var(--tint); color: var(--ink); font-size: 0.9rem }
 
+/* The tile set and the repairs */
+
+.thumbnail { display: block; width: 100%; border-radius: 3px }
+
+.transition, .stage-setting { display: grid; gap: 0.4rem }
+.transition header { display: flex; align-items: center; justify-content: space-between; gap: 0.5rem }
+.transition small, .stage-setting small:not(.danger) { color: var(--muted-foreground) }
+.stage-setting { padding-top: 0.9rem; border-top: 1px solid var(--border) }
+
+.tile-toggles { display: grid; grid-template-columns: repeat(14, 1fr); gap: 2px }
+.tile-toggles.looks { grid-template-columns: repeat(16, 1fr) }
+.tile-toggles button { min-width: 0; min-height: 0; height: auto; padding: 0 }
+.tile-toggles button[aria-pressed="false"] { opacity: 0.28; filter: grayscale(0.7) }
+.tile-toggles button:hover { opacity: 1; outline: 2px solid var(--primary) }
+
+label.setting { display: flex; align-items: center; justify-content: space-between; gap: 1rem }
+label.setting select { width: 6.5rem }
+.seed { display: grid; grid-template-columns: 1fr auto; align-items: end; gap: 0.5rem }
+
 /* The preview */
 
 .map-panel { display: flex; flex-direction: column; height: 100%; min-width: 0 }
 .map-panel > .empty { margin: auto 2rem }
 
-.steps { flex: none; gap: 0; padding: 0 }
-.steps [role="tab"] { display: grid; flex: 1; justify-items: center; gap: 0; height: auto; padding: 0.45rem 0.3rem }
+.steps { flex: none; height: 3.4rem; gap: 0; padding: 0 }
+.steps [role="tab"] { display: grid; flex: 1; justify-items: center; gap: 0; height: auto; align-content: center; padding: 0 0.3rem }
 .steps small { font-weight: normal; font-variant-numeric: tabular-nums }
 
 .sea { flex: 1; min-height: 0; margin: 0; padding: 0; background: var(--deep) }

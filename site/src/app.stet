@@ -1,8 +1,9 @@
 // Turns a roughly typed terrain map into edge and corner tiles.
 import icons { Icon }
 import extra/panes { Pane, Panes }
+import widgets/tooltips
+import ./views/inputs { Inputs }
 import ./views/map_panel { MapPanel }
-import ./views/sketch_panel { SketchPanel }
 
 const layout = [
   Pane { label: "Inputs", size: 380, least: 280, collapses: true },
@@ -17,9 +18,10 @@ view Page() {
     <main class="workspace">
       <Panes panes={layout}>
         view pane(index) {
-          if index == 0 { <div class="side-body"><SketchPanel/></div> } else { <MapPanel/> }
+          if index == 0 { <Inputs/> } else { <MapPanel/> }
         }
       </Panes>
     </main>
+    <tooltips.Tooltips/>
   </div>
 }

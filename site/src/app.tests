@@ -35,9 +35,9 @@ test "the guesses about a rough sketch are listed" {
 test "an empty or oversized sketch gets a sentence in place of the map" {
   tab = open_with("")
   expect tab.is_visible("There's no map yet. Paste or type a sketch, or pick a sample.")
-  tab.type("Sketch", ".".repeat(200))
+  tab.type("Sketch text", ".".repeat(200))
   expect tab.is_visible("This sketch is 200 × 1 cells, and the most is 128 × 128.")
   expect tab.count(css("svg.map")) == 0
-  tab.type("Sketch", "..")
+  tab.type("Sketch text", "..")
   expect tab.count(css("svg.map")) == 1
 }

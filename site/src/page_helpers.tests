@@ -3,7 +3,7 @@ import test_tabs { BrowserTab, css, open_tab }
 // Opens the page with a sketch whose rows are written with spaces between them.
 pub fn open_with(rows: Str) -> BrowserTab {
   tab = open_tab("/")
-  tab.type("Sketch", rows.replace(" ", "\n"))
+  tab.type("Sketch text", rows.replace(" ", "\n"))
   tab
 }
 

@@ -2,6 +2,7 @@
 import ./project { Project }
 import ./rules/convert { Conversion, convert }
 import ./rules/sketch { Reading, Unreadable, read_sketch }
+import ./rules/tile { Tile }
 
 var project = Project.example()
 
@@ -23,4 +24,8 @@ pub fn change(make_change: fn(edit Project)) {
   var next = copy @project
   make_change(edit next)
   @project = next
+}
+
+pub fn set_made(tiles: [Tile], is_made: Bool) {
+  change((edit it) => it.kit.set_made(tiles, is_made))
 }

@@ -2,7 +2,7 @@
 // doesn't reshuffle the other.
 import ./grid { Spot }
 
-pub type Seed = Int where 0 <= it <= 4_294_967_295, "A seed is a whole number from 0 to 4294967295."
+pub type Seed = Int where 0 <= it <= 4_294_967_295
 
 // Returns a number from 0 up to `count`. Each `draw` at a place is a separate roll.
 pub fn roll(seed: Seed, spot: Spot, count: Int, draw: Int = 0) -> Int {

@@ -1,5 +1,7 @@
 // Puts the picture's layers into an <svg>.
-import ../picture/scenery { Layer }
+import ../picture/outlines { tile_size }
+import ../picture/scenery { Layer, draw_tile }
+import ../rules/tile { TileNumber }
 
 pub view Layers(layers: [Layer]) {
   <g stroke-linecap="round" stroke-linejoin="round">
@@ -13,4 +15,13 @@ pub view Layers(layers: [Layer]) {
       />
     }
   </g>
+}
+
+// A small picture of one tile. Whatever holds it has to name it.
+pub view Thumbnail(number: TileNumber) {
+  live layers = draw_tile(number)
+
+  <svg class="thumbnail" viewBox="0 0 {tile_size} {tile_size}" aria-hidden="true">
+    <Layers layers={@layers}/>
+  </svg>
 }

@@ -27,7 +27,7 @@ pub view SketchPanel() {
 
   <div class="sketch-field">
     <code_view.CodeField
-      aria-label="Sketch"
+      aria-label="Sketch text"
       value={edit @draft}
       marks={@doubts}
       indent="~"

@@ -1,0 +1,67 @@
+import test_tabs { css }
+import ../page_helpers { drawn, open_with, step_summaries }
+
+with test_tabs
+
+test "each transition says what's made, or which bands stand in for it" {
+  tab = open_with("~~~***")
+  tab.click("Tile set")
+  expect tab.texts(css(".transition header small")) == [
+    "12 of 14 made", "12 of 14 made", "12 of 14 made", "gets a band of forest",
+    "gets a band of sand", "gets bands of forest and sand", "0 of 168 made",
+  ]
+
+  tab.click("Sand on water")
+  expect tab.texts(css(".transition header small"))[0] == "no band can help"
+}
+
+test "ticking a transition does away with its band, and unticking brings it back" {
+  tab = open_with("~~~***")
+  tab.click("Tile set")
+  expect step_summaries(tab)[2] == "1 changed"
+  tab.click("Forest on water")
+  expect step_summaries(tab)[2..] == ["0 changed", "0 changed", "0 flagged"]
+  tab.click("Forest on water")
+  expect step_summaries(tab)[2] == "1 changed"
+}
+
+test "taking away one tile flags the cell that needs it" {
+  tab = open_with("~~~~ ~..~ ~..~ ~~~~")
+  tab.click("Tile set")
+  tab.click("Sand on water, north-east outer corner")
+  expect tab.is_checked("Sand on water")
+  expect drawn(tab, ".flags") == "M40 20m1.5 1.5h17v17h-17z"
+}
+
+test "a stage can be switched off, and a speck's size changed" {
+  tab = open_with("~~~~ ~..~ ~..~ ~~~~ ~~~. ~~~~")
+  tab.click("Repairs")
+  expect step_summaries(tab)[1] == "1 changed"
+  tab.type("Largest speck", "4 cells")
+  expect step_summaries(tab)[1] == "5 changed"
+  tab.click("Remove specks")
+  expect step_summaries(tab)[1] == "off" and drawn(tab, "[data-paint=sand]") != ""
+}
+
+test "a seed brings its own tiles back, and a mistyped one changes nothing" {
+  tab = open_with("******** ********")
+  tab.click("Repairs")
+  first = drawn(tab, "[data-paint=trees]")
+  tab.click("New seed")
+  expect drawn(tab, "[data-paint=trees]") != first
+  tab.type("Seed", "1")
+  expect drawn(tab, "[data-paint=trees]") == first
+  tab.type("Seed", "-4")
+  expect tab.is_visible("A seed is a whole number from 0 to 4294967295. Still using 1.")
+  expect drawn(tab, "[data-paint=trees]") == first
+  tab.press("tab")
+  expect tab.value("Seed") == "1"
+}
+
+test "with one look, the seed makes no difference to plain tiles" {
+  tab = open_with("**")
+  tab.click("Tile set")
+  tab.type("Looks for each plain tile", "1")
+  expect drawn(tab, "[data-paint=trees]").split('l').list()[0] == "M0 0m10 4"
+  expect drawn(tab, "[data-paint=trees]").contains("M20 0m10 4")
+}

@@ -1,0 +1,116 @@
+// Where the designer lists the tiles that the artists have made.
+import ../rules/kit { Transition, junctions, transitions }
+import ../rules/terrain { Terrain }
+import ../rules/tile { Looks, Tile, plain_number }
+import ../rules/bands { Bands }
+import ../studio
+import ./layers { Thumbnail }
+
+pub view KitPanel() {
+  live bands = Bands(studio.kit)
+
+  <p class="muted">"Tick the transitions that your artists have made, or press single tiles."</p>
+  for transition in transitions key transition.title() {
+    <TransitionRow transition={transition} bands={@bands}/>
+  }
+  <Junctions/>
+  <PlainLooks/>
+}
+
+view TransitionRow(transition: Transition, bands: Bands) {
+  live tiles = transition.tiles()
+
+  // Ticking leaves the diagonals as they were, since few tile sets have them.
+  fn tick(is_ticked: Bool) {
+    studio.set_made(
+      if is_ticked { transition.usual_tiles() } else { transition.tiles() },
+      is_ticked,
+    )
+  }
+
+  <section class="transition">
+    <header>
+      <label>
+        <input type="checkbox" checked={studio.kit.joins(transition)} on.change={tick(checked)}/>
+        {transition.title()}
+      </label>
+      <small>{status_of(transition, bands)}</small>
+    </header>
+    <div class="tile-toggles">
+      for tile in @tiles key tile.code() { <TileToggle tile={tile}/> }
+    </div>
+  </section>
+}
+
+fn status_of(transition: Transition, bands: Bands) -> Text {
+  if studio.kit.joins(transition) {
+    return "{transition.tiles().count(tile => studio.kit.has(tile))} of 14 made"
+  }
+
+  first = bands.between(transition.upper, transition.lower) else return "no band can help"
+  second = bands.between(first, transition.lower) else return "gets a band of {first.name}"
+  "gets bands of {first.name} and {second.name}"
+}
+
+view TileToggle(tile: Tile) {
+  live is_made = studio.kit.has(tile)
+
+  <button
+    class="plain"
+    aria-label={tile.name()}
+    aria-pressed={@is_made}
+    data-tip="{tile.code()}: {tile.piece()}"
+    on.click={studio.set_made([tile], not @is_made)}
+  >
+    <Thumbnail number={tile.code()}/>
+  </button>
+}
+
+view Junctions() {
+  live made = junctions.count(tile => studio.kit.has(tile))
+
+  <section class="transition">
+    <header>
+      <label>
+        <input
+          type="checkbox"
+          checked={@made == junctions.size}
+          on.change={studio.set_made(junctions, checked)}
+        />
+        "Junctions"
+      </label>
+      <small>"{@made} of {junctions.size} made"</small>
+    </header>
+    <small>
+      "These are for where three or four terrains meet. Most maps need few or none, so tick those off in the list of missing art."
+    </small>
+    <div class="tile-toggles">
+      if @made < junctions.size {
+        for tile in junctions key tile.code() {
+          if studio.kit.has(tile) { <TileToggle tile={tile}/> }
+        }
+      }
+    </div>
+  </section>
+}
+
+view PlainLooks() {
+  fn choose(count: Int) {
+    looks = Looks.of(count) else return
+    studio.change((edit project) => project.kit.looks = looks)
+  }
+
+  <section class="transition">
+    <label class="setting">
+      "Looks for each plain tile"
+      <select value={Int(studio.kit.looks)} on.change={choose(value)}>
+        for count in 1..=4 { <option value="{count}">"{count}"</option> }
+      </select>
+    </label>
+    <div class="tile-toggles looks">
+      for terrain in Terrain.all {
+        for look in 0..studio.kit.looks { <Thumbnail number={plain_number(terrain, look)}/> }
+      }
+    </div>
+  </section>
+}
