@@ -7,7 +7,7 @@ import ./sketch { Sketch }
 import ./slivers { widen_slivers }
 import ./specks { SpeckSize, remove_specks }
 import ./terrain { Terrain }
-import ./tiling { Laid, agree_or_are_flagged, draw_ground, lay_tiles }
+import ./tiling { Laid, agree_or_are_flagged, draw_ground, flags_are_true, lay_tiles }
 import ./worksite { Holdup, Worksite, keeps_locks, keeps_routes }
 
 pub table Stage | title: Str | task: Str {
@@ -35,7 +35,7 @@ pub type Conversion {
   claim keeps_locks(@sketch, @ground)
   claim keeps_routes(@sketch, @ground)
   claim draw_ground(@tiles, @ground, @kit)
-  claim agree_or_are_flagged(@tiles)
+  claim agree_or_are_flagged(@tiles) and flags_are_true(@tiles, @ground, @kit)
 
 pub fn convert(sketch: Sketch, kit: Kit, settings: Settings) -> Conversion {
   claim result.sketch == sketch and result.kit == kit
@@ -76,5 +76,9 @@ fn run(stage: Stage, edit site: Worksite, kit: Kit, settings: Settings) -> List<
 pub fn Conversion.outcome(self, stage: Stage) -> read Outcome { @outcomes[Int(stage)] }
 
 pub fn Conversion.flagged(self) -> List<Spot> {
+  claim every spot: Spot {
+    result.has(spot) == (@tiles.has(spot) and @tiles.at(spot).flag is not none)
+  }
+
   @tiles.spots().filter(spot => @tiles.at(spot).flag is not none)
 }

@@ -57,17 +57,40 @@ pub fn Grid.set(edit self, spot: Spot, take value: T) { @rows[spot.y][spot.x] = 
 
 // Every position, in reading order.
 pub fn Grid.spots(self) -> List<Spot> {
+  claim every spot: Spot { result.has(spot) == @has(spot) }
+
   @spots_from(Spot { x: 0, y: 0 }, Spot { x: @width - 1, y: @height - 1 })
 }
 
 // The part of a box that's on the map, given its top left and bottom right cells.
 pub fn Grid.spots_from(self, first: Spot, last: Spot) -> List<Spot> {
+  claim every spot: Spot {
+    result.has(spot) == (@has(spot) and is_between(spot, first, last))
+  }
+
   var spots = List<Spot>()
   for y in max(first.y, 0)..min(last.y + 1, @height) {
-    for x in max(first.x, 0)..min(last.x + 1, @width) { spots.push(Spot { x, y }) }
+    invariant every spot: Spot {
+      spots.has(spot) == (@has(spot) and is_between(spot, first, last) and spot.y < y)
+    }
+
+    for x in max(first.x, 0)..min(last.x + 1, @width) {
+      invariant every spot: Spot {
+        spots.has(spot)
+          == (@has(spot)
+            and is_between(spot, first, last)
+            and (spot.y < y or (spot.y == y and spot.x < x)))
+      }
+
+      spots.push(Spot { x, y })
+    }
   }
 
   spots
+}
+
+spec fn is_between(spot: Spot, first: Spot, last: Spot) -> Bool {
+  first.x <= spot.x <= last.x and first.y <= spot.y <= last.y
 }
 
 // The positions on the map that touch this one, at a side or a corner.

@@ -62,17 +62,24 @@ pub spec fn draw_ground(tiles: Grid<Laid>, ground: Grid<Terrain>, kit: Kit) -> B
   }
 }
 
+// Flagging every cell would make neighbors "agree", so this rules out needless flags.
+pub spec fn flags_are_true(tiles: Grid<Laid>, ground: Grid<Terrain>, kit: Kit) -> Bool {
+  every spot: Spot {
+    if ground.has(spot) {
+      wanted = wanted_tile(ground, spot)
+      match tiles.at(spot).flag {
+        none => tiles.at(spot).tile() == wanted
+        some(:sliver) => wanted.top() != ground.at(spot)
+        some(:missing_art(tile)) => tile == wanted and not kit.has(tile)
+      }
+    }
+  }
+}
+
 pub fn lay_tiles(ground: Grid<Terrain>, kit: Kit, seed: Seed) -> Grid<Laid> {
   claim agree_or_are_flagged(result)
   claim draw_ground(result, ground, kit)
-
-  // Flagging everything would meet the first claim, so this one rules out needless flags.
-  claim every spot: Spot {
-    if ground.has(spot) and result.at(spot).flag is not none {
-      wanted = wanted_tile(ground, spot)
-      not kit.has(wanted) or wanted.top() != ground.at(spot)
-    }
-  }
+  claim flags_are_true(result, ground, kit)
 
   Grid.filled_by(ground.width, ground.height, spot => lay_tile(ground, kit, seed, spot))
 }

@@ -1,0 +1,129 @@
+// What a designer needs to know about a conversion.
+import ./convert { Conversion, Stage }
+import ./grid { Grid, Spot }
+import ./sketch { Mark }
+import ./terrain { Terrain }
+import ./tile { Tile }
+import ./walking { find_walk }
+import ./worksite { Refusal }
+
+// A tile that hasn't been made, and the cells that are waiting for it.
+pub data Need { tile: Tile, spots: List<Spot> }
+
+// The tiles that are needed most come first.
+pub fn missing_art(conversion: Conversion) -> List<Need> {
+  spec tiles = conversion.tiles
+  claim every spot: Spot {
+    if tiles.has(spot) and tiles.at(spot).flag is some(:missing_art(tile)) {
+      lists(result, tile, spot)
+    }
+  }
+
+  claim every need in result { not conversion.kit.has(need.tile) }
+
+  flagged = conversion.flagged()
+  var needs = List<Need>()
+  for done, spot in flagged {
+    invariant every need in needs { not conversion.kit.has(need.tile) }
+    invariant every i in 0..done {
+      if tiles.at(flagged[i]).flag is some(:missing_art(tile)) { lists(needs, tile, flagged[i]) }
+    }
+
+    if conversion.tiles.at(spot).flag is some(:missing_art(tile)) {
+      add_need(edit needs, tile, spot)
+    }
+  }
+
+  needs.sorted_by(need => -need.spots.size)
+}
+
+spec fn lists(needs: [Need], tile: Tile, spot: Spot) -> Bool {
+  any need in needs { need.tile == tile and need.spots.has(spot) }
+}
+
+fn add_need(edit needs: List<Need>, tile: Tile, spot: Spot) {
+  claim lists(needs, tile, spot)
+  claim every i in 0..(old needs).size {
+    i < needs.size
+      and needs[i].tile == (old needs)[i].tile
+      and every listed in (old needs)[i].spots { needs[i].spots.has(listed) }
+  }
+
+  claim every i in (old needs).size..needs.size { needs[i].tile == tile }
+
+  if needs.find_where(need => need.tile == tile) is some(at) {
+    needs[at].spots.push(spot)
+  } else {
+    needs.push(Need { tile, spots: [spot] })
+  }
+}
+
+pub fn slivers_left(conversion: Conversion) -> List<Spot> {
+  conversion.flagged().filter(spot => conversion.tiles.at(spot).flag == :sliver)
+}
+
+// The shortest walk between two marks, before the repairs and after them.
+pub data Route { from: Mark, to: Mark, before: List<Spot>, after: List<Spot> }
+
+// A route to each mark from the first one that it's joined to. The other pairs follow from these.
+pub fn routes(conversion: Conversion) -> List<Route> {
+  var found = List<Route>()
+  for i, to in conversion.sketch.marks {
+    if conversion.hubs[i] == i { continue }
+    from = conversion.sketch.marks[conversion.hubs[i]]
+    (before, after) = (walk(conversion.sketch.ground, from, to), walk(conversion.ground, from, to))
+    found.push(Route { from, to, before, after })
+  }
+
+  found
+}
+
+fn walk(ground: Grid<Terrain>, from: Mark, to: Mark) -> List<Spot> {
+  find_walk(ground, from.spot, to.spot) else panic("a conversion keeps its routes")
+}
+
+// The marks that the sketch joins to no other.
+pub fn lone_marks(conversion: Conversion) -> List<Mark> {
+  var alone = List<Mark>()
+  for i, mark in conversion.sketch.marks {
+    if conversion.hubs.count(hub => hub == i) == 1 { alone.push(mark) }
+  }
+
+  alone
+}
+
+pub data HeldBack { stage: Stage, spot: Spot, refusal: Refusal }
+
+// The repairs that were refused, with each cell listed once for each stage.
+pub fn held_back(conversion: Conversion) -> List<HeldBack> {
+  var seen = Set<(Stage, Spot)>(), found = List<HeldBack>()
+  for outcome in conversion.outcomes {
+    for holdup in outcome.holdups {
+      if seen.has((outcome.stage, holdup.spot)) { continue }
+      seen.add((outcome.stage, holdup.spot))
+      found.push(HeldBack { stage: outcome.stage, spot: holdup.spot, refusal: holdup.refusal })
+    }
+  }
+
+  found
+}
+
+// What happened to a cell, as in "Typed as forest. Became sand as a band."
+pub fn history_of(conversion: Conversion, spot: Spot) -> Text {
+  var terrain = conversion.sketch.ground.at(spot)
+  var story =
+    "{if conversion.sketch.is_locked(spot) { "Locked" } else { "Typed" }} as {terrain.name}."
+  for outcome in conversion.outcomes {
+    if outcome.ground.at(spot) == terrain { continue }
+    terrain = outcome.ground.at(spot)
+    story.add(" Became {terrain.name} {reason(outcome.stage)}.")
+  }
+
+  story
+}
+
+table reason(stage: Stage) -> Str {
+  :specks  => "to remove a speck"
+  :bands   => "as a band"
+  :slivers => "to mend a sliver"
+}
