@@ -48,6 +48,7 @@
 /* The sketch */
 
 .sketch-field { --code-min-height: 14rem; --code-max-height: 56dvh }
+.sketch-field .code-lines { font-size: 11.5px }
 .doubts { margin: 0; padding: 0.5rem 0.7rem 0.5rem 1.6rem; border-radius: var(--radius); background: var(--muted); font-size: 0.82rem }
 
 .legend { display: grid; gap: 0.45rem; font-size: 0.82rem }
@@ -91,3 +92,36 @@ label.setting select { width: 6.5rem }
 .map .changed { fill: #ffd21f; stroke: #4a3600; stroke-width: 1.2 }
 .map .flags { fill: rgb(229 51 42 / 0.3); stroke: var(--flag); stroke-width: 2.5 }
 .map .locks { fill: #fff; fill-opacity: 0.85; stroke: #22303a; stroke-width: 1.3 }
+.map .veil { fill: #0c1a24; fill-opacity: 0.55; fill-rule: evenodd }
+
+.map .route {
+  fill: none;
+  stroke: var(--route);
+  stroke-width: 3;
+  stroke-dasharray: 0.1 6.5;
+  stroke-linecap: round;
+  stroke-linejoin: round;
+}
+
+.map .mark circle { fill: var(--route); stroke: #fff; stroke-width: 1.8 }
+.map .mark text { fill: #fff; font-size: 12px; font-weight: 700; text-anchor: middle }
+.map .mark .name { paint-order: stroke; stroke: #22303a; stroke-width: 3.5; stroke-linejoin: round }
+
+/* The report */
+
+.report { display: grid; grid-template-columns: minmax(0, 1.9fr) minmax(0, 1fr) minmax(0, 1.1fr); height: 100% }
+.report > section { display: flex; flex-direction: column; gap: 0.3rem; min-height: 0; padding: 0.7rem 0.9rem }
+.report > section + section { border-left: 1px solid var(--border) }
+.report h2 { display: flex; align-items: center; gap: 0.5rem; margin: 0; font-size: 0.92rem }
+.report p { margin: 0 }
+.report ul { margin: 0 -0.4rem; padding: 0; overflow-y: auto; list-style: none }
+.report li.muted { padding: 0.25rem 0.4rem; font-size: 0.82rem }
+.report li .pointer { display: grid; justify-content: start; gap: 0; width: 100% }
+.pointer small { display: block; color: var(--muted-foreground) }
+.report td { padding-block: 0.1rem; vertical-align: middle }
+
+.pointer { display: flex; align-items: center; gap: 0.5rem; padding: 0.25rem 0.4rem; border-radius: var(--radius); text-align: start; white-space: normal }
+.pointer:hover { background: var(--muted) }
+.pointer[aria-pressed="true"] { background: color-mix(in oklab, var(--primary) 18%, transparent) }
+.pointer .thumbnail { flex: none; width: 24px; height: 24px }
+.pointer.slivers-left { flex: none; margin: 0 -0.4rem; color: var(--destructive) }

@@ -10,8 +10,8 @@
 ~~~~~******^^^^^^^^^^****^*****~~~~.~~~~~~~~
 ~~~~********^^^2^^^************~~~~.~~~~~~~~
 ~~~~***~********************....~~~.~~~~~~~~
-~~~~**************************.....~~~~~~~~~
-~~~~~*********.*******~~~~******....~~~~~~~~
+~~~~*******************FF*****......~~~~~~~~
+~~~~~*********.*******~WW~******....~~~~~~~~
 ~~~~~..**************~~~~~~******..~~~~~~~~~
 ~~~~...***************~~~~~*******.~~~~^~~~~
 ~~~~....****************~~********~~~~~~~~~~

@@ -1,0 +1,54 @@
+import test_tabs { css }
+import ../page_helpers { drawn, open_with, show_step, step_summaries }
+
+with test_tabs
+
+test "missing art is listed with its numbers and counts, until it's made" {
+  tab = open_with("RRWFFWFFFWSW")
+  expect tab.texts(css(".missing-art td small")) == ["west edge", "east edge", "east edge"]
+  expect tab.texts(css(".missing-art td:nth-child(2)")) == ["40", "130", "195"]
+  expect tab.texts(css(".missing-art td:nth-child(3)")) == ["2", "2", "1"]
+  expect tab.is_visible("No tile can draw 1 cell that's still too thin.")
+  expect step_summaries(tab).last() == "6 flagged"
+  tab.click("Tile 130 is made")
+  expect tab.texts(css(".missing-art .badge")) == ["2"]
+  expect step_summaries(tab).last() == "4 flagged"
+}
+
+test "a line of the report lights up its cells, until it's pressed again or they're mended" {
+  tab = open_with("RRWFFWFFFWSW")
+  tab.click("Forest on water, west edge")
+  expect drawn(tab, ".veil") == "M0 0H240V20H0zM60 0h20v20h-20zM120 0h20v20h-20z"
+  tab.click("Forest on water, west edge")
+  expect tab.count(css(".veil")) == 0
+  tab.click("Rock on water, east edge")
+  expect drawn(tab, ".veil") == "M0 0H240V20H0zM20 0h20v20h-20z"
+  tab.click("Tile 195 is made")
+  expect tab.count(css(".veil")) == 0
+}
+
+test "routes are measured and drawn, before the repairs and after" {
+  tab = open_with("1~2~~~3. ...~~~.. 1=Camp")
+  expect tab.texts(css(".routes li span")) == ["Camp to Mark 2"]
+  expect tab.texts(css(".routes li small")) == ["2 steps, was 4"]
+  expect tab.is_visible("Mark 3 has no route to another mark in the sketch.")
+  expect drawn(tab, ".route") == "M10 10L30 10L50 10"
+  show_step(tab, "As typed")
+  expect drawn(tab, ".route") == "M10 10L10 30L30 30L50 30L50 10"
+  expect tab.texts(css(".mark .name")) == ["Camp", "Mark 2", "Mark 3"]
+}
+
+test "a repair that's held back says where and why" {
+  tab = open_with("~~~~~~~ ~S~~~~~ ~~~~1.~ ~~~~~~~")
+  expect tab.texts(css(".held-back li span"))[..2]
+    == ["Specks, column 2, row 2", "Specks, column 5, row 3"]
+  expect tab.texts(css(".held-back li small"))[..2]
+    == ["would change a locked cell", "would leave Mark 1 no ground"]
+}
+
+test "a map with nothing to report says so" {
+  tab = open_with("...")
+  expect tab.texts(css(".report .badge")) == ["0", "0", "0"]
+  expect tab.is_visible("The tile set has every tile that this map asks for.")
+  expect tab.is_visible("No lock or route stood in the way.")
+}
