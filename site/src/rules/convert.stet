@@ -7,7 +7,9 @@ import ./sketch { Sketch }
 import ./slivers { widen_slivers }
 import ./specks { SpeckSize, remove_specks }
 import ./terrain { Terrain }
-import ./tiling { Laid, agree_or_are_flagged, draw_ground, flags_are_true, lay_tiles }
+import ./tiling {
+  Laid, agree_or_are_flagged, draw_ground, flags_are_true, lay_tiles, show_each_step,
+}
 import ./worksite { Holdup, Worksite, keeps_locks, keeps_routes }
 
 pub table Stage | title: Str | task: Str {
@@ -33,7 +35,7 @@ pub type Conversion {
   pub readonly hubs: List<Size>,
 }
   claim keeps_locks(@sketch, @ground)
-  claim keeps_routes(@sketch, @ground)
+  claim keeps_routes(@sketch, @ground) and show_each_step(@tiles, @ground)
   claim draw_ground(@tiles, @ground, @kit)
   claim agree_or_are_flagged(@tiles) and flags_are_true(@tiles, @ground, @kit)
 

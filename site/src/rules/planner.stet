@@ -5,7 +5,7 @@ import ./grid { Grid, Spot }
 import ./kit { Kit, Transition }
 import ./terrain { Terrain }
 import ./tile { Tile }
-import ./tiling { wanted_tile }
+import ./tiling { is_sliver, wanted_tile }
 import ./worksite { Change }
 
 // Anything bigger is redrawing the map, and is left to the designer.
@@ -46,7 +46,7 @@ fn trouble_with(tile: Tile, kit: Kit, bands: Bands) -> Int {
 
 fn Planner.trouble_at(self, spot: Spot) -> Int {
   tile = wanted_tile(@ground, spot)
-  if tile.top() != @ground.at(spot) { serious } else { @trouble_by_code[tile.code()] }
+  if is_sliver(@ground, spot, tile) { serious } else { @trouble_by_code[tile.code()] }
 }
 
 pub fn Planner.needs_repair(self, spot: Spot) -> Bool { @trouble_at(spot) >= serious }

@@ -26,7 +26,7 @@ test "a sliver with no room to widen is trimmed" { expect widened("~W.W~").0 == 
 test "a sliver that can't be widened is kept if it carries a route, and says why" {
   (rows, holdups) = widened("..1.. ..... WW.WW ..... ..2..")
   expect rows == "..... ..... ~~.~~ ..... ....."
-  expect holdups == [Holdup { spot: Spot { x: 2, y: 2 }, refusal: :locked }]
+  expect holdups == [1, 2, 3].map(y => Holdup { spot: Spot { x: 2, y }, refusal: :locked })
 }
 
 test "a ridge isn't widened across a pass" (seed: Seed) {
@@ -42,4 +42,8 @@ test "a pinch is filled in, unless there's a diagonal tile for it" {
 
 test "an island isn't worn away for want of its art" {
   expect widened("~~~~ ~..~ ~..~ ~~~~", kit: Kit.of([])).0 == "~~~~ ~..~ ~..~ ~~~~"
+}
+
+test "a kink in a causeway is filled out, and leaves no pinch" {
+  expect widened("~~..~ ~W..~ ~..~~ ~..~~").0 == "~~..~ ~~..~ ~...~ ~...~"
 }

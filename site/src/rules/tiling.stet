@@ -2,11 +2,11 @@
 import ./chance { Seed, roll }
 import ./grid { Grid, Spot }
 import ./kit { Kit }
-import ./terrain { Terrain, lower }
+import ./terrain { Terrain, higher, lower }
 import ./tile { Tile, TileNumber, plain_number }
+import ./walking { can_stand, is_step }
 
-// Why a cell has a plain stand-in. A sliver is so thin that none of its tile's corners is left to
-// it.
+// Why a cell has a plain stand-in.
 pub type Flag = sliver | missing_art(Tile)
 
 pub data Laid { number: TileNumber, flag: Flag? }
@@ -31,9 +31,24 @@ fn corner_at(ground: Grid<Terrain>, x: Int, y: Int) -> Terrain {
   lower(lower(north[west], north[east]), lower(south[west], south[east]))
 }
 
+// A cell is a sliver if its tile would lose it altogether, or would draw a gap between it and a
+// neighbor, as at the kink in a narrow causeway.
+pub fn is_sliver(ground: Grid<Terrain>, spot: Spot, wanted: Tile) -> Bool {
+  terrain = ground.at(spot)
+  wanted.top() != terrain
+    or higher(wanted.north_west, wanted.north_east)
+      != lower(terrain, ground.nearest(spot.moved(0, -1)))
+    or higher(wanted.north_east, wanted.south_east)
+      != lower(terrain, ground.nearest(spot.moved(1, 0)))
+    or higher(wanted.south_east, wanted.south_west)
+      != lower(terrain, ground.nearest(spot.moved(0, 1)))
+    or higher(wanted.south_west, wanted.north_west)
+      != lower(terrain, ground.nearest(spot.moved(-1, 0)))
+}
+
 pub fn flag_at(ground: Grid<Terrain>, kit: Kit, spot: Spot) -> Flag? {
   wanted = wanted_tile(ground, spot)
-  if wanted.top() != ground.at(spot) { return :sliver }
+  if is_sliver(ground, spot, wanted) { return :sliver }
   if not kit.has(wanted) { return :missing_art(wanted) }
   none
 }
@@ -69,10 +84,32 @@ pub spec fn flags_are_true(tiles: Grid<Laid>, ground: Grid<Terrain>, kit: Kit) -
       wanted = wanted_tile(ground, spot)
       match tiles.at(spot).flag {
         none => tiles.at(spot).tile() == wanted
-        some(:sliver) => wanted.top() != ground.at(spot)
+        some(:sliver) => is_sliver(ground, spot, wanted)
         some(:missing_art(tile)) => tile == wanted and not kit.has(tile)
       }
     }
+  }
+}
+
+// Wherever someone can step from one cell to the next, both tiles show ground to step on.
+pub spec fn show_each_step(tiles: Grid<Laid>, ground: Grid<Terrain>) -> Bool {
+  every from: Spot {
+    every to: Spot {
+      if is_step(from, to) and can_stand(ground, from) and can_stand(ground, to) {
+        (left, right) = side_toward(tiles.at(from).tile(), from, to)
+        left.is_walkable or right.is_walkable
+      }
+    }
+  }
+}
+
+spec fn side_toward(tile: Tile, from: Spot, to: Spot) -> (Terrain, Terrain) {
+  if to.y < from.y { return (tile.north_west, tile.north_east) }
+  if to.y > from.y { return (tile.south_east, tile.south_west) }
+  if to.x > from.x {
+    (tile.north_east, tile.south_east)
+  } else {
+    (tile.south_west, tile.north_west)
   }
 }
 
@@ -80,6 +117,7 @@ pub fn lay_tiles(ground: Grid<Terrain>, kit: Kit, seed: Seed) -> Grid<Laid> {
   claim agree_or_are_flagged(result)
   claim draw_ground(result, ground, kit)
   claim flags_are_true(result, ground, kit)
+  claim show_each_step(result, ground)
 
   Grid.filled_by(ground.width, ground.height, spot => lay_tile(ground, kit, seed, spot))
 }

@@ -33,3 +33,9 @@ test "the seed picks among the looks that there are" {
   expect Set.of(numbers(lay(sea, kit: two_looks))[0]) == Set.of([0, 256])
   expect lay(sea, kit: two_looks, seed: 1) != lay(sea, kit: two_looks, seed: 2)
 }
+
+test "the two cells at a causeway's kink are slivers, since their tiles would put water between them" {
+  tiles = lay("~~..~ ~~..~ ~..~~ ~..~~")
+  expect tiles.spots().filter(spot => tiles.at(spot).flag == :sliver)
+    == [Spot { x: 2, y: 1 }, Spot { x: 2, y: 2 }]
+}
