@@ -1,7 +1,9 @@
 // Turns a roughly typed terrain map into edge and corner tiles.
-import icons { Icon }
 import extra/panes { Pane, Panes }
+import widgets/shortcuts
 import widgets/tooltips
+import ./commands
+import ./views/top_bar { TopBar }
 import ./views/inputs { Inputs }
 import ./views/map_panel { MapPanel }
 import ./views/report_panel { ReportPanel }
@@ -17,10 +19,13 @@ const results_layout = [
 ]
 
 view Page() {
-  <div class="app">
-    <header class="top">
-      <h1><Icon name={icons.tree_pine}/>"Rough Terrain to Tiles"</h1>
-    </header>
+  var listener = shortcuts.Listener()
+
+  <div
+    class="app"
+    on.keydown={if @listener.press(event, commands.all) is some(command) { commands.run(command) }}
+  >
+    <TopBar/>
     <main class="workspace">
       <Panes panes={layout}>
         view pane(index) {

@@ -1,10 +1,12 @@
-// All that a designer gives the converter.
+// All that a designer gives the converter, which is also what the browser saves.
+import json { Json }
 import ./rules/convert { Settings }
 import ./rules/kit { Kit }
 
 const first_sketch: Str = embed "../samples/granholmen.txt"
 
 pub data Project { sketch: Text, kit: Kit, settings: Settings }
+pub Project is Json
 
 pub fn Project.example() -> Project {
   Project { sketch: first_sketch, kit: Kit.starter(), settings: Settings {} }

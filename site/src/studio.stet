@@ -1,14 +1,26 @@
-// The open project, and what follows from it. Other files change it only through `change`.
+// The open project, its history, and what follows from it. Other files change it only through here.
+import storage
+import extra/undo
 import ./project { Project }
 import ./rules/convert { Conversion, convert }
 import ./rules/sketch { Reading, Unreadable, read_sketch }
 import ./rules/tile { Tile }
 
-var project = Project.example()
+// Undo would erase what another tab has saved, so that clears the history.
+live store = storage.slot("project", Project.example(), on.outside_change: forget_history())
 
-pub live text = @project.sketch
-pub live kit = @project.kit
-pub live settings = @project.settings
+var history = undo.History<Project>.new(max_steps: 200)
+
+// The changes in a run of typing, or in one stroke of a brush, are undone together.
+pub type Run = sketch_typing | seed_typing | stroke
+var open_run: Run? = none
+
+pub live text = @store.value.sketch
+pub live kit = @store.value.kit
+pub live settings = @store.value.settings
+
+pub live can_undo = @history.can_undo()
+pub live can_redo = @history.can_redo()
 
 pub type Attempt = readable(Reading) | unreadable(Unreadable)
 
@@ -20,12 +32,47 @@ fn try_reading(sketch: Str) -> Attempt {
   :readable(read_sketch(sketch) catch problem { return :unreadable(problem) })
 }
 
-pub fn change(make_change: fn(edit Project)) {
-  var next = copy @project
-  make_change(edit next)
-  @project = next
+pub fn change(make_change: fn(edit Project), run: Run? = none) {
+  before = copy @store.value
+  var after = copy before
+  make_change(edit after)
+  if after == before { return }
+  if run is none or run != @open_run { @history.record(before) }
+  @open_run = run
+  @store.set(after)
+}
+
+pub fn set_text(sketch: Str, run: Run? = none) {
+  change((edit project) => project.sketch = sketch, run: run)
 }
 
 pub fn set_made(tiles: [Tile], is_made: Bool) {
-  change((edit it) => it.kit.set_made(tiles, is_made))
+  change((edit project) => project.kit.set_made(tiles, is_made))
+}
+
+pub fn end_run() { @open_run = none }
+
+task end_typing_at_a_pause {
+  run while @open_run is some(:sketch_typing | :seed_typing)
+  restart on @store.value
+
+  await sleep(1500ms)
+  end_run()
+}
+
+pub fn go_back() {
+  var project = copy @store.value
+  if @history.undo(edit project) { @store.set(project) }
+  end_run()
+}
+
+pub fn go_forward() {
+  var project = copy @store.value
+  if @history.redo(edit project) { @store.set(project) }
+  end_run()
+}
+
+fn forget_history() {
+  @history.clear()
+  end_run()
 }

@@ -63,14 +63,14 @@ view SeedField() {
   // What's in the field while it isn't a seed.
   var mistyped: Text? = none
 
-  fn set_seed(seed: Seed) {
+  fn set_seed(seed: Seed, run: studio.Run? = none) {
     @mistyped = none
-    studio.change((edit project) => project.settings.seed = seed)
+    studio.change((edit project) => project.settings.seed = seed, run: run)
   }
 
   fn read_seed(typed: Str) {
     if typed.trim().to_int() is some(number) and Seed.of(number) is some(seed) {
-      set_seed(seed)
+      set_seed(seed, run: :seed_typing)
     } else {
       @mistyped = typed
     }

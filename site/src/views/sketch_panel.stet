@@ -19,8 +19,7 @@ pub view SketchPanel() {
   task update_project {
     restart on @draft
 
-    typed = copy @draft
-    studio.change((edit project) => project.sketch = copy typed)
+    studio.set_text(@draft, run: :sketch_typing)
   }
 
   live doubts = studio.reading.map(reading => underlines(reading, studio.text)) else []

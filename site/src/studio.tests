@@ -1,0 +1,64 @@
+import test_tabs { css, open_tab, wait }
+import ./page_helpers { drawn, open_with, step_summaries }
+
+with test_tabs
+
+test "a run of typing is one step to undo, and a pause starts another" {
+  tab = open_tab("/")
+  example = tab.value("Sketch text")
+  expect tab.is_disabled("Undo")
+  tab.type("Sketch text", "..")
+  tab.type("Sketch text", "...")
+  wait(2s)
+  tab.type("Sketch text", "....")
+  tab.click("Undo")
+  expect tab.value("Sketch text") == "..."
+  tab.press("control+z")
+  expect tab.value("Sketch text") == example and tab.is_disabled("Undo")
+  tab.click("Redo")
+  tab.press("control+shift+z")
+  expect tab.value("Sketch text") == "...." and tab.is_disabled("Redo")
+}
+
+test "a change to the tile set is undone by itself" {
+  tab = open_with("~~~***")
+  tab.click("Tile set")
+  tab.click("Forest on water")
+  tab.click("Undo")
+  expect not tab.is_checked("Forest on water")
+  expect step_summaries(tab)[..3] == ["6 × 1", "0 changed", "1 changed"]
+}
+
+test "the sketch, the tile set and the seed come back after a reload, and give the same tiles" {
+  tab = open_with("~~~****** ~~~******")
+  tab.click("Tile set")
+  tab.click("Forest on water")
+  tab.click("Repairs")
+  tab.type("Seed", "77")
+  (trees, shore) = (drawn(tab, "[data-paint=trees]"), drawn(tab, "[data-paint=forest_rim]"))
+  tab.reload()
+  expect tab.value("Sketch text") == "~~~******\n~~~******"
+  expect drawn(tab, "[data-paint=trees]") == trees
+    and drawn(tab, "[data-paint=forest_rim]") == shore
+  tab.click("Repairs")
+  expect tab.value("Seed") == "77"
+}
+
+test "another tab's work shows here, and can't be undone from here" {
+  tab = open_with("...")
+  other = open_tab("/")
+  other.type("Sketch text", "****")
+  expect tab.value("Sketch text") == "****" and tab.is_disabled("Undo")
+  tab.type("Sketch text", "^^^^^")
+  expect other.value("Sketch text") == "^^^^^"
+}
+
+test "the converter still works when nothing can be saved" {
+  tab = open_tab("/")
+  tab.set_storage_full(true)
+  tab.type("Sketch text", "....")
+  expect step_summaries(tab)[0] == "4 × 1"
+  tab.click("Repairs")
+  tab.click("Remove specks")
+  expect step_summaries(tab)[..2] == ["4 × 1", "off"]
+}

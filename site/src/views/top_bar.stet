@@ -1,0 +1,27 @@
+// The page's title, and the buttons that act on the whole project.
+import icons { Icon }
+import ../studio
+
+pub view TopBar() {
+  <header class="top">
+    <h1><Icon name={icons.tree_pine}/>"Rough Terrain to Tiles"</h1>
+    <button
+      class="ghost icon"
+      aria-label="Undo"
+      data-tip="Undo"
+      disabled={not studio.can_undo}
+      on.click={studio.go_back()}
+    >
+      <Icon name={icons.undo_2}/>
+    </button>
+    <button
+      class="ghost icon"
+      aria-label="Redo"
+      data-tip="Redo"
+      disabled={not studio.can_redo}
+      on.click={studio.go_forward()}
+    >
+      <Icon name={icons.redo_2}/>
+    </button>
+  </header>
+}
