@@ -56,6 +56,7 @@
 .legend dl { display: grid; grid-template-columns: 1fr 1fr; gap: 0.3rem; margin: 0 }
 .legend dl div { display: flex; align-items: center; gap: 0.5rem }
 .legend dd { margin: 0 }
+.legend code { white-space: nowrap }
 .legend dt kbd { min-width: 1.5rem; border: 0; background: var(--tint); color: var(--ink); font-size: 0.9rem }
 
 /* The tile set and the repairs */
@@ -86,9 +87,24 @@ label.setting select { width: 6.5rem }
 .steps [role="tab"] { display: grid; flex: 1; justify-items: center; gap: 0; height: auto; align-content: center; padding: 0 0.3rem }
 .steps small { font-weight: normal; font-variant-numeric: tabular-nums }
 
-.sea { flex: 1; min-height: 0; margin: 0; padding: 0; background: var(--deep) }
+.easel { display: grid; flex: 1; grid-template: minmax(0, 1fr) auto / auto minmax(0, 1fr); gap: 0; min-height: 0; margin: 0; padding: 0 }
+.sea { background: var(--deep) }
 
-.map { display: block; width: 100% }
+.tools { display: flex; flex-direction: column; grid-row: span 2; gap: 5px; padding: 7px; overflow-y: auto; border-right: 1px solid var(--border) }
+.tools button { flex: none; width: 2.1rem; height: 2.1rem; background: var(--tint, transparent); color: var(--ink, inherit) }
+.tools button[aria-pressed="true"] { box-shadow: 0 0 0 2px var(--background), 0 0 0 4px var(--primary) }
+.tools .brush-width { font-size: 0.75rem }
+
+.inspector { display: flex; align-items: center; gap: 0.6rem; height: 2.9rem; padding: 0 0.7rem }
+.inspector p { margin: 0 }
+.inspector .thumbnail { flex: none; width: 30px }
+.inspector div { display: grid; min-width: 0; font-size: 0.82rem; line-height: 1.3 }
+.inspector div > * { overflow: hidden; text-overflow: ellipsis; white-space: nowrap }
+
+.map { display: block; width: 100%; height: 100%; user-select: none }
+.map * { pointer-events: none }
+.map.drawing { cursor: crosshair }
+.map .aim { fill: rgb(255 255 255 / 0.25); stroke: #fff; stroke-width: 1 }
 .map .changed { fill: #ffd21f; stroke: #4a3600; stroke-width: 1.2 }
 .map .flags { fill: rgb(229 51 42 / 0.3); stroke: var(--flag); stroke-width: 2.5 }
 .map .locks { fill: #fff; fill-opacity: 0.85; stroke: #22303a; stroke-width: 1.3 }
@@ -109,7 +125,7 @@ label.setting select { width: 6.5rem }
 
 /* The report */
 
-.report { display: grid; grid-template-columns: minmax(0, 1.9fr) minmax(0, 1fr) minmax(0, 1.1fr); height: 100% }
+.report { display: grid; grid-template-columns: minmax(0, 2.3fr) minmax(0, 1fr) minmax(0, 1.15fr); height: 100% }
 .report > section { display: flex; flex-direction: column; gap: 0.3rem; min-height: 0; padding: 0.7rem 0.9rem }
 .report > section + section { border-left: 1px solid var(--border) }
 .report h2 { display: flex; align-items: center; gap: 0.5rem; margin: 0; font-size: 0.92rem }

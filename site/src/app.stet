@@ -1,6 +1,7 @@
 // Turns a roughly typed terrain map into edge and corner tiles.
 import extra/panes { Pane, Panes }
 import widgets/shortcuts
+import widgets/toasts
 import widgets/tooltips
 import ./commands
 import ./views/top_bar { TopBar }
@@ -33,6 +34,7 @@ view Page() {
         }
       </Panes>
     </main>
+    <toasts.ToastList/>
     <tooltips.Tooltips/>
   </div>
 }

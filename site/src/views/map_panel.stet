@@ -6,6 +6,7 @@ import ../rules/grid { longest_side }
 import ../rules/sketch { Unreadable }
 import ../studio
 import ./map_picture { MapPicture, Step }
+import ./toolbar { Inspector, Toolbar }
 
 const steps: List<Step> = [:sketch, :repair(:specks), :repair(:bands), :repair(:slivers), :tiles]
 
@@ -27,10 +28,14 @@ pub view MapPanel() {
           <small>{summary_of(shown, conversion)}</small>
         }
       </tabs.Tabs>
-      <tabs.Panel id="steps" class="sea">
-        <Zoomable label="Map" fills wheel_zooms most={12.0}>
-          <MapPicture conversion={conversion} step={@step}/>
-        </Zoomable>
+      <tabs.Panel id="steps" class="easel">
+        <Toolbar/>
+        <div class="sea">
+          <Zoomable label="Map" fills wheel_zooms most={12.0}>
+            <MapPicture conversion={conversion} step={@step}/>
+          </Zoomable>
+        </div>
+        <Inspector conversion={conversion}/>
       </tabs.Panel>
     } else if studio.attempt is :unreadable(problem) {
       <p class="empty" role="alert">{explain(problem)}</p>

@@ -2,9 +2,11 @@
 import ../picture/outlines { tile_size }
 import ../picture/scenery { Layer, draw_cells, draw_tiles, move_to }
 import ../rules/convert { Conversion, Stage }
-import ../rules/grid { Spot }
+import ../rules/grid { Grid, Spot }
 import ../rules/sketch { Mark }
+import ../rules/terrain { Terrain }
 import ../spotlight
+import ../tools
 import ./layers { Layers }
 
 pub type Step = sketch | repair(Stage) | tiles
@@ -28,7 +30,21 @@ pub view MapPicture(conversion: Conversion, step: Step) {
   live layers = layers_of(step, conversion)
   live locks = conversion.ground.spots().filter(spot => conversion.sketch.is_locked(spot))
 
-  <svg class="map" viewBox="0 0 {@width} {@height}" role="img" aria-label="The map: {step.title()}">
+  <svg
+    class="map"
+    class.drawing={tools.held != :inspect}
+    viewBox="0 0 {@width} {@height}"
+    role="img"
+    aria-label="The map: {step.title()}"
+    on.pointerdown={
+      if tools.press(spot_under(event, conversion.ground), event) { event.stop_propagation() }
+    }
+    on.pointermove={tools.move(spot_under(event, conversion.ground), event)}
+    on.pointerup={tools.lift(event)}
+    on.pointercancel={tools.lift(event)}
+    on.pointerleave={tools.leave(event)}
+    on.mount={tools.drop_stroke()}
+  >
     <Layers layers={@layers}/>
     match step {
       :sketch => <path class="route" d={trails(spotlight.routes.map(route => route.before))}/>
@@ -46,7 +62,21 @@ pub view MapPicture(conversion: Conversion, step: Step) {
       <path class="veil" d="M0 0H{@width}V{@height}H0z{stamped(spotlight.lit, square)}"/>
     }
     for mark in conversion.sketch.marks { <Pin mark={mark}/> }
+    <path class="aim" d={stamped(tools.aimed.filter(spot => conversion.ground.has(spot)), square)}/>
   </svg>
+}
+
+// The drawing is as large as fits in its element, and is in the middle of that. A stroke may stray
+// off the map, and is followed far enough that the widest brush clears it.
+fn spot_under(event: PointerEvent, ground: Grid<Terrain>) -> Spot {
+  (columns, rows) = (F64(ground.width), F64(ground.height))
+  cell_size = min(event.width / columns, event.height / rows)
+  x = (event.x - event.width / 2.0) / cell_size + columns / 2.0
+  y = (event.y - event.height / 2.0) / cell_size + rows / 2.0
+  Spot {
+    x: x.floor().to_int_clamped(-4, ground.width + 4),
+    y: y.floor().to_int_clamped(-4, ground.height + 4),
+  }
 }
 
 view Pin(mark: Mark) {

@@ -1,0 +1,100 @@
+import test_tabs { BrowserTab, css }
+import ./page_helpers { open_with }
+
+with test_tabs
+
+const sea = "~~~~~~ ~~~~~~ ~~~~~~ ~~~~~~"
+
+// A test gives positions in the drawing's own units, of which a cell has 20.
+fn point_at(tab: BrowserTab, x: Int, y: Int) {
+  tab.point_at(css("svg.map"), F64(20 * x + 10), F64(20 * y + 10))
+}
+
+fn press_at(tab: BrowserTab, x: Int, y: Int) {
+  point_at(tab, x, y)
+  tab.pointer_down()
+  tab.pointer_up()
+}
+
+fn rows(tab: BrowserTab) -> Text { tab.value("Sketch text").replace("\n", " ") }
+
+test "a stroke paints the text without gaps, and is one step to undo" {
+  tab = open_with(sea)
+  tab.click("Paint forest")
+  point_at(tab, 0, 1)
+  tab.pointer_down()
+  point_at(tab, 3, 1)
+  tab.pointer_up()
+  point_at(tab, 5, 3)
+  expect rows(tab) == "~~~~~~ *****~ *****~ ~~~~~~"
+  press_at(tab, 0, 3)
+  tab.click("Undo")
+  expect rows(tab) == "~~~~~~ *****~ *****~ ~~~~~~"
+  tab.click("Undo")
+  expect rows(tab) == sea
+}
+
+test "the keys pick a tool and its size, and paint passes over what's locked" {
+  tab = open_with(sea)
+  tab.click("Lock cells")
+  press_at(tab, 1, 1)
+  tab.press("r")
+  tab.press("b")
+  press_at(tab, 1, 1)
+  expect rows(tab) == "^^^~~~ ^WW~~~ ^WW~~~ ~~~~~~"
+  tab.press("u")
+  press_at(tab, 0, 1)
+  expect rows(tab) == "^^^~~~ ^~W~~~ ^~W~~~ ~~~~~~"
+}
+
+test "a letter that's typed in the sketch doesn't pick a tool" {
+  tab = open_with(sea)
+  tab.press_in("Sketch text", "r")
+  expect tab.attribute("Look and pan", "aria-pressed") == "true"
+}
+
+test "a brush lands on the right cell when the map is zoomed in" {
+  tab = open_with(sea)
+  tab.click("Zoom in")
+  tab.click("Paint sand")
+  press_at(tab, 3, 1)
+  expect rows(tab) == "~~~~~~ ~~~..~ ~~~..~ ~~~~~~"
+}
+
+test "a canceled touch ends its stroke, and a second finger doesn't draw" {
+  tab = open_with(sea)
+  tab.click("Paint sand")
+  tab.finger_down(css("svg.map"), 10, 10)
+  tab.finger_down(css("svg.map"), 90, 10, finger: 2)
+  tab.cancel_touch()
+  point_at(tab, 3, 2)
+  expect rows(tab) == "..~~~~ ..~~~~ ~~~~~~ ~~~~~~"
+  press_at(tab, 2, 2)
+  expect rows(tab) == "..~~~~ ..~~~~ ~~..~~ ~~..~~"
+}
+
+test "marks are put down and taken up, and a bad place is explained" {
+  tab = open_with("~~~~~~ ~....~ ~....~ ~~~~~~")
+  tab.click("Mark a place")
+  press_at(tab, 1, 1)
+  press_at(tab, 4, 2)
+  expect tab.texts(css(".routes li small")) == ["4 steps"]
+  press_at(tab, 1, 1)
+  press_at(tab, 0, 0)
+  expect tab.is_visible("A mark needs a cell that was typed as sand or forest.")
+  expect rows(tab) == "~~~~~~ ~....~ ~...2~ ~~~~~~"
+}
+
+test "the inspector names a cell's tile and tells its history, and looking changes nothing" {
+  tab = open_with("~****W ~****W ~***FW ~***FW")
+  press_at(tab, 1, 0)
+  expect tab.texts(css(".inspector div > *")) == [
+    "Tile 20: Sand on water, west edge",
+    "At column 2, row 1. Typed as forest. Became sand as a band.",
+  ]
+
+  point_at(tab, 4, 3)
+  expect tab.texts(css(".inspector strong"))[0]
+    .ends_with("stands in for 130: Forest on water, east edge")
+  expect rows(tab) == "~****W ~****W ~***FW ~***FW"
+}

@@ -1,0 +1,67 @@
+// The tools beside the map, and the line below it that describes the cell under the pointer.
+import icons { Drawing, Icon }
+import ../rules/convert { Conversion }
+import ../rules/report { history_of }
+import ../rules/tiling { Laid }
+import ../tools { Tool }
+import ./layers { Thumbnail }
+
+table icon_of(tool: Tool) -> Drawing {
+  :inspect => icons.hand
+  :water   => icons.waves
+  :sand    => icons.shell
+  :forest  => icons.tree_pine
+  :rock    => icons.mountain
+  :lock    => icons.lock
+  :unlock  => icons.lock_open
+  :mark    => icons.map_pin
+}
+
+pub view Toolbar() {
+  <div class="tools" role="group" aria-label="Tools">
+    for tool in Tool.all {
+      <button
+        class="ghost icon terrain-{tool.name}"
+        aria-label={tool.title}
+        aria-pressed={tools.held == tool}
+        data-tip={tool.title}
+        data-tip-keys={tool.keys.upper_ascii()}
+        on.click={tools.pick(tool)}
+      >
+        <Icon name={icon_of(tool)}/>
+      </button>
+    }
+    <button
+      class="ghost icon brush-width"
+      data-tip="Brush size"
+      data-tip-keys="B"
+      aria-label="Brush size: {tools.brush_width}"
+      on.click={tools.widen_brush()}
+    >
+      "{tools.brush_width}×{tools.brush_width}"
+    </button>
+  </div>
+}
+
+pub view Inspector(conversion: Conversion) {
+  <div class="inspector">
+    if tools.pointed is some(spot) and conversion.tiles.has(spot) {
+      laid = conversion.tiles.at(spot)
+      <Thumbnail number={laid.number}/>
+      <div>
+        <strong>{describe(laid)}</strong>
+        <small>"At {spot.label()}. {history_of(conversion, spot)}"</small>
+      </div>
+    } else {
+      <p class="muted">{tools.held.hint}</p>
+    }
+  </div>
+}
+
+fn describe(laid: Laid) -> Text {
+  match laid.flag {
+    none => "Tile {laid.number}: {laid.tile().name()}"
+    some(:sliver) => "Tile {laid.number} stands in, since no tile can draw ground this thin"
+    some(:missing_art(tile)) => "Tile {laid.number} stands in for {tile.code()}: {tile.name()}"
+  }
+}
