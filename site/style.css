@@ -141,3 +141,11 @@ label.setting select { width: 6.5rem }
 .pointer[aria-pressed="true"] { background: color-mix(in oklab, var(--primary) 18%, transparent) }
 .pointer .thumbnail { flex: none; width: 24px; height: 24px }
 .pointer.slivers-left { flex: none; margin: 0 -0.4rem; color: var(--destructive) }
+
+/* Exporting */
+
+dialog.export { width: min(50rem, 100vw - 2rem); max-width: none; --code-max-height: 16rem }
+dialog.export [role="tabpanel"] { display: grid; grid-template-columns: minmax(0, 1fr); align-content: start; gap: 0.6rem; min-height: 21.5rem }
+dialog.export [role="tabpanel"] p { margin: 0 }
+.numbering { font-size: 0.82rem }
+.sheet-preview { max-height: 18.5rem; overflow: auto; text-align: center }

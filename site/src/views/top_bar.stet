@@ -1,6 +1,7 @@
 // The page's title, and the buttons that act on the whole project.
 import icons { Icon }
 import ../studio
+import ./export_dialog { ExportDialog }
 
 pub view TopBar() {
   <header class="top">
@@ -23,5 +24,17 @@ pub view TopBar() {
     >
       <Icon name={icons.redo_2}/>
     </button>
+    <ExportButton/>
   </header>
+}
+
+view ExportButton() {
+  var is_open = false
+
+  <button class="primary" disabled={studio.conversion is none} on.click={@is_open = true}>
+    <Icon name={icons.download}/>"Export"
+  </button>
+  if @is_open and studio.conversion is some(conversion) {
+    <ExportDialog conversion={conversion} on.close={@is_open = false}/>
+  }
 }
