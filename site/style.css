@@ -18,6 +18,8 @@
 
 .app { display: grid; grid-template-rows: auto minmax(0, 1fr); height: 100dvh }
 .workspace { min-width: 0 }
+.workspace > .drop-zone { height: 100% }
+.workspace > .dropping { opacity: 0.6 }
 
 .top {
   display: flex;
@@ -28,7 +30,8 @@
   border-bottom: 1px solid var(--border);
 }
 
-.top h1 { display: flex; align-items: center; gap: 0.5rem; margin: 0 auto 0 0; font-size: 1.1rem }
+.top h1 { display: flex; align-items: center; gap: 0.5rem; margin: 0; font-size: 1.1rem }
+.top > p { flex: 1; min-width: 0; margin: 0 0.6rem; overflow: hidden; text-overflow: ellipsis; white-space: nowrap }
 .top h1 svg { color: var(--primary-text) }
 
 .side { display: flex; flex-direction: column; height: 100% }

@@ -1,9 +1,11 @@
 // Turns a roughly typed terrain map into edge and corner tiles.
+import uploads
 import extra/panes { Pane, Panes }
 import widgets/shortcuts
 import widgets/toasts
 import widgets/tooltips
 import ./commands
+import ./opening
 import ./views/top_bar { TopBar }
 import ./views/inputs { Inputs }
 import ./views/map_panel { MapPanel }
@@ -28,11 +30,13 @@ view Page() {
   >
     <TopBar/>
     <main class="workspace">
-      <Panes panes={layout}>
-        view pane(index) {
-          if index == 0 { <Inputs/> } else { <Results/> }
-        }
-      </Panes>
+      <uploads.DropZone on.files={opening.open_files(value)}>
+        <Panes panes={layout}>
+          view pane(index) {
+            if index == 0 { <Inputs/> } else { <Results/> }
+          }
+        </Panes>
+      </uploads.DropZone>
     </main>
     <toasts.ToastList/>
     <tooltips.Tooltips/>

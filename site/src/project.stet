@@ -2,12 +2,11 @@
 import json { Json }
 import ./rules/convert { Settings }
 import ./rules/kit { Kit }
-
-const first_sketch: Str = embed "../samples/granholmen.txt"
+import ./samples
 
 pub data Project { sketch: Text, kit: Kit, settings: Settings }
 pub Project is Json
 
 pub fn Project.example() -> Project {
-  Project { sketch: first_sketch, kit: Kit.starter(), settings: Settings {} }
+  Project { sketch: samples.granholmen, kit: Kit.starter(), settings: Settings {} }
 }

@@ -1,11 +1,17 @@
 // The page's title, and the buttons that act on the whole project.
 import icons { Icon }
+import uploads
+import widgets/menus
+import ../opening
+import ../rules/islands { rough_island }
+import ../samples
 import ../studio
 import ./export_dialog { ExportDialog }
 
 pub view TopBar() {
   <header class="top">
     <h1><Icon name={icons.tree_pine}/>"Rough Terrain to Tiles"</h1>
+    <p class="muted">"Type an island, and get the edge and corner tiles that draw it."</p>
     <button
       class="ghost icon"
       aria-label="Undo"
@@ -24,8 +30,31 @@ pub view TopBar() {
     >
       <Icon name={icons.redo_2}/>
     </button>
+    <Samples/>
+    <uploads.FileButton
+      accept=".txt,text/plain"
+      multiple={false}
+      on.files={opening.open_files(value)}
+    >
+      <Icon name={icons.folder_open}/>"Open"
+    </uploads.FileButton>
     <ExportButton/>
   </header>
+}
+
+view Samples() {
+  <menus.Menu>
+    view label() { <Icon name={icons.map}/>"Samples" }
+    <menus.MenuItem on.click={studio.set_text(samples.granholmen)}>"Granholmen"</menus.MenuItem>
+    <menus.MenuItem on.click={studio.set_text(samples.the_pass)}>"The narrow pass"</menus.MenuItem>
+    <menus.MenuItem on.click={studio.set_text(samples.napkin)}>"Typed in a hurry"</menus.MenuItem>
+    <menus.MenuItem on.click={studio.set_text(rough_island(Random.below(1_000_000), 44, 26))}>
+      "A random island"
+    </menus.MenuItem>
+    <menus.MenuItem on.click={studio.set_text(samples.open_sea())}>
+      "Open sea, to paint on"
+    </menus.MenuItem>
+  </menus.Menu>
 }
 
 view ExportButton() {

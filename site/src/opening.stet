@@ -1,0 +1,22 @@
+// Opens a sketch from a file that's been chosen or dropped.
+import widgets/toasts
+import ./studio
+
+// This is several times the largest sketch, and keeps a wrong file out of the browser's storage.
+const most_bytes = 200_000
+
+pub action open_files(files: List<File>) {
+  restart if running
+
+  file = files.first() else return
+  name = Files.name(file)
+  if Files.size(file) > most_bytes {
+    return toasts.show("{name} is too large to be a sketch.", kind: :error)
+  }
+
+  text =
+    await Files.read_text(file) else return toasts.show("{name} isn't UTF-8 text.", kind: :error)
+
+  // Some Windows editors begin a file with a byte order mark, which isn't a cell.
+  studio.set_text((text.strip_prefix("\u{feff}") else text).replace("\r\n", "\n"))
+}
