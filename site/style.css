@@ -151,4 +151,4 @@ dialog.export { width: min(50rem, 100vw - 2rem); max-width: none; --code-max-hei
 dialog.export [role="tabpanel"] { display: grid; grid-template-columns: minmax(0, 1fr); align-content: start; gap: 0.6rem; min-height: 21.5rem }
 dialog.export [role="tabpanel"] p { margin: 0 }
 .numbering { font-size: 0.82rem }
-.sheet-preview { max-height: 18.5rem; overflow: auto; text-align: center }
+.sheet-preview { display: grid; grid-template-columns: repeat(16, 1fr); gap: 2px; max-height: 18.5rem; overflow: auto }

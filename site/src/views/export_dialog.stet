@@ -6,6 +6,8 @@ import widgets/tabs
 import ../picture/sheet { tile_sheet }
 import ../rules/convert { Conversion }
 import ../rules/exports { as_art_list, as_csv, as_json }
+import ../rules/tile { number_count }
+import ./layers { Thumbnail }
 
 table Format | title: Str      | file_name: Str    | content_type: Str {
   json       | "Map (JSON)"    | "tiles.json"      | "application/json"
@@ -30,8 +32,8 @@ fn contents(format: Format, conversion: Conversion) -> Text {
   }
 }
 
-fn file_of(format: Format, text: Str) -> File {
-  Files.from_bytes(format.file_name, format.content_type, text)
+fn download(format: Format, text: Str) {
+  Files.download(Files.from_bytes(format.file_name, format.content_type, text))
 }
 
 pub view ExportDialog(conversion: Conversion, on.close) {
@@ -70,7 +72,7 @@ pub view ExportDialog(conversion: Conversion, on.close) {
     </p>
     <footer>
       <button on.click={on.close()}>"Close"</button>
-      <button class="primary" autofocus on.click={Files.download(file_of(@format, @text))}>
+      <button class="primary" autofocus on.click={download(@format, @text)}>
         <Icon name={icons.download}/>"Download {@format.file_name}"
       </button>
     </footer>
@@ -78,9 +80,11 @@ pub view ExportDialog(conversion: Conversion, on.close) {
 }
 
 view SheetPreview() {
-  var file = file_of(:sheet, tile_sheet())
-
-  <div class="sheet-preview">
-    <img file={@file} alt="All of the tiles, in the order of their numbers"/>
+  <div
+    class="sheet-preview"
+    role="img"
+    aria-label="All of the tiles, in the order of their numbers"
+  >
+    for number in 0..number_count { <Thumbnail number={number}/> }
   </div>
 }

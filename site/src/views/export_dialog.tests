@@ -21,6 +21,7 @@ test "each format downloads the map as it is now" {
   tab.click("Numbers (CSV)")
   tab.click("Download tiles.csv")
   tab.click("Tile sheet")
+  expect tab.count(css(".sheet-preview svg")) == 268
   tab.click("Download tile-sheet.svg")
 
   files = tab.downloads()
