@@ -95,11 +95,10 @@ label.setting select { width: 6.5rem }
 
 .tools { display: flex; flex-direction: column; grid-row: span 2; gap: 5px; padding: 7px; overflow-y: auto; border-right: 1px solid var(--border) }
 .tools button { flex: none; width: 2.1rem; height: 2.1rem; background: var(--tint, transparent); color: var(--ink, inherit) }
-.tools button[aria-pressed="true"] { box-shadow: 0 0 0 2px var(--background), 0 0 0 4px var(--primary) }
+.tools button[aria-pressed="true"] { box-shadow: inset 0 0 0 2.5px var(--foreground), inset 0 0 0 4px var(--background) }
 .tools .brush-width { font-size: 0.75rem }
 
 .inspector { display: flex; align-items: center; gap: 0.6rem; height: 2.9rem; padding: 0 0.7rem }
-.inspector p { margin: 0 }
 .inspector .thumbnail { flex: none; width: 30px }
 .inspector div { display: grid; min-width: 0; font-size: 0.82rem; line-height: 1.3 }
 .inspector div > * { overflow: hidden; text-overflow: ellipsis; white-space: nowrap }
@@ -137,9 +136,11 @@ label.setting select { width: 6.5rem }
 .report li.muted { padding: 0.25rem 0.4rem; font-size: 0.82rem }
 .report li .pointer { display: grid; justify-content: start; gap: 0; width: 100% }
 .pointer small { display: block; color: var(--muted-foreground) }
+.report td .pointer { max-width: 100% }
+.report td .pointer span, .report td small { overflow: hidden; text-overflow: ellipsis; white-space: nowrap }
 .report td { padding-block: 0.1rem; vertical-align: middle }
 
-.pointer { display: flex; align-items: center; gap: 0.5rem; padding: 0.25rem 0.4rem; border-radius: var(--radius); text-align: start; white-space: normal }
+.pointer { display: flex; align-items: center; justify-content: start; gap: 0.5rem; padding: 0.25rem 0.4rem; border-radius: var(--radius); text-align: start; white-space: normal }
 .pointer:hover { background: var(--muted) }
 .pointer[aria-pressed="true"] { background: color-mix(in oklab, var(--primary) 18%, transparent) }
 .pointer .thumbnail { flex: none; width: 24px; height: 24px }
@@ -151,4 +152,36 @@ dialog.export { width: min(50rem, 100vw - 2rem); max-width: none; --code-max-hei
 dialog.export [role="tabpanel"] { display: grid; grid-template-columns: minmax(0, 1fr); align-content: start; gap: 0.6rem; min-height: 21.5rem }
 dialog.export [role="tabpanel"] p { margin: 0 }
 .numbering { font-size: 0.82rem }
-.sheet-preview { display: grid; grid-template-columns: repeat(16, 1fr); gap: 2px; max-height: 18.5rem; overflow: auto }
+.sheet-preview { display: grid; grid-template-columns: repeat(16, 1fr); grid-auto-rows: max-content; gap: 2px; max-height: 18.5rem; overflow: auto }
+
+/* On a narrow screen the panes become one column that scrolls, with the map on top. */
+
+@media (max-width: 1000px) {
+  .app { display: block; height: auto }
+  .top h1 { margin-right: auto }
+  .top > p { display: none }
+  .workspace .panes { flex-direction: column; height: auto; overflow: visible }
+  .workspace .pane { flex: none !important; width: 100%; min-width: 0; max-width: none; overflow: visible }
+  .workspace .pane:has(> .side) { order: 1; border-top: 1px solid var(--border) }
+  .workspace .panes-divider { display: none }
+  .side, .map-panel, .report { height: auto }
+  .map-panel > .empty { margin: 2rem }
+  .side-body { flex: none }
+  .easel { flex: none; grid-template: auto 64vw auto / minmax(0, 1fr) }
+  .tools { flex-direction: row; grid-row: auto; justify-content: center; border: 0 }
+  .report { grid-template-columns: 1fr 1fr }
+  .report > section { max-height: 20rem; border-top: 1px solid var(--border) }
+  .report > .routes { border-left: 0 }
+  .report > .missing-art { grid-column: span 2; min-width: 0 }
+}
+
+@media (max-width: 560px) {
+  .top { gap: 0.3rem; padding-inline: 0.6rem }
+  .top h1 { width: 100% }
+  .top .primary { margin-left: auto }
+  .top > button:not(.icon) { padding-inline: 0.55rem }
+  .steps small { font-size: 0.72rem }
+  .tools { gap: 3px; padding-inline: 0 }
+  .inspector { height: 5rem }
+  .inspector div > * { white-space: normal }
+}

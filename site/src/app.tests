@@ -1,5 +1,6 @@
 import test_tabs { css, open_tab }
-import ./page_helpers { drawn, open_with, show_step, step_summaries }
+import ./rules/islands { rough_island }
+import ./page_helpers { drawn, open_with, paste_sketch, show_step, step_summaries }
 
 with test_tabs
 
@@ -35,9 +36,34 @@ test "the guesses about a rough sketch are listed" {
 test "an empty or oversized sketch gets a sentence in place of the map" {
   tab = open_with("")
   expect tab.is_visible("There's no map yet. Paste or type a sketch, or pick a sample.")
-  tab.type("Sketch text", ".".repeat(200))
+  paste_sketch(tab, ".".repeat(200))
   expect tab.is_visible("This sketch is 200 × 1 cells, and the most is 128 × 128.")
   expect tab.count(css("svg.map")) == 0
   tab.type("Sketch text", "..")
   expect tab.count(css("svg.map")) == 1
+}
+
+test "the largest map is converted and drawn" {
+  set_time_limit(120s)
+  tab = open_tab("/")
+  paste_sketch(tab, rough_island(3, 128, 128))
+  expect step_summaries(tab)[0] == "128 × 128" and step_summaries(tab)[4] == "0 flagged"
+  expect tab.attribute(css("svg.map"), "viewBox") == "0 0 2560 2560"
+}
+
+test "on a phone the map comes first, and nothing runs off the side" {
+  tab = open_tab("/")
+  tab.resize(390, 800)
+  expect tab.bounding_box(css("svg.map")).y < tab.bounding_box("Sketch text").y
+  for input in ["Tile set", "Repairs", "Sketch"] {
+    tab.click(input)
+    expect not tab.overflows_horizontally(css("html"))
+  }
+}
+
+test "pressing things at random breaks nothing" {
+  set_time_limit(120s)
+  tab = open_tab("/")
+  tab.run_random_steps(60)
+  expect tab.is_visible("Rough Terrain to Tiles")
 }

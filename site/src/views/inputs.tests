@@ -13,6 +13,10 @@ test "each transition says what's made, or which bands stand in for it" {
 
   tab.click("Sand on water")
   expect tab.texts(css(".transition header small"))[0] == "no band can help"
+  tab.click("Repairs")
+  tab.click("Insert bands")
+  tab.click("Tile set")
+  expect tab.texts(css(".transition header small"))[3] == "bands are off"
 }
 
 test "ticking a transition does away with its band, and unticking brings it back" {

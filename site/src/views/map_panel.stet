@@ -35,7 +35,7 @@ pub view MapPanel() {
             <MapPicture conversion={conversion} step={@step}/>
           </Zoomable>
         </div>
-        <Inspector conversion={conversion}/>
+        <Inspector conversion={conversion} step={@step}/>
       </tabs.Panel>
     } else if studio.attempt is :unreadable(problem) {
       <p class="empty" role="alert">{explain(problem)}</p>

@@ -30,6 +30,9 @@ pub view MapPicture(conversion: Conversion, step: Step) {
   live layers = layers_of(step, conversion)
   live locks = conversion.ground.spots().filter(spot => conversion.sketch.is_locked(spot))
 
+  // A large map is drawn small, so its pins grow to stay readable.
+  live pin_scale = max(1.0, F64(max(conversion.ground.width, conversion.ground.height)) / 44.0)
+
   <svg
     class="map"
     class.drawing={tools.held != :inspect}
@@ -61,7 +64,7 @@ pub view MapPicture(conversion: Conversion, step: Step) {
     if not spotlight.lit.is_empty() {
       <path class="veil" d="M0 0H{@width}V{@height}H0z{stamped(spotlight.lit, square)}"/>
     }
-    for mark in conversion.sketch.marks { <Pin mark={mark}/> }
+    for mark in conversion.sketch.marks { <Pin mark={mark} scale={@pin_scale}/> }
     <path class="aim" d={stamped(tools.aimed.filter(spot => conversion.ground.has(spot)), square)}/>
   </svg>
 }
@@ -79,8 +82,8 @@ fn spot_under(event: PointerEvent, ground: Grid<Terrain>) -> Spot {
   }
 }
 
-view Pin(mark: Mark) {
-  <g class="mark" transform="translate({middle_of(mark.spot)})">
+view Pin(mark: Mark, scale: F64) {
+  <g class="mark" transform="translate({middle_of(mark.spot)}) scale({scale})">
     <circle r="8.5"/>
     <text y="4.2">"{mark.digit}"</text>
     <text class="name" y={if mark.spot.y == 0 { 23 } else { -14 }}>

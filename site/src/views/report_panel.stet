@@ -1,6 +1,5 @@
 // What the conversion still needs, and what it took care to keep.
 import fields
-import icons { Icon }
 import extra/data_table
 import ../rules/report { HeldBack, Need, Route }
 import ../rules/tile { Code, Tile }
@@ -41,10 +40,10 @@ view MissingArt() {
   })
 
   live columns = [
-    data_table.column("name", "Tile"),
-    data_table.column("number", "No.", width: 64, numeric: true),
-    data_table.column("cells", "Cells", width: 80, numeric: true),
-    data_table.actions_column("Made", width: 96),
+    data_table.column("name", "Tile", sortable: false),
+    data_table.column("number", "No.", sortable: false, width: 48, numeric: true),
+    data_table.column("cells", "Cells", sortable: false, width: 52, numeric: true),
+    data_table.actions_column("Made", width: 68),
   ]
 
   live table = data_table.table(@rows, row => "{row.number}", @columns, is_paged: false)
@@ -75,7 +74,7 @@ view MissingArt() {
               aria-label="Tile {row.number} is made"
               on.click={studio.set_made([tile], true)}
             >
-              <Icon name={icons.check}/>"Made"
+              "Made"
             </button>
           }
         }

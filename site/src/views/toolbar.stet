@@ -5,6 +5,7 @@ import ../rules/report { history_of }
 import ../rules/tiling { Laid }
 import ../tools { Tool }
 import ./layers { Thumbnail }
+import ./map_picture { Step }
 
 table icon_of(tool: Tool) -> Drawing {
   :inspect => icons.hand
@@ -43,7 +44,7 @@ pub view Toolbar() {
   </div>
 }
 
-pub view Inspector(conversion: Conversion) {
+pub view Inspector(conversion: Conversion, step: Step) {
   <div class="inspector">
     if tools.pointed is some(spot) and conversion.tiles.has(spot) {
       laid = conversion.tiles.at(spot)
@@ -53,9 +54,15 @@ pub view Inspector(conversion: Conversion) {
         <small>"At {spot.label()}. {history_of(conversion, spot)}"</small>
       </div>
     } else {
-      <p class="muted">{tools.held.hint}</p>
+      <div><span>{caption(step)}</span><small class="muted">{tools.held.hint}</small></div>
     }
   </div>
+}
+
+table caption(step: Step) -> Str {
+  :sketch    => "The sketch before any repairs. Dotted lines are routes between marks."
+  :repair(_) => "A yellow diamond is a cell that this stage changed."
+  :tiles     => "Dotted lines are routes, and a red square is a cell that the tile set can't draw."
 }
 
 fn describe(laid: Laid) -> Text {
