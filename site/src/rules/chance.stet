@@ -19,3 +19,7 @@ fn stir(state: u32, value: Int) -> u32 {
   bits = (bits ^ (bits >> 13)) *% 0xc2b2ae35
   bits ^ (bits >> 16)
 }
+
+// A change here would give every saved seed other tiles. These were worked out in Python.
+expect roll(1, Spot { x: 3, y: 5 }, 1000) == 555
+expect roll(4_294_967_295, Spot { x: 127, y: 0 }, 1000, draw: 2) == 278

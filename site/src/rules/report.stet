@@ -94,13 +94,13 @@ pub fn lone_marks(conversion: Conversion) -> List<Mark> {
 
 pub data HeldBack { stage: Stage, spot: Spot, refusal: Refusal }
 
-// The repairs that were refused, with each cell listed once for each stage.
+// The repairs that were refused, with each cell listed for the first stage that wanted it.
 pub fn held_back(conversion: Conversion) -> List<HeldBack> {
-  var seen = Set<(Stage, Spot)>(), found = List<HeldBack>()
+  var seen = Set<Spot>(), found = List<HeldBack>()
   for outcome in conversion.outcomes {
     for holdup in outcome.holdups {
-      if seen.has((outcome.stage, holdup.spot)) { continue }
-      seen.add((outcome.stage, holdup.spot))
+      if seen.has(holdup.spot) { continue }
+      seen.add(holdup.spot)
       found.push(HeldBack { stage: outcome.stage, spot: holdup.spot, refusal: holdup.refusal })
     }
   }

@@ -26,3 +26,8 @@ test "a cell's history has each stage that changed it" {
     == "Typed as rock. Became forest to remove a speck. Became sand as a band."
   expect history_of(conversion, Spot { x: 4, y: 2 }) == "Locked as forest."
 }
+
+test "a cell that two stages wanted to change is held back once" {
+  expect held_back(converted("~~WF**")).map(held => (held.stage, held.spot.x))
+    == [(:bands, 3), (:bands, 2)]
+}

@@ -1,6 +1,11 @@
 import json
 import test_tabs { css, open_tab }
 import ../page_helpers { open_with }
+import ../rules/convert { Settings, convert }
+import ../rules/exports { as_csv }
+import ../rules/kit { Kit }
+import ../rules/sketch { read_sketch }
+import ../samples
 
 with test_tabs
 
@@ -44,4 +49,16 @@ test "there's nothing to export without a map, and no warning without a flag" {
   expect tab.count(css("dialog")) == 1 and tab.count(css("dialog .alert")) == 0
   tab.press("escape")
   expect tab.count(css("dialog")) == 0
+}
+
+test "the page's export is what the rules give for the same sketch and seed" {
+  tab = open_tab("/")
+  tab.click("Repairs")
+  tab.type("Seed", "4294967295")
+  tab.click("Export")
+  tab.click("Numbers (CSV)")
+  tab.click("Download tiles.csv")
+  sketch = read_sketch(samples.granholmen).sketch
+  expect tab.downloads()[0].text()
+    == as_csv(convert(sketch, Kit.starter(), Settings { seed: 4_294_967_295 }))
 }

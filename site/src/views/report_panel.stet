@@ -116,7 +116,9 @@ view HeldBackRepairs() {
 
   <section class="held-back" aria-label="Repairs held back">
     <h2>"Repairs held back " <span class="badge">"{@count}"</span></h2>
-    if @count == 0 { <p class="muted">"No lock or route stood in the way."</p> }
+    if @count == 0 {
+      <p class="muted">"No lock or route left a repair undone."</p>
+    }
     <ul>
       for i, held in spotlight.held_back[..min(@count, most_held_back_listed)] key i {
         <li>

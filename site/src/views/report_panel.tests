@@ -50,5 +50,5 @@ test "a map with nothing to report says so" {
   tab = open_with("...")
   expect tab.texts(css(".report .badge")) == ["0", "0", "0"]
   expect tab.is_visible("The tile set has every tile that this map asks for.")
-  expect tab.is_visible("No lock or route stood in the way.")
+  expect tab.is_visible("No lock or route left a repair undone.")
 }
