@@ -44,8 +44,6 @@ pub fn convert(sketch: Sketch, kit: Kit, settings: Settings) -> Conversion {
 
   var site = Worksite(sketch), outcomes = List<Outcome>()
   for stage in Stage.all {
-    invariant site.sketch == sketch
-
     before = copy site.ground
     holdups = run(stage, edit site, kit, settings)
     changed = before.spots().filter(spot => before.at(spot) != site.ground.at(spot))

@@ -70,10 +70,6 @@ pub fn Grid.spots_from(self, first: Spot, last: Spot) -> List<Spot> {
 
   var spots = List<Spot>()
   for y in max(first.y, 0)..min(last.y + 1, @height) {
-    invariant every spot: Spot {
-      spots.has(spot) == (@has(spot) and is_between(spot, first, last) and spot.y < y)
-    }
-
     for x in max(first.x, 0)..min(last.x + 1, @width) {
       invariant every spot: Spot {
         spots.has(spot)

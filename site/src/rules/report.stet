@@ -24,7 +24,6 @@ pub fn missing_art(conversion: Conversion) -> List<Need> {
   flagged = conversion.flagged()
   var needs = List<Need>()
   for done, spot in flagged {
-    invariant every need in needs { not conversion.kit.has(need.tile) }
     invariant every i in 0..done {
       if tiles.at(flagged[i]).flag is some(:missing_art(tile)) { lists(needs, tile, flagged[i]) }
     }

@@ -83,7 +83,6 @@ pub fn find_walk(ground: Grid<Terrain>, from: Spot, to: Spot) -> List<Spot>? {
     path.push(here)
   }
 
-  proof walk_along(ground, Walk { path }, from, to)
   path
 }
 

@@ -48,10 +48,6 @@ pub fn Worksite.new(sketch: Sketch) -> Worksite {
   var hubs = List<Size>(), trails = List<List<Spot>>()
   for i, mark in sketch.marks {
     invariant hubs.size == i and trails.size == i
-    invariant every j in 0..i {
-      is_hub(sketch, sketch.marks[j], hubs[j])
-        and is_walk(sketch.ground, trails[j], sketch.marks[j].spot, sketch.marks[hubs[j]].spot)
-    }
 
     (hub, trail) = find_hub(sketch, mark)
     hubs.push(hub)
@@ -86,11 +82,7 @@ pub fn Worksite.attempt(edit self, changes: [Change]) -> Refusal? {
 fn changed(take ground: Grid<Terrain>, changes: [Change]) -> Grid<Terrain> {
   claim differs_only_at(result, old ground, changes)
 
-  for done, change in changes {
-    invariant differs_only_at(ground, old ground, changes[..done])
-
-    ground.set(change.spot, change.terrain)
-  }
+  for change in changes { ground.set(change.spot, change.terrain) }
 
   ground
 }
@@ -182,12 +174,14 @@ proof fn trails_keep_routes(
   require are_hubs(sketch, hubs) and are_trails(ground, sketch.marks, hubs, trails)
   claim keeps_routes(sketch, ground)
 
+  // Each mark can still walk to its hub, along its trail.
   prove every i in 0..hubs.size {
     can_walk(ground, sketch.marks[i].spot, sketch.marks[hubs[i]].spot)
   } by {
     walk_along(ground, Walk { path: trails[i] }, sketch.marks[i].spot, sketch.marks[hubs[i]].spot)
   }
 
+  // Two marks that were joined have the same hub, so they can meet there.
   prove every i in 0..hubs.size {
     every j in 0..hubs.size {
       if can_walk(sketch.ground, sketch.marks[i].spot, sketch.marks[j].spot) {
@@ -210,8 +204,6 @@ proof fn joined_marks_share_hub(sketch: Sketch, a: Mark, b: Mark, a_hub: Size, b
   claim a_hub == b_hub
 
   walk_back(sketch.ground, a.spot, b.spot)
-  walk_back(sketch.ground, a.spot, sketch.marks[a_hub].spot)
-  walk_back(sketch.ground, b.spot, sketch.marks[b_hub].spot)
   walks_meet(sketch.ground, a.spot, sketch.marks[b_hub].spot, b.spot)
   walks_meet(sketch.ground, b.spot, sketch.marks[a_hub].spot, a.spot)
 }
