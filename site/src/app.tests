@@ -16,6 +16,12 @@ test "each step says how many cells it changed, and draws its own ground" {
   expect drawn(tab, "[data-paint=forest]") == "M40 0h40v20h-40zM40 20h40v20h-40zM40 40h40v20h-40z"
 }
 
+test "the tiles that are drawn are the ones that were chosen" {
+  tab = open_with("~~~ ...")
+  expect drawn(tab, "[data-paint=foam]")
+    == ["M0 20", "M20 20", "M40 20"].map(corner => corner + "m0 6c12 0 8 0 20 0").join("")
+}
+
 test "a cell that can't be drawn is outlined, and locked cells have padlocks" {
   tab = open_with("WF**")
   expect step_summaries(tab).last() == "1 flagged"
@@ -31,6 +37,8 @@ test "the guesses about a rough sketch are listed" {
     "Read the unknown “ö” at column 2, row 1 as rock.",
     "Read the second “1” at column 4, row 2 as sand.",
   ]
+
+  expect tab.texts(css(".sketch-field mark, .sketch-field [class*=mark]")) == ["ö", "1"]
 }
 
 test "an empty or oversized sketch gets a sentence in place of the map" {

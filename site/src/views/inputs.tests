@@ -69,3 +69,15 @@ test "with one look, the seed makes no difference to plain tiles" {
   expect drawn(tab, "[data-paint=trees]").split('l').list()[0] == "M0 0m10 4"
   expect drawn(tab, "[data-paint=trees]").contains("M20 0m10 4")
 }
+
+test "junctions are ticked off one at a time, or all together" {
+  tab = open_with("WFF SFF SFF")
+  tab.click("Tile set")
+  expect tab.texts(css(".missing-art td:nth-child(2)")) == ["40", "41"]
+  tab.click("Tile 41 is made")
+  expect tab.texts(css(".transition header small")).last() == "1 of 168 made"
+  tab.click("Junctions")
+  expect tab.texts(css(".transition header small")).last() == "168 of 168 made"
+  tab.click("Junctions")
+  expect tab.texts(css(".missing-art td:nth-child(2)")) == ["40", "41"]
+}

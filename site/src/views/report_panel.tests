@@ -36,6 +36,7 @@ test "routes are measured and drawn, before the repairs and after" {
   show_step(tab, "As typed")
   expect drawn(tab, ".route") == "M10 10L10 30L30 30L50 30L50 10"
   expect tab.texts(css(".mark .name")) == ["Camp", "Mark 2", "Mark 3"]
+  expect tab.attribute(css(".mark:last-of-type"), "transform") == "translate(130 10) scale(1)"
 }
 
 test "a repair that's held back says where and why" {
