@@ -8,7 +8,8 @@ import ./slivers { widen_slivers }
 import ./specks { SpeckSize, remove_specks }
 import ./terrain { Terrain }
 import ./tiling {
-  Laid, agree_or_are_flagged, draw_ground, flags_are_true, lay_tiles, show_each_step,
+  Laid, agree_or_are_flagged, draw_ground, flags_are_true, flags_only_edges, lay_tiles,
+  show_each_step,
 }
 import ./worksite { Holdup, Worksite, keeps_locks, keeps_routes }
 
@@ -38,6 +39,7 @@ pub type Conversion {
   claim keeps_routes(@sketch, @ground) and show_each_step(@tiles, @ground)
   claim draw_ground(@tiles, @ground, @kit)
   claim agree_or_are_flagged(@tiles) and flags_are_true(@tiles, @ground, @kit)
+  claim flags_only_edges(@tiles, @ground)
 
 pub fn convert(sketch: Sketch, kit: Kit, settings: Settings) -> Conversion {
   claim result.sketch == sketch and result.kit == kit

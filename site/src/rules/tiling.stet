@@ -77,18 +77,76 @@ pub spec fn draw_ground(tiles: Grid<Laid>, ground: Grid<Terrain>, kit: Kit) -> B
   }
 }
 
-// Flagging every cell would make neighbors "agree", so this rules out needless flags.
+// Flagging every cell would make neighbors "agree", so this says just which cells are flagged. It
+// speaks only of the cells, and mustn't call the code above, or a slip there would change both.
 pub spec fn flags_are_true(tiles: Grid<Laid>, ground: Grid<Terrain>, kit: Kit) -> Bool {
   every spot: Spot {
-    if ground.has(spot) {
-      wanted = wanted_tile(ground, spot)
-      match tiles.at(spot).flag {
-        none => tiles.at(spot).tile() == wanted
-        some(:sliver) => is_sliver(ground, spot, wanted)
-        some(:missing_art(tile)) => tile == wanted and not kit.has(tile)
-      }
-    }
+    if ground.has(spot) { flag_is_true(tiles.at(spot), ground, kit, spot) }
   }
+}
+
+spec fn flag_is_true(laid: Laid, ground: Grid<Terrain>, kit: Kit, spot: Spot) -> Bool {
+  match laid.flag {
+    none => is_wide(ground, spot) and suits(laid.tile(), ground, spot)
+    some(:sliver) => not is_wide(ground, spot)
+    some(:missing_art(tile)) =>
+      is_wide(ground, spot) and suits(tile, ground, spot) and not kit.has(tile)
+  }
+}
+
+// Each corner of the tile has the lowest terrain of the cells that meet there.
+spec fn suits(tile: Tile, ground: Grid<Terrain>, spot: Spot) -> Bool {
+  Int(tile.north_west) == lowest_in_block(ground, spot.x - 1, spot.y - 1)
+    and Int(tile.north_east) == lowest_in_block(ground, spot.x, spot.y - 1)
+    and Int(tile.south_east) == lowest_in_block(ground, spot.x, spot.y)
+    and Int(tile.south_west) == lowest_in_block(ground, spot.x - 1, spot.y)
+}
+
+// The cell's ground is two cells wide, and so is its join to each cell beside it.
+spec fn is_wide(ground: Grid<Terrain>, spot: Spot) -> Bool {
+  Spot { x, y } = spot
+  share_a_block(ground, spot, x, y)
+    and share_a_block(ground, spot, x, y - 1)
+    and share_a_block(ground, spot, x + 1, y)
+    and share_a_block(ground, spot, x, y + 1)
+    and share_a_block(ground, spot, x - 1, y)
+}
+
+// Some block holds both cells, and nothing that's lower than both.
+spec fn share_a_block(ground: Grid<Terrain>, spot: Spot, x: Int, y: Int) -> Bool {
+  least = min(level_at(ground, spot.x, spot.y), level_at(ground, x, y))
+  (west, east) = (max(spot.x, x) - 1, min(spot.x, x))
+  (north, south) = (max(spot.y, y) - 1, min(spot.y, y))
+  lowest_in_block(ground, west, north) >= least
+    or lowest_in_block(ground, east, north) >= least
+    or lowest_in_block(ground, east, south) >= least
+    or lowest_in_block(ground, west, south) >= least
+}
+
+// A block is two cells by two, and is known by its north-west cell.
+spec fn lowest_in_block(ground: Grid<Terrain>, x: Int, y: Int) -> Int {
+  min(
+    min(level_at(ground, x, y), level_at(ground, x + 1, y)),
+    min(level_at(ground, x, y + 1), level_at(ground, x + 1, y + 1)),
+  )
+}
+
+// Past the border, nothing is lower than the cells on the map.
+spec fn level_at(ground: Grid<Terrain>, x: Int, y: Int) -> Int {
+  if 0 <= x < ground.width and 0 <= y < ground.height { Int(ground.rows[y][x]) } else { 3 }
+}
+
+// Whatever counts as a sliver, a cell that touches no lower ground is never flagged.
+pub spec fn flags_only_edges(tiles: Grid<Laid>, ground: Grid<Terrain>) -> Bool {
+  every spot: Spot {
+    if ground.has(spot) and tiles.at(spot).flag is not none { touches_lower_ground(ground, spot) }
+  }
+}
+
+spec fn touches_lower_ground(ground: Grid<Terrain>, spot: Spot) -> Bool {
+  [-1, 0, 1].any(east => [-1, 0, 1].any(south => {
+    level_at(ground, spot.x + east, spot.y + south) < Int(ground.at(spot))
+  }))
 }
 
 // Wherever someone can step from one cell to the next, both tiles show ground to step on.
@@ -117,6 +175,7 @@ pub fn lay_tiles(ground: Grid<Terrain>, kit: Kit, seed: Seed) -> Grid<Laid> {
   claim agree_or_are_flagged(result)
   claim draw_ground(result, ground, kit)
   claim flags_are_true(result, ground, kit)
+  claim flags_only_edges(result, ground)
   claim show_each_step(result, ground)
 
   Grid.filled_by(ground.width, ground.height, spot => lay_tile(ground, kit, seed, spot))

@@ -1,5 +1,6 @@
 import ./helpers { sketch_of }
 import ./kit { transitions }
+import ./tile { Code }
 
 fn lay(rows: Str, kit: Kit = Kit.of(transitions[..3]), seed: Seed = 1) -> Grid<Laid> {
   lay_tiles(sketch_of(rows).ground, kit, seed)
@@ -38,4 +39,13 @@ test "the two cells at a causeway's kink are slivers, since their tiles would pu
   tiles = lay("~~..~ ~~..~ ~..~~ ~..~~")
   expect tiles.spots().filter(spot => tiles.at(spot).flag == :sliver)
     == [Spot { x: 2, y: 1 }, Spot { x: 2, y: 2 }]
+}
+
+test "with every tile made, ground that's drawn in blocks of two by two has no flags" (seed: Seed) {
+  ground = Grid.filled_by(12, 10, spot => {
+    Terrain.all[roll(seed, Spot { x: spot.x / 2, y: spot.y / 2 }, 4)]
+  })
+
+  every_tile = Kit { made: Set.of(List.filled_by(256, code => Code(code))), looks: 4 }
+  expect lay_tiles(ground, every_tile, seed).rows.all(row => row.all(laid => laid.flag is none))
 }
