@@ -48,6 +48,12 @@ pub fn Grid.has(self, spot: Spot) -> Bool { 0 <= spot.x < @width and 0 <= spot.y
 
 pub fn Grid.at(self, spot: Spot) -> read T { @rows[spot.y][spot.x] }
 
+// The rules' claims call both of those, so a cell that they overlooked would have no rules.
+pub proof fn has_each_cell(grid: Grid<Int>, x: Int, y: Int) {
+  claim grid.has(Spot { x, y }) == (0 <= y < grid.rows.size and 0 <= x < grid.rows[y].size)
+  claim if grid.has(Spot { x, y }) { grid.at(Spot { x, y }) == grid.rows[y][x] }
+}
+
 // Past the border, this gives the nearest cell on the map.
 pub fn Grid.nearest(self, spot: Spot) -> read T {
   @rows[spot.y.clamp(0, @height - 1)][spot.x.clamp(0, @width - 1)]

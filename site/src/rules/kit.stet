@@ -48,7 +48,21 @@ pub fn Kit.has_number(self, number: TileNumber) -> Bool {
   @has(Tile.numbered(number)) and look_of(number) < @looks
 }
 
+// The claims about tiles call both of those, so this says in numbers what they have to mean. Every
+// 85th code is a plain tile.
+pub proof fn has_only_what_is_made(kit: Kit, code: Code, number: TileNumber) {
+  claim kit.has(Tile.numbered(code)) == (code % 85 == 0 or kit.made.has(code))
+  claim kit.has_number(code) == kit.has(Tile.numbered(code))
+  claim if number >= 256 { kit.has_number(number) == (number < 252 + 4 * kit.looks) }
+}
+
 pub fn Kit.set_made(edit self, tiles: [Tile], is_made: Bool) {
+  claim every code: Code {
+    @made.has(code) == if tiles.has(Tile.numbered(code)) { is_made } else { old @made.has(code) }
+  }
+
+  claim @looks == old @looks
+
   for tile in tiles {
     if is_made { @made.add(tile.code()) } else { @made.swap_remove(tile.code()) }
   }

@@ -16,3 +16,7 @@ pub fn lower(a: Terrain, b: Terrain) -> Terrain {
 pub fn higher(a: Terrain, b: Terrain) -> Terrain {
   if a.is_below(b) { b } else { a }
 }
+
+// The rules' claims read the table too, so these keep a slip in it from changing what they mean.
+claim Terrain.all == [:water, :sand, :forest, :rock]
+claim every terrain: Terrain { terrain.is_walkable == (terrain is :sand | :forest) }

@@ -66,6 +66,22 @@ pub fn Tile.bottom(self) -> Terrain {
 
 pub fn Tile.is_plain(self) -> Bool { @top() == @bottom() }
 
+// The rules' claims call these helpers just as the code does, so this says what they have to mean.
+pub proof fn tile_is_as_numbered(number: TileNumber) {
+  spec tile = Tile.numbered(number)
+  spec digits = if number < 256 {
+    [number / 64, number / 16 % 4, number / 4 % 4, number % 4]
+  } else {
+    [number % 4, number % 4, number % 4, number % 4]
+  }
+
+  claim [Int(tile.north_west), Int(tile.north_east), Int(tile.south_east), Int(tile.south_west)]
+    == digits
+  claim Int(tile.top()) == max(max(digits[0], digits[1]), max(digits[2], digits[3]))
+  claim tile.is_plain() == (digits[0] == digits[1] == digits[2] == digits[3])
+  claim look_of(number) == if number < 256 { 0 } else { 1 + (number - 256) / 4 }
+}
+
 // From the lowest to the highest.
 pub fn Tile.terrains(self) -> List<Terrain> {
   Terrain.all.filter(terrain => @corners().has(terrain))
@@ -114,10 +130,10 @@ pub fn Tile.piece(self) -> Text {
 pub fn Tile.name(self) -> Text { "{@title()}, {@piece()}" }
 
 // Whether this tile can have the other one to its east, or to its south.
-pub fn Tile.agrees_east(self, other: Tile) -> Bool {
+pub spec fn Tile.agrees_east(self, other: Tile) -> Bool {
   @north_east == other.north_west and @south_east == other.south_west
 }
 
-pub fn Tile.agrees_south(self, other: Tile) -> Bool {
+pub spec fn Tile.agrees_south(self, other: Tile) -> Bool {
   @south_west == other.north_west and @south_east == other.north_east
 }

@@ -6,6 +6,11 @@ pub fn can_stand(ground: Grid<Terrain>, spot: Spot) -> Bool {
   ground.has(spot) and ground.at(spot).is_walkable
 }
 
+// The claims about routes call `can_stand` just as the search does.
+pub proof fn stands_on_sand_or_forest(ground: Grid<Terrain>, spot: Spot) {
+  claim can_stand(ground, spot) == (ground.has(spot) and ground.at(spot) is :sand | :forest)
+}
+
 // A step goes north, east, south or west. Nobody squeezes between two cells' corners.
 pub spec fn is_step(a: Spot, b: Spot) -> Bool {
   (a.x == b.x and (a.y == b.y + 1 or b.y == a.y + 1))
