@@ -1,7 +1,7 @@
 // Runs the stages in order, and keeps what each one did.
 import ./bands { insert_bands }
 import ./chance { Seed }
-import ./grid { Grid, Spot }
+import ./grid { Grid, Spot, in_reading_order }
 import ./kit { Kit }
 import ./sketch { Sketch }
 import ./slivers { widen_slivers }
@@ -81,6 +81,8 @@ pub fn Conversion.flagged(self) -> List<Spot> {
   claim every spot: Spot {
     result.has(spot) == (@tiles.has(spot) and @tiles.at(spot).flag is not none)
   }
+
+  claim in_reading_order(result)
 
   @tiles.spots().filter(spot => @tiles.at(spot).flag is not none)
 }

@@ -64,6 +64,7 @@ pub fn Grid.set(edit self, spot: Spot, take value: T) { @rows[spot.y][spot.x] = 
 // Every position, in reading order.
 pub fn Grid.spots(self) -> List<Spot> {
   claim every spot: Spot { result.has(spot) == @has(spot) }
+  claim in_reading_order(result)
 
   @spots_from(Spot { x: 0, y: 0 }, Spot { x: @width - 1, y: @height - 1 })
 }
@@ -73,6 +74,8 @@ pub fn Grid.spots_from(self, first: Spot, last: Spot) -> List<Spot> {
   claim every spot: Spot {
     result.has(spot) == (@has(spot) and is_between(spot, first, last))
   }
+
+  claim in_reading_order(result)
 
   var spots = List<Spot>()
   for y in max(first.y, 0)..min(last.y + 1, @height) {
@@ -84,12 +87,23 @@ pub fn Grid.spots_from(self, first: Spot, last: Spot) -> List<Spot> {
             and (spot.y < y or (spot.y == y and spot.x < x)))
       }
 
+      invariant in_reading_order(spots)
+
       spots.push(Spot { x, y })
     }
   }
 
   spots
 }
+
+// Each comes strictly after those before it, so none is listed twice.
+pub spec fn in_reading_order(spots: [Spot]) -> Bool {
+  every later in 0..spots.size {
+    every earlier in 0..later { is_read_before(spots[earlier], spots[later]) }
+  }
+}
+
+pub spec fn is_read_before(a: Spot, b: Spot) -> Bool { a.y < b.y or (a.y == b.y and a.x < b.x) }
 
 spec fn is_between(spot: Spot, first: Spot, last: Spot) -> Bool {
   first.x <= spot.x <= last.x and first.y <= spot.y <= last.y

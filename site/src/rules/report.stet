@@ -1,14 +1,24 @@
 // What a designer needs to know about a conversion.
 import ./convert { Conversion, Stage }
-import ./grid { Grid, Spot }
+import ./grid { Grid, Spot, in_reading_order, is_read_before }
 import ./sketch { Mark }
 import ./terrain { Terrain }
 import ./tile { Tile }
+import ./tiling { Flag, Laid }
 import ./walking { find_walk }
 import ./worksite { Refusal }
 
 // A tile that hasn't been made, and the cells that are waiting for it.
 pub data Need { tile: Tile, spots: List<Spot> }
+
+// These are the cells that have this flag: all of them, no others, and each just once.
+pub spec fn are_flagged(spots: [Spot], tiles: Grid<Laid>, flag: Flag) -> Bool {
+  in_reading_order(spots) and every spot: Spot { spots.has(spot) == has_flag(tiles, spot, flag) }
+}
+
+pub spec fn has_flag(tiles: Grid<Laid>, spot: Spot, flag: Flag) -> Bool {
+  tiles.has(spot) and tiles.at(spot).flag == flag
+}
 
 // The tiles that are needed most come first.
 pub fn missing_art(conversion: Conversion) -> List<Need> {
@@ -20,12 +30,25 @@ pub fn missing_art(conversion: Conversion) -> List<Need> {
   }
 
   claim every need in result { not conversion.kit.has(need.tile) }
+  claim every need in result {
+    need.spots.size > 0 and are_flagged(need.spots, tiles, :missing_art(need.tile))
+  }
+
+  claim result.all_distinct(need => need.tile)
+  claim every i in 1..result.size { result[i - 1].spots.size >= result[i].spots.size }
 
   flagged = conversion.flagged()
   var needs = List<Need>()
   for done, spot in flagged {
+    invariant needs.all_distinct(need => need.tile)
     invariant every i in 0..done {
       if tiles.at(flagged[i]).flag is some(:missing_art(tile)) { lists(needs, tile, flagged[i]) }
+    }
+
+    invariant every need in needs {
+      need.spots.size > 0 and in_reading_order(need.spots) and every listed in need.spots {
+        has_flag(tiles, listed, :missing_art(need.tile)) and flagged[..done].has(listed)
+      }
     }
 
     if conversion.tiles.at(spot).flag is some(:missing_art(tile)) {
@@ -41,15 +64,6 @@ spec fn lists(needs: [Need], tile: Tile, spot: Spot) -> Bool {
 }
 
 fn add_need(edit needs: List<Need>, tile: Tile, spot: Spot) {
-  claim lists(needs, tile, spot)
-  claim every i in 0..(old needs).size {
-    i < needs.size
-      and needs[i].tile == (old needs)[i].tile
-      and every listed in (old needs)[i].spots { needs[i].spots.has(listed) }
-  }
-
-  claim every i in (old needs).size..needs.size { needs[i].tile == tile }
-
   if needs.find_where(need => need.tile == tile) is some(at) {
     needs[at].spots.push(spot)
   } else {
@@ -58,6 +72,8 @@ fn add_need(edit needs: List<Need>, tile: Tile, spot: Spot) {
 }
 
 pub fn slivers_left(conversion: Conversion) -> List<Spot> {
+  claim are_flagged(result, conversion.tiles, :sliver)
+
   conversion.flagged().filter(spot => conversion.tiles.at(spot).flag == :sliver)
 }
 
