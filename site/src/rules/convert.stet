@@ -11,7 +11,7 @@ import ./tiling {
   Laid, agree_or_are_flagged, draw_ground, flags_are_true, flags_only_edges, lay_tiles,
   show_each_step,
 }
-import ./worksite { Holdup, Worksite, keeps_locks, keeps_routes }
+import ./worksite { Holdup, Worksite, are_hubs, keeps_locks, keeps_routes }
 
 pub table Stage | title: Str | task: Str {
   specks        | "Specks"   | "Remove specks"
@@ -40,15 +40,44 @@ pub type Conversion {
   claim draw_ground(@tiles, @ground, @kit)
   claim agree_or_are_flagged(@tiles) and flags_are_true(@tiles, @ground, @kit)
   claim flags_only_edges(@tiles, @ground)
+  claim are_hubs(@sketch, @hubs)
+  claim @outcomes.size == Stage.all.size and are_outcomes(@sketch, @outcomes, @ground)
+
+// The stages lead from the sketch to this ground, in their order. Each keeps the rules by itself,
+// and lists just the cells that it changed.
+spec fn are_outcomes(sketch: Sketch, outcomes: [Outcome], ground: Grid<Terrain>) -> Bool {
+  ground == ground_after(sketch, outcomes, outcomes.size) and every i in 0..outcomes.size {
+    outcome = outcomes[i]
+    Int(outcome.stage) == i
+      and keeps_locks(sketch, outcome.ground)
+      and keeps_routes(sketch, outcome.ground)
+      and are_changes(outcome.changed, ground_after(sketch, outcomes, i), outcome.ground)
+  }
+}
+
+spec fn ground_after(sketch: Sketch, outcomes: [Outcome], stages: Int) -> Grid<Terrain> {
+  if stages == 0 { sketch.ground } else { outcomes[stages - 1].ground }
+}
+
+spec fn are_changes(spots: [Spot], before: Grid<Terrain>, after: Grid<Terrain>) -> Bool {
+  in_reading_order(spots) and every spot: Spot {
+    spots.has(spot) == (before.has(spot) and before.at(spot) != after.at(spot))
+  }
+}
 
 pub fn convert(sketch: Sketch, kit: Kit, settings: Settings) -> Conversion {
-  claim result.sketch == sketch and result.kit == kit
+  claim result.sketch == sketch and result.kit == kit and result.seed == settings.seed
+  claim every outcome in result.outcomes {
+    if settings.skipped.has(outcome.stage) { outcome.changed == [] and outcome.holdups == [] }
+  }
 
   var site = Worksite(sketch), outcomes = List<Outcome>()
-  for stage in Stage.all {
+  for done, stage in Stage.all {
+    invariant outcomes.size == done and are_outcomes(sketch, outcomes, site.ground)
+
     before = copy site.ground
     holdups = run(stage, edit site, kit, settings)
-    changed = before.spots().filter(spot => before.at(spot) != site.ground.at(spot))
+    changed = changes_between(before, site.ground)
     outcomes.push(Outcome { stage, ground: site.ground, changed, holdups })
   }
 
@@ -66,6 +95,7 @@ pub fn convert(sketch: Sketch, kit: Kit, settings: Settings) -> Conversion {
 
 fn run(stage: Stage, edit site: Worksite, kit: Kit, settings: Settings) -> List<Holdup> {
   claim site.sketch == old site.sketch
+  claim if settings.skipped.has(stage) { site.ground == old site.ground and result == [] }
 
   if settings.skipped.has(stage) { return [] }
   match stage {
@@ -75,7 +105,18 @@ fn run(stage: Stage, edit site: Worksite, kit: Kit, settings: Settings) -> List<
   }
 }
 
-pub fn Conversion.outcome(self, stage: Stage) -> read Outcome { @outcomes[Int(stage)] }
+fn changes_between(before: Grid<Terrain>, after: Grid<Terrain>) -> List<Spot> {
+  proved require after.width == before.width and after.height == before.height
+  claim are_changes(result, before, after)
+
+  before.spots().filter(spot => before.at(spot) != after.at(spot))
+}
+
+pub fn Conversion.outcome(self, stage: Stage) -> read Outcome {
+  claim result.stage == stage and @outcomes.has(result)
+
+  @outcomes[Int(stage)]
+}
 
 pub fn Conversion.flagged(self) -> List<Spot> {
   claim every spot: Spot {

@@ -149,7 +149,7 @@ spec fn is_hub(sketch: Sketch, mark: Mark, hub: Size) -> Bool {
     }
 }
 
-spec fn are_hubs(sketch: Sketch, hubs: [Size]) -> Bool {
+pub spec fn are_hubs(sketch: Sketch, hubs: [Size]) -> Bool {
   hubs.size == sketch.marks.size
     and every i in 0..hubs.size { is_hub(sketch, sketch.marks[i], hubs[i]) }
 }
