@@ -5,8 +5,8 @@ import ./sketch { Mark }
 import ./terrain { Terrain }
 import ./tile { Tile }
 import ./tiling { Flag, Laid }
-import ./walking { find_walk }
-import ./worksite { Refusal }
+import ./walking { can_walk, find_walk, is_walk }
+import ./worksite { Holdup, Refusal, hubs_tell_who_is_joined }
 
 // A tile that hasn't been made, and the cells that are waiting for it.
 pub data Need { tile: Tile, spots: List<Spot> }
@@ -82,6 +82,17 @@ pub data Route { from: Mark, to: Mark, before: List<Spot>, after: List<Spot> }
 
 // A route to each mark from the first one that it's joined to. The other pairs follow from these.
 pub fn routes(conversion: Conversion) -> List<Route> {
+  spec marks = conversion.sketch.marks
+  claim every route in result { is_route(route, conversion) }
+  claim every j in 0..marks.size {
+    every i in 0..j {
+      if are_joined(conversion, i, j) { result.any(route => route.to == marks[j]) }
+    }
+  }
+
+  claim result.size == range_list(0, marks.size).count(i => conversion.hubs[i] != i)
+
+  proof hubs_tell_who_is_joined(conversion.sketch, conversion.hubs)
   var found = List<Route>()
   for i, to in conversion.sketch.marks {
     if conversion.hubs[i] == i { continue }
@@ -93,24 +104,65 @@ pub fn routes(conversion: Conversion) -> List<Route> {
   found
 }
 
+// It leads from one of the sketch's marks to a later one, and can be walked on both maps.
+spec fn is_route(route: Route, conversion: Conversion) -> Bool {
+  marks = conversion.sketch.marks
+  is_walk(conversion.sketch.ground, route.before, route.from.spot, route.to.spot)
+    and is_walk(conversion.ground, route.after, route.from.spot, route.to.spot)
+    and any i in 0..marks.size {
+      conversion.hubs[i] < i and route.from == marks[conversion.hubs[i]] and route.to == marks[i]
+    }
+}
+
+spec fn are_joined(conversion: Conversion, i: Int, j: Int) -> Bool {
+  sketch = conversion.sketch
+  can_walk(sketch.ground, sketch.marks[j].spot, sketch.marks[i].spot)
+}
+
 fn walk(ground: Grid<Terrain>, from: Mark, to: Mark) -> List<Spot> {
+  proved require can_walk(ground, from.spot, to.spot)
+  claim is_walk(ground, result, from.spot, to.spot)
+
   find_walk(ground, from.spot, to.spot) else panic("a conversion keeps its routes")
 }
 
 // The marks that the sketch joins to no other.
 pub fn lone_marks(conversion: Conversion) -> List<Mark> {
+  spec marks = conversion.sketch.marks
+  claim result == range_list(0, marks.size).filter(i => is_alone(conversion, i)).map(i => marks[i])
+
+  proof hubs_tell_who_is_joined(conversion.sketch, conversion.hubs)
   var alone = List<Mark>()
   for i, mark in conversion.sketch.marks {
-    if conversion.hubs.count(hub => hub == i) == 1 { alone.push(mark) }
+    invariant alone == range_list(0, i).filter(j => is_alone(conversion, j)).map(j => marks[j])
+
+    if conversion.hubs[i] == i and not conversion.hubs[i + 1..].has(i) { alone.push(mark) }
   }
 
   alone
+}
+
+spec fn is_alone(conversion: Conversion, i: Int) -> Bool {
+  size = conversion.sketch.marks.size
+  0 <= i < size and every j in 0..size { j == i or not are_joined(conversion, i, j) }
 }
 
 pub data HeldBack { stage: Stage, spot: Spot, refusal: Refusal }
 
 // The repairs that were refused, with each cell listed for the first stage that wanted it.
 pub fn held_back(conversion: Conversion) -> List<HeldBack> {
+  claim every outcome in conversion.outcomes {
+    every holdup in outcome.holdups { result.any(held => held.spot == holdup.spot) }
+  }
+
+  claim result.all_distinct(held => held.spot)
+  claim every held in result {
+    conversion.outcomes[Int(held.stage)].holdups.has(Holdup {
+      spot: held.spot,
+      refusal: held.refusal,
+    })
+  }
+
   var seen = Set<Spot>(), found = List<HeldBack>()
   for outcome in conversion.outcomes {
     for holdup in outcome.holdups {

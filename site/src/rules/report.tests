@@ -25,6 +25,8 @@ test "a cell's history has each stage that changed it" {
   expect history_of(conversion, Spot { x: 1, y: 1 })
     == "Typed as rock. Became forest to remove a speck. Became sand as a band."
   expect history_of(conversion, Spot { x: 4, y: 2 }) == "Locked as forest."
+  expect history_of(converted("~~.W ~~.W ~~.W"), Spot { x: 1, y: 1 })
+    == "Typed as water. Became sand to mend a sliver."
 }
 
 test "a cell that two stages wanted to change is held back once" {

@@ -207,3 +207,29 @@ proof fn joined_marks_share_hub(sketch: Sketch, a: Mark, b: Mark, a_hub: Size, b
   walks_meet(sketch.ground, a.spot, sketch.marks[b_hub].spot, b.spot)
   walks_meet(sketch.ground, b.spot, sketch.marks[a_hub].spot, a.spot)
 }
+
+// Two marks have the same hub just if they're joined in the sketch, and a hub is its own hub.
+pub proof fn hubs_tell_who_is_joined(sketch: Sketch, hubs: [Size]) {
+  require are_hubs(sketch, hubs)
+  claim every i in 0..hubs.size { hubs[i] <= i and hubs[hubs[i]] == hubs[i] }
+  claim every i in 0..hubs.size {
+    every j in 0..hubs.size {
+      can_walk(sketch.ground, sketch.marks[i].spot, sketch.marks[j].spot) == (hubs[i] == hubs[j])
+    }
+  }
+
+  prove every i in 0..hubs.size {
+    every j in 0..hubs.size {
+      can_walk(sketch.ground, sketch.marks[i].spot, sketch.marks[j].spot) == (hubs[i] == hubs[j])
+    }
+  } by {
+    (a, b) = (sketch.marks[i], sketch.marks[j])
+    if hubs[i] == hubs[j] {
+      walks_meet(sketch.ground, a.spot, b.spot, sketch.marks[hubs[i]].spot)
+    }
+
+    if can_walk(sketch.ground, a.spot, b.spot) {
+      joined_marks_share_hub(sketch, a, b, hubs[i], hubs[j])
+    }
+  }
+}
