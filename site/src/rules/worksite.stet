@@ -61,6 +61,7 @@ pub fn Worksite.new(sketch: Sketch) -> Worksite {
 pub fn Worksite.repair(edit self, changes: [Change]) fails Refusal {
   spec wanted = changed(old @ground, changes)
   claim succeeds == (keeps_locks(@sketch, wanted) and keeps_routes(@sketch, wanted))
+  claim if fails refusal { is_reason(refusal, @sketch, wanted) }
   claim @ground == if succeeds { wanted } else { old @ground }
   claim @sketch == old @sketch
 
@@ -73,14 +74,38 @@ pub fn Worksite.repair(edit self, changes: [Change]) fails Refusal {
 
 // The same, for a caller that has something else to try. Returns why the repair was refused.
 pub fn Worksite.attempt(edit self, changes: [Change]) -> Refusal? {
+  spec wanted = changed(old @ground, changes)
+  claim match result {
+    none => @ground == wanted
+    some(refusal) => @ground == old @ground and is_reason(refusal, @sketch, wanted)
+  }
+
   claim @sketch == old @sketch
 
   @repair(changes) catch refusal { return refusal }
   none
 }
 
+// The wanted ground really would change a locked cell, or part the two marks that are named.
+spec fn is_reason(refusal: Refusal, sketch: Sketch, wanted: Grid<Terrain>) -> Bool {
+  match refusal {
+    :locked => not keeps_locks(sketch, wanted)
+    :cuts_route(from, to) => sketch.marks.has(from)
+      and sketch.marks.has(to)
+      and can_walk(sketch.ground, to.spot, from.spot)
+      and not can_walk(wanted, to.spot, from.spot)
+  }
+}
+
 fn changed(take ground: Grid<Terrain>, changes: [Change]) -> Grid<Terrain> {
   claim differs_only_at(result, old ground, changes)
+
+  // Where two changes name one cell, the later one stands.
+  claim every i, change in changes {
+    result.has(change.spot)
+      and (result.at(change.spot) == change.terrain
+        or any later in i + 1..changes.size { changes[later].spot == change.spot })
+  }
 
   for change in changes { ground.set(change.spot, change.terrain) }
 
@@ -108,8 +133,11 @@ fn rerouted(
 ) -> List<List<Spot>> fails Refusal {
   proved require any before: Grid<Terrain> { are_trails(before, marks, hubs, trails) }
   claim if succeeds { are_trails(ground, marks, hubs, result) }
-  claim if fails {
-    any i in 0..marks.size { not can_walk(ground, marks[i].spot, marks[hubs[i]].spot) }
+  claim if fails refusal {
+    any i in 0..marks.size {
+      refusal == :cuts_route(marks[hubs[i]], marks[i])
+        and not can_walk(ground, marks[i].spot, marks[hubs[i]].spot)
+    }
   }
 
   var found = List<List<Spot>>()
