@@ -1,5 +1,6 @@
 // Reads the text that a designer types. Whatever it has to guess at, it reports as a doubt.
 import ./grid { Grid, Side, Spot }
+import ./notation
 import ./terrain { Terrain }
 import ./walking { can_stand }
 
@@ -19,6 +20,11 @@ pub fn Sketch.mark_at(self, spot: Spot) -> Mark? { @marks.first_where(mark => ma
 pub type Symbol = plain(Terrain) | locked(Terrain) | mark(Digit) | unknown
 
 pub fn Symbol.of(character: Char) -> Symbol {
+  spec typed = Int(character)
+  claim (result is :locked(_)) == notation.is_lock(typed)
+  claim result.terrain() == notation.terrain_of(typed)
+  claim if result is :mark(digit) { typed == '0' + digit } else { not ('1' <= typed <= '9') }
+
   match character {
     '~' | 'w' | ' ' => :plain(:water)
     '.' | 's' => :plain(:sand)
@@ -55,27 +61,52 @@ pub data Reading {
 pub type Unreadable = empty | too_large(width: Int, height: Int)
 
 pub fn read_sketch(text: Str) -> Reading fails Unreadable {
+  spec source = text.lines()
+  claim (fails :empty) == not source.any(line => notation.has_cells(line))
+  claim if fails :too_large(width, height) { notation.is_too_large(source, width, height) }
+  claim if succeeds {
+    notation.is_typed_in(result.sketch, source, result.row_lines)
+  }
+
   lines = text.lines()
   row_lines = find_rows(lines)
   if row_lines.is_empty() { fail Unreadable.empty }
   rows = row_lines.map(line => characters(lines[line].trim_end()))
   longest = rows.map(row => row.size).max() else 0
+  proof notation.no_cells_is_blank(lines[row_lines[0]])
+  prove rows[0].size > 0
+  prove notation.has_size(lines, row_lines, longest, rows.size)
   (some(width), some(height)) =
     (Side.of(longest), Side.of(rows.size)) else fail Unreadable.too_large(longest, rows.size)
 
   typed = Grid.filled_by(width, height, spot => rows[spot.y].get(spot.x) else ' ')
-  symbols = typed.map(character => Symbol.of(character))
-  sketch = Sketch {
-    ground: Grid.filled_by(width, height, spot => terrain_at(symbols, spot)),
-    locks: symbols.map(symbol => symbol is :locked(_)),
-    marks: find_marks(symbols, lines),
-  }
-
+  sketch = sketch_from(typed, lines, row_lines)
   short_rows = rows.count(row => row.size < width)
   Reading { doubts: find_doubts(typed, sketch), sketch, row_lines, short_rows }
 }
 
+fn sketch_from(typed: Grid<Char>, lines: [Str], row_lines: [Size]) -> Sketch {
+  proved require every spot: Spot {
+    if typed.has(spot) {
+      Int(typed.at(spot)) == notation.typed_at(lines, row_lines, spot)
+    }
+  }
+
+  claim result.ground.width == typed.width and result.ground.height == typed.height
+  claim notation.has_typed_cells(result, lines, row_lines)
+  claim notation.has_typed_marks(result, lines, row_lines)
+
+  symbols = typed.map(character => Symbol.of(character))
+  Sketch {
+    ground: Grid.filled_by(typed.width, typed.height, spot => terrain_at(symbols, spot)),
+    locks: symbols.map(symbol => symbol is :locked(_)),
+    marks: find_marks(symbols, lines),
+  }
+}
+
 pub fn characters(line: Str) -> List<Char> {
+  claim result.map(character => Int(character)) == utf8_chars(line)
+
   var found = List<Char>()
   for character in line.chars { found.push(character) }
   found
@@ -83,17 +114,39 @@ pub fn characters(line: Str) -> List<Char> {
 
 // Every line is a row, apart from those that name a mark, and blank ones before or after the map.
 fn find_rows(lines: [Str]) -> List<Size> {
+  claim notation.are_rows(lines, result)
+
   var rows = List<Size>()
   for index, line in lines {
+    invariant rows.strictly_sorted((a, b) => a < b)
+    invariant every row: Size {
+      rows.has(row) == (row < index and notation.may_be_row(lines, row))
+    }
+
     if naming(line) is none and not (rows.is_empty() and line.is_blank()) { rows.push(index) }
   }
 
-  while rows.last() is some(index) and lines[index].is_blank() { rows.pop() }
+  while rows.last() is some(index) and lines[index].is_blank() {
+    invariant rows.strictly_sorted((a, b) => a < b)
+    invariant every row: Size {
+      rows.has(row)
+        == (notation.may_be_row(lines, row) and rows.size > 0 and row <= rows[rows.size - 1])
+    }
+
+    invariant every row in 0..lines.size {
+      if notation.has_cells(lines[row]) { rows.has(row) }
+    }
+
+    rows.pop()
+  }
+
   rows
 }
 
 // Reads a line such as "1 = Camp".
 pub fn naming(line: Str) -> (Digit, Text)? {
+  claim (result is not none) == notation.names_a_mark(line)
+
   (before, some(name)) = line.cut('=') else return none
   if before.trim().size != 1 { return none }
   (try Digit.of(try before.trim().to_int()), name.trim())
@@ -116,9 +169,27 @@ fn commonest(choices: [Terrain], symbols: Grid<Symbol>, spots: [Spot]) -> Terrai
 }
 
 fn find_marks(symbols: Grid<Symbol>, lines: [Str]) -> List<Mark> {
+  claim result.strictly_sorted((a, b) => a.digit < b.digit)
+  claim every mark in result {
+    symbols.has(mark.spot) and symbols.at(mark.spot) == :mark(mark.digit)
+  }
+
+  claim every spot: Spot {
+    if symbols.has(spot) and symbols.at(spot) is :mark(digit) {
+      notation.is_marked_by(result, digit, spot)
+    }
+  }
+
   names = Map.of(lines.filter_map(naming).filter(((_, name)) => name != ""), entry => entry)
   var marks = List<Mark>()
-  for spot in symbols.spots() {
+  spots = symbols.spots()
+  for done, spot in spots {
+    invariant marks.all_distinct(mark => mark.digit)
+    invariant every mark in marks { spots[..done].has(mark.spot) }
+    invariant every i in 0..done {
+      if symbols.at(spots[i]) is :mark(digit) { notation.is_marked_by(marks, digit, spots[i]) }
+    }
+
     if symbols.at(spot) is :mark(digit) and not marks.any(mark => mark.digit == digit) {
       marks.push(Mark { digit, name: names.get(digit) else "Mark {digit}", spot })
     }
