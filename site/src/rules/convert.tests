@@ -1,22 +1,7 @@
-import ./chance { roll }
-import ./helpers { rows_of, sketch_of }
+import ./helpers { rows_of, scribble, sketch_of }
 import ./islands { rough_island }
 import ./kit { transitions }
 import ./sketch { read_sketch }
-
-// Characters at random, with a mark in each of the first few places where the dice fall.
-fn scribble(seed: Seed, size: Int, characters: Str, mark_count: Int = 0) -> Text {
-  var rows = List.filled_by(size, y => List.filled_by(size, x => {
-    "{Char(characters[roll(seed, Spot { x, y }, characters.size, draw: 7)])}"
-  }))
-
-  for digit in 1..=mark_count {
-    dice = Spot { x: digit, y: -1 }
-    rows[roll(seed, dice, size)][roll(seed, dice, size, draw: 1)] = "{digit}"
-  }
-
-  rows.map(row => row.join("")).join(" ")
-}
 
 test "each stage starts from the last one's ground, and lists the cells that it changed" {
   sketch = sketch_of("~****~^~~.W ~****~~~~.W ~****~~~~.W")
@@ -71,7 +56,7 @@ fn regions(levels: List<List<Int>>) -> List<List<Int>> {
 
 test "a scribble's tile numbers keep every rule, with any kit" (seed: Seed, kit_bits: u8) {
   size = 9
-  sketch = sketch_of(scribble(seed, size, "~~~....****^^^WSFR", mark_count: 5))
+  sketch = sketch_of(scribble(seed, size, size, "~~~....****^^^WSFR", mark_count: 5).join(" "))
   kit = Kit.of(
     List.filled_by(6, i => i).filter(i => (kit_bits >> i) & 1 == 1).map(i => transitions[i])
   )
@@ -103,6 +88,6 @@ test "a scribble's tile numbers keep every rule, with any kit" (seed: Seed, kit_
 
 test "even a scribble is mended in full, if nothing in it is locked or marked" {
   seed = each(0..20)
-  sketch = sketch_of(scribble(seed, 20, "~.*^"))
+  sketch = sketch_of(scribble(seed, 20, 20, "~.*^").join(" "))
   expect convert(sketch, Kit.starter(), Settings { seed }).flagged() == []
 }

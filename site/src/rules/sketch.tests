@@ -1,4 +1,6 @@
-import ./helpers { rows_of, sketch_of }
+import ./chance { Seed }
+import ./helpers { rows_of, scribble, sketch_of }
+import ./plain { PlainMark, plain_sketch }
 
 test "each terrain has a symbol and some other spellings" {
   expect rows_of(sketch_of("~.*^ wsfr ~.t# ~.T#").ground) == "~.*^ ~.*^ ~.*^ ~.*^"
@@ -48,4 +50,48 @@ test "a sketch with no rows, or too many cells along a side, is refused" {
 test "any text is read or refused, and its marks can be stood on" (text: Text) {
   reading = read_sketch(text) catch _ { return }
   expect reading.sketch.marks.all(mark => reading.sketch.ground.at(mark.spot).is_walkable)
+}
+
+// The claims leave out the guesses, the names and the doubts, which this checks along with the
+// rest.
+fn expect_plain_reading(rows: [Text]) {
+  reading = read_sketch("7 = Seven\r\n\r\n{rows.join("\r\n")}\r\n 9=Nine \r\n")
+  (sketch, plain) = (reading.sketch, plain_sketch(rows))
+  expect sketch.ground.rows.map(row => row.map(terrain => Int(terrain))) == plain.levels
+  expect sketch.locks.rows == plain.locks
+  expect sketch.marks.map(mark => PlainMark { digit: mark.digit, x: mark.spot.x, y: mark.spot.y })
+    == plain.marks
+  for mark in sketch.marks {
+    expect mark.name == match mark.digit {
+      7 => "Seven"
+      9 => "Nine"
+      else => "Mark {mark.digit}"
+    }
+  }
+
+  var doubts = List<(Int, Int, Int)>()
+  for y, row in rows {
+    for x, byte in row.bytes {
+      if byte is '?' | '0'..='9' and plain.marks.all(mark => (mark.x, mark.y) != (x, y)) {
+        doubts.push((x, y, plain.levels[y][x]))
+      }
+    }
+  }
+
+  expect reading.doubts.map(doubt => (doubt.spot.x, doubt.spot.y, Int(doubt.read_as))) == doubts
+}
+
+type SmallSide = Int where 1 <= it <= 8
+
+test "a scribble is read as a plain model reads it" (
+  seed: Seed,
+  width: SmallSide,
+  height: SmallSide,
+) {
+  expect_plain_reading(scribble(seed, width, height, "W~wS.sF*ftTR^r#??01279"))
+}
+
+test "so is one of the largest size, with marks all over it" {
+  (width, height) = each((128, 128), (128, 3), (3, 128))
+  expect_plain_reading(scribble(1, width, height, "W~wS.sF*ftTR^r#??0", mark_count: 9))
 }
