@@ -2,45 +2,35 @@
 import json { Json }
 import ./convert { Conversion }
 import ./grid { Spot }
+import ./map_file { MapFile, map_file, numbers_of, tells_all }
 import ./report { missing_art, slivers_left }
-
-fn numbers_of(conversion: Conversion) -> List<List<Int>> {
-  conversion.tiles.rows.map(row => row.map(laid => Int(laid.number)))
-}
 
 pub fn as_csv(conversion: Conversion) -> Text {
   numbers_of(conversion).map(row => row.map(number => "{number}").join(",") + "\n").join("")
 }
 
-data Place is Json { column: Int, row: Int }
-data NamedPlace is Json { name: Text, column: Int, row: Int }
-data MissingTile is Json { number: Int, name: Text, cells: List<Place> }
+pub fn as_json(conversion: Conversion) -> Text {
+  claim any file: MapFile { json.means(result, file) and tells_all(file, conversion) }
 
-fn place_of(spot: Spot) -> Place { Place { column: spot.x + 1, row: spot.y + 1 } }
+  file = map_file(conversion)
+  text = laid_out(file)
+
+  // The layout is written by hand and isn't proved, so it's read back before a game can have it.
+  if json.try_decode<MapFile>(text) != file { panic("the JSON doesn't read back as the map") }
+  text
+}
 
 // Each row of the map is on a line of its own, so that two exports are easy to compare.
-pub fn as_json(conversion: Conversion) -> Text {
-  marks = conversion.sketch.marks.map(mark => {
-    NamedPlace { name: mark.name, column: mark.spot.x + 1, row: mark.spot.y + 1 }
-  })
-
-  missing = missing_art(conversion).map(need => {
-    MissingTile {
-      number: need.tile.code(),
-      name: need.tile.name(),
-      cells: need.spots.map(place_of),
-    }
-  })
-
+fn laid_out(file: MapFile) -> Text {
   """
     \{
-      "width": {conversion.tiles.width},
-      "height": {conversion.tiles.height},
-      "seed": {conversion.seed},
-      "marks": {item_to_a_line(marks)},
-      "missing_art": {item_to_a_line(missing)},
-      "slivers": {item_to_a_line(slivers_left(conversion).map(place_of))},
-      "tiles": {item_to_a_line(numbers_of(conversion))}
+      "width": {file.width},
+      "height": {file.height},
+      "seed": {file.seed},
+      "marks": {item_to_a_line(file.marks)},
+      "missing_art": {item_to_a_line(file.missing_art)},
+      "slivers": {item_to_a_line(file.slivers)},
+      "tiles": {item_to_a_line(file.tiles)}
     }
 
     """

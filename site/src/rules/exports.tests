@@ -33,6 +33,21 @@ test "the JSON has the numbers, the marks and what's missing" {
     """
 }
 
+test "the JSON lists every sliver, and every cell of a missing tile" {
+  text = as_json(converted("FFWSWSW FFWWWWW"))
+  expect text.contains(`"cells":[{"column":2,"row":1},{"column":2,"row":2}]`)
+  expect text.contains("""
+    "slivers": [
+        \{"column":4,"row":1},
+        \{"column":6,"row":1}
+      ],
+    """)
+}
+
+test "any file reads back from its layout, whatever its marks are named" (file: MapFile) {
+  expect json.decode_strict<MapFile>(laid_out(file)) == file
+}
+
 test "the art list says where each tile is needed, and where no tile would do" {
   expect as_art_list(converted("...")) == "No art is missing.\n"
   expect as_art_list(converted("FFWSW FFWWW")) == """

@@ -17,7 +17,13 @@ pub fn rows_of(ground: Grid<Terrain>) -> Text {
 }
 
 // Rows of characters at random, with a mark in each of the first few places where the dice fall.
-pub fn scribble(seed: Seed, width: Int, height: Int, characters: Str, mark_count: Int = 0) -> List<Text> {
+pub fn scribble(
+  seed: Seed,
+  width: Int,
+  height: Int,
+  characters: Str,
+  mark_count: Int = 0,
+) -> List<Text> {
   var rows = List.filled_by(height, y => List.filled_by(width, x => {
     "{Char(characters[roll(seed, Spot { x, y }, characters.size, draw: 7)])}"
   }))

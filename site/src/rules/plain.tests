@@ -17,11 +17,18 @@ pub fn plain_sketch(rows: [Text]) -> PlainSketch {
   for y, row in rows {
     for x, byte in row.bytes {
       if byte is '1'..='9' {
-        levels[y][x] = if count_near(typed, x, y, sides, 2) > count_near(typed, x, y, sides, 1) { 2 } else { 1 }
+        levels[y][x] = if count_near(typed, x, y, sides, 2) > count_near(typed, x, y, sides, 1) {
+          2
+        } else {
+          1
+        }
+
         digit = Int(byte - '0')
         if marks.all(mark => mark.digit != digit) { marks.push(PlainMark { digit, x, y }) }
       } else if typed[y][x] == -1 {
-        counts = [0, 1, 2, 3].map(level => count_near(typed, x, y, sides, level) + count_near(typed, x, y, corners, level))
+        counts = [0, 1, 2, 3].map(
+          level => count_near(typed, x, y, sides, level) + count_near(typed, x, y, corners, level)
+        )
         levels[y][x] = counts.find_where(count => count == counts.max()) else panic("no counts")
       }
     }
