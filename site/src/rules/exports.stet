@@ -6,7 +6,20 @@ import ./map_file { MapFile, map_file, numbers_of, tells_all }
 import ./report { missing_art, slivers_left }
 
 pub fn as_csv(conversion: Conversion) -> Text {
-  numbers_of(conversion).map(row => row.map(number => "{number}").join(",") + "\n").join("")
+  spec lines = result.parts('\n')
+  claim lines.size == conversion.tiles.height + 1 and lines[lines.size - 1] == ""
+  claim every y, row in conversion.tiles.rows {
+    lines[y].parts(',') == row.map(laid => signed_decimal(laid.number))
+  }
+
+  numbers_of(conversion).map(row => csv_line(row)).join("\n") + "\n"
+}
+
+fn csv_line(numbers: [Int]) -> Text {
+  require numbers.size > 0
+  claim result.parts(',') == numbers.map(number => signed_decimal(number)) and not result.has('\n')
+
+  numbers.map(number => "{number}").join(",")
 }
 
 pub fn as_json(conversion: Conversion) -> Text {
