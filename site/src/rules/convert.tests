@@ -1,6 +1,7 @@
 import ./helpers { rows_of, scribble, sketch_of }
 import ./islands { rough_island }
 import ./kit { transitions }
+import ./plain { corner_digits }
 import ./sketch { read_sketch }
 
 test "each stage starts from the last one's ground, and lists the cells that it changed" {
@@ -24,12 +25,6 @@ test "a made-up island is mended in full, and is then left alone" {
   first = convert(read_sketch(rough_island(seed, 48, 32)).sketch, Kit.starter(), settings)
   expect first.flagged() == []
   expect convert(sketch_of(rows_of(first.ground)), Kit.starter(), settings).ground == first.ground
-}
-
-// This model sees only the tile numbers, as a game would, and shares no code with the converter.
-fn corner_digits(number: Int) -> List<Int> {
-  if number >= 256 { return List.filled(4, number % 4) }
-  [number / 64, number / 16 % 4, number / 4 % 4, number % 4]
 }
 
 // Gives the cells that can be walked between the same label, by passing the smallest one along.

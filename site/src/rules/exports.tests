@@ -1,6 +1,9 @@
-import ./convert { Settings, convert }
-import ./helpers { sketch_of }
+import ./chance { Seed, roll }
+import ./convert { Settings, Stage, convert }
+import ./helpers { largest_rows, scribble, sketch_of }
 import ./kit { Kit, transitions }
+import ./plain { Cell, GameFile, expect_rules_kept }
+import ./tile { Code, Looks, Tile }
 
 fn converted(rows: Str) -> Conversion {
   convert(sketch_of(rows), Kit.of(transitions[..3]), Settings { seed: 7 })
@@ -61,4 +64,58 @@ test "the art list says where each tile is needed, and where no tile would do" {
       column 4, row 1
 
     """
+}
+
+// Goes from the typed rows to the three files, and returns the one that the game reads.
+fn expect_true_files(rows: [Text], kit: Kit, settings: Settings) -> GameFile {
+  conversion = convert(sketch_of(rows.join(" ")), kit, settings)
+  file = json.decode<GameFile>(as_json(conversion))
+  var made = Set<Int>()
+  for code in kit.made { made.add(code) }
+  expect_rules_kept(rows, made, kit.looks, file)
+
+  csv_rows =
+    as_csv(conversion).lines().map(line => line.split(',').list().filter_map(it => it.to_int()))
+  expect csv_rows == file.tiles
+
+  // The artists' list has the same cells as the game's, under the same tiles.
+  var lines = List<Text>()
+  for missing in file.missing_art {
+    lines.push("Tile {missing.number}: {Tile.numbered(missing.number).name()}")
+    lines.append(missing.cells.map(cell_line))
+  }
+
+  if not file.slivers.is_empty() { lines.push("Too thin for any tile:") }
+  lines.append(file.slivers.map(cell_line))
+  expect as_art_list(conversion).lines()[1..].filter(line => line != "").map(line => Text(line))
+    == lines
+  file
+}
+
+fn cell_line(cell: Cell) -> Text { "  column {cell.column}, row {cell.row}" }
+
+type SmallSide = Int where 1 <= it <= 10
+type Quarters = Int where 0 <= it <= 4
+
+test "a scribble's files keep every rule, with any tiles made and any settings" (
+  settings: Settings,
+  width: SmallSide,
+  height: SmallSide,
+  share_made: Quarters,
+  looks: Looks,
+) {
+  rows = scribble(settings.seed, width, height, "~~~....****^^^WSFR?", mark_count: 5)
+  codes = List.filled_by(256, code => Code(code))
+  made = codes.filter(code => roll(settings.seed, Spot { x: code, y: -2 }, 4) < share_made)
+  _ = expect_true_files(rows, Kit { made: Set.of(made), looks }, settings)
+}
+
+test "so do the largest map's, with the repairs and without them" {
+  set_time_limit(120s)
+  skipped = each(Set<Stage>(), Set.of(Stage.all))
+  file = expect_true_files(largest_rows(3), Kit.starter(), Settings { skipped })
+
+  // The map is hard enough that a list which was cut short would lose a flag.
+  expect file.slivers.size > 50 and file.missing_art.any(missing => missing.cells.size > 1)
+  expect file.marks.last() == Cell { column: 127, row: 127 }
 }

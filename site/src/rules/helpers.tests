@@ -1,6 +1,7 @@
 // Lets a test write a map as its rows with spaces between them, as in "~~~ ~.~ ~~~".
 import ./chance { Seed, roll }
 import ./grid { Grid, Spot }
+import ./islands { rough_island }
 import ./sketch { Sketch, read_sketch }
 import ./terrain { Terrain }
 
@@ -34,4 +35,31 @@ pub fn scribble(
   }
 
   rows.map(row => row.join(""))
+}
+
+// Without its marks, the repairs would trim this causeway away.
+const causeway: List<Text> = ["WWWWWWW", "W8...9W", "WWWWWWW"]
+
+// An island of the largest size, with locked cells strewn all over it, and a causeway in its last
+// rows and columns.
+pub fn largest_rows(seed: Seed) -> List<Text> {
+  island = rough_island(seed, 128, 128)
+  strewn = scribble(seed, 128, 128, "WSFR" + "-".repeat(150))
+  rows = island.lines()
+  List.filled_by(
+    128,
+    y => List
+      .filled_by(128, x => {
+        byte = if y >= 125 and x >= 121 {
+          causeway[y - 125][x - 121]
+        } else if strewn[y][x] != '-' {
+          strewn[y][x]
+        } else {
+          rows[y][x]
+        }
+
+        "{Char(byte)}"
+      })
+      .join(""),
+  )
 }

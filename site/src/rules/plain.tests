@@ -1,5 +1,6 @@
 // Slow, plain models, written from README.md. They know a terrain only by its number, as a game
 // does, and mustn't call the converter's code, or a slip there would change both.
+import json { Json }
 
 pub type Levels = List<List<Int>>
 
@@ -40,4 +41,75 @@ pub fn plain_sketch(rows: [Text]) -> PlainSketch {
 
 fn count_near(levels: Levels, x: Int, y: Int, steps: [(Int, Int)], level: Int) -> Int {
   steps.count(((east, south)) => levels.get(y + south)?.get(x + east) == level)
+}
+
+// A tile's corners, clockwise from the north-west.
+pub fn corner_digits(number: Int) -> List<Int> {
+  if number >= 256 { return List.filled(4, number % 4) }
+  [number / 64, number / 16 % 4, number / 4 % 4, number % 4]
+}
+
+// The fewest steps to each cell that can be walked to from this one.
+pub fn steps_from(levels: Levels, x: Int, y: Int) -> Map<(Int, Int), Int> {
+  var steps = Map<(Int, Int), Int>(), ring: List<(Int, Int)> = [(x, y)], count = 0
+  while not ring.is_empty() {
+    var next = List<(Int, Int)>()
+    for cell in ring {
+      if steps.has(cell) or levels.get(cell.1)?.get(cell.0) is not some(1 | 2) { continue }
+      steps[cell] = count
+      for (east, south) in sides { next.push((cell.0 + east, cell.1 + south)) }
+    }
+
+    (ring, count) = (next, count + 1)
+  }
+
+  steps
+}
+
+pub data Cell is Json { column: Int, row: Int }
+pub data Missing is Json { number: Int, cells: List<Cell> }
+
+// The parts of tiles.json that a game relies on.
+pub data GameFile is Json {
+  tiles: List<List<Int>>,
+  marks: List<Cell>,
+  missing_art: List<Missing>,
+  slivers: List<Cell>,
+}
+
+// Checks the brief's rules with only what the designer gave and what the game gets.
+pub fn expect_rules_kept(rows: [Text], made: Set<Int>, looks: Int, file: GameFile) {
+  typed = plain_sketch(rows)
+  digits = file.tiles.map(row => row.map(corner_digits))
+  drawn = digits.map(row => row.map(tile => tile.max() else panic("no corners")))
+  expect file.tiles.map(row => row.size) == rows.map(row => row.size)
+  expect file.marks == typed.marks.map(mark => Cell { column: mark.x + 1, row: mark.y + 1 })
+
+  listed = file.slivers + file.missing_art.flat_map(missing => missing.cells)
+  flagged = Set.of(listed.map(cell => (cell.column - 1, cell.row - 1)))
+  expect flagged.size == listed.size
+  expect file.missing_art.all(missing => not made.has(missing.number))
+
+  for y, row in file.tiles {
+    for x, number in row {
+      expect number % 85 == 0 or made.has(number) or 256 <= number < 252 + 4 * looks
+      if typed.locks[y][x] { expect drawn[y][x] == typed.levels[y][x] }
+      if flagged.has((x, y)) { continue }
+      here = digits[y][x]
+      if digits[y].get(x + 1) is some(east) and not flagged.has((x + 1, y)) {
+        expect (here[1], here[2]) == (east[0], east[3])
+      }
+
+      if digits.get(y + 1)?.get(x) is some(south) and not flagged.has((x, y + 1)) {
+        expect (here[3], here[2]) == (south[0], south[1])
+      }
+    }
+  }
+
+  for from in typed.marks {
+    (was, now) = (steps_from(typed.levels, from.x, from.y), steps_from(drawn, from.x, from.y))
+    for to in typed.marks {
+      if was.has((to.x, to.y)) { expect now.has((to.x, to.y)) }
+    }
+  }
 }

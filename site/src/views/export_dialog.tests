@@ -1,9 +1,11 @@
 import json
 import test_tabs { css, open_tab }
-import ../page_helpers { open_with }
+import ../page_helpers { drawn, open_with, paste_sketch, step_summaries }
 import ../rules/convert { Settings, convert }
 import ../rules/exports { as_csv }
+import ../rules/helpers { largest_rows }
 import ../rules/kit { Kit }
+import ../rules/plain { GameFile, expect_rules_kept }
 import ../rules/sketch { read_sketch }
 import ../samples
 
@@ -61,4 +63,47 @@ test "the page's export is what the rules give for the same sketch and seed" {
   sketch = read_sketch(samples.granholmen).sketch
   expect tab.downloads()[0].text()
     == as_csv(convert(sketch, Kit.starter(), Settings { seed: 4_294_967_295 }))
+}
+
+// The edges and corners of sand on water, forest on sand, and rock on forest.
+const starter_codes: List<Int> =
+  [1, 4, 5, 16, 20, 21, 64, 65, 69, 80, 81, 84].flat_map(code => [code, code + 85, code + 170])
+
+test "the largest map's download keeps every rule, and has what the page shows" {
+  set_time_limit(120s)
+  rows = largest_rows(3)
+  tab = open_tab("/")
+  paste_sketch(tab, rows.join("\n"))
+  tab.click("Export")
+  tab.click("Download tiles.json")
+  tab.click("Close")
+  file = json.decode<GameFile>(tab.downloads()[0].text())
+  expect_rules_kept(rows, Set.of(starter_codes), 4, file)
+
+  flagged = file.slivers + file.missing_art.flat_map(missing => missing.cells)
+  expect step_summaries(tab).last() == "{flagged.size} flagged"
+  expect drawn(tab, ".flags")
+    == flagged
+      .sorted_by(cell => (cell.row, cell.column))
+      .map(cell => "M{20 * cell.column - 20} {20 * cell.row - 20}m1.5 1.5h17v17h-17z")
+      .join("")
+  expect tab.texts(css(".missing-art .badge")) == ["{file.missing_art.size}"]
+  expect tab.texts(css(".missing-art td:nth-child(2)"))
+    == file.missing_art.map(missing => "{missing.number}")
+  expect tab.texts(css(".missing-art td:nth-child(3)"))
+    == file.missing_art.map(missing => "{missing.cells.size}")
+  expect tab.is_visible(
+    "No tile can draw {file.slivers.size.with_commas()} cells that are still too thin."
+  )
+  expect drawn(tab, ".locks").bytes.count(byte => byte == 'M')
+    == rows.sum(row => row.bytes.count(byte => "WSFR".has(byte)))
+}
+
+test "a mark's name reaches the game as it was typed" {
+  tab = open_tab("/")
+  name = "Båt \"🚣\" \\ </script>\u{2028}=\{}"
+  paste_sketch(tab, ".1.\n1 = {name}")
+  tab.click("Export")
+  tab.click("Download tiles.json")
+  expect json.parse(tab.downloads()[0].text()).at("marks").item(0).at("name").text() == name
 }
