@@ -1,7 +1,7 @@
 // Drawing on the map. A brush edits the sketch's text in place, and leaves the rest as it was
 // typed.
 import ./grid { Spot }
-import ./sketch { Digit, Reading, Sketch, characters }
+import ./sketch { Digit, Reading, Sketch, characters, naming }
 import ./terrain { Terrain }
 
 pub type Brush = paint(Terrain) | lock | unlock
@@ -35,11 +35,21 @@ pub fn with_mark_toggled(text: Str, reading: Reading, spot: Spot) -> Text fails 
   if not terrain.is_walkable { fail MarkRefusal.no_ground }
   for digit in 1..=9 {
     if not sketch.marks.any(mark => mark.digit == digit) {
-      return rewritten(text, reading, [(spot, Char(u8('0') + u8(digit)))])
+      marked = rewritten(text, reading, [(spot, Char(u8('0') + u8(digit)))])
+      return kept_as_row(marked, reading, spot.y)
     }
   }
 
   fail MarkRefusal.none_left
+}
+
+// A digit before an unknown "=" would make the row a line that names a mark, and take it off the
+// map. So that cell is written out as the terrain that it was read as.
+fn kept_as_row(text: Str, reading: Reading, y: Int) -> Text {
+  line = text.lines()[reading.row_lines[y]]
+  if naming(line) is none { return text }
+  sign = Spot { x: characters(line).find('=') else panic("a naming has its sign"), y }
+  rewritten(text, reading, [(sign, reading.sketch.ground.at(sign).symbol)])
 }
 
 fn rewritten(text: Str, reading: Reading, edits: [(Spot, Char)]) -> Text {
