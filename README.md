@@ -76,7 +76,10 @@ These are only tested:
 
 ## Choices that the brief left open
 
-- A repair may lengthen a route, or open one that wasn't there. To keep a wall or a strait, lock it.
+- A repair may lengthen a route, or open one that wasn't there. Locking a wall or a strait keeps its
+  own cells, but may not keep its two sides apart: where a locked wall reaches the sea, bands can be
+  laid over the water around its end, and walked along. Two places are only sure to stay apart if
+  every way between them, by land or by sea, crosses locked water or locked rock.
 - A marked cell may change between sand and forest. It can't also be locked.
 - Where three terrains meet in one tile, that junction is listed as missing art, and isn't banded
   away, unless two of them have no transition.

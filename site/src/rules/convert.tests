@@ -3,6 +3,7 @@ import ./islands { rough_island }
 import ./kit { transitions }
 import ./plain { corner_digits }
 import ./sketch { read_sketch }
+import ./walking { find_walk }
 
 test "each stage starts from the last one's ground, and lists the cells that it changed" {
   sketch = sketch_of("~****~^~~.W ~****~~~~.W ~****~~~~.W")
@@ -85,4 +86,21 @@ test "even a scribble is mended in full, if nothing in it is locked or marked" {
   seed = each(0..20)
   sketch = sketch_of(scribble(seed, 20, 20, "~.*^").join(" "))
   expect convert(sketch, Kit.starter(), Settings { seed }).flagged() == []
+}
+
+test "bands can open a way around a locked wall that ends at unlocked water" {
+  sea = "~~~~~~~~~~ ".repeat(3)
+  sketch = sketch_of("{sea}~.1.RR.2.~ ~...RR...~ {sea}")
+  ground = convert(sketch, Kit.starter(), Settings {}).ground
+  (from, to) = (sketch.marks[0].spot, sketch.marks[1].spot)
+  expect find_walk(sketch.ground, from, to) is none
+  way_around = find_walk(ground, from, to) else panic("README.md says that there's a way")
+  expect way_around.all(spot => not sketch.is_locked(spot))
+}
+
+test "a locked barrier from border to border keeps two marks apart" (settings: Settings) {
+  water = "~~~~WW~~~~ ".repeat(3)
+  sketch = sketch_of("{water}~.1.RR.2.~ ~...RR...~ {water}")
+  ground = convert(sketch, Kit.starter(), settings).ground
+  expect find_walk(ground, sketch.marks[0].spot, sketch.marks[1].spot) is none
 }
