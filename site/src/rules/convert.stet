@@ -67,6 +67,8 @@ spec fn are_changes(spots: [Spot], before: Grid<Terrain>, after: Grid<Terrain>) 
 
 pub fn convert(sketch: Sketch, kit: Kit, settings: Settings) -> Conversion {
   claim result.sketch == sketch and result.kit == kit and result.seed == settings.seed
+  claim never uses Clock
+  claim never uses Random
   claim every outcome in result.outcomes {
     if settings.skipped.has(outcome.stage) { outcome.changed == [] and outcome.holdups == [] }
   }

@@ -1,3 +1,7 @@
+import codec
+import sha256
+import ../samples
+import ./exports { as_csv }
 import ./helpers { rows_of, scribble, sketch_of }
 import ./islands { rough_island }
 import ./kit { transitions }
@@ -103,4 +107,38 @@ test "a locked barrier from border to border keeps two marks apart" (settings: S
   sketch = sketch_of("{water}~.1.RR.2.~ ~...RR...~ {water}")
   ground = convert(sketch, Kit.starter(), settings).ground
   expect find_walk(ground, sketch.marks[0].spot, sketch.marks[1].spot) is none
+}
+
+test "the tiles don't depend on the order in which art was ticked or stages switched off" (
+  settings: Settings,
+) {
+  sketch = sketch_of(scribble(settings.seed, 9, 9, "~~..**^^WF", mark_count: 3).join(" "))
+  var skipped = List<Stage>()
+  for stage in settings.skipped { skipped.push(stage) }
+  reordered = Settings { ..settings, skipped: Set.of(skipped.reversed()) }
+  expect convert(sketch, Kit.of(transitions[..4], looks: 3), settings).tiles
+    == convert(sketch, Kit.of(transitions[..4].reversed(), looks: 3), reordered).tiles
+}
+
+test "the seed reaches each stage that has ties to settle" {
+  (rows, stage) = each(("*** *^. ...", Stage.specks), ("~~.~~ ~~.~~ ~~.~~", Stage.slivers))
+  grounds = List.filled_by(20, seed => {
+    rows_of(convert(sketch_of(rows), Kit.starter(), Settings { seed }).outcome(stage).ground)
+  })
+
+  expect Set.of(grounds).size == 2
+}
+
+// A studio that kept a sketch and a seed expects its tiles back. So a change to these digests
+// should be one that's meant, and that they're told of.
+fn digest_of(text: Str, seed: Seed) -> Text {
+  conversion = convert(read_sketch(text).sketch, Kit.starter(), Settings { seed })
+  codec.hex(sha256.sha256(as_csv(conversion))[..6])
+}
+
+test digest_of {
+  samples.granholmen, 4_294_967_295 => "652c306a9dd3"
+  samples.the_pass, 1               => "ffb4a3cd5cb6"
+  samples.napkin, 2                 => "8afa533926c5"
+  scribble(5, 24, 24, "~~..**^^WF", mark_count: 9).join("\n"), 3 => "8d70245ac6a9"
 }

@@ -1,4 +1,6 @@
+import codec
 import json
+import sha256
 import test_tabs { css, open_tab }
 import ../page_helpers { drawn, open_with, paste_sketch, step_summaries }
 import ../rules/convert { Settings, convert }
@@ -63,6 +65,9 @@ test "the page's export is what the rules give for the same sketch and seed" {
   sketch = read_sketch(samples.granholmen).sketch
   expect tab.downloads()[0].text()
     == as_csv(convert(sketch, Kit.starter(), Settings { seed: 4_294_967_295 }))
+
+  // convert.tests pins the same digest for native code.
+  expect codec.hex(sha256.sha256(tab.downloads()[0].text())[..6]) == "652c306a9dd3"
 }
 
 // The edges and corners of sand on water, forest on sand, and rock on forest.
