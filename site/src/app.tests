@@ -14,6 +14,11 @@ test "each step says how many cells it changed, and draws its own ground" {
   expect drawn(tab, ".changed") == "M120 0m10 5l5 5l-5 5l-5 -5z"
   show_step(tab, "Bands")
   expect drawn(tab, "[data-paint=forest]") == "M40 0h40v20h-40zM40 20h40v20h-40zM40 40h40v20h-40z"
+  expect drawn(tab, "[data-paint=sand]").starts_with("M20 0h80v20h-80zM180 0h20v20h-20z")
+  show_step(tab, "Slivers")
+  expect drawn(tab, "[data-paint=sand]").starts_with("M20 0h80v20h-80zM160 0h40v20h-40z")
+  expect drawn(tab, ".changed")
+    == ["M160 0", "M160 20", "M160 40"].map(cell => cell + "m10 5l5 5l-5 5l-5 -5z").join("")
 }
 
 test "the tiles that are drawn are the ones that were chosen" {

@@ -1,6 +1,7 @@
 import ./convert { Settings, convert }
-import ./helpers { sketch_of }
+import ./helpers { scribble, sketch_of }
 import ./kit { Kit }
+import ./plain { steps_from }
 
 fn converted(rows: Str) -> Conversion { convert(sketch_of(rows), Kit.starter(), Settings {}) }
 
@@ -32,4 +33,34 @@ test "a cell's history has each stage that changed it" {
 test "a cell that two stages wanted to change is held back once" {
   expect held_back(converted("~~WF**")).map(held => (held.stage, held.spot.x))
     == [(:bands, 3), (:bands, 2)]
+}
+
+fn fewest_steps(ground: Grid<Terrain>, route: Route) -> Int? {
+  levels = ground.rows.map(row => row.map(terrain => Int(terrain)))
+  steps_from(levels, route.from.spot.x, route.from.spot.y).get((route.to.spot.x, route.to.spot.y))
+}
+
+test "a listed route is a shortest one, before the repairs and after them" (settings: Settings) {
+  rows = scribble(settings.seed, 12, 9, "~....**^W", mark_count: 9)
+  conversion = convert(sketch_of(rows.join(" ")), Kit.starter(), settings)
+  for route in routes(conversion) {
+    expect route.before.size - 1 == fewest_steps(conversion.sketch.ground, route)
+    expect route.after.size - 1 == fewest_steps(conversion.ground, route)
+  }
+}
+
+test "a cell's history goes from what was typed to what's tiled, by the stages that changed it" (
+  settings: Settings,
+) {
+  rows = scribble(settings.seed, 7, 7, "~~..**^^WF")
+  conversion = convert(sketch_of(rows.join(" ")), Kit.starter(), settings)
+  for spot in conversion.ground.spots() {
+    story = history_of(conversion, spot)
+    terrains = story.replace(".", "").words().list().filter_map(word => Terrain.from_name(word))
+    expect terrains.first() == conversion.sketch.ground.at(spot)
+    expect terrains.last() == conversion.ground.at(spot)
+    expect story.starts_with("Locked") == "WF".has(rows[spot.y][spot.x])
+    expect ["speck", "band", "sliver"].map(word => story.contains(word))
+      == conversion.outcomes.map(outcome => outcome.changed.has(spot))
+  }
 }
