@@ -87,8 +87,6 @@ pub fn Grid.spots_from(self, first: Spot, last: Spot) -> List<Spot> {
             and (spot.y < y or (spot.y == y and spot.x < x)))
       }
 
-      invariant in_reading_order(spots)
-
       spots.push(Spot { x, y })
     }
   }

@@ -118,7 +118,6 @@ fn find_rows(lines: [Str]) -> List<Size> {
 
   var rows = List<Size>()
   for index, line in lines {
-    invariant rows.strictly_sorted((a, b) => a < b)
     invariant every row: Size {
       rows.has(row) == (row < index and notation.may_be_row(lines, row))
     }

@@ -206,6 +206,7 @@ proof fn trails_keep_routes(
   prove every i in 0..hubs.size {
     can_walk(ground, sketch.marks[i].spot, sketch.marks[hubs[i]].spot)
   } by {
+    // The trail is the walk.
     walk_along(ground, Walk { path: trails[i] }, sketch.marks[i].spot, sketch.marks[hubs[i]].spot)
   }
 
@@ -252,10 +253,13 @@ pub proof fn hubs_tell_who_is_joined(sketch: Sketch, hubs: [Size]) {
     }
   } by {
     (a, b) = (sketch.marks[i], sketch.marks[j])
+
+    // Marks with one hub can meet there.
     if hubs[i] == hubs[j] {
       walks_meet(sketch.ground, a.spot, b.spot, sketch.marks[hubs[i]].spot)
     }
 
+    // And marks that are joined find the same first mark.
     if can_walk(sketch.ground, a.spot, b.spot) {
       joined_marks_share_hub(sketch, a, b, hubs[i], hubs[j])
     }
