@@ -98,3 +98,20 @@ test "the inspector names a cell's tile and tells its history, and looking chang
     .ends_with("stands in for 130: Forest on water, east edge")
   expect rows(tab) == "~****W ~****W ~***FW ~***FW"
 }
+
+test "the inspector says when a tile stands in for a sliver" {
+  tab = open_with("WSW WSW")
+  point_at(tab, 1, 0)
+  expect tab.texts(css(".inspector strong"))[0]
+    .ends_with("stands in, since no tile can draw ground this thin")
+}
+
+test "each terrain's brush paints that terrain" {
+  tab = open_with("........")
+  for i, tool in ["Paint rock", "Paint water", "Paint forest"] {
+    tab.click(tool)
+    press_at(tab, 2 * i, 0)
+  }
+
+  expect rows(tab) == "^^~~**.."
+}

@@ -45,6 +45,14 @@ test "each format downloads the map as it is now" {
   expect files[3].text().starts_with("<svg ")
 }
 
+test "the warning counts slivers too" {
+  tab = open_with("WFFWSW")
+  tab.click("Export")
+  expect tab.is_visible(
+    "A plain tile stands in for 3 flagged cells, and may not match its neighbors."
+  )
+}
+
 test "there's nothing to export without a map, and no warning without a flag" {
   tab = open_with("")
   expect tab.is_disabled("Export")

@@ -25,6 +25,7 @@ test "ticking a transition does away with its band, and unticking brings it back
   expect step_summaries(tab)[2] == "1 changed"
   tab.click("Forest on water")
   expect step_summaries(tab)[2..] == ["0 changed", "0 changed", "0 flagged"]
+  expect tab.texts(css(".transition header small"))[4] == "12 of 14 made"
   tab.click("Forest on water")
   expect step_summaries(tab)[2] == "1 changed"
 }
@@ -45,6 +46,8 @@ test "a stage can be switched off, and a speck's size changed" {
   expect step_summaries(tab)[1] == "5 changed"
   tab.click("Remove specks")
   expect step_summaries(tab)[1] == "off" and drawn(tab, "[data-paint=sand]") != ""
+  tab.click("Remove specks")
+  expect step_summaries(tab)[1] == "5 changed"
 }
 
 test "a seed brings its own tiles back, and a mistyped one changes nothing" {

@@ -1,5 +1,5 @@
 import test_tabs { css }
-import ../page_helpers { drawn, open_with, show_step, step_summaries }
+import ../page_helpers { drawn, open_with, paste_sketch, show_step, step_summaries }
 
 with test_tabs
 
@@ -45,6 +45,23 @@ test "a repair that's held back says where and why" {
     == ["Specks, column 2, row 2", "Specks, column 5, row 3"]
   expect tab.texts(css(".held-back li small"))[..2]
     == ["would change a locked cell", "would leave Mark 1 no ground"]
+}
+
+test "a repair that would cut a route names the two marks" {
+  tab = open_with("1..**2")
+  tab.click("Tile set")
+  tab.click("Forest on water")
+  tab.click("Forest on sand")
+  expect tab.texts(css(".held-back li small"))[0] == "would cut Mark 1 off from Mark 2"
+}
+
+test "the slivers and a route light up their cells, as they are after the repairs" {
+  tab = open_with("WSWWSW")
+  tab.click(css(".slivers-left"))
+  expect drawn(tab, ".veil") == "M0 0H120V20H0zM20 0h20v20h-20zM80 0h20v20h-20z"
+  paste_sketch(tab, "1~2\n...")
+  tab.click(css(".routes button"))
+  expect drawn(tab, ".veil") == "M0 0H60V40H0zM0 0h20v20h-20zM20 0h20v20h-20zM40 0h20v20h-20z"
 }
 
 test "a map with nothing to report says so" {
