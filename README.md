@@ -48,31 +48,63 @@ The seed settles ties between repairs, and picks the looks.
 
 ## The rules that it keeps
 
-These are proved for every sketch, tile set and seed, whenever a conversion finishes. The first four
-are claims on `Conversion` in site/src/rules/convert.stet, from which the preview and the exports
-are made.
+### Proved
 
+These hold for every text, tile set, setting and seed, whenever the call finishes. The rules about
+tiles, locks and routes are claims on `Conversion` in site/src/rules/convert.stet, from which the
+preview and the exports are made.
+
+- **The sketch is what was typed:** its rows and size, each typed terrain, every lock, and a mark at
+  the first of each digit. A text is only refused if it has no cells, or over 128 along a side. The
+  terrain that's guessed under a mark or an unknown character is only tested.
 - **Neighboring tiles agree** on both corners of their shared edge, or one of the two is flagged.
-- **Locked cells never change.** Every cell's tile has that cell's terrain on top.
-- **No repair cuts a route.** Two marks that could be walked between in the sketch still can be, and
-  a lone mark keeps ground to stand on. Walking goes north, east, south or west, over sand and
-  forest. At every such step, both tiles show sand or forest on the edge that's crossed.
-- **Only tiles that exist are placed,** taking it that the plain ones do. A cell is only flagged if
-  it's a sliver or its tile isn't made. The tests, and not the proofs, check which tile a cell asks
-  for and what counts as a sliver.
-- **The list of missing art** has every cell that's flagged for a tile, and no tile that's made.
-- **A repair is only refused** if it would change a locked cell or cut a route.
+- **Locked cells never change,** at any stage. Every cell's tile has that cell's terrain on top.
+- **No repair cuts a route.** Two marks that could be walked between in the sketch still can be after
+  each stage, and a lone mark keeps ground to stand on. Walking goes north, east, south or west, over
+  sand and forest. At every such step, both tiles show sand or forest on the edge that's crossed.
+- **Only tiles that exist are placed,** taking it that the plain ones do.
+- **A cell is flagged just when it can't be drawn.** It's a sliver if every block of 2 × 2 cells that
+  holds it has lower ground, or if every block that it shares with a cell beside it has ground lower
+  than both. Any other cell gets the tile that step 4 gives it, or is flagged for that tile if it
+  isn't made. A cell that touches no lower ground is never flagged.
+- **The lists of missing art and of slivers are exact.** Each flagged cell is listed once, under its
+  own flag. Each tile is listed once, with the most needed first, and none that no cell needs.
+- **The stages' results** lead from the sketch to the ground that's tiled, and each lists just the
+  cells that it changed. A stage that's switched off changes nothing.
+- **The listed routes** can be walked, before the repairs and after. Each mark has one from the first
+  mark that the sketch joins it to, unless it's that mark. The lone marks are just those that the
+  sketch joins to no other.
+- **A repair is only refused** if it would change a locked cell or cut a route, and the reason that's
+  given is true. Each cell that a stage reports as held back is listed once. What the stages propose,
+  and which refusals they report, is only tested.
+- **The CSV** has each cell's tile number, in its row and column. It has no flags, so a game that
+  needs those has to read the JSON.
+- **The JSON's contents** are the map's size, the seed, every tile number and mark, and each flagged
+  cell once, under its own flag. Writing them out as text isn't proved, but is checked as below.
 
-**The same sketch, tile set, settings and seed give the same tiles.** That isn't a claim: the
-converter runs in a live value, where Stet allows no clock or random source, and tests pin the rolls.
+### Checked
 
-These are only tested:
+- **At each export,** the JSON's text is read back, and has to give those contents. If it didn't, the
+  export would panic and offer no file.
+- **At each reading,** every mark has to stand on sand or forest.
+- **The same sketch, tile set, settings and seed give the same tiles.** The compiler checks that the
+  converter uses no clock or random source. Tests pin the tiles of four maps, one of them in the
+  browser too, and check that the order in which art was ticked makes no difference.
 
-- Reading the text into terrain, locks and marks. The proofs start from what was read.
+### Only tested
+
+- That reading, converting and exporting come to an end, without a panic.
+- The guessed terrain, the marks' names and the list of guesses, against a plain model.
 - That the repairs are small and sensible. With the starter tile set they leave nothing flagged on 20
   made-up islands and 20 scribbles, but they aren't always the fewest changes, and can leave flags.
-- That the listed routes are the shortest, and that the converter ends without a panic.
-- The drawing, the brushes, undo, saving, and the text of the exported files.
+- That the listed routes are the shortest, the words of a cell's history, and the tiles' names.
+- The text of the artists' list, and the sheet of placeholders.
+- That a brush changes only its own cells in the text, and passes over locks and marks.
+- All that the page does: handing its text, tile set and settings to the converter, drawing the map
+  and the report, downloading, undo and saving.
+
+A plain model in site/src/rules/plain.tests also checks the locks, routes and edges with only the
+typed rows and the JSON. It runs on scribbles, and on a map of 128 × 128 that goes through the page.
 
 ## Choices that the brief left open
 
@@ -89,7 +121,8 @@ These are only tested:
 ## The code
 
 - site/src/rules/ has the converter, with no vars or views. The stages only propose changes, and
-  worksite.stet is the one place that makes or refuses them.
+  worksite.stet is the one place that makes or refuses them. notation.stet says what a sketch's text
+  means, for the proofs, and map_file.stet has what goes in the JSON.
 - site/src/picture/ turns tile numbers into SVG paths.
 - site/src/studio.stet, tools.stet and spotlight.stet hold the page's state, and views/ draws it.
 
