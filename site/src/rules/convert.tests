@@ -24,6 +24,13 @@ test "a stage that's switched off changes nothing" {
   expect conversion.ground == sketch.ground and conversion.flagged() == [Spot { x: 1, y: 1 }]
 }
 
+test "with bands switched off, a forest's coast stays where it was typed" {
+  sketch = sketch_of("~~~~**** ~~~~****")
+  conversion = convert(sketch, Kit.starter(), Settings { skipped: Set.of([Stage.bands]) })
+  expect rows_of(conversion.ground) == "~~~~**** ~~~~****"
+  expect conversion.flagged() == [Spot { x: 4, y: 0 }, Spot { x: 4, y: 1 }]
+}
+
 test "a made-up island is mended in full, and is then left alone" {
   seed = each(0..20)
   settings = Settings { seed, skipped: Set.of([Stage.specks]) }
