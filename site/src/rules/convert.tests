@@ -9,6 +9,11 @@ import ./plain { corner_digits }
 import ./sketch { read_sketch }
 import ./walking { find_walk }
 
+// Each of the low six bits ticks a transition.
+fn kit_of(bits: u8) -> Kit {
+  Kit.of(List.filled_by(6, i => i).filter(i => (bits >> i) & 1 == 1).map(i => transitions[i]))
+}
+
 test "each stage starts from the last one's ground, and lists the cells that it changed" {
   sketch = sketch_of("~****~^~~.W ~****~~~~.W ~****~~~~.W")
   conversion = convert(sketch, Kit.starter(), Settings {})
@@ -29,6 +34,28 @@ test "with bands switched off, a forest's coast stays where it was typed" {
   conversion = convert(sketch, Kit.starter(), Settings { skipped: Set.of([Stage.bands]) })
   expect rows_of(conversion.ground) == "~~~~**** ~~~~****"
   expect conversion.flagged() == [Spot { x: 4, y: 0 }, Spot { x: 4, y: 1 }]
+}
+
+test "with bands switched off, a map with no specks and no thin ground is left as it was typed" (
+  seed: Seed,
+  kit_bits: u8,
+) {
+  rows =
+    scribble(seed, 5, 4, "~.*^").map(row => row.bytes.map(it => "{Char(it)}".repeat(2)).join(""))
+  sketch = sketch_of(rows.flat_map(row => [row, row]).join(" "))
+  settings = Settings { seed, skipped: Set.of([Stage.bands]) }
+  expect rows_of(convert(sketch, kit_of(kit_bits), settings).ground) == rows_of(sketch.ground)
+}
+
+test "with bands switched off, no repair brings in a terrain that wasn't typed" (
+  seed: Seed,
+  kit_bits: u8,
+  pair: [Terrain; 2],
+) {
+  sketch = sketch_of(scribble(seed, 8, 8, "{pair[0].symbol}{pair[1].symbol}").join(" "))
+  ground =
+    convert(sketch, kit_of(kit_bits), Settings { seed, skipped: Set.of([Stage.bands]) }).ground
+  expect ground.rows.all(row => row.all(terrain => pair.has(terrain)))
 }
 
 test "a made-up island is mended in full, and is then left alone" {
@@ -64,10 +91,7 @@ fn regions(levels: List<List<Int>>) -> List<List<Int>> {
 test "a scribble's tile numbers keep every rule, with any kit" (seed: Seed, kit_bits: u8) {
   size = 9
   sketch = sketch_of(scribble(seed, size, size, "~~~....****^^^WSFR", mark_count: 5).join(" "))
-  kit = Kit.of(
-    List.filled_by(6, i => i).filter(i => (kit_bits >> i) & 1 == 1).map(i => transitions[i])
-  )
-  tiles = convert(sketch, kit, Settings { seed }).tiles
+  tiles = convert(sketch, kit_of(kit_bits), Settings { seed }).tiles
   corners = tiles.rows.map(row => row.map(laid => corner_digits(laid.number)))
   typed = sketch.ground.rows.map(row => row.map(terrain => Int(terrain)))
   drawn = corners.map(row => row.map(digits => digits.max() else 0))
