@@ -14,6 +14,11 @@ pub fn Bands.new(kit: Kit) -> Bands {
   Bands { next: Terrain.all.map(from => Terrain.all.map(to => first_band(can_meet, from, to))) }
 }
 
+// For when the designer has switched bands off. Any two terrains are then left to meet.
+pub fn Bands.off() -> Bands {
+  Bands { next: Terrain.all.map(_ => Terrain.all.map(_ => none)) }
+}
+
 // This is none if the two can meet as they are, or if no bands would join them.
 pub fn Bands.between(self, from: Terrain, to: Terrain) -> Terrain? { @next[Int(from)][Int(to)] }
 

@@ -1,5 +1,5 @@
 // Runs the stages in order, and keeps what each one did.
-import ./bands { insert_bands }
+import ./bands { Bands, insert_bands }
 import ./chance { Seed }
 import ./grid { Grid, Spot, in_reading_order }
 import ./kit { Kit }
@@ -103,7 +103,10 @@ fn run(stage: Stage, edit site: Worksite, kit: Kit, settings: Settings) -> List<
   match stage {
     :specks => remove_specks(edit site, settings.speck_size, settings.seed)
     :bands => insert_bands(edit site, kit)
-    :slivers => widen_slivers(edit site, kit, settings.seed)
+    :slivers => {
+      bands = if settings.skipped.has(:bands) { Bands.off() } else { Bands(kit) }
+      widen_slivers(edit site, kit, bands, settings.seed)
+    }
   }
 }
 

@@ -23,8 +23,7 @@ pub type Planner { ground: Grid<Terrain>, bands: Bands, trouble_by_code: List<In
 
 data Plan { changes: List<Change>, cost: Int }
 
-pub fn Planner.new(ground: Grid<Terrain>, kit: Kit, seed: Seed) -> Planner {
-  bands = Bands(kit)
+pub fn Planner.new(ground: Grid<Terrain>, kit: Kit, bands: Bands, seed: Seed) -> Planner {
   trouble_by_code = List.filled_by(256, code => trouble_with(Tile.numbered(code), kit, bands))
   Planner { ground, bands, trouble_by_code, seed }
 }

@@ -1,4 +1,5 @@
 // The third stage, which widens ground that's too thin for any tile to draw.
+import ./bands { Bands }
 import ./chance { Seed }
 import ./grid { Spot }
 import ./kit { Kit }
@@ -8,10 +9,11 @@ import ./worksite { Holdup, Refusal, Worksite }
 // One repair can make room for another that had no good plan before.
 const most_sweeps = 4
 
-pub fn widen_slivers(edit site: Worksite, kit: Kit, seed: Seed) -> List<Holdup> {
+// A repair takes along any of these bands that its cells need.
+pub fn widen_slivers(edit site: Worksite, kit: Kit, bands: Bands, seed: Seed) -> List<Holdup> {
   claim site.sketch == old site.sketch
 
-  var planner = Planner(site.ground, kit, seed), holdups = List<Holdup>()
+  var planner = Planner(site.ground, kit, bands, seed), holdups = List<Holdup>()
   for _ in 0..most_sweeps {
     before = copy site.ground
     holdups.clear()

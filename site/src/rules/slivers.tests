@@ -3,7 +3,7 @@ import ./kit { transitions }
 
 fn widened(rows: Str, kit: Kit = Kit.starter(), seed: Seed = 1) -> (Text, List<Holdup>) {
   var site = Worksite(sketch_of(rows))
-  holdups = widen_slivers(edit site, kit, seed)
+  holdups = widen_slivers(edit site, kit, Bands(kit), seed)
   (rows_of(site.ground), holdups)
 }
 
