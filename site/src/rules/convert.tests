@@ -123,6 +123,23 @@ test "even a scribble is mended in full, if nothing in it is locked or marked" {
   expect convert(sketch, Kit.starter(), Settings { seed }).flagged() == []
 }
 
+fn steps_between_marks(sketch: Sketch, ground: Grid<Terrain>) -> Int? {
+  (try find_walk(ground, sketch.marks[0].spot, sketch.marks[1].spot)).size - 1
+}
+
+test "a bridge between two marks is kept and flagged, though there's a long way round" {
+  sketch =
+    sketch_of("...1........... ............... WWW.WWWWWWWWW.. ............... ...2...........")
+  conversion = convert(sketch, Kit.starter(), Settings {})
+  expect steps_between_marks(sketch, conversion.ground) == 4
+  expect conversion.flagged().has(Spot { x: 3, y: 2 })
+}
+
+test "nor is a pass walled up, where nothing is locked" {
+  sketch = sketch_of("^1**^*^ **^*2^* *^^^*^^ ******* *^^*^^^ ^*****^")
+  expect steps_between_marks(sketch, convert(sketch, Kit.starter(), Settings {}).ground) == 4
+}
+
 test "bands can open a way around a locked wall that ends at unlocked water" {
   sea = "~~~~~~~~~~ ".repeat(3)
   sketch = sketch_of("{sea}~.1.RR.2.~ ~...RR...~ {sea}")
