@@ -110,6 +110,11 @@ test "a scribble's files keep every rule, with any tiles made and any settings" 
   _ = expect_true_files(rows, Kit { made: Set.of(made), looks }, settings)
 }
 
+test "so do those of a map with many narrow ways between its marks" (seed: Seed) {
+  rows = scribble(seed, 12, 12, each("....W", "***^"), mark_count: 9)
+  _ = expect_true_files(rows, Kit.starter(), Settings { seed })
+}
+
 test "so do the largest map's, with the repairs and without them" {
   set_time_limit(120s)
   skipped = each(Set<Stage>(), Set.of(Stage.all))

@@ -32,6 +32,11 @@ pub spec fn can_walk(ground: Grid<Terrain>, from: Spot, to: Spot) -> Bool {
   any walk: Walk { is_walk(ground, walk.path, from, to) }
 }
 
+// The same, over no more than this many cells, counting both ends.
+pub spec fn can_walk_within(ground: Grid<Terrain>, from: Spot, to: Spot, cells: Int) -> Bool {
+  any walk: Walk { is_walk(ground, walk.path, from, to) and walk.path.size <= cells }
+}
+
 pub proof fn walk_along(ground: Grid<Terrain>, walk: Walk, from: Spot, to: Spot) {
   require is_walk(ground, walk.path, from, to)
   claim can_walk(ground, from, to)

@@ -4,7 +4,7 @@ import ./grid { Grid, Spot }
 import ./sketch { Mark, Sketch }
 import ./terrain { Terrain }
 import ./walking {
-  Walk, can_stand, can_walk, find_walk, is_walk, walk_along, walk_back, walks_meet,
+  Walk, can_stand, can_walk, can_walk_within, find_walk, is_walk, walk_along, walk_back, walks_meet,
 }
 
 pub spec fn keeps_locks(sketch: Sketch, ground: Grid<Terrain>) -> Bool {
@@ -18,9 +18,14 @@ pub spec fn keeps_locks(sketch: Sketch, ground: Grid<Terrain>) -> Bool {
 // This pairs each mark with itself too, so a lone mark keeps ground to stand on.
 pub spec fn keeps_routes(sketch: Sketch, ground: Grid<Terrain>) -> Bool {
   every a in sketch.marks {
-    every b in sketch.marks {
-      if can_walk(sketch.ground, a.spot, b.spot) { can_walk(ground, a.spot, b.spot) }
-    }
+    every b in sketch.marks { keeps_route(sketch.ground, ground, a.spot, b.spot) }
+  }
+}
+
+// A route may be moved. But if there's only a longer way round, it has been cut.
+spec fn keeps_route(before: Grid<Terrain>, after: Grid<Terrain>, from: Spot, to: Spot) -> Bool {
+  every walk: Walk {
+    if is_walk(before, walk.path, from, to) { can_walk_within(after, from, to, walk.path.size) }
   }
 }
 
