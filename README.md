@@ -60,8 +60,9 @@ preview and the exports are made.
 - **Neighboring tiles agree** on both corners of their shared edge, or one of the two is flagged.
 - **Locked cells never change,** at any stage. Every cell's tile has that cell's terrain on top.
 - **No repair cuts a route.** Two marks that could be walked between in the sketch still can be after
-  each stage, and a lone mark keeps ground to stand on. Walking goes north, east, south or west, over
-  sand and forest. At every such step, both tiles show sand or forest on the edge that's crossed.
+  each stage, in no more steps, and a lone mark keeps ground to stand on. Walking goes north, east,
+  south or west, over sand and forest. At every such step, both tiles show sand or forest on the edge
+  that's crossed.
 - **Only tiles that exist are placed,** taking it that the plain ones do.
 - **A cell is flagged just when it can't be drawn.** It's a sliver if every block of 2 × 2 cells that
   holds it has lower ground, or if every block that it shares with a cell beside it has ground lower
@@ -71,7 +72,7 @@ preview and the exports are made.
   own flag. Each tile is listed once, with the most needed first, and none that no cell needs.
 - **The stages' results** lead from the sketch to the ground that's tiled, and each lists just the
   cells that it changed. A stage that's switched off changes nothing.
-- **The listed routes** can be walked, before the repairs and after. Each mark has one from the first
+- **The listed routes** are shortest walks, before the repairs and after. Each mark has one from the first
   mark that the sketch joins it to, unless it's that mark. The lone marks are just those that the
   sketch joins to no other.
 - **A repair is only refused** if it would change a locked cell or cut a route, and the reason that's
@@ -97,7 +98,7 @@ preview and the exports are made.
 - The guessed terrain, the marks' names and the list of guesses, against a plain model.
 - That the repairs are small and sensible. With the starter tile set they leave nothing flagged on 20
   made-up islands and 20 scribbles, but they aren't always the fewest changes, and can leave flags.
-- That the listed routes are the shortest, the words of a cell's history, and the tiles' names.
+- The words of a cell's history, and the tiles' names.
 - The text of the artists' list, and the sheet of placeholders.
 - That a brush changes only its own cells in the text, and passes over locks and marks.
 - All that the page does: handing its text, tile set and settings to the converter, drawing the map
@@ -108,7 +109,9 @@ typed rows and the JSON. It runs on scribbles, and on a map of 128 × 128 that g
 
 ## Choices that the brief left open
 
-- A repair may lengthen a route, or open one that wasn't there. Locking a wall or a strait keeps its
+- A repair may move a route, or close one of two ways between two marks, as long as the walk between
+  them takes no more steps than in the sketch. To keep a longer way too, lock its cells.
+- A repair may open a route that wasn't there. Locking a wall or a strait keeps its
   own cells, but may not keep its two sides apart: where a locked wall reaches the sea, bands can be
   laid over the water around its end, and walked along. Two places are only sure to stay apart if
   every way between them, by land or by sea, crosses locked water or locked rock.

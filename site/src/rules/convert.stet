@@ -2,6 +2,7 @@
 import ./bands { Bands, insert_bands }
 import ./chance { Seed }
 import ./grid { Grid, Spot, in_reading_order }
+import ./hubs { are_hubs, find_hubs }
 import ./kit { Kit }
 import ./sketch { Sketch }
 import ./slivers { widen_slivers }
@@ -11,7 +12,7 @@ import ./tiling {
   Laid, agree_or_are_flagged, draw_ground, flags_are_true, flags_only_edges, lay_tiles,
   show_each_step,
 }
-import ./worksite { Holdup, Worksite, are_hubs, keeps_locks, keeps_routes }
+import ./worksite { Holdup, Worksite, keeps_locks, keeps_routes }
 
 pub table Stage | title: Str | task: Str {
   specks        | "Specks"   | "Remove specks"
@@ -91,7 +92,7 @@ pub fn convert(sketch: Sketch, kit: Kit, settings: Settings) -> Conversion {
     outcomes,
     ground: site.ground,
     tiles,
-    hubs: site.hubs,
+    hubs: find_hubs(sketch),
   }
 }
 

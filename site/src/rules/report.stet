@@ -1,12 +1,13 @@
 // What a designer needs to know about a conversion.
 import ./convert { Conversion, Stage }
 import ./grid { Grid, Spot, in_reading_order, is_read_before }
+import ./hubs { hubs_tell_who_is_joined }
 import ./sketch { Mark }
 import ./terrain { Terrain }
 import ./tile { Tile }
 import ./tiling { Flag, Laid }
-import ./walking { can_walk, find_walk, is_walk }
-import ./worksite { Holdup, Refusal, hubs_tell_who_is_joined }
+import ./walking { can_walk, find_walk, is_walk, takes_at_least }
+import ./worksite { Holdup, Refusal }
 
 // A tile that hasn't been made, and the cells that are waiting for it.
 pub data Need { tile: Tile, spots: List<Spot> }
@@ -80,7 +81,7 @@ pub fn slivers_left(conversion: Conversion) -> List<Spot> {
 // The shortest walk between two marks, before the repairs and after them.
 pub data Route { from: Mark, to: Mark, before: List<Spot>, after: List<Spot> }
 
-// A route to each mark from the first one that it's joined to. The other pairs follow from these.
+// A route to each mark from the first one that it's joined to.
 pub fn routes(conversion: Conversion) -> List<Route> {
   spec marks = conversion.sketch.marks
   claim every route in result { is_route(route, conversion) }
@@ -104,11 +105,13 @@ pub fn routes(conversion: Conversion) -> List<Route> {
   found
 }
 
-// It leads from one of the sketch's marks to a later one, and can be walked on both maps.
+// It leads from one of the sketch's marks to a later one, by a shortest walk on both maps.
 spec fn is_route(route: Route, conversion: Conversion) -> Bool {
   marks = conversion.sketch.marks
   is_walk(conversion.sketch.ground, route.before, route.from.spot, route.to.spot)
     and is_walk(conversion.ground, route.after, route.from.spot, route.to.spot)
+    and takes_at_least(conversion.sketch.ground, route.from.spot, route.to.spot, route.before.size)
+    and takes_at_least(conversion.ground, route.from.spot, route.to.spot, route.after.size)
     and any i in 0..marks.size {
       conversion.hubs[i] < i and route.from == marks[conversion.hubs[i]] and route.to == marks[i]
     }
@@ -122,6 +125,7 @@ spec fn are_joined(conversion: Conversion, i: Int, j: Int) -> Bool {
 fn walk(ground: Grid<Terrain>, from: Mark, to: Mark) -> List<Spot> {
   proved require can_walk(ground, from.spot, to.spot)
   claim is_walk(ground, result, from.spot, to.spot)
+  claim takes_at_least(ground, from.spot, to.spot, result.size)
 
   find_walk(ground, from.spot, to.spot) else panic("a conversion keeps its routes")
 }

@@ -41,7 +41,7 @@ pub spec fn can_walk_within(ground: Grid<Terrain>, from: Spot, to: Spot, cells: 
 
 pub proof fn walk_along(ground: Grid<Terrain>, walk: Walk, from: Spot, to: Spot) {
   require is_walk(ground, walk.path, from, to)
-  claim can_walk(ground, from, to)
+  claim can_walk(ground, from, to) and can_walk_within(ground, from, to, walk.path.size)
 }
 
 pub proof fn walk_back(ground: Grid<Terrain>, a: Spot, b: Spot) {
@@ -50,6 +50,19 @@ pub proof fn walk_back(ground: Grid<Terrain>, a: Spot, b: Spot) {
 
   prove every there: Walk {
     if is_walk(ground, there.path, a, b) { can_walk(ground, b, a) }
+  } by {
+    walk_along(ground, Walk { path: there.path.reversed() }, b, a)
+  }
+}
+
+pub proof fn walk_back_within(ground: Grid<Terrain>, a: Spot, b: Spot, cells: Int) {
+  require can_walk_within(ground, a, b, cells)
+  claim can_walk_within(ground, b, a, cells)
+
+  prove every there: Walk {
+    if is_walk(ground, there.path, a, b) and there.path.size <= cells {
+      can_walk_within(ground, b, a, cells)
+    }
   } by {
     walk_along(ground, Walk { path: there.path.reversed() }, b, a)
   }

@@ -4,7 +4,8 @@ import ./grid { Grid, Spot }
 import ./sketch { Mark, Sketch }
 import ./terrain { Terrain }
 import ./walking {
-  Walk, can_stand, can_walk, can_walk_within, find_walk, is_walk, walk_along, walk_back, walks_meet,
+  Walk, can_stand, can_walk, can_walk_within, find_walk, is_walk, takes_at_least, walk_along,
+  walk_back_within,
 }
 
 pub spec fn keeps_locks(sketch: Sketch, ground: Grid<Terrain>) -> Bool {
@@ -36,30 +37,22 @@ pub type Refusal = locked | cuts_route(from: Mark, to: Mark)
 // A repair that was wanted at this spot, and why it wasn't made.
 pub data Holdup { spot: Spot, refusal: Refusal }
 
-// Marks that are joined in the sketch have the same hub, which is the first of them. So one trail
-// from each mark to its hub stands for all of the routes, and few repairs need a new search.
+// A way between two marks, over no more cells than the shortest one in the sketch.
+data Trail { from: Mark, to: Mark, most_cells: Size, path: List<Spot> }
+
+// Few repairs block a trail, so few need a new search.
 pub type Worksite {
   pub readonly sketch: Sketch,
   pub readonly ground: Grid<Terrain>,
-  pub readonly hubs: List<Size>,
-  trails: List<List<Spot>>,
+  trails: List<Trail>,
 }
   claim keeps_locks(@sketch, @ground) and keeps_routes(@sketch, @ground)
-  claim are_hubs(@sketch, @hubs) and are_trails(@ground, @sketch.marks, @hubs, @trails)
+  claim are_trails(@sketch, @ground, @trails) and has_each_pair(@sketch, @trails)
 
 pub fn Worksite.new(sketch: Sketch) -> Worksite {
   claim result.sketch == sketch and result.ground == sketch.ground
 
-  var hubs = List<Size>(), trails = List<List<Spot>>()
-  for i, mark in sketch.marks {
-    invariant hubs.size == i and trails.size == i
-
-    (hub, trail) = find_hub(sketch, mark)
-    hubs.push(hub)
-    trails.push(trail)
-  }
-
-  Worksite { sketch, ground: sketch.ground, hubs, trails }
+  Worksite { sketch, ground: sketch.ground, trails: find_trails(sketch) }
 }
 
 // Makes all of the changes, or none.
@@ -72,9 +65,12 @@ pub fn Worksite.repair(edit self, changes: [Change]) fails Refusal {
 
   ground = changed(@ground, changes)
   if changes.any(change => breaks_lock(@sketch, ground, change.spot)) { fail Refusal.locked }
-  trails = rerouted(ground, @sketch.marks, @hubs, @trails)
-  proof trails_keep_routes(@sketch, ground, @hubs, trails)
-  (@ground, @trails) = (ground, trails)
+  if changes.any(change => can_stand(@ground, change.spot) and not can_stand(ground, change.spot)) {
+    @trails = rerouted(@sketch, ground, @trails)
+  }
+
+  proof trails_keep_routes(@sketch, ground, @trails)
+  @ground = ground
 }
 
 // The same, for a caller that has something else to try. Returns why the repair was refused.
@@ -91,14 +87,13 @@ pub fn Worksite.attempt(edit self, changes: [Change]) -> Refusal? {
   none
 }
 
-// The wanted ground really would change a locked cell, or part the two marks that are named.
+// The wanted ground really would change a locked cell, or cut the named marks' route.
 spec fn is_reason(refusal: Refusal, sketch: Sketch, wanted: Grid<Terrain>) -> Bool {
   match refusal {
     :locked => not keeps_locks(sketch, wanted)
     :cuts_route(from, to) => sketch.marks.has(from)
       and sketch.marks.has(to)
-      and can_walk(sketch.ground, to.spot, from.spot)
-      and not can_walk(wanted, to.spot, from.spot)
+      and not keeps_route(sketch.ground, wanted, from.spot, to.spot)
   }
 }
 
@@ -129,144 +124,107 @@ fn breaks_lock(sketch: Sketch, ground: Grid<Terrain>, spot: Spot) -> Bool {
   sketch.is_locked(spot) and ground.at(spot) != sketch.ground.at(spot)
 }
 
-// Keeps each trail that's still clear, and looks for another way where one isn't.
-fn rerouted(
-  ground: Grid<Terrain>,
-  marks: [Mark],
-  hubs: [Size],
-  trails: [List<Spot>],
-) -> List<List<Spot>> fails Refusal {
-  proved require any before: Grid<Terrain> { are_trails(before, marks, hubs, trails) }
-  claim if succeeds { are_trails(ground, marks, hubs, result) }
-  claim if fails refusal {
-    any i in 0..marks.size {
-      refusal == :cuts_route(marks[hubs[i]], marks[i])
-        and not can_walk(ground, marks[i].spot, marks[hubs[i]].spot)
+// A shortest walk between each two marks that the sketch joins, and from each mark to itself.
+fn find_trails(sketch: Sketch) -> List<Trail> {
+  claim are_trails(sketch, sketch.ground, result) and has_each_pair(sketch, result)
+
+  var trails = List<Trail>()
+  for j, to in sketch.marks {
+    for from in sketch.marks[..j + 1] {
+      path = find_walk(sketch.ground, from.spot, to.spot) else continue
+      trails.push(Trail { from, to, most_cells: path.size, path })
     }
   }
 
-  var found = List<List<Spot>>()
-  for i, trail in trails {
-    invariant found.size == i
-    invariant every j in 0..i {
-      is_walk(ground, found[j], marks[j].spot, marks[hubs[j]].spot)
+  trails
+}
+
+// Keeps each trail that's still clear, and looks for another way that's as short where one isn't.
+fn rerouted(sketch: Sketch, ground: Grid<Terrain>, trails: [Trail]) -> List<Trail> fails Refusal {
+  proved require any before: Grid<Terrain> { are_trails(sketch, before, trails) }
+  proved require has_each_pair(sketch, trails)
+  claim if succeeds {
+    are_trails(sketch, ground, result) and has_each_pair(sketch, result)
+  }
+
+  claim if fails refusal { refusal != :locked and is_reason(refusal, sketch, ground) }
+
+  var found = List<Trail>()
+  for done, trail in trails {
+    invariant found.size == done and are_trails(sketch, ground, found)
+    invariant every i in 0..done {
+      found[i].from == trails[i].from and found[i].to == trails[i].to
     }
 
-    if trail.all(spot => can_stand(ground, spot)) {
+    if trail.path.all(spot => can_stand(ground, spot)) {
       found.push(trail)
+    } else if find_walk(ground, trail.from.spot, trail.to.spot) is some(path)
+        and path.size <= trail.most_cells {
+      found.push(Trail { ..trail, path })
     } else {
-      (mark, hub) = (marks[i], marks[hubs[i]])
-      found.push(find_walk(ground, mark.spot, hub.spot) else fail Refusal.cuts_route(hub, mark))
+      fail Refusal.cuts_route(trail.from, trail.to)
     }
   }
 
   found
 }
 
-fn find_hub(sketch: Sketch, mark: Mark) -> (Size, List<Spot>) {
-  claim is_hub(sketch, mark, result.0)
-  claim is_walk(sketch.ground, result.1, mark.spot, sketch.marks[result.0].spot)
-
-  for hub, other in sketch.marks {
-    if find_walk(sketch.ground, mark.spot, other.spot) is some(trail) { return (hub, trail) }
-  }
-
-  panic("a mark can always walk to itself")
-}
-
-spec fn is_hub(sketch: Sketch, mark: Mark, hub: Size) -> Bool {
-  hub < sketch.marks.size
-    and can_walk(sketch.ground, mark.spot, sketch.marks[hub].spot)
-    and every earlier in 0..hub {
-      not can_walk(sketch.ground, mark.spot, sketch.marks[earlier].spot)
-    }
-}
-
-pub spec fn are_hubs(sketch: Sketch, hubs: [Size]) -> Bool {
-  hubs.size == sketch.marks.size
-    and every i in 0..hubs.size { is_hub(sketch, sketch.marks[i], hubs[i]) }
-}
-
-spec fn are_trails(
-  ground: Grid<Terrain>,
-  marks: [Mark],
-  hubs: [Size],
-  trails: [List<Spot>],
-) -> Bool {
-  trails.size == marks.size and hubs.size == marks.size and every i in 0..marks.size {
-    hubs[i] < marks.size and is_walk(ground, trails[i], marks[i].spot, marks[hubs[i]].spot)
+spec fn are_trails(sketch: Sketch, ground: Grid<Terrain>, trails: [Trail]) -> Bool {
+  every trail in trails {
+    sketch.marks.has(trail.from)
+      and sketch.marks.has(trail.to)
+      and can_walk_within(sketch.ground, trail.from.spot, trail.to.spot, trail.most_cells)
+      and takes_at_least(sketch.ground, trail.from.spot, trail.to.spot, trail.most_cells)
+      and is_walk(ground, trail.path, trail.from.spot, trail.to.spot)
+      and trail.path.size <= trail.most_cells
   }
 }
 
-proof fn trails_keep_routes(
-  sketch: Sketch,
-  ground: Grid<Terrain>,
-  hubs: [Size],
-  trails: [List<Spot>],
-) {
-  require are_hubs(sketch, hubs) and are_trails(ground, sketch.marks, hubs, trails)
-  claim keeps_routes(sketch, ground)
-
-  // Each mark can still walk to its hub, along its trail.
-  prove every i in 0..hubs.size {
-    can_walk(ground, sketch.marks[i].spot, sketch.marks[hubs[i]].spot)
-  } by {
-    // The trail is the walk.
-    walk_along(ground, Walk { path: trails[i] }, sketch.marks[i].spot, sketch.marks[hubs[i]].spot)
-  }
-
-  // Two marks that were joined have the same hub, so they can meet there.
-  prove every i in 0..hubs.size {
-    every j in 0..hubs.size {
+spec fn has_each_pair(sketch: Sketch, trails: [Trail]) -> Bool {
+  every j in 0..sketch.marks.size {
+    every i in 0..j + 1 {
       if can_walk(sketch.ground, sketch.marks[i].spot, sketch.marks[j].spot) {
-        can_walk(ground, sketch.marks[i].spot, sketch.marks[j].spot)
+        any trail in trails {
+          trail.from == sketch.marks[i] and trail.to == sketch.marks[j]
+        }
       }
     }
-  } by {
-    (a, b) = (sketch.marks[i], sketch.marks[j])
-    if can_walk(sketch.ground, a.spot, b.spot) {
-      joined_marks_share_hub(sketch, a, b, hubs[i], hubs[j])
-      walks_meet(ground, a.spot, b.spot, sketch.marks[hubs[i]].spot)
-    }
   }
 }
 
-proof fn joined_marks_share_hub(sketch: Sketch, a: Mark, b: Mark, a_hub: Size, b_hub: Size) {
-  require is_hub(sketch, a, a_hub)
-    and is_hub(sketch, b, b_hub)
-    and can_walk(sketch.ground, a.spot, b.spot)
-  claim a_hub == b_hub
+proof fn trails_keep_routes(sketch: Sketch, ground: Grid<Terrain>, trails: [Trail]) {
+  require are_trails(sketch, ground, trails) and has_each_pair(sketch, trails)
+  claim keeps_routes(sketch, ground)
 
-  walk_back(sketch.ground, a.spot, b.spot)
-  walks_meet(sketch.ground, a.spot, sketch.marks[b_hub].spot, b.spot)
-  walks_meet(sketch.ground, b.spot, sketch.marks[a_hub].spot, a.spot)
-}
-
-// Two marks have the same hub just if they're joined in the sketch, and a hub is its own hub.
-pub proof fn hubs_tell_who_is_joined(sketch: Sketch, hubs: [Size]) {
-  require are_hubs(sketch, hubs)
-  claim every i in 0..hubs.size { hubs[i] <= i and hubs[hubs[i]] == hubs[i] }
-  claim every i in 0..hubs.size {
-    every j in 0..hubs.size {
-      can_walk(sketch.ground, sketch.marks[i].spot, sketch.marks[j].spot) == (hubs[i] == hubs[j])
-    }
+  // A trail is no longer than any walk in the sketch between its marks.
+  prove every trail in trails {
+    keeps_route(sketch.ground, ground, trail.from.spot, trail.to.spot)
+  } by {
+    walk_along(ground, Walk { path: trail.path }, trail.from.spot, trail.to.spot)
   }
 
-  prove every i in 0..hubs.size {
-    every j in 0..hubs.size {
-      can_walk(sketch.ground, sketch.marks[i].spot, sketch.marks[j].spot) == (hubs[i] == hubs[j])
+  // And it serves for the way back too.
+  prove every i in 0..sketch.marks.size {
+    every j in 0..sketch.marks.size {
+      keeps_route(sketch.ground, ground, sketch.marks[i].spot, sketch.marks[j].spot)
     }
   } by {
-    (a, b) = (sketch.marks[i], sketch.marks[j])
+    (a, b) = (sketch.marks[min(i, j)].spot, sketch.marks[max(i, j)].spot)
+    prove keeps_route(sketch.ground, ground, a, b)
+    keeps_the_way_back(sketch.ground, ground, a, b)
+  }
+}
 
-    // Marks with one hub can meet there.
-    if hubs[i] == hubs[j] {
-      walks_meet(sketch.ground, a.spot, b.spot, sketch.marks[hubs[i]].spot)
-    }
+proof fn keeps_the_way_back(before: Grid<Terrain>, after: Grid<Terrain>, a: Spot, b: Spot) {
+  require keeps_route(before, after, a, b)
+  claim keeps_route(before, after, b, a)
 
-    // And marks that are joined find the same first mark.
-    if can_walk(sketch.ground, a.spot, b.spot) {
-      joined_marks_share_hub(sketch, a, b, hubs[i], hubs[j])
+  prove every walk: Walk {
+    if is_walk(before, walk.path, b, a) { can_walk_within(after, b, a, walk.path.size) }
+  } by {
+    if is_walk(before, walk.path, b, a) {
+      walk_back_within(before, b, a, walk.path.size)
+      walk_back_within(after, a, b, walk.path.size)
     }
   }
 }

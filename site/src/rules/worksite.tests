@@ -10,26 +10,33 @@ test "a repair that touches a locked cell is refused whole" {
   expect rows_of(site.ground) == "^.."
 }
 
-test "a route may be moved, but the last way through is kept" {
-  var site = Worksite(sketch_of("1.2 ..."))
+test "a route may be moved, but the last way that's as short is kept" {
+  var site = Worksite(sketch_of("1.. ..2 ..."))
   site.repair([turn(1, 0, :water)])
   expect site.repair([turn(1, 1, :rock)]) fails :cuts_route(
     Mark { digit: 1, .. },
     Mark { digit: 2, .. },
   )
   site.repair([turn(1, 1, :forest)])
-  expect rows_of(site.ground) == ".~. .*."
+  expect rows_of(site.ground) == ".~. .*. ..."
 }
 
 test "each island's routes are kept, and one that a repair opened needn't be" {
   var site = Worksite(sketch_of("1.3~2.4"))
-  expect site.hubs == [0, 1, 0, 1]
   expect site.repair([turn(5, 0, :water)]) fails :cuts_route(
     Mark { digit: 2, .. },
     Mark { digit: 4, .. },
   )
   site.repair([turn(3, 0, :sand)])
   site.repair([turn(3, 0, :rock)])
+}
+
+test "the route between two later marks is kept, though both can still reach the first" {
+  var site = Worksite(sketch_of(".1. .~. 2.3"))
+  expect site.repair([turn(1, 2, :water)]) fails :cuts_route(
+    Mark { digit: 2, .. },
+    Mark { digit: 3, .. },
+  )
 }
 
 test "a lone mark isn't drowned" {

@@ -139,6 +139,6 @@ fn reason_for(held: HeldBack) -> Text {
   match held.refusal {
     :locked => "would change a locked cell"
     :cuts_route(from, to) if from == to => "would leave {to.name} no ground"
-    :cuts_route(from, to) => "would cut {from.name} off from {to.name}"
+    :cuts_route(from, to) => "would cut the route from {from.name} to {to.name}"
   }
 }

@@ -52,7 +52,7 @@ test "a repair that would cut a route names the two marks" {
   tab.click("Tile set")
   tab.click("Forest on water")
   tab.click("Forest on sand")
-  expect tab.texts(css(".held-back li small"))[0] == "would cut Mark 1 off from Mark 2"
+  expect tab.texts(css(".held-back li small"))[0] == "would cut the route from Mark 1 to Mark 2"
 }
 
 test "the slivers and a route light up their cells, as they are after the repairs" {
