@@ -1,4 +1,4 @@
-import test_tabs { css, open_tab, wait }
+import test_tabs { BrowserTab, css, open_tab, wait }
 import ./page_helpers { drawn, open_with, step_summaries }
 
 with test_tabs
@@ -51,6 +51,24 @@ test "another tab's work shows here, and can't be undone from here" {
   expect tab.value("Sketch text") == "****" and tab.is_disabled("Undo")
   tab.type("Sketch text", "^^^^^")
   expect other.value("Sketch text") == "^^^^^"
+}
+
+// A tab that's frozen, or kept for the Back button, isn't told of what another one saves.
+fn save_unheard(tab: BrowserTab, from: Str, to: Str) {
+  saved = tab.stored(:local, "project") else panic("nothing is saved")
+  expect saved.contains(from)
+  tab.store(:local, "project", saved.replace(from, to), is_heard: false)
+}
+
+test "ticking a transition doesn't erase a sketch that this tab hasn't heard of" {
+  tab = open_with("...")
+  save_unheard(tab, `"..."`, `"*****"`)
+  tab.click("Tile set")
+  tab.click("Forest on water")
+  tab.reload()
+  expect tab.value("Sketch text") == "*****"
+  tab.click("Tile set")
+  expect tab.is_checked("Forest on water")
 }
 
 test "the converter still works when nothing can be saved" {
