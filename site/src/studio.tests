@@ -1,3 +1,4 @@
+import json
 import test_tabs { BrowserTab, css, open_tab, wait }
 import ./page_helpers { drawn, open_with, step_summaries }
 
@@ -69,6 +70,46 @@ test "ticking a transition doesn't erase a sketch that this tab hasn't heard of"
   expect tab.value("Sketch text") == "*****"
   tab.click("Tile set")
   expect tab.is_checked("Forest on water")
+}
+
+type Edit = tick | switch_stage | undo | redo | type_a_cell | paint | mark | look_at_sketch
+
+fn make(tab: BrowserTab, step: Edit) {
+  match step {
+    :tick => for target in ["Tile set", "Forest on water"] { tab.click(target) }
+    :switch_stage => for target in ["Repairs", "Remove specks"] { tab.click(target) }
+    :undo => tab.click("Undo")
+    :redo => tab.click("Redo")
+    :type_a_cell => tab.press_in("Sketch text", "r")
+    :paint => for target in ["Paint rock", css("svg.map")] { tab.click(target) }
+    :mark => for target in ["Mark a place", css("svg.map")] { tab.click(target) }
+    :look_at_sketch => for target in ["Repairs", "Sketch"] { tab.click(target) }
+  }
+}
+
+test "no edit erases a sketch or a setting that this tab hasn't heard of" {
+  set_time_limit(120s)
+  tab = open_with("...")
+  tab.click("Paint water")
+  tab.click(css("svg.map"))
+  tab.click("Undo")
+  is_sketch_newer = each(true, false)
+  if is_sketch_newer { save_unheard(tab, `"..."`, `"*****"`) }
+  save_unheard(tab, `"seed":1`, `"seed":77`)
+  step = each(Edit.all)
+  make(tab, step)
+
+  saved = json.decode<Project>(tab.stored(:local, "project") else panic("nothing is saved"))
+  expect saved.settings.seed == 77
+  expect (saved.kit != Project.example().kit) == (step == :tick)
+  expect saved.settings.skipped.has(:specks) == (step == :switch_stage)
+  expect saved.sketch == match step {
+    _ if is_sketch_newer => "*****"
+    :type_a_cell => "...r"
+    :paint => ".^^"
+    :mark => ".1."
+    else => "..."
+  }
 }
 
 test "the converter still works when nothing can be saved" {
