@@ -1,6 +1,7 @@
 // The open project, its history, and what follows from it. Other files change it only through here.
 import storage
 import extra/undo
+import widgets/toasts
 import ./project { Project }
 import ./rules/convert { Conversion, convert }
 import ./rules/sketch { Reading, Unreadable, read_sketch }
@@ -32,8 +33,15 @@ fn try_reading(sketch: Str) -> Attempt {
   :readable(read_sketch(sketch) catch problem { return :unreadable(problem) })
 }
 
+// A tab that was frozen, or kept for the Back button, hasn't heard of what another one saved. So
+// every change starts from this.
+fn newest() -> Project {
+  @store.read_again()
+  @store.value
+}
+
 pub fn change(make_change: fn(edit Project), run: Run? = none) {
-  before = copy @store.value
+  before = newest()
   var after = copy before
   make_change(edit after)
   if after == before { return }
@@ -43,6 +51,15 @@ pub fn change(make_change: fn(edit Project), run: Run? = none) {
 }
 
 pub fn set_text(sketch: Str, run: Run? = none) {
+  shown = copy @text
+  if sketch == shown { return }
+  if newest().sketch != shown {
+    return toasts.show(
+      "Another tab has changed the sketch, so that's shown here instead.",
+      kind: :warning,
+    )
+  }
+
   change((edit project) => project.sketch = sketch, run: run)
 }
 
@@ -61,13 +78,13 @@ task end_typing_at_a_pause {
 }
 
 pub fn go_back() {
-  var project = copy @store.value
+  var project = newest()
   if @history.undo(edit project) { @store.set(project) }
   end_run()
 }
 
 pub fn go_forward() {
-  var project = copy @store.value
+  var project = newest()
   if @history.redo(edit project) { @store.set(project) }
   end_run()
 }

@@ -72,6 +72,14 @@ test "ticking a transition doesn't erase a sketch that this tab hasn't heard of"
   expect tab.is_checked("Forest on water")
 }
 
+test "an edit to a sketch that's out of date gives way to the newer one, and says so" {
+  tab = open_with("...")
+  save_unheard(tab, `"..."`, `"*****"`)
+  tab.press_in("Sketch text", "r")
+  expect tab.is_visible("Another tab has changed the sketch, so that's shown here instead.")
+  expect tab.value("Sketch text") == "*****" and tab.is_disabled("Undo")
+}
+
 type Edit = tick | switch_stage | undo | redo | type_a_cell | paint | mark | look_at_sketch
 
 fn make(tab: BrowserTab, step: Edit) {
@@ -120,4 +128,6 @@ test "the converter still works when nothing can be saved" {
   tab.click("Repairs")
   tab.click("Remove specks")
   expect step_summaries(tab)[..2] == ["4 × 1", "off"]
+  tab.click("Undo")
+  expect step_summaries(tab)[..2] == ["4 × 1", "0 changed"]
 }
