@@ -46,6 +46,12 @@ test "the guesses about a rough sketch are listed" {
   expect tab.texts(css(".sketch-field mark, .sketch-field [class*=mark]")) == ["ö", "1"]
 }
 
+test "Tab leaves the sketch, and adds no cell to it" {
+  tab = open_with("...")
+  tab.press_in("Sketch text", "tab")
+  expect tab.value("Sketch text") == "..." and not tab.is_focused("Sketch text")
+}
+
 test "an empty or oversized sketch gets a sentence in place of the map" {
   tab = open_with("")
   expect tab.is_visible("There's no map yet. Paste or type a sketch, or pick a sample.")
