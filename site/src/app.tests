@@ -52,6 +52,23 @@ test "Tab leaves the sketch, and adds no cell to it" {
   expect tab.value("Sketch text") == "..." and not tab.is_focused("Sketch text")
 }
 
+test "tabbing from any pane reaches the map, in either direction, and changes nothing" {
+  set_time_limit(120s)
+  tab = open_tab("/")
+  paste_sketch(tab, " 1.\n .2")
+  saved = tab.stored(:local, "project")
+  tab.click(each("Sketch", "Tile set", "Repairs"))
+  key = each("tab", "shift+tab")
+  var has_reached_map = false
+  for _ in 0..130 {
+    tab.press(key)
+    has_reached_map = tab.is_focused(css("[aria-label=Map]"))
+    if has_reached_map { break }
+  }
+
+  expect has_reached_map and tab.stored(:local, "project") == saved
+}
+
 test "an empty or oversized sketch gets a sentence in place of the map" {
   tab = open_with("")
   expect tab.is_visible("There's no map yet. Paste or type a sketch, or pick a sample.")
