@@ -29,12 +29,17 @@ pub view SketchPanel() {
       aria-label="Sketch text"
       value={edit @draft}
       marks={@doubts}
-      indent="~"
       placeholder="Paste or type a map here"
+      on.keydown={keep_tab_for_moving(event)}
     />
   </div>
   if studio.reading is some(reading) { <ReadingNotes reading={reading}/> }
   <Legend/>
+}
+
+// A code field takes Tab for indenting, which in a sketch would add or remove cells.
+fn keep_tab_for_moving(event: KeyEvent) {
+  if event.key == "Tab" { event.stop_propagation() }
 }
 
 fn underlines(reading: Reading, text: Str) -> List<code_view.Mark> {
