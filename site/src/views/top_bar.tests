@@ -38,6 +38,13 @@ test "a file from Windows can be chosen, and another dropped" {
   expect tab.value("Sketch text") == "..."
 }
 
+test "a file whose lines end in a carriage return has the rows that the field shows" {
+  tab = open_tab("/")
+  tab.add_file("isle.txt", "text/plain", "~~~\r~S~\r~~~\r".bytes)
+  tab.drop_files(css("svg.map"), ["isle.txt"])
+  expect tab.value("Sketch text") == "~~~\n~S~\n~~~\n" and step_summaries(tab)[0] == "3 × 3"
+}
+
 test "a file that can't be a sketch is refused, and the sketch stays" {
   tab = open_with("...")
   tab.add_file("photo.png", "image/png", [0x89, 0xff, 0xfe])
