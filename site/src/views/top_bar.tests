@@ -1,5 +1,5 @@
 import test_tabs { BrowserTab, css, open_tab, role }
-import ../page_helpers { open_with, step_summaries }
+import ../page_helpers { open_with, paste_sketch, step_summaries }
 
 with test_tabs
 
@@ -43,6 +43,21 @@ test "a file whose lines end in a carriage return has the rows that the field sh
   tab.add_file("isle.txt", "text/plain", "~~~\r~S~\r~~~\r".bytes)
   tab.drop_files(css("svg.map"), ["isle.txt"])
   expect tab.value("Sketch text") == "~~~\n~S~\n~~~\n" and step_summaries(tab)[0] == "3 × 3"
+}
+
+test "a file is the same sketch with any mix of line endings" {
+  tab = open_tab("/")
+  endings: List<Text> = ["\n", "\r\n", "\r"]
+  for first in endings {
+    for second in endings {
+      paste_sketch(tab, "")
+      name = "isle-{first.bytes.sum(it => Int(it))}-{second.bytes.sum(it => Int(it))}.txt"
+      tab.add_file(name, "text/plain", "~1.{first}~S2{second}2 = Pier{first}".bytes)
+      tab.type(css("input[type=file]"), name)
+      expect tab.texts(css(".sketch-facts")) == ["3 × 2 cells, 1 locked, 2 marks"]
+      expect tab.texts(css(".mark .name")) == ["Mark 1", "Pier"]
+    }
+  }
 }
 
 test "a file that can't be a sketch is refused, and the sketch stays" {
