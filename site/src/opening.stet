@@ -18,5 +18,8 @@ pub action open_files(files: List<File>) {
     await Files.read_text(file) else return toasts.show("{name} isn't UTF-8 text.", kind: :error)
 
   // Some Windows editors begin a file with a byte order mark, which isn't a cell.
-  studio.set_text((text.strip_prefix("\u{feff}") else text).replace("\r\n", "\n"))
+  studio.set_text(with_newlines(text.strip_prefix("\u{feff}") else text))
 }
+
+// The field ends a line at any of these, so the map has to as well.
+fn with_newlines(text: Str) -> Text { text.replace("\r\n", "\n").replace("\r", "\n") }
