@@ -99,6 +99,17 @@ test "the inspector names a cell's tile and tells its history, and looking chang
   expect rows(tab) == "~****W ~****W ~***FW ~***FW"
 }
 
+test "a cell's tile and history can be found out with only a keyboard" {
+  tab = open_with("~****W ~****W ~***FW ~***FW")
+  tab.focus(css("[aria-label=Map]"))
+  tab.press("shift+right")
+  tab.press("shift+right")
+  expect tab.texts(css(".inspector div > *")) == [
+    "Tile 20: Sand on water, west edge",
+    "At column 2, row 1. Typed as forest. Became sand as a band.",
+  ]
+}
+
 test "the inspector says when a tile stands in for a sliver" {
   tab = open_with("WSW WSW")
   point_at(tab, 1, 0)
