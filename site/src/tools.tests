@@ -110,6 +110,27 @@ test "a cell's tile and history can be found out with only a keyboard" {
   ]
 }
 
+test "the keys reach every cell, tell what the pointer does, and stop at the border" {
+  tab = open_with("~*F ^1W")
+  var told = List<List<Text>>()
+  for (x, y) in [
+    (0, 0), (1, 0), (2, 0), (2, 0), (2, 1), (2, 1), (1, 1), (0, 1), (0, 1), (0, 0), (0, 0),
+  ] {
+    point_at(tab, x, y)
+    told.push(tab.texts(css(".inspector div > *")))
+  }
+
+  tab.click("Paint rock")
+  for i, key in [
+    "up", "right", "right", "right", "down", "down", "left", "left", "left", "up", "up",
+  ] {
+    tab.press("shift+{key}")
+    expect tab.texts(css(".inspector div > *")) == told[i]
+  }
+
+  expect rows(tab) == "~*F ^1W"
+}
+
 test "the inspector says when a tile stands in for a sliver" {
   tab = open_with("WSW WSW")
   point_at(tab, 1, 0)
