@@ -14,7 +14,8 @@ It's written in Stet, whose pages are experimental. It has only been tried in Ch
 
 1. **Paste, type or open a sketch** of up to 128 × 128 cells, or paint on the map.
 2. Under **Tile set**, tick the transitions or the single tiles that your artists have made.
-3. Step through **the stages** above the map, and point at a cell to see what happened to it.
+3. Step through **the stages** above the map, and point at a cell to see what happened to it. With
+   a keyboard, tab to the line below the map and use the arrows.
 4. **Export** the tile numbers as JSON or CSV, the list of missing art, or a sheet of placeholders.
 
 | | Water | Sand | Forest | Rock |

@@ -99,6 +99,7 @@ label.setting select { width: 6.5rem }
 .tools .brush-width { font-size: 0.75rem }
 
 .inspector { display: flex; align-items: center; gap: 0.6rem; height: 2.9rem; padding: 0 0.7rem }
+.inspector:focus-visible { outline-offset: -2px }
 .inspector .thumbnail { flex: none; width: 30px }
 .inspector div { display: grid; min-width: 0; font-size: 0.82rem; line-height: 1.3 }
 .inspector div > * { overflow: hidden; text-overflow: ellipsis; white-space: nowrap }

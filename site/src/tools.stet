@@ -6,7 +6,7 @@ import ./rules/grid { Spot }
 import ./studio
 
 pub table Tool | title: Str     | keys: Keys | hint: Str {
-  inspect      | "Look and pan" | "v"        | "Point at a cell to see what happened to it, or pick a brush and draw."
+  inspect      | "Look and pan" | "v"        | "To see what happened to a cell, point at it, or tab to this line and use the arrows."
   water        | "Paint water"  | "w"        | "Drag to paint water. Locked cells and marks are passed over."
   sand         | "Paint sand"   | "s"        | "Drag to paint sand. Locked cells and marks are passed over."
   forest       | "Paint forest" | "f"        | "Drag to paint forest. Locked cells and marks are passed over."
@@ -31,7 +31,7 @@ const widest_brush = 4
 pub var held = Tool.inspect
 pub var brush_width = 2
 
-// The cell under the pointer.
+// The cell under the pointer, or the one that the keys have moved to.
 pub var pointed: Spot? = none
 
 // The cells that a press would act on.
@@ -44,6 +44,22 @@ var stroke: Stroke? = none
 pub fn pick(tool: Tool) { @held = tool }
 
 pub fn widen_brush() { @brush_width = @brush_width % widest_brush + 1 }
+
+// An arrow goes to the next cell. The first press starts at the top left.
+pub fn press_key(event: KeyEvent) {
+  (east, south) = match event.key {
+    "ArrowUp" => (0, -1)
+    "ArrowRight" => (1, 0)
+    "ArrowDown" => (0, 1)
+    "ArrowLeft" => (-1, 0)
+    else => return
+  }
+
+  event.prevent_default()
+  ground = studio.reading?.sketch.ground else return
+  spot = @pointed?.moved(east, south) else Spot { x: 0, y: 0 }
+  @pointed = Spot { x: spot.x.clamp(0, ground.width - 1), y: spot.y.clamp(0, ground.height - 1) }
+}
 
 // Returns whether the tool took the press. If it didn't, the press is free to pan the map.
 pub fn press(spot: Spot, event: PointerEvent) -> Bool {

@@ -101,9 +101,11 @@ test "the inspector names a cell's tile and tells its history, and looking chang
 
 test "a cell's tile and history can be found out with only a keyboard" {
   tab = open_with("~****W ~****W ~***FW ~***FW")
-  tab.focus(css("[aria-label=Map]"))
-  tab.press("shift+right")
-  tab.press("shift+right")
+  tab.press_in(css("[aria-label=Map]"), "+")
+  for _ in 0..4 { tab.press("tab") }
+  expect tab.is_focused(css(".inspector"))
+  tab.press("right")
+  tab.press("right")
   expect tab.texts(css(".inspector div > *")) == [
     "Tile 20: Sand on water, west edge",
     "At column 2, row 1. Typed as forest. Became sand as a band.",
@@ -124,7 +126,7 @@ test "the keys reach every cell, tell what the pointer does, and stop at the bor
   for i, key in [
     "up", "right", "right", "right", "down", "down", "left", "left", "left", "up", "up",
   ] {
-    tab.press("shift+{key}")
+    tab.press_in(css(".inspector"), key)
     expect tab.texts(css(".inspector div > *")) == told[i]
   }
 

@@ -44,8 +44,9 @@ pub view Toolbar() {
   </div>
 }
 
+// This takes the arrow keys, since on the map they pan.
 pub view Inspector(conversion: Conversion, step: Step) {
-  <div class="inspector">
+  <div class="inspector" role="group" aria-label="Cell inspector" tabindex="0" on.keydown={tools.press_key(event)}>
     if tools.pointed is some(spot) and conversion.tiles.has(spot) {
       laid = conversion.tiles.at(spot)
       <Thumbnail number={laid.number}/>
