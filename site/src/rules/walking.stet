@@ -147,7 +147,6 @@ fn flood(ground: Grid<Terrain>, goal: Spot) -> Onward {
   onward.set(goal, Signpost { next: goal, steps })
   while not ring.is_empty() {
     invariant onward.width == ground.width and onward.height == ground.height
-    invariant is_reached(onward, goal) and steps_left(onward, goal) == 0
     invariant leads_on(ground, onward, goal) and is_ring(ring, onward, steps)
     invariant every spot: Spot {
       if is_reached(onward, spot) and steps_left(onward, spot) < steps {
@@ -157,7 +156,6 @@ fn flood(ground: Grid<Terrain>, goal: Spot) -> Onward {
 
     var next_ring = List<Spot>()
     for done, here in ring {
-      invariant onward.width == ground.width and onward.height == ground.height
       invariant is_reached(onward, goal) and steps_left(onward, goal) == 0
       invariant leads_on(ground, onward, goal) and is_ring(next_ring, onward, steps + 1)
       invariant every spot: Spot {

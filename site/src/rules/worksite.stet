@@ -199,8 +199,6 @@ proof fn trails_keep_routes(sketch: Sketch, ground: Grid<Terrain>, trails: [Trai
   // A trail is no longer than any walk in the sketch between its marks.
   prove every trail in trails {
     keeps_route(sketch.ground, ground, trail.from.spot, trail.to.spot)
-  } by {
-    walk_along(ground, Walk { path: trail.path }, trail.from.spot, trail.to.spot)
   }
 
   // And it serves for the way back too.
@@ -210,7 +208,6 @@ proof fn trails_keep_routes(sketch: Sketch, ground: Grid<Terrain>, trails: [Trai
     }
   } by {
     (a, b) = (sketch.marks[min(i, j)].spot, sketch.marks[max(i, j)].spot)
-    prove keeps_route(sketch.ground, ground, a, b)
     keeps_the_way_back(sketch.ground, ground, a, b)
   }
 }
@@ -224,6 +221,8 @@ proof fn keeps_the_way_back(before: Grid<Terrain>, after: Grid<Terrain>, a: Spot
   } by {
     if is_walk(before, walk.path, b, a) {
       walk_back_within(before, b, a, walk.path.size)
+
+      // That way out has been kept, so it can be turned round again.
       walk_back_within(after, a, b, walk.path.size)
     }
   }

@@ -46,7 +46,13 @@ pub view Toolbar() {
 
 // This takes the arrow keys, since on the map they pan.
 pub view Inspector(conversion: Conversion, step: Step) {
-  <div class="inspector" role="group" aria-label="Cell inspector" tabindex="0" on.keydown={tools.press_key(event)}>
+  <div
+    class="inspector"
+    role="group"
+    aria-label="Cell inspector"
+    tabindex="0"
+    on.keydown={tools.press_key(event)}
+  >
     if tools.pointed is some(spot) and conversion.tiles.has(spot) {
       laid = conversion.tiles.at(spot)
       <Thumbnail number={laid.number}/>
