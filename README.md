@@ -10,6 +10,26 @@ It's written in Stet, whose pages are experimental. It has only been tried in Ch
     stet prove --thorough             # proves the claims
     stet test --thorough --scripts    # runs the tests, which need Node 22.15 and Chromium
 
+## Open questions for the owner
+
+1. **Should every way between two marks be kept, or just the shortest?** A repair may move a route,
+   or close one of two ways, as long as the walk takes no more steps than in the sketch. To keep a
+   longer way too, lock its cells. Keeping all of them would leave more cells flagged.
+2. **May a repair open a route?** Today it may. A thin wall of rock on sand becomes a band of forest,
+   and a narrow strait can be filled in. Locking those keeps their own cells, but where a locked wall
+   reaches the sea, bands can be laid over the water around its end, and walked along. Two places are
+   only sure to stay apart if every way between them, by land or by sea, crosses locked water or
+   locked rock. Such repairs could be refused instead, and flagged.
+3. **Should spaces around an island count as sea?** Spaces at the end of a row, and blank lines above
+   and below the map, are dropped. So an island that's typed with spaces for its sea touches the
+   north, east and south borders, and gets no shore there unless it's given some `~`. If they
+   counted, a stray space that nobody can see would add a column of water.
+4. **Should the CSV carry flags?** It has only numbers, so a game that reads it can't tell a stand-in
+   from a true tile. The export warns of those, and the JSON lists them.
+5. **Do large mazes matter?** Converting happens on the page's own thread, at each edit and each
+   visit. At 128 × 128, an island with nine marks took 0.3 s here, and pure noise 0.6 s. But a maze of
+   locked walls with marks in it took up to 9 s, in which the page doesn't answer.
+
 ## Using it
 
 1. **Paste, type or open a sketch** of up to 128 × 128 cells, or paint on the map.
@@ -26,9 +46,9 @@ It's written in Stet, whose pages are experimental. It has only been tried in Ch
 
 The digits 1 to 9 mark places, and a line such as `1 = Camp` names one. A mark stands on forest if
 more forest than sand is beside it, and otherwise on sand. Short rows are filled out with water, an
-unknown character copies its neighbors, and a repeated digit is plain ground. The page lists those
-guesses. The other keys are L to lock, U to unlock, M to mark, V to look, B for the brush's size,
-and Ctrl+Z and Ctrl+Shift+Z.
+unknown character copies its neighbors, and a repeated digit is plain ground. The page lists the
+first few guesses, and counts the rest. The other keys are L to lock, U to unlock, M to mark, V to
+look, B for the brush's size, and Ctrl+Z and Ctrl+Shift+Z.
 
 ## How it converts
 
@@ -56,8 +76,10 @@ tiles, locks and routes are claims on `Conversion` in site/src/rules/convert.ste
 preview and the exports are made.
 
 - **The sketch is what was typed:** its rows and size, each typed terrain, every lock, and a mark at
-  the first of each digit. A text is only refused if it has no cells, or over 128 along a side. The
-  terrain that's guessed under a mark or an unknown character is only tested.
+  the first of each digit. That leaves out spaces at the end of a row, blank lines around the map, and
+  any line that starts with a digit from 1 to 9 and `=`. A text is only refused if it has no cells, or
+  over 128 along a side. The terrain that's guessed under a mark or an unknown character is only
+  tested.
 - **Neighboring tiles agree** on both corners of their shared edge, or one of the two is flagged.
 - **Locked cells never change,** at any stage. Every cell's tile has that cell's terrain on top.
 - **No repair cuts a route.** Two marks that could be walked between in the sketch still can be after
@@ -99,28 +121,23 @@ preview and the exports are made.
 - The guessed terrain, the marks' names and the list of guesses, against a plain model.
 - That the repairs are small and sensible. With the starter tile set they leave nothing flagged on 20
   made-up islands and 20 scribbles, but they aren't always the fewest changes, and can leave flags.
+- That no other stage lays bands while those are switched off.
 - The words of a cell's history, and the tiles' names.
 - The text of the artists' list, and the sheet of placeholders.
 - That a brush changes only its own cells in the text, and passes over locks and marks.
 - All that the page does: handing its text, tile set and settings to the converter, drawing the map
-  and the report, downloading, undo and saving.
+  and the report, opening, downloading, undo and saving.
 
 A plain model in site/src/rules/plain.tests also checks the locks, routes and edges with only the
 typed rows and the JSON. It runs on scribbles, and on a map of 128 × 128 that goes through the page.
 
 ## Choices that the brief left open
 
-- A repair may move a route, or close one of two ways between two marks, as long as the walk between
-  them takes no more steps than in the sketch. To keep a longer way too, lock its cells.
-- A repair may open a route that wasn't there. Locking a wall or a strait keeps its
-  own cells, but may not keep its two sides apart: where a locked wall reaches the sea, bands can be
-  laid over the water around its end, and walked along. Two places are only sure to stay apart if
-  every way between them, by land or by sea, crosses locked water or locked rock.
 - A marked cell may change between sand and forest. It can't also be locked.
 - Where three terrains meet in one tile, that junction is listed as missing art, and isn't banded
   away, unless two of them have no transition.
-- Converting happens on the page's own thread. The largest island took about 0.1 s here, and
-  128 × 128 cells of pure noise about 2 s.
+- The browser keeps one project, which all of its tabs share. If a tab has missed a newer sketch, an
+  edit to the old one there is dropped, and the newer one is shown with a notice.
 
 ## The code
 
