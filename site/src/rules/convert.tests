@@ -2,7 +2,7 @@ import codec
 import sha256
 import ../samples
 import ./exports { as_csv }
-import ./helpers { rows_of, scribble, sketch_of }
+import ./helpers { rows_of, scribble, sketch_of, walled_island }
 import ./islands { rough_island }
 import ./kit { transitions }
 import ./plain { corner_digits }
@@ -140,14 +140,42 @@ test "nor is a pass walled up, where nothing is locked" {
   expect steps_between_marks(sketch, convert(sketch, Kit.starter(), Settings {}).ground) == 4
 }
 
-test "bands can open a way around a locked wall that ends at unlocked water" {
+fn are_apart_at_each_stage(conversion: Conversion) -> Bool {
+  conversion.outcomes.all(outcome => steps_between_marks(conversion.sketch, outcome.ground) is none)
+}
+
+test "bands open no way around a locked wall that ends at unlocked water" {
   sea = "~~~~~~~~~~ ".repeat(3)
   sketch = sketch_of("{sea}~.1.RR.2.~ ~...RR...~ {sea}")
-  ground = convert(sketch, Kit.starter(), Settings {}).ground
-  (from, to) = (sketch.marks[0].spot, sketch.marks[1].spot)
-  expect find_walk(sketch.ground, from, to) is none
-  way_around = find_walk(ground, from, to) else panic("README.md says that there's a way")
-  expect way_around.all(spot => not sketch.is_locked(spot))
+  expect are_apart_at_each_stage(convert(sketch, Kit.starter(), Settings {}))
+}
+
+test "a wall from coast to coast keeps two marks apart" {
+  conversion = convert(sketch_of(walled_island), Kit.starter(), Settings {})
+  expect are_apart_at_each_stage(conversion)
+  for outcome in conversion.outcomes {
+    expect outcome.ground.rows[6][7..10] == [:rock, :rock, :rock]
+  }
+}
+
+test "so does a locked one, all of which stays" {
+  conversion = convert(sketch_of(walled_island.replace("^", "R")), Kit.starter(), Settings {})
+  expect are_apart_at_each_stage(conversion)
+  expect conversion.ground.rows[3..10].all(row => row[7..10] == [:rock, :rock, :rock])
+}
+
+test "with a mark on only one side, the wall gets its beaches" {
+  conversion = convert(sketch_of(walled_island.replace("2", "*")), Kit.starter(), Settings {})
+  expect conversion.outcome(:bands).changed.size == 12
+  expect conversion.flagged() == [] and conversion.outcomes.all(outcome => outcome.holdups == [])
+}
+
+test "of two specks between two marks, one goes and the other is held back" {
+  settings = Settings { skipped: Set.of([Stage.bands, Stage.slivers]) }
+  conversion = convert(sketch_of("1..^..^..2 ...^..^..."), Kit.starter(), settings)
+  expect rows_of(conversion.ground) == "......^... ......^..."
+  expect conversion.outcome(:specks).changed.size == 2
+  expect conversion.outcome(:specks).holdups.map(holdup => holdup.spot) == [Spot { x: 6, y: 0 }]
 }
 
 test "a locked barrier from border to border keeps two marks apart" (settings: Settings) {

@@ -17,6 +17,23 @@ pub fn rows_of(ground: Grid<Terrain>) -> Text {
   ground.rows.map(row => row.map(terrain => "{terrain.symbol}").join("")).join(" ")
 }
 
+// Two marks, with a wall of rock from coast to coast between them.
+pub const walled_island: Str = """
+  ~~~~~~~~~~~~~~~~~
+  ~~~~~~~~~~~~~~~~~
+  ~~~~~~~~~~~~~~~~~
+  ~~.....^^^.....~~
+  ~~.****^^^****.~~
+  ~~.****^^^****.~~
+  ~~.*1**^^^**2*.~~
+  ~~.****^^^****.~~
+  ~~.****^^^****.~~
+  ~~.....^^^.....~~
+  ~~~~~~~~~~~~~~~~~
+  ~~~~~~~~~~~~~~~~~
+  ~~~~~~~~~~~~~~~~~
+  """
+
 // Rows of characters at random, with a mark in each of the first few places where the dice fall.
 pub fn scribble(
   seed: Seed,

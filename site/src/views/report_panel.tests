@@ -1,5 +1,6 @@
 import test_tabs { css }
 import ../page_helpers { drawn, open_with, paste_sketch, show_step, step_summaries }
+import ../rules/helpers { walled_island }
 
 with test_tabs
 
@@ -53,6 +54,30 @@ test "a repair that would cut a route names the two marks" {
   tab.click("Forest on water")
   tab.click("Forest on sand")
   expect tab.texts(css(".held-back li small"))[0] == "would cut the route from Mark 1 to Mark 2"
+}
+
+test "a beach around a wall is held back, since it would open a route" {
+  tab = open_with(walled_island)
+  expect tab.texts(css(".held-back li small")).has("would open a route from Mark 1 to Mark 2")
+}
+
+test "a speck that keeps two places apart is flagged, and held back under their names" {
+  tab = open_with("")
+  paste_sketch(tab, "1..^..2\n...^...\n1 = Camp\n2 = Cave")
+  tab.click("Repairs")
+  tab.click("Insert bands")
+  tab.click("Widen slivers")
+  expect step_summaries(tab) == ["7 × 2", "0 changed", "off", "off", "2 flagged"]
+  expect drawn(tab, ".flags") == "M60 0m1.5 1.5h17v17h-17zM60 20m1.5 1.5h17v17h-17z"
+  expect tab.is_visible("No tile can draw 2 cells that are still too thin.")
+  expect tab.texts(css(".held-back li span")) == ["Specks, column 4, row 1"]
+  expect tab.texts(css(".held-back li small")) == ["would open a route from Camp to Cave"]
+}
+
+test "a speck that only makes a route longer is removed" {
+  tab = open_with("1..^..2 ...^... .......")
+  expect step_summaries(tab)[1] == "2 changed"
+  expect tab.texts(css(".routes li small")) == ["6 steps, was 10"]
 }
 
 test "the slivers and a route light up their cells, as they are after the repairs" {
