@@ -12,7 +12,7 @@ import ./tiling {
   Laid, agree_or_are_flagged, draw_ground, flags_are_true, flags_only_edges, lay_tiles,
   show_each_step,
 }
-import ./worksite { Holdup, Worksite, keeps_locks, keeps_routes }
+import ./worksite { Holdup, Worksite, keeps_apart, keeps_locks, keeps_routes }
 
 pub table Stage | title: Str | task: Str {
   specks        | "Specks"   | "Remove specks"
@@ -38,6 +38,7 @@ pub type Conversion {
 }
   claim keeps_locks(@sketch, @ground)
   claim keeps_routes(@sketch, @ground) and show_each_step(@tiles, @ground)
+  claim keeps_apart(@sketch, @ground)
   claim draw_ground(@tiles, @ground, @kit)
   claim agree_or_are_flagged(@tiles) and flags_are_true(@tiles, @ground, @kit)
   claim flags_only_edges(@tiles, @ground)
@@ -52,6 +53,7 @@ spec fn are_outcomes(sketch: Sketch, outcomes: [Outcome], ground: Grid<Terrain>)
     Int(outcome.stage) == i
       and keeps_locks(sketch, outcome.ground)
       and keeps_routes(sketch, outcome.ground)
+      and keeps_apart(sketch, outcome.ground)
       and are_changes(outcome.changed, ground_after(sketch, outcomes, i), outcome.ground)
   }
 }

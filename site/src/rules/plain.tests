@@ -109,6 +109,7 @@ pub fn expect_rules_kept(rows: [Text], made: Set<Int>, looks: Int, file: GameFil
   for from in typed.marks {
     (was, now) = (steps_from(typed.levels, from.x, from.y), steps_from(drawn, from.x, from.y))
     for to in typed.marks {
+      expect now.has((to.x, to.y)) == was.has((to.x, to.y))
       typed_steps = was.get((to.x, to.y)) else continue
       expect now.get((to.x, to.y)) is some(steps) and steps <= typed_steps
     }

@@ -30,6 +30,17 @@ spec fn keeps_route(before: Grid<Terrain>, after: Grid<Terrain>, from: Spot, to:
   }
 }
 
+// Marks that can't be walked between in the sketch can't be on this ground either.
+pub spec fn keeps_apart(sketch: Sketch, ground: Grid<Terrain>) -> Bool {
+  every a in sketch.marks {
+    every b in sketch.marks { not opens_route(sketch.ground, ground, a.spot, b.spot) }
+  }
+}
+
+spec fn opens_route(before: Grid<Terrain>, after: Grid<Terrain>, from: Spot, to: Spot) -> Bool {
+  can_walk(after, from, to) and not can_walk(before, from, to)
+}
+
 pub data Change { spot: Spot, terrain: Terrain }
 
 pub type Refusal = locked | cuts_route(from: Mark, to: Mark)
@@ -47,6 +58,7 @@ pub type Worksite {
   trails: List<Trail>,
 }
   claim keeps_locks(@sketch, @ground) and keeps_routes(@sketch, @ground)
+  claim keeps_apart(@sketch, @ground)
   claim are_trails(@sketch, @ground, @trails) and has_each_pair(@sketch, @trails)
 
 pub fn Worksite.new(sketch: Sketch) -> Worksite {
