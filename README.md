@@ -15,18 +15,13 @@ It's written in Stet, whose pages are experimental. It has only been tried in Ch
 1. **Should every way between two marks be kept, or just the shortest?** A repair may move a route,
    or close one of two ways, as long as the walk takes no more steps than in the sketch. To keep a
    longer way too, lock its cells. Keeping all of them would leave more cells flagged.
-2. **May a repair open a route?** Today it may. A thin wall of rock on sand becomes a band of forest,
-   and a narrow strait can be filled in. Locking those keeps their own cells, but where a locked wall
-   reaches the sea, bands can be laid over the water around its end, and walked along. Two places are
-   only sure to stay apart if every way between them, by land or by sea, crosses locked water or
-   locked rock. Such repairs could be refused instead, and flagged.
-3. **Should spaces around an island count as sea?** Spaces at the end of a row, and blank lines above
+2. **Should spaces around an island count as sea?** Spaces at the end of a row, and blank lines above
    and below the map, are dropped. So an island that's typed with spaces for its sea touches the
    north, east and south borders, and gets no shore there unless it's given some `~`. If they
    counted, a stray space that nobody can see would add a column of water.
-4. **Should the CSV carry flags?** It has only numbers, so a game that reads it can't tell a stand-in
+3. **Should the CSV carry flags?** It has only numbers, so a game that reads it can't tell a stand-in
    from a true tile. The export warns of those, and the JSON lists them.
-5. **Do large mazes matter?** Converting happens on the page's own thread, at each edit and each
+4. **Do large mazes matter?** Converting happens on the page's own thread, at each edit and each
    visit. At 128 × 128, an island with nine marks took 0.3 s here, and pure noise 0.6 s. But a maze of
    locked walls with marks in it took up to 9 s, in which the page doesn't answer.
 
@@ -86,6 +81,8 @@ preview and the exports are made.
   each stage, in no more steps, and a lone mark keeps ground to stand on. Walking goes north, east,
   south or west, over sand and forest. At every such step, both tiles show sand or forest on the edge
   that's crossed.
+- **No repair opens a route.** Two marks that couldn't be walked between in the sketch still can't be
+  after each stage. A repair may shorten a route, or join a mark to land that has no mark.
 - **Only tiles that exist are placed,** taking it that the plain ones do.
 - **A cell is flagged just when it can't be drawn.** It's a sliver if every block of 2 × 2 cells that
   holds it has lower ground, or if every block that it shares with a cell beside it has ground lower
@@ -98,9 +95,9 @@ preview and the exports are made.
 - **The listed routes** are shortest walks, before the repairs and after. Each mark has one from the first
   mark that the sketch joins it to, unless it's that mark. The lone marks are just those that the
   sketch joins to no other.
-- **A repair is only refused** if it would change a locked cell or cut a route, and the reason that's
-  given is true. Each cell that a stage reports as held back is listed once. What the stages propose,
-  and which refusals they report, is only tested.
+- **A repair is only refused** if it would change a locked cell, cut a route or open one, and the
+  reason that's given is true. Each cell that a stage reports as held back is listed once. What the
+  stages propose, and which refusals they report, is only tested.
 - **The CSV** has each cell's tile number, in its row and column. It has no flags, so a game that
   needs those has to read the JSON.
 - **The JSON's contents** are the map's size, the seed, every tile number and mark, and each flagged
@@ -142,8 +139,9 @@ typed rows and the JSON. It runs on scribbles, and on a map of 128 × 128 that g
 ## The code
 
 - site/src/rules/ has the converter, with no vars or views. The stages only propose changes, and
-  worksite.stet is the one place that makes or refuses them. notation.stet says what a sketch's text
-  means, for the proofs, and map_file.stet has what goes in the JSON.
+  worksite.stet is the one place that makes or refuses them. It asks territories.stet whether one would
+  open a route. notation.stet says what a sketch's text means, for the proofs, and map_file.stet has
+  what goes in the JSON.
 - site/src/picture/ turns tile numbers into SVG paths.
 - site/src/studio.stet, tools.stet and spotlight.stet hold the page's state, and views/ draws it.
 

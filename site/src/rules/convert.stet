@@ -2,7 +2,7 @@
 import ./bands { Bands, insert_bands }
 import ./chance { Seed }
 import ./grid { Grid, Spot, in_reading_order }
-import ./hubs { are_hubs, find_hubs }
+import ./hubs { are_hubs }
 import ./kit { Kit }
 import ./sketch { Sketch }
 import ./slivers { widen_slivers }
@@ -94,7 +94,7 @@ pub fn convert(sketch: Sketch, kit: Kit, settings: Settings) -> Conversion {
     outcomes,
     ground: site.ground,
     tiles,
-    hubs: find_hubs(sketch),
+    hubs: site.hubs,
   }
 }
 

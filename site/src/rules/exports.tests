@@ -115,6 +115,22 @@ test "so do those of a map with many narrow ways between its marks" (seed: Seed)
   _ = expect_true_files(rows, Kit.starter(), Settings { seed })
 }
 
+test "so do those of nine islands of the largest size, with narrow straits between them" {
+  set_time_limit(120s)
+  land = scribble(1, 128, 128, "....**^~FF")
+  rows = List.filled_by(
+    128,
+    y => List
+      .filled_by(128, x => {
+        if x % 43 == 21 and y % 43 == 21 { return "{y / 43 * 3 + x / 43 + 1}" }
+        if x % 43 == 42 or y % 43 == 42 { "~" } else { "{Char(land[y][x])}" }
+      })
+      .join(""),
+  )
+
+  expect expect_true_files(rows, Kit.starter(), Settings {}).marks.size == 9
+}
+
 test "so do the largest map's, with the repairs and without them" {
   set_time_limit(120s)
   skipped = each(Set<Stage>(), Set.of(Stage.all))

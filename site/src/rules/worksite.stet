@@ -1,11 +1,13 @@
 // A map under repair. Its ground can only be changed by `repair`, which refuses to touch a locked
-// cell or to cut a route. So the stages may propose whatever they like.
+// cell, to cut a route or to open one. So the stages may propose whatever they like.
 import ./grid { Grid, Spot }
+import ./hubs { are_hubs, find_hubs, hubs_tell_who_is_joined }
 import ./sketch { Mark, Sketch }
 import ./terrain { Terrain }
+import ./territories { Meeting, Territories, are_apart, homes_are_apart, is_meeting }
 import ./walking {
   Walk, can_stand, can_walk, can_walk_within, find_walk, is_walk, takes_at_least, walk_along,
-  walk_back_within,
+  walk_back, walk_back_within, walks_meet,
 }
 
 pub spec fn keeps_locks(sketch: Sketch, ground: Grid<Terrain>) -> Bool {
@@ -43,7 +45,7 @@ spec fn opens_route(before: Grid<Terrain>, after: Grid<Terrain>, from: Spot, to:
 
 pub data Change { spot: Spot, terrain: Terrain }
 
-pub type Refusal = locked | cuts_route(from: Mark, to: Mark)
+pub type Refusal = locked | cuts_route(from: Mark, to: Mark) | opens_route(from: Mark, to: Mark)
 
 // A repair that was wanted at this spot, and why it wasn't made.
 pub data Holdup { spot: Spot, refusal: Refusal }
@@ -51,37 +53,53 @@ pub data Holdup { spot: Spot, refusal: Refusal }
 // A way between two marks, over no more cells than the shortest one in the sketch.
 data Trail { from: Mark, to: Mark, most_cells: Size, path: List<Spot> }
 
-// Few repairs block a trail, so few need a new search.
+// Few repairs block a trail, so few need a new search. Each hub is the home of a territory.
 pub type Worksite {
   pub readonly sketch: Sketch,
   pub readonly ground: Grid<Terrain>,
+  pub readonly hubs: List<Size>,
   trails: List<Trail>,
+  territories: Territories,
 }
   claim keeps_locks(@sketch, @ground) and keeps_routes(@sketch, @ground)
   claim keeps_apart(@sketch, @ground)
   claim are_trails(@sketch, @ground, @trails) and has_each_pair(@sketch, @trails)
+  claim are_hubs(@sketch, @hubs) and are_homes(@sketch, @territories.homes)
+  claim @territories.fit(@ground)
 
 pub fn Worksite.new(sketch: Sketch) -> Worksite {
   claim result.sketch == sketch and result.ground == sketch.ground
 
-  Worksite { sketch, ground: sketch.ground, trails: find_trails(sketch) }
+  hubs = find_hubs(sketch)
+  territories = Territories(sketch.ground, homes_of(sketch, hubs))
+  Worksite { sketch, ground: sketch.ground, hubs, trails: find_trails(sketch), territories }
 }
 
 // Makes all of the changes, or none.
 pub fn Worksite.repair(edit self, changes: [Change]) fails Refusal {
   spec wanted = changed(old @ground, changes)
-  claim succeeds == (keeps_locks(@sketch, wanted) and keeps_routes(@sketch, wanted))
+  claim succeeds
+    == (keeps_locks(@sketch, wanted)
+      and keeps_routes(@sketch, wanted)
+      and keeps_apart(@sketch, wanted))
   claim if fails refusal { is_reason(refusal, @sketch, wanted) }
   claim @ground == if succeeds { wanted } else { old @ground }
   claim @sketch == old @sketch
 
   ground = changed(@ground, changes)
   if changes.any(change => breaks_lock(@sketch, ground, change.spot)) { fail Refusal.locked }
+  var new_trails: List<Trail>? = none
   if changes.any(change => can_stand(@ground, change.spot) and not can_stand(ground, change.spot)) {
-    @trails = rerouted(@sketch, ground, @trails)
+    new_trails = rerouted(@sketch, ground, @trails)
   }
 
-  proof trails_keep_routes(@sketch, ground, @trails)
+  proof trails_keep_routes(@sketch, ground, new_trails else @trails)
+  @territories.follow(@ground, ground, changes.map(change => change.spot)) catch meeting {
+    fail opened_by(meeting, @sketch)
+  }
+
+  proof territories_keep_apart(@sketch, ground, @territories)
+  if take new_trails is some(trails) { @trails = trails }
   @ground = ground
 }
 
@@ -99,14 +117,24 @@ pub fn Worksite.attempt(edit self, changes: [Change]) -> Refusal? {
   none
 }
 
-// The wanted ground really would change a locked cell, or cut the named marks' route.
+// The wanted ground really would change a locked cell, or cut or open the named marks' route.
 spec fn is_reason(refusal: Refusal, sketch: Sketch, wanted: Grid<Terrain>) -> Bool {
   match refusal {
     :locked => not keeps_locks(sketch, wanted)
     :cuts_route(from, to) => sketch.marks.has(from)
       and sketch.marks.has(to)
       and not keeps_route(sketch.ground, wanted, from.spot, to.spot)
+    :opens_route(from, to) => sketch.marks.has(from)
+      and sketch.marks.has(to)
+      and from.digit <= to.digit
+      and opens_route(sketch.ground, wanted, from.spot, to.spot)
   }
+}
+
+fn opened_by(meeting: Meeting, sketch: Sketch) -> Refusal {
+  (some(one), some(other)) =
+    (sketch.mark_at(meeting.one), sketch.mark_at(meeting.other)) else panic("each home has a mark")
+  if one.digit < other.digit { :opens_route(one, other) } else { :opens_route(other, one) }
 }
 
 fn changed(take ground: Grid<Terrain>, changes: [Change]) -> Grid<Terrain> {
@@ -236,6 +264,45 @@ proof fn keeps_the_way_back(before: Grid<Terrain>, after: Grid<Terrain>, a: Spot
 
       // That way out has been kept, so it can be turned round again.
       walk_back_within(after, a, b, walk.path.size)
+    }
+  }
+}
+
+fn homes_of(sketch: Sketch, hubs: [Size]) -> List<Spot> {
+  proved require are_hubs(sketch, hubs)
+  claim are_homes(sketch, result)
+
+  proof hubs_tell_who_is_joined(sketch, hubs)
+  hubs.map(hub => sketch.marks[hub].spot)
+}
+
+// Each mark can walk to its home in the sketch. That's at a mark too, and no other home is in
+// reach.
+spec fn are_homes(sketch: Sketch, homes: [Spot]) -> Bool {
+  homes.size == sketch.marks.size and are_apart(homes, sketch.ground) and every i, home in homes {
+    can_walk(sketch.ground, sketch.marks[i].spot, home)
+      and sketch.marks.any(mark => mark.spot == home)
+  }
+}
+
+proof fn territories_keep_apart(sketch: Sketch, ground: Grid<Terrain>, territories: Territories) {
+  require keeps_routes(sketch, ground)
+  require are_homes(sketch, territories.homes) and territories.fit(ground)
+  claim keeps_apart(sketch, ground)
+
+  prove every i, a in sketch.marks {
+    every j, b in sketch.marks { not opens_route(sketch.ground, ground, a.spot, b.spot) }
+  } by {
+    if can_walk(ground, a.spot, b.spot) {
+      // Both marks can still walk home, so their homes are joined, and must be the same one.
+      (a_home, b_home) = (territories.homes[i], territories.homes[j])
+      walk_back(ground, a.spot, a_home)
+      walk_back(ground, b.spot, b_home)
+      walks_meet(ground, a.spot, b_home, b.spot)
+      walk_back(ground, a.spot, b_home)
+      walks_meet(ground, a_home, b_home, a.spot)
+      homes_are_apart(territories, ground, a_home, b_home)
+      walks_meet(sketch.ground, a.spot, b.spot, a_home)
     }
   }
 }

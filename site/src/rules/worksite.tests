@@ -21,14 +21,43 @@ test "a route may be moved, but the last way that's as short is kept" {
   expect rows_of(site.ground) == ".~. .*. ..."
 }
 
-test "each island's routes are kept, and one that a repair opened needn't be" {
+test "each island's routes are kept, and none is opened between them" {
   var site = Worksite(sketch_of("1.3~2.4"))
   expect site.repair([turn(5, 0, :water)]) fails :cuts_route(
     Mark { digit: 2, .. },
     Mark { digit: 4, .. },
   )
-  site.repair([turn(3, 0, :sand)])
+  expect site.repair([turn(3, 0, :sand)]) fails :opens_route(
+    Mark { digit: 1, .. },
+    Mark { digit: 2, .. },
+  )
   site.repair([turn(3, 0, :rock)])
+}
+
+test "a route that would be opened is named from its lower digit" {
+  var site = Worksite(sketch_of(each("3~7", "7~3", "3 ~ 7", "7 ~ 3")))
+  spot = if site.ground.width == 3 { Spot { x: 1, y: 0 } } else { Spot { x: 0, y: 1 } }
+  expect site.repair([Change { spot, terrain: :sand }]) fails :opens_route(
+    Mark { digit: 3, .. },
+    Mark { digit: 7, .. },
+  )
+}
+
+test "land with no mark may be joined to one mark, and to another once it's been cut off again" {
+  var site = Worksite(sketch_of("1~...~2"))
+  site.repair([turn(1, 0, :sand)])
+  expect site.repair([turn(5, 0, :sand)]) fails :opens_route(_, _)
+  site.repair([turn(5, 0, :sand), turn(2, 0, :rock)])
+  expect site.repair([turn(2, 0, :forest)]) fails :opens_route(_, _)
+  expect rows_of(site.ground) == "..^...."
+}
+
+test "a repair that's refused for opening a route leaves the other routes guarded" {
+  var site = Worksite(sketch_of("1.~3 ~2~~"))
+  expect site.repair([
+    turn(1, 0, :water), turn(0, 1, :sand), turn(2, 1, :sand), turn(2, 0, :sand),
+  ]) fails :opens_route(_, _)
+  expect site.repair([turn(1, 0, :water)]) fails :cuts_route(_, _)
 }
 
 test "the route between two later marks is kept, though both can still reach the first" {

@@ -13,7 +13,7 @@ table explanation(stage: Stage) -> Str {
 
 pub view RepairsPanel() {
   <p class="muted">
-    "The stages run in this order. None of them changes a locked cell, or cuts a route between marks."
+    "The stages run in this order. None of them changes a locked cell, cuts a route between marks, or opens one between marks that the sketch keeps apart."
   </p>
   for stage in Stage.all {
     <section class="stage-setting">

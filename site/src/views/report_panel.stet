@@ -87,7 +87,9 @@ view Routes() {
   <section class="routes" aria-label="Routes">
     <h2>"Routes kept " <span class="badge">"{spotlight.routes.size}"</span></h2>
     if spotlight.routes.is_empty() and spotlight.lone_marks.is_empty() {
-      <p class="muted">"Mark two places, and no repair will cut the way between them."</p>
+      <p class="muted">
+        "Mark two places, and no repair will cut the way between them, or open one where there was none."
+      </p>
     }
     <ul>
       for route in spotlight.routes key route.to.digit {
@@ -140,5 +142,6 @@ fn reason_for(held: HeldBack) -> Text {
     :locked => "would change a locked cell"
     :cuts_route(from, to) if from == to => "would leave {to.name} no ground"
     :cuts_route(from, to) => "would cut the route from {from.name} to {to.name}"
+    :opens_route(from, to) => "would open a route from {from.name} to {to.name}"
   }
 }

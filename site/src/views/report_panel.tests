@@ -95,3 +95,11 @@ test "a map with nothing to report says so" {
   expect tab.is_visible("The tile set has every tile that this map asks for.")
   expect tab.is_visible("No lock or route left a repair undone.")
 }
+
+test "the help on marks says that routes are neither cut nor opened" {
+  tab = open_with("...")
+  expect tab.has_text(css(".legend"), "Marks with no route between them are kept apart.")
+  expect tab.is_visible(
+    "Mark two places, and no repair will cut the way between them, or open one where there was none."
+  )
+}

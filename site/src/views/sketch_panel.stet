@@ -92,7 +92,7 @@ view Legend() {
     <p><kbd>"W S F R"</kbd> " Capitals lock a cell, so no repair changes it."</p>
     <p>
       <kbd>"1–9"</kbd>
-      " Digits mark places, and routes between them over sand and forest are kept. Name one on a line of its own: "
+      " Digits mark places, and routes between them over sand and forest are kept. Marks with no route between them are kept apart. Name one on a line of its own: "
       <code>"1 = Camp"</code>
     </p>
   </section>
