@@ -1,4 +1,5 @@
 import test_tabs { css, open_tab }
+import ./rules/helpers { island_in_spaces }
 import ./rules/islands { rough_island }
 import ./page_helpers { drawn, open_with, paste_sketch, show_step, step_summaries }
 
@@ -44,6 +45,45 @@ test "the guesses about a rough sketch are listed" {
   ]
 
   expect tab.texts(css(".sketch-field mark, .sketch-field [class*=mark]")) == ["ö", "1"]
+}
+
+test "spaces around an island are its sea, and the guesses say how much they add" {
+  tab = open_with("")
+  paste_sketch(tab, island_in_spaces())
+  expect step_summaries(tab)[..3] == ["12 × 10", "0 changed", "24 changed"]
+  expect tab.texts(css(".doubts li"))
+    == ["Spaces at the ends of lines add 2 columns and 4 rows of water."]
+}
+
+test "a stray space after a row adds a column, and those after a name add nothing" {
+  tab = open_with("")
+  paste_sketch(tab, "\n....\n.... \n....\n\n1 = Camp  ")
+  expect step_summaries(tab)[0] == "5 × 3"
+  expect tab.texts(css(".doubts li"))
+    == ["Spaces at the ends of lines add 1 column of water.", "Filled out 2 short rows with water."]
+  show_step(tab, "As typed")
+  expect drawn(tab, "[data-paint=sand]") == "M0 0h80v20h-80zM0 20h80v20h-80zM0 40h80v20h-80z"
+  paste_sketch(tab, "\n....\n....\n....\n\n1 = Camp  ")
+  expect step_summaries(tab)[0] == "4 × 3" and tab.count(css(".doubts")) == 0
+}
+
+test "a line of spaces below the map adds a row" {
+  tab = open_with("")
+  paste_sketch(tab, "..\n  ")
+  expect tab.texts(css(".doubts li")) == ["Spaces at the ends of lines add 1 row of water."]
+}
+
+test "a sketch that's too large says what its spaces add" {
+  tab = open_with("")
+  paste_sketch(tab, "~".repeat(128) + " ")
+  expect tab.texts(css(".map-panel [role=alert] p")) == [
+    "This sketch is 129 × 1 cells, and the most is 128 × 128.",
+    "Spaces at the ends of lines add 1 column of water.",
+  ]
+
+  paste_sketch(tab, "~".repeat(129))
+  expect tab.texts(css(".map-panel [role=alert] p"))
+    == ["This sketch is 129 × 1 cells, and the most is 128 × 128."]
 }
 
 test "Tab leaves the sketch, and adds no cell to it" {

@@ -1,8 +1,9 @@
 import ./chance { Seed, roll }
 import ./convert { Settings, Stage, convert }
-import ./helpers { largest_rows, scribble, sketch_of }
+import ./helpers { island_in_spaces, largest_rows, scribble, sketch_of }
 import ./kit { Kit, transitions }
 import ./plain { Cell, GameFile, expect_rules_kept }
+import ./sketch { read_sketch }
 import ./tile { Code, Looks, Tile }
 
 fn converted(rows: Str) -> Conversion {
@@ -34,6 +35,16 @@ test "the JSON has the numbers, the marks and what's missing" {
     }
 
     """
+}
+
+test "an island with spaces for its sea has the JSON that it would have with ~" {
+  [spaced, typed] = [island_in_spaces(), island_in_spaces().replace(" ", "~")].map(text => {
+    convert(read_sketch(text).sketch, Kit.starter(), Settings {})
+  }) else panic("there are two")
+
+  expect (spaced.ground.width, spaced.ground.height) == (12, 10)
+  expect spaced.outcome(:bands).changed.size == 24
+  expect as_json(spaced) == as_json(typed)
 }
 
 test "the JSON lists every sliver, and every cell of a missing tile" {

@@ -34,6 +34,23 @@ pub const walled_island: Str = """
   ~~~~~~~~~~~~~~~~~
   """
 
+// An island with spaces for its sea. They're written as "_" here, so that they can be seen.
+pub fn island_in_spaces() -> Text {
+  rows = """
+    ____________
+    ____________
+    ____****____
+    __********__
+    __********__
+    __********__
+    __********__
+    ____****____
+    ____________
+    ____________
+    """
+  rows.replace("_", " ")
+}
+
 // Rows of characters at random, with a mark in each of the first few places where the dice fall.
 pub fn scribble(
   seed: Seed,
