@@ -18,7 +18,7 @@ pub spec fn are_rows(lines: [Str], rows: [Size]) -> Bool {
     and every line: Size { rows.has(line) == is_row(lines, line) }
 }
 
-// A blank line is only a row if the map has cells both above and below it.
+// An empty line is only a row if the map has cells both above and below it.
 spec fn is_row(lines: [Str], line: Int) -> Bool {
   may_be_row(lines, line) and any below in line..lines.size { has_cells(lines[below]) }
 }
@@ -29,28 +29,33 @@ pub spec fn may_be_row(lines: [Str], line: Int) -> Bool {
     and any above in 0..line + 1 { has_cells(lines[above]) }
 }
 
-pub spec fn has_cells(line: Str) -> Bool { not line.is_blank() and not names_a_mark(line) }
+// A space is a cell, even with nothing else on its line.
+pub spec fn has_cells(line: Str) -> Bool {
+  (line.has(' ') or not line.is_blank()) and not names_a_mark(line)
+}
 
 pub spec fn names_a_mark(line: Str) -> Bool {
   (before, after) = line.cut('=')
   after is not none and before.trim().size == 1 and '1' <= before.trim()[0] <= '9'
 }
 
-// A row's characters, as their code points.
-pub spec fn cells_of(line: Str) -> List<Int> { utf8_chars(line.trim_end()) }
+// A row's characters, as their code points. Only tabs and breaks at its very end are left out.
+pub spec fn cells_of(line: Str) -> List<Int> { utf8_chars(line.trim_end_chars(tabs_and_breaks)) }
+
+const tabs_and_breaks = ascii_set([9, 10, 11, 12, 13])
 
 // So a map that has a row is at least one cell wide.
 pub proof fn no_cells_is_blank(line: Str) {
-  claim if cells_of(line).size == 0 { line.is_blank() }
+  claim if cells_of(line).size == 0 { line.is_blank() and not line.has(' ') }
 
-  if line.trim_end().size == 0 { spaces_are_blank(line) }
+  if line.trim_end_chars(tabs_and_breaks).size == 0 { tabs_are_blank(line) }
 }
 
-proof fn spaces_are_blank(bytes: [u8]) {
-  require every byte in bytes { byte == ' ' or 9 <= byte <= 13 }
+proof fn tabs_are_blank(bytes: [u8]) {
+  require every byte in bytes { 9 <= byte <= 13 }
   claim every point in utf8_chars(bytes) { is_blank_char(point) }
 
-  if bytes.size > 0 { spaces_are_blank(bytes[1..]) }
+  if bytes.size > 0 { tabs_are_blank(bytes[1..]) }
 }
 
 // Past the end of a short row, this is a space.

@@ -88,10 +88,29 @@ test "a scribble is read as a plain model reads it" (
   width: SmallSide,
   height: SmallSide,
 ) {
-  expect_plain_reading(scribble(seed, width, height, "W~wS.sF*ftTR^r#??01279"))
+  expect_plain_reading(scribble(seed, width, height, "W~w  S.sF*ftTR^r#??01279"))
 }
 
 test "so is one of the largest size, with marks all over it" {
   (width, height) = each((128, 128), (128, 3), (3, 128))
-  expect_plain_reading(scribble(1, width, height, "W~wS.sF*ftTR^r#??0", mark_count: 9))
+  expect_plain_reading(scribble(1, width, height, "W~w  S.sF*ftTR^r#??0", mark_count: 9))
+}
+
+// Up to six ragged lines, which are mostly of what can't be seen.
+fn ragged_lines(seed: Seed) -> List<Text> {
+  scribble(seed, 8, 6, "      \t\t.*F1=_v")
+    .map(row => {
+      length = row.bytes.sum(byte => Int(byte)) % 8
+      row.first_bytes(max(length - 1, 0)).replace("_", "\u{a0}").replace("v", "\u{b}")
+    })[..1 + seed % 6]
+}
+
+fn sketch_in(lines: [Text]) -> Sketch? {
+  (read_sketch(lines.join("\n")) catch _ { return none }).sketch
+}
+
+test "a sketch is the same when each space in its rows is replaced by ~" (seed: Seed) {
+  lines = ragged_lines(seed)
+  typed = lines.map(line => if naming(line) is none { line.replace(" ", "~") } else { line })
+  expect sketch_in(lines) == sketch_in(typed)
 }
