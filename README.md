@@ -15,13 +15,9 @@ It's written in Stet, whose pages are experimental. It has only been tried in Ch
 1. **Should every way between two marks be kept, or just the shortest?** A repair may move a route,
    or close one of two ways, as long as the walk takes no more steps than in the sketch. To keep a
    longer way too, lock its cells. Keeping all of them would leave more cells flagged.
-2. **Should spaces around an island count as sea?** Spaces at the end of a row, and blank lines above
-   and below the map, are dropped. So an island that's typed with spaces for its sea touches the
-   north, east and south borders, and gets no shore there unless it's given some `~`. If they
-   counted, a stray space that nobody can see would add a column of water.
-3. **Should the CSV carry flags?** It has only numbers, so a game that reads it can't tell a stand-in
+2. **Should the CSV carry flags?** It has only numbers, so a game that reads it can't tell a stand-in
    from a true tile. The export warns of those, and the JSON lists them.
-4. **Do large mazes matter?** Converting happens on the page's own thread, at each edit and each
+3. **Do large mazes matter?** Converting happens on the page's own thread, at each edit and each
    visit. At 128 × 128, an island with nine marks took 0.3 s here, and pure noise 0.6 s. But a maze of
    locked walls with marks in it took up to 9 s, in which the page doesn't answer.
 
@@ -38,6 +34,10 @@ It's written in Stet, whose pages are experimental. It has only been tried in Ch
 | Typed as | `~` `w` or a space | `.` `s` | `*` `f` `t` `T` | `^` `r` `#` |
 | Locked | `W` | `S` | `F` | `R` |
 | Its brush's key | W | S | F | R |
+
+Every space in a row is water, at the row's end too, and a line of only spaces is a row. Where such
+spaces make the map wider or higher, the page says by how much. No sea is added that wasn't typed, so
+an editor that strips spaces strips that sea.
 
 The digits 1 to 9 mark places, and a line such as `1 = Camp` names one. A mark stands on forest if
 more forest than sand is beside it, and otherwise on sand. Short rows are filled out with water, an
@@ -71,10 +71,10 @@ tiles, locks and routes are claims on `Conversion` in site/src/rules/convert.ste
 preview and the exports are made.
 
 - **The sketch is what was typed:** its rows and size, each typed terrain, every lock, and a mark at
-  the first of each digit. That leaves out spaces at the end of a row, blank lines around the map, and
-  any line that starts with a digit from 1 to 9 and `=`. A text is only refused if it has no cells, or
-  over 128 along a side. The terrain that's guessed under a mark or an unknown character is only
-  tested.
+  the first of each digit. That leaves out tabs and page breaks at the very end of a line, blank lines
+  around the map that have no space in them, and any line that starts with a digit from 1 to 9 and
+  `=`. A text is only refused if it has no cells, or over 128 along a side. The terrain that's guessed
+  under a mark or an unknown character is only tested.
 - **Neighboring tiles agree** on both corners of their shared edge, or one of the two is flagged.
 - **Locked cells never change,** at any stage. Every cell's tile has that cell's terrain on top.
 - **No repair cuts a route.** Two marks that could be walked between in the sketch still can be after
@@ -116,6 +116,7 @@ preview and the exports are made.
 
 - That reading, converting and exporting come to an end, without a panic.
 - The guessed terrain, the marks' names and the list of guesses, against a plain model.
+- That a sketch is read the same, and so gets the same tiles, with `~` for each space in its rows.
 - That the repairs are small and sensible. With the starter tile set they leave nothing flagged on 20
   made-up islands and 20 scribbles, but they aren't always the fewest changes, and can leave flags.
 - That no other stage lays bands while those are switched off.

@@ -42,7 +42,7 @@ pub spec fn names_a_mark(line: Str) -> Bool {
 // A row's characters, as their code points. Only tabs and breaks at its very end are left out.
 pub spec fn cells_of(line: Str) -> List<Int> { utf8_chars(line.trim_end_chars(tabs_and_breaks)) }
 
-const tabs_and_breaks = ascii_set([9, 10, 11, 12, 13])
+const tabs_and_breaks = ascii_set([9, 10, 12, 13])
 
 // So a map that has a row is at least one cell wide.
 pub proof fn no_cells_is_blank(line: Str) {

@@ -50,20 +50,25 @@ fn Symbol.terrain(self) -> Terrain? {
 // A character that wasn't taken at its word. It's unknown, or else it repeats a mark.
 pub data Doubt { spot: Spot, character: Char, read_as: Terrain }
 
+// How much larger the map is for spaces that can't be seen, at the ends of its rows or as whole
+// rows.
+pub data Margin { columns: Int, rows: Int }
+
 pub data Reading {
   sketch: Sketch,
   // For each row of the map, the line of the text that it came from, counted from 0.
   row_lines: List<Size>,
   doubts: List<Doubt>,
   short_rows: Size,
+  margin: Margin,
 }
 
-pub type Unreadable = empty | too_large(width: Int, height: Int)
+pub type Unreadable = empty | too_large(width: Int, height: Int, margin: Margin)
 
 pub fn read_sketch(text: Str) -> Reading fails Unreadable {
   spec source = text.lines()
   claim (fails :empty) == not source.any(line => notation.has_cells(line))
-  claim if fails :too_large(width, height) { notation.is_too_large(source, width, height) }
+  claim if fails :too_large(width, height, _) { notation.is_too_large(source, width, height) }
   claim if succeeds {
     notation.is_typed_in(result.sketch, source, result.row_lines)
   }
@@ -71,18 +76,32 @@ pub fn read_sketch(text: Str) -> Reading fails Unreadable {
   lines = text.lines()
   row_lines = find_rows(lines)
   if row_lines.is_empty() { fail Unreadable.empty }
-  rows = row_lines.map(line => characters(lines[line].trim_end()))
+  rows = row_lines.map(line => characters(row_part(lines[line])))
   longest = rows.map(row => row.size).max() else 0
   proof notation.no_cells_is_blank(lines[row_lines[0]])
   prove rows[0].size > 0
   prove notation.has_size(lines, row_lines, longest, rows.size)
-  (some(width), some(height)) =
-    (Side.of(longest), Side.of(rows.size)) else fail Unreadable.too_large(longest, rows.size)
+  margin = margin_of(row_lines.map(line => lines[line]), longest)
+  (some(width), some(height)) = (Side.of(longest), Side.of(rows.size))
+    else fail Unreadable.too_large(longest, rows.size, margin)
 
   typed = Grid.filled_by(width, height, spot => rows[spot.y].get(spot.x) else ' ')
   sketch = sketch_from(typed, lines, row_lines)
   short_rows = rows.count(row => row.size < width)
-  Reading { doubts: find_doubts(typed, sketch), sketch, row_lines, short_rows }
+  Reading { doubts: find_doubts(typed, sketch), sketch, row_lines, short_rows, margin }
+}
+
+fn margin_of(rows: [Str], width: Int) -> Margin {
+  (some(top), some(bottom)) = (
+    rows.find_where(row => not row.is_blank()),
+    rows.find_last_where(row => not row.is_blank()),
+  ) else return Margin { columns: width, rows: rows.size }
+
+  seen = rows[top..bottom + 1].map(row => row.trim_end().char_count())
+  Margin {
+    columns: width - (seen.max() else panic("the top row is seen")),
+    rows: rows.size - seen.size,
+  }
 }
 
 fn sketch_from(typed: Grid<Char>, lines: [Str], row_lines: [Size]) -> Sketch {
@@ -112,7 +131,14 @@ pub fn characters(line: Str) -> List<Char> {
   found
 }
 
-// Every line is a row, apart from those that name a mark, and blank ones before or after the map.
+const trailing_controls = ascii_set("\t\n\u{c}\r")
+
+// A space at the end of a line is a cell, but a tab there isn't.
+fn row_part(line: Str) -> Str { line.trim_end_chars(trailing_controls) }
+
+fn has_no_cells(line: Str) -> Bool { line.is_blank() and not line.has(' ') }
+
+// Every line is a row, apart from those that name a mark, and empty ones before or after the map.
 fn find_rows(lines: [Str]) -> List<Size> {
   claim notation.are_rows(lines, result)
 
@@ -122,10 +148,10 @@ fn find_rows(lines: [Str]) -> List<Size> {
       rows.has(row) == (row < index and notation.may_be_row(lines, row))
     }
 
-    if naming(line) is none and not (rows.is_empty() and line.is_blank()) { rows.push(index) }
+    if naming(line) is none and not (rows.is_empty() and has_no_cells(line)) { rows.push(index) }
   }
 
-  while rows.last() is some(index) and lines[index].is_blank() {
+  while rows.last() is some(index) and has_no_cells(lines[index]) {
     invariant rows.strictly_sorted((a, b) => a < b)
     invariant every row: Size {
       rows.has(row)

@@ -19,9 +19,26 @@ test "the symbols that the page writes read back" (terrain: Terrain) {
 
 test "spaces, short rows and blank rows inside the map are water" {
   reading = read_sketch("\r\n  \r\n ..  \r\n\r\n.***\r\n\r\n")
-  expect rows_of(reading.sketch.ground) == "~..~ ~~~~ .***"
-  expect reading.row_lines == [2, 3, 4]
-  expect reading.short_rows == 2
+  expect rows_of(reading.sketch.ground) == "~~~~~ ~..~~ ~~~~~ .***~"
+  expect reading.row_lines == [1, 2, 3, 4]
+  expect reading.short_rows == 3 and reading.margin == Margin { columns: 1, rows: 1 }
+}
+
+test "tabs are left out at the very end of a line, and nowhere else" {
+  reading = read_sketch("\t\n. \t\t\n.\t \n\t\n")
+  expect rows_of(reading.sketch.ground) == ".~~ .~~" and reading.row_lines == [1, 2]
+  expect reading.doubts.map(doubt => doubt.spot) == [Spot { x: 1, y: 1 }]
+}
+
+test "a vertical tab at the end of a row is an unknown character, and no margin" {
+  reading = read_sketch("1 \u{b}")
+  expect reading.doubts.size == 1 and reading.margin == Margin { columns: 0, rows: 0 }
+}
+
+test "spaces alone are a sea" {
+  reading = read_sketch("   \n\n \n1 = Camp\n")
+  expect rows_of(reading.sketch.ground) == "~~~ ~~~ ~~~"
+  expect reading.margin == Margin { columns: 3, rows: 3 }
 }
 
 test "a digit marks a location on the ground beside it, and a line can name it" {
@@ -41,9 +58,14 @@ test "an unknown character or a repeated mark is a doubt" {
 }
 
 test "a sketch with no rows, or too many cells along a side, is refused" {
-  expect read_sketch(" \n1 = Camp\n") fails :empty
-  expect read_sketch(".".repeat(129)) fails :too_large(129, 1)
-  expect read_sketch(".\n".repeat(129)) fails :too_large(1, 129)
+  expect read_sketch("\t\n1 = Camp \n") fails :empty
+  expect read_sketch(".".repeat(129)) fails :too_large(129, 1, Margin { columns: 0, rows: 0 })
+  expect read_sketch(".\n".repeat(129)) fails :too_large(1, 129, Margin { columns: 0, rows: 0 })
+  expect read_sketch(".\n".repeat(128) + "  ") fails :too_large(2, 129, Margin {
+    columns: 1,
+    rows: 1,
+  })
+
   expect read_sketch("{".".repeat(128)}\n".repeat(128)).sketch.ground.height == 128
 }
 
@@ -113,4 +135,20 @@ test "a sketch is the same when each space in its rows is replaced by ~" (seed: 
   lines = ragged_lines(seed)
   typed = lines.map(line => if naming(line) is none { line.replace(" ", "~") } else { line })
   expect sketch_in(lines) == sketch_in(typed)
+}
+
+// A blank line can still have a space before a no-break one. As a tab, that doesn't make it a row.
+fn without_unseen_spaces(line: Str) -> Text {
+  if line.is_blank() { line.trim_end().replace(" ", "\t") } else { line.trim_end() }
+}
+
+test "the margin is what the map would lose without the spaces that can't be seen" (seed: Seed) {
+  lines = ragged_lines(seed)
+  reading = read_sketch(lines.join("\n")) catch :empty { return }
+  ground = reading.sketch.ground
+  left = sketch_in(lines.map(line => without_unseen_spaces(line)))?.ground
+  expect reading.margin == Margin {
+    columns: ground.width - (left?.width else 0),
+    rows: ground.height - (left?.height else 0),
+  }
 }

@@ -6,6 +6,7 @@ import ../rules/grid { longest_side }
 import ../rules/sketch { Unreadable }
 import ../studio
 import ./map_picture { MapPicture, Step }
+import ./sketch_panel { note_on_spaces }
 import ./toolbar { Inspector, Toolbar }
 
 const steps: List<Step> = [:sketch, :repair(:specks), :repair(:bands), :repair(:slivers), :tiles]
@@ -38,7 +39,12 @@ pub view MapPanel() {
         <Inspector conversion={conversion} step={@step}/>
       </tabs.Panel>
     } else if studio.attempt is :unreadable(problem) {
-      <p class="empty" role="alert">{explain(problem)}</p>
+      <div class="empty" role="alert">
+        <p>{explain(problem)}</p>
+        if problem is :too_large(_, _, margin) and note_on_spaces(margin) is some(note) {
+          <p>{note}</p>
+        }
+      </div>
     }
   </section>
 }
@@ -55,7 +61,7 @@ fn summary_of(shown: Step, conversion: Conversion) -> Text {
 fn explain(problem: Unreadable) -> Text {
   match problem {
     :empty => "There's no map yet. Paste or type a sketch, or pick a sample."
-    :too_large(width, height) =>
+    :too_large(width, height, _) =>
       "This sketch is {width} × {height} cells, and the most is {longest_side} × {longest_side}."
   }
 }

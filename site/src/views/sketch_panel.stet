@@ -1,6 +1,6 @@
 // The text of the sketch, with its legend and whatever had to be guessed.
 import extra/code_view
-import ../rules/sketch { Doubt, Reading, Symbol, characters }
+import ../rules/sketch { Doubt, Margin, Reading, Symbol, characters }
 import ../rules/terrain { Terrain }
 import ../studio
 
@@ -54,12 +54,14 @@ fn underlines(reading: Reading, text: Str) -> List<code_view.Mark> {
 view ReadingNotes(reading: Reading) {
   live ground = reading.sketch.ground
   live locked = reading.sketch.locks.rows.sum(row => row.count(is_locked => is_locked))
+  live spaces = note_on_spaces(reading.margin)
 
   <p class="sketch-facts muted">
     "{@ground.width} × {@ground.height} cells, {@locked} locked, {reading.sketch.marks.size.with_noun("mark", "marks")}"
   </p>
-  if reading.short_rows > 0 or not reading.doubts.is_empty() {
+  if @spaces is not none or reading.short_rows > 0 or not reading.doubts.is_empty() {
     <ul class="doubts" aria-label="Guesses">
+      if @spaces is some(note) { <li>{note}</li> }
       if reading.short_rows > 0 {
         <li>"Filled out {reading.short_rows.with_noun("short row", "short rows")} with water."</li>
       }
@@ -71,6 +73,14 @@ view ReadingNotes(reading: Reading) {
       }
     </ul>
   }
+}
+
+pub fn note_on_spaces(margin: Margin) -> Text? {
+  var parts = List<Text>()
+  if margin.columns > 0 { parts.push(margin.columns.with_noun("column", "columns")) }
+  if margin.rows > 0 { parts.push(margin.rows.with_noun("row", "rows")) }
+  if parts.is_empty() { return none }
+  "Spaces at the ends of lines add {parts.join(" and ")} of water."
 }
 
 fn describe(doubt: Doubt) -> Text {
