@@ -92,6 +92,15 @@ test "Tab leaves the sketch, and adds no cell to it" {
   expect tab.value("Sketch text") == "..." and not tab.is_focused("Sketch text")
 }
 
+test "Enter starts an empty row, and adds no sea that wasn't typed" {
+  tab = open_with("")
+  row = each("    ", "  ..", " .. ", "\t..")
+  paste_sketch(tab, row)
+  size = step_summaries(tab)[0]
+  tab.press_in("Sketch text", each("enter", "shift+enter"))
+  expect tab.value("Sketch text") == "{row}\n" and step_summaries(tab)[0] == size
+}
+
 test "tabbing from any pane reaches the map, in either direction, and changes nothing" {
   set_time_limit(120s)
   tab = open_tab("/")
