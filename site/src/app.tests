@@ -1,5 +1,5 @@
 import test_tabs { css, open_tab }
-import ./rules/helpers { island_in_spaces }
+import ./rules/helpers { island_in_spaces, scribble }
 import ./rules/islands { rough_island }
 import ./page_helpers { drawn, open_with, paste_sketch, show_step, step_summaries }
 
@@ -99,6 +99,21 @@ test "Enter starts an empty row, and adds no sea that wasn't typed" {
   size = step_summaries(tab)[0]
   tab.press_in("Sketch text", each("enter", "shift+enter"))
   expect tab.value("Sketch text") == "{row}\n" and step_summaries(tab)[0] == size
+}
+
+test "the sketch is just what was typed, key by key" {
+  tab = open_with("")
+  tab.focus("Sketch text")
+  keys = scribble(each(0..4), 24, 1, "  .1\n")[0]
+  for byte in keys.bytes {
+    tab.press(match byte {
+      ' ' => "space"
+      '\n' => "enter"
+      else => "{Char(byte)}"
+    })
+  }
+
+  expect tab.value("Sketch text") == keys
 }
 
 test "tabbing from any pane reaches the map, in either direction, and changes nothing" {
