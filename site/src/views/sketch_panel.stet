@@ -30,16 +30,16 @@ pub view SketchPanel() {
       value={edit @draft}
       marks={@doubts}
       placeholder="Paste or type a map here"
-      on.keydown={keep_tab_for_moving(event)}
+      on.keydown={prevent_indenting(event)}
     />
   </div>
   if studio.reading is some(reading) { <ReadingNotes reading={reading}/> }
   <Legend/>
 }
 
-// A code field takes Tab for indenting, which in a sketch would add or remove cells.
-fn keep_tab_for_moving(event: KeyEvent) {
-  if event.key == "Tab" { event.stop_propagation() }
+// A code field indents at Tab and Enter, which in a sketch would add or remove cells.
+fn prevent_indenting(event: KeyEvent) {
+  if event.key is "Tab" | "Enter" { event.stop_propagation() }
 }
 
 fn underlines(reading: Reading, text: Str) -> List<code_view.Mark> {
