@@ -16,6 +16,11 @@ test "a brush changes its own cells, and leaves the other spellings and lines" {
     == "\n1 = Camp\nöw.#\ns~~.\n"
 }
 
+test "a brush past a row's end leaves its tabs at the end" {
+  text = ". \t\n...."
+  expect brushed(text, read_sketch(text), :paint(:rock), [at(3, 0)]) == ". ~^\t\n...."
+}
+
 test "paint passes over locks and marks, and locks come and go" {
   expect brush_all("~S1*", :paint(:rock)) == "^S1^"
   expect brush_all("~S1*", :lock) == "WS1F"
