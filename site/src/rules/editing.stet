@@ -1,7 +1,7 @@
 // Drawing on the map. A brush edits the sketch's text in place, and leaves the rest as it was
 // typed.
 import ./grid { Spot }
-import ./sketch { Digit, Reading, Sketch, characters, naming }
+import ./sketch { Digit, Reading, Sketch, characters, naming, row_part }
 import ./terrain { Terrain }
 
 pub type Brush = paint(Terrain) | lock | unlock
@@ -57,10 +57,11 @@ fn rewritten(text: Str, reading: Reading, edits: [(Spot, Char)]) -> Text {
   var lines = text.lines().map(line => Text(line))
   for (spot, symbol) in edits {
     edit line = lines[reading.row_lines[spot.y]]
-    var cells = characters(line)
+    ending = Text(line[row_part(line).size..])
+    var cells = characters(row_part(line))
     while cells.size <= spot.x { cells.push(Terrain.water.symbol) }
     cells[spot.x] = symbol
-    line = cells.map(cell => "{cell}").join("")
+    line = cells.map(cell => "{cell}").join("") + ending
   }
 
   lines.join("\n") + if text.ends_with("\n") { "\n" } else { "" }

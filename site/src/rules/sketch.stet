@@ -134,7 +134,7 @@ pub fn characters(line: Str) -> List<Char> {
 const trailing_controls = ascii_set("\t\n\u{c}\r")
 
 // A space at the end of a line is a cell, but a tab there isn't.
-fn row_part(line: Str) -> Str { line.trim_end_chars(trailing_controls) }
+pub fn row_part(line: Str) -> Str { line.trim_end_chars(trailing_controls) }
 
 fn has_no_cells(line: Str) -> Bool { line.is_blank() and not line.has(' ') }
 
