@@ -10,17 +10,6 @@ It's written in Stet, whose pages are experimental. It has only been tried in Ch
     stet prove --thorough             # proves the claims
     stet test --thorough --scripts    # runs the tests, which need Node 22.15 and Chromium
 
-## Open questions for the owner
-
-1. **Should every way between two marks be kept, or just the shortest?** A repair may move a route,
-   or close one of two ways, as long as the walk takes no more steps than in the sketch. To keep a
-   longer way too, lock its cells. Keeping all of them would leave more cells flagged.
-2. **Should the CSV carry flags?** It has only numbers, so a game that reads it can't tell a stand-in
-   from a true tile. The export warns of those, and the JSON lists them.
-3. **Do large mazes matter?** Converting happens on the page's own thread, at each edit and each
-   visit. At 128 × 128, an island with nine marks took 0.3 s here, and pure noise 0.6 s. But a maze of
-   locked walls with marks in it took up to 9 s, in which the page doesn't answer.
-
 ## Using it
 
 1. **Paste, type or open a sketch** of up to 128 × 128 cells, or paint on the map.
@@ -71,10 +60,10 @@ tiles, locks and routes are claims on `Conversion` in site/src/rules/convert.ste
 preview and the exports are made.
 
 - **The sketch is what was typed:** its rows and size, each typed terrain, every lock, and a mark at
-  the first of each digit. That leaves out tabs and page breaks at the very end of a line, blank lines
-  around the map that have no space in them, and any line that starts with a digit from 1 to 9 and
-  `=`. A text is only refused if it has no cells, or over 128 along a side. The terrain that's guessed
-  under a mark or an unknown character is only tested.
+  the first of each digit. That leaves out tabs, form feeds and carriage returns at the very end of a
+  line, blank lines around the map that have no space in them, and any line that starts with a digit
+  from 1 to 9 and `=`. A text is only refused if it has no cells, or over 128 along a side. The terrain
+  that's guessed under a mark or an unknown character is only tested.
 - **Neighboring tiles agree** on both corners of their shared edge, or one of the two is flagged.
 - **Locked cells never change,** at any stage. Every cell's tile has that cell's terrain on top.
 - **No repair cuts a route.** Two marks that could be walked between in the sketch still can be after
@@ -129,13 +118,23 @@ preview and the exports are made.
 A plain model in site/src/rules/plain.tests also checks the locks, routes and edges with only the
 typed rows and the JSON. It runs on scribbles, and on a map of 128 × 128 that goes through the page.
 
-## Choices that the brief left open
+## Choices and limits
 
-- A marked cell may change between sand and forest. It can't also be locked.
+- Only the shortest length between two marks is kept. A repair may move a route, or close one of two
+  ways, as long as the walk takes no more steps than in the sketch. To keep a longer way too, lock
+  its cells.
+- A marked cell's terrain is guessed, and may change between sand and forest. It can't also be locked.
+- The CSV has no flags, so a game that reads it can't tell a stand-in from a true tile. The export
+  warns of those, and the JSON lists them.
+- Large mazes may be slow. Converting happens on the page's own thread, at each edit and each visit.
+  At 128 × 128, one island or pure noise took up to 0.6 s here. Nine marks on nine islands took 0.1 to
+  0.3 s, or 0.8 s with thousands of repairs held back. But a maze of locked walls with marks in it
+  took up to 9 s, in which the page doesn't answer.
 - Where three terrains meet in one tile, that junction is listed as missing art, and isn't banded
   away, unless two of them have no transition.
 - The browser keeps one project, which all of its tabs share. If a tab has missed a newer sketch, an
   edit to the old one there is dropped, and the newer one is shown with a notice.
+- A browser that's killed may lose its last minute of saves.
 
 ## The code
 
