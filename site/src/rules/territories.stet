@@ -226,9 +226,7 @@ proof fn leads_home(posts: Posts, homes: [Spot], ground: Grid<Terrain>, spot: Sp
   decreases post_at(posts, near)?.steps else 0
 
   post = post_at(posts, near) else return
-  if near == post.home {
-    walk_along(ground, Walk { path: [near, spot] }, near, spot)
-  } else {
+  if near != post.home {
     leads_home(posts, homes, ground, near, post.next)
     walk_along(ground, Walk { path: [spot, near] }, spot, near)
     walks_meet(ground, post.home, spot, near)
@@ -250,6 +248,8 @@ proof fn homes_meet(
   }
 
   (some(one), some(other)) = (post_at(posts, a), post_at(posts, b)) else return
+
+  // Both homes can walk to the cell between the two posts.
   leads_home(posts, homes, ground, spot, a)
   leads_home(posts, homes, ground, spot, b)
   walks_meet(ground, one.home, other.home, spot)

@@ -146,6 +146,7 @@ fn flood(ground: Grid<Terrain>, goal: Spot) -> Onward {
   var ring: List<Spot> = [goal], steps = 0
   onward.set(goal, Signpost { next: goal, steps })
   while not ring.is_empty() {
+    // The flood has spread from every cell that's nearer than the ring.
     invariant onward.width == ground.width and onward.height == ground.height
     invariant leads_on(ground, onward, goal) and is_ring(ring, onward, steps)
     invariant every spot: Spot {
