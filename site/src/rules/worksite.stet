@@ -53,7 +53,8 @@ pub data Holdup { spot: Spot, refusal: Refusal }
 // A way between two marks, over no more cells than the shortest one in the sketch.
 data Trail { from: Mark, to: Mark, most_cells: Size, path: List<Spot> }
 
-// Few repairs block a trail, so few need a new search. Each hub is the home of a territory.
+// Few repairs block a trail, so few need a new search. The territories have the hubs as their
+// homes.
 pub type Worksite {
   pub readonly sketch: Sketch,
   pub readonly ground: Grid<Terrain>,
@@ -273,12 +274,21 @@ fn homes_of(sketch: Sketch, hubs: [Size]) -> List<Spot> {
   claim are_homes(sketch, result)
 
   proof hubs_tell_who_is_joined(sketch, hubs)
+
+  // With nothing to keep apart, a territory would only slow the repairs down.
+  if hubs.all(hub => hub == 0) { return [] }
   hubs.map(hub => sketch.marks[hub].spot)
 }
 
-// Each mark can walk to its home in the sketch. That's at a mark too, and no other home is in
-// reach.
+// There are none if all marks are joined. Otherwise each mark can walk to its home in the sketch.
+// That's at a mark too, and no other home is in reach.
 spec fn are_homes(sketch: Sketch, homes: [Spot]) -> Bool {
+  if homes.is_empty() {
+    return every a in sketch.marks {
+      every b in sketch.marks { can_walk(sketch.ground, a.spot, b.spot) }
+    }
+  }
+
   homes.size == sketch.marks.size and are_apart(homes, sketch.ground) and every i, home in homes {
     can_walk(sketch.ground, sketch.marks[i].spot, home)
       and sketch.marks.any(mark => mark.spot == home)
@@ -290,6 +300,7 @@ proof fn territories_keep_apart(sketch: Sketch, ground: Grid<Terrain>, territori
   require are_homes(sketch, territories.homes) and territories.fit(ground)
   claim keeps_apart(sketch, ground)
 
+  if territories.homes.is_empty() { return }
   prove every i, a in sketch.marks {
     every j, b in sketch.marks { not opens_route(sketch.ground, ground, a.spot, b.spot) }
   } by {
