@@ -128,8 +128,8 @@ typed rows and the JSON. It runs on scribbles, and on a map of 128 × 128 that g
   warns of those, and the JSON lists them.
 - Large mazes may be slow. Converting happens on the page's own thread, at each edit and each visit.
   At 128 × 128, one island or pure noise took up to 0.6 s here. Nine marks on nine islands took 0.1 to
-  0.3 s, or 0.8 s with thousands of repairs held back. But a maze of locked walls with marks in it
-  took up to 9 s, in which the page doesn't answer.
+  0.8 s, the slowest with thousands of repairs held back. But a maze with marks in it took up to 9 s,
+  in which the page doesn't answer.
 - Where three terrains meet in one tile, that junction is listed as missing art, and isn't banded
   away, unless two of them have no transition.
 - The browser keeps one project, which all of its tabs share. If a tab has missed a newer sketch, an
