@@ -13,7 +13,8 @@ It's written in Stet, whose pages are experimental. It has only been tried in Ch
 ## Using it
 
 1. **Paste, type or open a sketch** of up to 128 × 128 cells, or paint on the map.
-2. Under **Tile set**, tick the transitions or the single tiles that your artists have made.
+2. Under **Tile set**, tick the transitions or the single tiles that your artists have made, or give
+   your studio's own [tile list](#a-tile-list).
 3. Step through **the stages** above the map, and point at a cell to see what happened to it. With
    a keyboard, tab to the line below the map and use the arrows.
 4. **Export** the tile numbers as JSON or CSV, the list of missing art, or a sheet of placeholders.
@@ -50,6 +51,31 @@ terrain of the four cells that meet there, and the ground is taken to carry on p
    A cell that still can't be drawn is flagged, and gets a plain tile of its own terrain.
 
 The seed settles ties between repairs, and picks the looks.
+
+## A tile list
+
+With a list, the exports have the numbers of your game's atlas. Type it under **Tile set**, open a
+file into it, or press **Start from the ticks**. It's saved and undone as the sketch is.
+
+    0 = ~~~~
+    10 = ~~.. turns   # shore
+
+A line is a number from 0 to 9999, `=`, and the four corners clockwise from the north-west, as `~`,
+`.`, `*` or `^`. With `turns`, the tile may be placed turned clockwise by 90, 180 or 270 degrees.
+Spaces and tabs around the parts are free. Blank lines, and everything from a `#` on, are skipped.
+
+- **A list with tiles is the tile set.** A tile is made if a line gives it, as drawn or turned. The
+  ticks only show that, and come back as they were once every line is skipped.
+- **A list is refused** at its first malformed line or repeated number, or else for the lowest
+  terrain that has no plain tile. It stays in the field, and there are no tiles or exports.
+- **A cell's looks** are the lines that are drawn with its corners. Only if there are none, they're
+  the lines that fit when turned, each by its smallest turn. The seed and the cell's place pick one,
+  about evenly. A flagged cell gets a plain look of its own terrain.
+- **The order of the lines doesn't matter,** and adding a line that makes no new tile changes only the
+  cells that then take its number.
+- **The exports** have the list's numbers. The JSON adds `turns`, in degrees, and the CSV writes a
+  turned tile as `10r90`. A missing tile has no number, so it's known by its corners, which the JSON
+  gives as `corners`. There's no tile sheet.
 
 ## The rules that it keeps
 
