@@ -115,3 +115,30 @@ pub fn expect_rules_kept(rows: [Text], made: Set<Int>, looks: Int, file: GameFil
     }
   }
 }
+
+// Reads a line of a tile list from left to right, and gives it as in "10 ~~.. true". A skipped line
+// gives "", and a malformed one none.
+pub fn plain_line(line: Str) -> Text? {
+  var rest = line.cut('#').0
+  if rest.is_blank() { return "" }
+  number = try next_run(edit rest, "0123456789").to_int()
+  equals = next_run(edit rest, "=")
+  symbols = next_run(edit rest, "~.*^")
+  word = next_run(edit rest, "turns")
+  is_at_end = next_run(edit rest, "") == "" and rest == ""
+  if number > 9999 or equals != "=" or symbols.size != 4 or not is_at_end { return none }
+  if word != "" and word != "turns" { return none }
+  "{number} {symbols} {word == "turns"}"
+}
+
+// Passes over any spaces and tabs, and then takes as many of these characters as there are.
+fn next_run(edit rest: Str, characters: Str) -> Text {
+  while rest.get(0) is some(' ' | '\t') { rest = rest[1..] }
+  var run = ""
+  while rest.get(0) is some(byte) and characters.has(byte) {
+    run.add(rest[..1])
+    rest = rest[1..]
+  }
+
+  run
+}

@@ -56,6 +56,11 @@ fn last_digit(number: TileNumber) -> Terrain {
 
 pub fn Tile.corners(self) -> [Terrain; 4] { [@north_west, @north_east, @south_east, @south_west] }
 
+// Its corners as a tile list writes them, such as "~~..".
+pub fn Tile.symbols(self) -> Text {
+  "{@north_west.symbol}{@north_east.symbol}{@south_east.symbol}{@south_west.symbol}"
+}
+
 pub fn Tile.top(self) -> Terrain {
   higher(higher(@north_west, @north_east), higher(@south_east, @south_west))
 }
