@@ -4,6 +4,7 @@ import ./grid { Grid, Spot }
 import ./islands { rough_island }
 import ./sketch { Sketch, read_sketch }
 import ./terrain { Terrain }
+import ./tile_list { TileList, read_tile_list }
 
 pub fn sketch_of(rows: Str) -> Sketch {
   reading = read_sketch(rows.replace(" ", "\n")) catch _ {
@@ -15,6 +16,24 @@ pub fn sketch_of(rows: Str) -> Sketch {
 
 pub fn rows_of(ground: Grid<Terrain>) -> Text {
   ground.rows.map(row => row.map(terrain => "{terrain.symbol}").join("")).join(" ")
+}
+
+// The plain tiles, and a shore of sand that may be turned. It has eight lines.
+pub const shore_list: Str = """
+  0 = ~~~~
+  1 = ....
+  2 = ****
+  3 = ^^^^
+
+  10 = ~~.. turns   # shore
+  11 = ~~.~ turns
+  12 = ~... turns
+
+  """
+
+pub fn list_of(text: Str) -> TileList {
+  list = read_tile_list(text) catch _ { panic("the test's list is refused") }
+  list else panic("the test's list has no tiles")
 }
 
 // Two marks, with a wall of rock from coast to coast between them.

@@ -61,6 +61,28 @@ pub fn Tile.symbols(self) -> Text {
   "{@north_west.symbol}{@north_east.symbol}{@south_east.symbol}{@south_west.symbol}"
 }
 
+// How far a tile is turned, clockwise.
+pub table Turn | degrees: Int {
+  unturned | 0
+  quarter | 90
+  half | 180
+  three_quarters | 270
+}
+
+pub fn Tile.turned(self, turn: Turn) -> Tile {
+  // Each quarter turn moves every corner on to the next one clockwise.
+  claim turn.degrees == 90 * Int(turn)
+  claim every i in 0..4 { result.corners()[(i + Int(turn)) % 4] == @corners()[i] }
+
+  (a, b, c, d) = (@north_west, @north_east, @south_east, @south_west)
+  match turn {
+    :unturned => self
+    :quarter => Tile { north_west: d, north_east: a, south_east: b, south_west: c }
+    :half => Tile { north_west: c, north_east: d, south_east: a, south_west: b }
+    :three_quarters => Tile { north_west: b, north_east: c, south_east: d, south_west: a }
+  }
+}
+
 pub fn Tile.top(self) -> Terrain {
   higher(higher(@north_west, @north_east), higher(@south_east, @south_west))
 }

@@ -17,3 +17,8 @@ test "a tile is named for where its lower terrain lies" {
 test "no two codes have the same name" {
   expect Set.of(List.filled_by(256, code => Tile.numbered(code).name())).size == 256
 }
+
+test "a tile is turned clockwise" {
+  expect Turn.all.map(turn => Tile.numbered(5).turned(turn).symbols())
+    == ["~~..", ".~~.", "..~~", "~..~"]
+}
