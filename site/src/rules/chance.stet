@@ -9,8 +9,17 @@ pub fn roll(seed: Seed, spot: Spot, count: Int, draw: Int = 0) -> Int {
   require count > 0
   claim 0 <= result < count
 
-  Int(stir(stir(stir(stir(0x9e3779b9, seed), spot.x), spot.y), draw)) % count
+  Int(Dice(seed, spot).throw(draw)) % count
 }
+
+// The rolls at one place, for a caller that needs many.
+pub type Dice { state: u32 }
+
+pub fn Dice.new(seed: Seed, spot: Spot) -> Dice {
+  Dice { state: stir(stir(stir(0x9e3779b9, seed), spot.x), spot.y) }
+}
+
+pub fn Dice.throw(self, draw: Int) -> u32 { stir(@state, draw) }
 
 // The last step of MurmurHash3.
 fn stir(state: u32, value: Int) -> u32 {

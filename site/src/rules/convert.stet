@@ -4,10 +4,12 @@ import ./chance { Seed }
 import ./grid { Grid, Spot, in_reading_order }
 import ./hubs { are_hubs }
 import ./kit { Kit }
+import ./placing { are_own_numbers, are_picked, own_numbers, pick_looks }
 import ./sketch { Sketch }
 import ./slivers { widen_slivers }
 import ./specks { SpeckSize, remove_specks }
 import ./terrain { Terrain }
+import ./tile_list { Look, TileList }
 import ./tiling {
   Laid, agree_or_are_flagged, draw_ground, flags_are_true, flags_only_edges, lay_tiles,
   show_each_step,
@@ -32,7 +34,11 @@ pub type Conversion {
   pub readonly seed: Seed,
   pub readonly outcomes: List<Outcome>,
   pub readonly ground: Grid<Terrain>,
+  // The tiles by the page's own numbers, which spell their corners.
   pub readonly tiles: Grid<Laid>,
+  pub readonly list: TileList?,
+  // The same tiles as the game is to place them. Without a list, those are the numbers above.
+  pub readonly placed: Grid<Look>,
   // For each mark, the position among the marks of the first one that the sketch joins it to.
   pub readonly hubs: List<Size>,
 }
@@ -42,6 +48,10 @@ pub type Conversion {
   claim draw_ground(@tiles, @ground, @kit)
   claim agree_or_are_flagged(@tiles) and flags_are_true(@tiles, @ground, @kit)
   claim flags_only_edges(@tiles, @ground)
+  claim match @list {
+    none => are_own_numbers(@placed, @tiles)
+    some(list) => @kit == list.kit and are_picked(@placed, @tiles, list.entries, @seed)
+  }
   claim are_hubs(@sketch, @hubs)
   claim @outcomes.size == Stage.all.size and are_outcomes(@sketch, @outcomes, @ground)
 
@@ -70,6 +80,7 @@ spec fn are_changes(spots: [Spot], before: Grid<Terrain>, after: Grid<Terrain>) 
 
 pub fn convert(sketch: Sketch, kit: Kit, settings: Settings) -> Conversion {
   claim result.sketch == sketch and result.kit == kit and result.seed == settings.seed
+  claim result.list is none
   claim never uses Clock
   claim never uses Random
   claim every outcome in result.outcomes {
@@ -93,9 +104,24 @@ pub fn convert(sketch: Sketch, kit: Kit, settings: Settings) -> Conversion {
     seed: settings.seed,
     outcomes,
     ground: site.ground,
+    list: none,
+    placed: own_numbers(tiles),
     tiles,
     hubs: site.hubs,
   }
+}
+
+// The stages and the flags know a list only by the tiles that it makes.
+pub fn convert_with_list(sketch: Sketch, list: TileList, settings: Settings) -> Conversion {
+  spec ticked = convert(sketch, list.kit, settings)
+  claim result.sketch == sketch and result.list == list and result.seed == settings.seed
+  claim result.outcomes == ticked.outcomes and result.tiles == ticked.tiles
+  claim never uses Clock
+  claim never uses Random
+
+  conversion = convert(sketch, list.kit, settings)
+  placed = pick_looks(conversion.tiles, list, settings.seed)
+  Conversion { ..conversion, list, placed }
 }
 
 fn run(stage: Stage, edit site: Worksite, kit: Kit, settings: Settings) -> List<Holdup> {

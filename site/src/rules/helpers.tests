@@ -90,6 +90,23 @@ pub fn scribble(
   rows.map(row => row.join(""))
 }
 
+// The lines of a list that's never refused: the plain tiles, and then others at random, most of which
+// have two terrains. Their numbers are even, and in no order.
+pub fn scribbled_list(seed: Seed, count: Int) -> List<Text> {
+  List.filled_by(4 + count, i => {
+    dice = Spot { x: i, y: -3 }
+    choices = if i < 4 {
+      "~.*^"[i..i + 1]
+    } else {
+      ["~.", "~.", ".*", "*^", "~*", "~.*^"][roll(seed, dice, 6)]
+    }
+
+    symbols = scribble(roll(seed, dice, 1_000_000, draw: 1), 4, 1, choices)[0]
+    turns = if roll(seed, dice, 2, draw: 2) == 0 { " turns" } else { "" }
+    "{(seed + i * 1237) % 5000 * 2} = {symbols}{turns}"
+  })
+}
+
 // Without its marks, the repairs would trim this causeway away.
 const causeway: List<Text> = ["WWWWWWW", "W8...9W", "WWWWWWW"]
 
