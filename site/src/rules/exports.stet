@@ -2,24 +2,30 @@
 import json { Json }
 import ./convert { Conversion }
 import ./grid { Spot }
-import ./map_file { MapFile, map_file, numbers_of, tells_all }
-import ./report { missing_art, slivers_left }
+import ./map_file { MapFile, map_file, tells_all }
+import ./report { missing_art, missing_label, slivers_left }
+import ./tile_list { Look }
 
 pub fn as_csv(conversion: Conversion) -> Text {
   spec lines = result.parts('\n')
   claim lines.size == conversion.tiles.height + 1 and lines[lines.size - 1] == ""
-  claim every y, row in conversion.tiles.rows {
-    lines[y].parts(',') == row.map(laid => signed_decimal(laid.number))
+  claim every y, row in conversion.placed.rows {
+    lines[y].parts(',') == row.map(look => csv_field(look))
   }
 
-  numbers_of(conversion).map(row => csv_line(row)).join("\n") + "\n"
+  conversion.placed.rows.map(row => csv_line(row)).join("\n") + "\n"
 }
 
-fn csv_line(numbers: [Int]) -> Text {
-  require numbers.size > 0
-  claim result.parts(',') == numbers.map(number => signed_decimal(number)) and not result.has('\n')
+spec fn csv_field(look: Look) -> [u8] {
+  if look.turn.degrees == 0 { return signed_decimal(look.number) }
+  signed_decimal(look.number) + ['r'] + signed_decimal(look.turn.degrees)
+}
 
-  numbers.map(number => "{number}").join(",")
+fn csv_line(looks: [Look]) -> Text {
+  require looks.size > 0
+  claim result.parts(',') == looks.map(look => csv_field(look)) and not result.has('\n')
+
+  looks.map(look => look.label()).join(",")
 }
 
 pub fn as_json(conversion: Conversion) -> Text {
@@ -35,6 +41,7 @@ pub fn as_json(conversion: Conversion) -> Text {
 
 // Each row of the map is on a line of its own, so that two exports are easy to compare.
 fn laid_out(file: MapFile) -> Text {
+  turns = file.turns.map(rows => ",\n  \"turns\": {item_to_a_line(rows)}") else ""
   """
     \{
       "width": {file.width},
@@ -43,7 +50,7 @@ fn laid_out(file: MapFile) -> Text {
       "marks": {item_to_a_line(file.marks)},
       "missing_art": {item_to_a_line(file.missing_art)},
       "slivers": {item_to_a_line(file.slivers)},
-      "tiles": {item_to_a_line(file.tiles)}
+      "tiles": {item_to_a_line(file.tiles)}{turns}
     }
 
     """
@@ -64,7 +71,8 @@ pub fn as_art_list(conversion: Conversion) -> Text {
   }
 
   for need in needs {
-    text.add("\nTile {need.tile.code()}: {need.tile.name()}\n{listed(need.spots)}")
+    label = missing_label(conversion, need.tile)
+    text.add("\nTile {label}: {need.tile.name()}\n{listed(need.spots)}")
   }
 
   if not slivers.is_empty() { text.add("\nToo thin for any tile:\n{listed(slivers)}") }

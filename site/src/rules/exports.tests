@@ -1,8 +1,10 @@
 import ./chance { Seed, roll }
-import ./convert { Settings, Stage, convert }
-import ./helpers { island_in_spaces, largest_rows, scribble, sketch_of }
+import ./convert { Settings, Stage, convert, convert_with_list }
+import ./helpers {
+  island_in_spaces, largest_rows, list_of, scribble, scribbled_list, shore_list, sketch_of,
+}
 import ./kit { Kit, transitions }
-import ./plain { Cell, GameFile, expect_rules_kept }
+import ./plain { Cell, GameFile, ListedFile, expect_list_kept, expect_rules_kept, plain_looks }
 import ./sketch { read_sketch }
 import ./tile { Code, Looks, Tile }
 
@@ -150,4 +152,115 @@ test "so do the largest map's, with the repairs and without them" {
   // The map is hard enough that a list which was cut short would lose a flag.
   expect file.slivers.size > 50 and file.missing_art.any(missing => missing.cells.size > 1)
   expect file.marks.last() == Cell { column: 127, row: 127 }
+}
+
+fn with_list(rows: Str, list: Str, settings: Settings = Settings {}) -> Conversion {
+  convert_with_list(sketch_of(rows), list_of(list), settings)
+}
+
+const small_island = "~~~~~ ~...~ ~...~ ~...~ ~~~~~"
+
+test "with a list, the files have its numbers, and how each is turned" {
+  conversion = with_list(small_island, shore_list)
+  csv = """
+    0,0,0,0,0
+    0,11,10,11r90,0
+    0,10r270,1,10r90,0
+    0,11r270,10r180,11r180,0
+    0,0,0,0,0
+
+    """
+  expect as_csv(conversion) == csv and conversion.flagged() == []
+  file = json.decode<ListedFile>(as_json(conversion))
+  expect file.tiles[3] == [0, 11, 10, 11, 0] and file.turns[3] == [0, 270, 180, 180, 0]
+  expect as_csv(with_list(small_island, shore_list + "20 = ..~~")) == csv.replace("10r180", "20")
+}
+
+test "a tile that a list lacks is known by its corners" {
+  conversion = with_list(small_island, shore_list.replace("~~.~ turns", "~~.~"))
+  expect as_json(conversion) == """
+    \{
+      "width": 5,
+      "height": 5,
+      "seed": 1,
+      "marks": [],
+      "missing_art": [
+        \{"corners":"~~~.","name":"Sand on water, north-east outer corner","cells":[\{"column":4,"row":2}]},
+        \{"corners":"~.~~","name":"Sand on water, south-west outer corner","cells":[\{"column":2,"row":4}]},
+        \{"corners":".~~~","name":"Sand on water, south-east outer corner","cells":[\{"column":4,"row":4}]}
+      ],
+      "slivers": [],
+      "tiles": [
+        [0,0,0,0,0],
+        [0,11,10,1,0],
+        [0,10,1,10,0],
+        [0,1,10,1,0],
+        [0,0,0,0,0]
+      ],
+      "turns": [
+        [0,0,0,0,0],
+        [0,0,0,0,0],
+        [0,270,0,90,0],
+        [0,0,180,0,0],
+        [0,0,0,0,0]
+      ]
+    }
+
+    """
+  expect as_art_list(conversion).starts_with(
+    "Missing art: 3 tiles\n\nTile ~~~.: Sand on water, north-east outer corner\n  column 4, row 2\n"
+  )
+}
+
+test "the bands and the flags follow what a list makes" {
+  forest = "~~~~~~ {"~****~ ".repeat(4)}~~~~~~"
+  list = shore_list + "20 = ..** turns\n21 = ..*. turns\n"
+  banded = with_list(forest, list)
+  expect banded.outcome(:bands).changed.size == 12 and banded.flagged() == []
+  expect as_csv(banded).lines()[2] == "0,10r270,21,21r90,10r90,0"
+
+  edged = with_list(forest, list + "30 = ~~** turns")
+  expect edged.outcome(:bands).changed == []
+  expect edged.flagged().map(spot => (spot.x, spot.y)) == [(1, 1), (4, 1), (1, 4), (4, 4)]
+  expect as_csv(edged).lines()[1] == "0,2,30,30,2,0"
+
+  cornered = with_list(forest, list + "30 = ~~** turns\n31 = ~~*~ turns")
+  expect cornered.flagged() == [] and as_csv(cornered).lines()[1] == "0,31,30,30,31r90,0"
+}
+
+test "a tile that fits by two turns takes the smaller" {
+  settings = Settings { skipped: Set.of(Stage.all) }
+  expect as_csv(with_list("..~ ... ~..", shore_list + "13=~.~.turns", settings: settings))
+    == "1,10r90,0\n10r180,13r90,10\n0,10r270,1\n"
+}
+
+test "a list with its lines in reverse gives the same JSON" {
+  (sea, list) =
+    ("{"~".repeat(128)} ".repeat(128), shore_list + "4 = ~~~~ turns\n5 = ~~~~\n9 = ~~~~")
+  expect as_json(with_list(sea, list.lines().reversed().map(line => Text(line)).join("\n")))
+    == as_json(with_list(sea, list))
+}
+
+test "with any list, a scribble's files keep every rule, and draw what ticking its tiles would" (
+  settings: Settings,
+  width: SmallSide,
+  height: SmallSide,
+  line_count: u8,
+) {
+  rows = scribble(settings.seed, width, height, "~~~....****^^^WSFR?", mark_count: 5)
+  list = scribbled_list(settings.seed, line_count).join("\n")
+  conversion = with_list(rows.join(" "), list, settings: settings)
+  file = json.decode<ListedFile>(as_json(conversion))
+  ticks = Kit {
+    made: Set.of(plain_looks(list).keys().filter(code => code % 85 != 0).map(code => Code(code))),
+    looks: 1,
+  }
+
+  expect expect_list_kept(rows, list, file) == expect_true_files(rows, ticks, settings)
+
+  for y, line in as_csv(conversion).lines() {
+    fields = line.split(',').list().map(field => field.cut('r'))
+    expect fields.filter_map(field => field.0.to_int()) == file.tiles[y]
+    expect fields.filter_map(field => (field.1 else "0").to_int()) == file.turns[y]
+  }
 }

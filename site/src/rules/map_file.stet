@@ -5,11 +5,14 @@ import ./grid { Grid, Spot }
 import ./report { are_flagged, has_flag, missing_art, slivers_left }
 import ./sketch { Mark }
 import ./tile { Tile }
+import ./tile_list { Look }
 import ./tiling { Flag, Laid }
 
 pub data Place is Json { column: Int, row: Int }
 pub data NamedPlace is Json { name: Text, column: Int, row: Int }
-pub data MissingTile is Json { number: Int, name: Text, cells: List<Place> }
+
+// With a tile list it has its corners, and otherwise its number.
+pub data MissingTile is Json { number: Int?, corners: Text?, name: Text, cells: List<Place> }
 
 // All that a game finds in tiles.json.
 pub data MapFile is Json {
@@ -20,6 +23,8 @@ pub data MapFile is Json {
   missing_art: List<MissingTile>,
   slivers: List<Place>,
   tiles: List<List<Int>>,
+  // In degrees clockwise, and only with a tile list.
+  turns: List<List<Int>>?,
 }
 
 pub fn map_file(conversion: Conversion) -> MapFile {
@@ -29,9 +34,11 @@ pub fn map_file(conversion: Conversion) -> MapFile {
     NamedPlace { name: mark.name, column: mark.spot.x + 1, row: mark.spot.y + 1 }
   })
 
+  has_list = conversion.list is not none
   missing = missing_art(conversion).map(need => {
     MissingTile {
-      number: need.tile.code(),
+      number: if has_list { none } else { need.tile.code() },
+      corners: if has_list { need.tile.symbols() } else { none },
       name: need.tile.name(),
       cells: places_of(need.spots, conversion.tiles, :missing_art(need.tile)),
     }
@@ -44,7 +51,8 @@ pub fn map_file(conversion: Conversion) -> MapFile {
     marks,
     missing_art: missing,
     slivers: places_of(slivers_left(conversion), conversion.tiles, :sliver),
-    tiles: numbers_of(conversion),
+    tiles: numbers_of(conversion.placed),
+    turns: if has_list { turns_of(conversion.placed) } else { none },
   }
 }
 
@@ -56,25 +64,38 @@ fn places_of(spots: [Spot], tiles: Grid<Laid>, flag: Flag) -> List<Place> {
   spots.map(spot => Place { column: spot.x + 1, row: spot.y + 1 })
 }
 
-pub fn numbers_of(conversion: Conversion) -> List<List<Int>> {
-  claim are_numbers(result, conversion.tiles)
+fn numbers_of(placed: Grid<Look>) -> List<List<Int>> {
+  claim are_numbers(result, placed)
 
-  conversion.tiles.rows.map(row => row.map(laid => Int(laid.number)))
+  placed.rows.map(row => row.map(look => Int(look.number)))
+}
+
+fn turns_of(placed: Grid<Look>) -> List<List<Int>> {
+  claim are_turns(result, placed)
+
+  placed.rows.map(row => row.map(look => look.turn.degrees))
 }
 
 // The file has every tile, mark and flag of the conversion, and makes none up.
 pub spec fn tells_all(file: MapFile, conversion: Conversion) -> Bool {
-  tiles = conversion.tiles
+  (tiles, has_list) = (conversion.tiles, conversion.list is not none)
   (file.width, file.height, file.seed) == (tiles.width, tiles.height, conversion.seed)
-    and are_numbers(file.tiles, tiles)
+    and are_numbers(file.tiles, conversion.placed)
+    and (if file.turns is some(rows) { has_list and are_turns(rows, conversion.placed) } else { not has_list })
     and are_marks(file.marks, conversion.sketch.marks)
     and are_places(file.slivers, tiles, :sliver)
-    and are_missing(file.missing_art, tiles)
+    and are_missing(file.missing_art, tiles, has_list)
 }
 
-spec fn are_numbers(rows: [List<Int>], tiles: Grid<Laid>) -> Bool {
-  rows.size == tiles.height and every y, row in rows {
-    row.size == tiles.width and every x, number in row { number == tiles.rows[y][x].number }
+spec fn are_numbers(rows: [List<Int>], placed: Grid<Look>) -> Bool {
+  rows.size == placed.height and every y, row in rows {
+    row.size == placed.width and every x, number in row { number == placed.rows[y][x].number }
+  }
+}
+
+spec fn are_turns(rows: [List<Int>], placed: Grid<Look>) -> Bool {
+  rows.size == placed.height and every y, row in rows {
+    row.size == placed.width and every x, turn in row { turn == placed.rows[y][x].turn.degrees }
   }
 }
 
@@ -99,18 +120,24 @@ spec fn are_places(places: [Place], tiles: Grid<Laid>, flag: Flag) -> Bool {
 }
 
 // Each tile that a cell is flagged for is listed once, with its cells, and no other tile is.
-spec fn are_missing(missing: [MissingTile], tiles: Grid<Laid>) -> Bool {
-  missing.all_distinct(entry => entry.number)
+spec fn are_missing(missing: [MissingTile], tiles: Grid<Laid>, has_list: Bool) -> Bool {
+  missing.all_distinct(entry => (entry.number, entry.corners))
     and (every entry in missing {
-      0 <= entry.number < 256
-        and entry.cells.size > 0
-        and are_places(entry.cells, tiles, :missing_art(Tile.numbered(entry.number)))
+      entry.cells.size > 0 and any tile: Tile {
+        is_about(entry, tile, has_list) and are_places(entry.cells, tiles, :missing_art(tile))
+      }
     })
     and every spot: Spot {
       if tiles.has(spot) and tiles.at(spot).flag is some(:missing_art(tile)) {
-        any entry in missing {
-          0 <= entry.number < 256 and Tile.numbered(entry.number) == tile
-        }
+        any entry in missing { is_about(entry, tile, has_list) }
       }
     }
+}
+
+spec fn is_about(entry: MissingTile, tile: Tile, has_list: Bool) -> Bool {
+  if has_list { return entry.number is none and entry.corners == tile.symbols() }
+  entry.corners is none
+    and entry.number is some(number)
+    and 0 <= number < 256
+    and Tile.numbered(number) == tile
 }

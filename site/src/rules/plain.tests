@@ -142,3 +142,58 @@ fn next_run(edit rest: Str, characters: Str) -> Text {
 
   run
 }
+
+pub data MissingCorners is Json { corners: Text, cells: List<Cell> }
+
+// The same parts, when there's a tile list.
+pub data ListedFile is Json {
+  tiles: List<List<Int>>,
+  turns: List<List<Int>>,
+  marks: List<Cell>,
+  missing_art: List<MissingCorners>,
+  slivers: List<Cell>,
+}
+
+// The number that these corners would have without a list, once they're turned.
+fn code_of(symbols: Str, degrees: Int = 0) -> Int {
+  digits = symbols.bytes.map(byte => "~.*^".find(byte) else panic("that isn't a corner"))
+  [0, 1, 2, 3].sum(corner => digits[corner] * [64, 16, 4, 1][(corner + degrees / 90) % 4])
+}
+
+// For each tile that a list makes, the numbers that may draw it, and the turn of each.
+pub fn plain_looks(list: Str) -> Map<Int, Map<Int, Int>> {
+  var drawn = Map<Int, Map<Int, Int>>(), turned = Map<Int, Map<Int, Int>>()
+  for line in list.lines() {
+    reading = plain_line(line) else panic("the list is malformed")
+    [digits, symbols, may_turn] = reading.words().list() else continue
+    number = digits.to_int() else panic("that isn't a number")
+    drawn.get_or_insert(code_of(symbols), Map())[number] = 0
+    if may_turn == "false" { continue }
+    for degrees in [270, 180, 90] {
+      turned.get_or_insert(code_of(symbols, degrees: degrees), Map())[number] = degrees
+    }
+  }
+
+  for code, looks in drawn { turned[code] = looks }
+  turned
+}
+
+// Does as a game would: finds each number in the list, and turns its tile. That gives the file that
+// the same tiles would have as ticks, which has to keep every rule.
+pub fn expect_list_kept(rows: [Text], list: Str, file: ListedFile) -> GameFile {
+  var made = Set<Int>(), codes = Map<(Int, Int), Int>()
+  for code, looks in plain_looks(list) {
+    made.add(code)
+    for number, degrees in looks { codes[(number, degrees)] = code }
+  }
+
+  expect file.turns.map(row => row.size) == file.tiles.map(row => row.size)
+  tiles = List.filled_by(file.tiles.size, y => List.filled_by(file.tiles[y].size, x => {
+    codes.get((file.tiles[y][x], file.turns[y][x])) else panic("the list has no such look")
+  }))
+
+  missing_art = file.missing_art.map(it => Missing { number: code_of(it.corners), cells: it.cells })
+  as_ticked = GameFile { tiles, marks: file.marks, missing_art, slivers: file.slivers }
+  expect_rules_kept(rows, made, 1, as_ticked)
+  as_ticked
+}

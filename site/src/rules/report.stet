@@ -12,6 +12,11 @@ import ./worksite { Holdup, Refusal }
 // A tile that hasn't been made, and the cells that are waiting for it.
 pub data Need { tile: Tile, spots: List<Spot> }
 
+// A list has no number for a tile that it lacks, so there its corners stand in.
+pub fn missing_label(conversion: Conversion, tile: Tile) -> Text {
+  if conversion.list is none { "{tile.code()}" } else { tile.symbols() }
+}
+
 // These are the cells that have this flag: all of them, no others, and each just once.
 pub spec fn are_flagged(spots: [Spot], tiles: Grid<Laid>, flag: Flag) -> Bool {
   in_reading_order(spots) and every spot: Spot { spots.has(spot) == has_flag(tiles, spot, flag) }

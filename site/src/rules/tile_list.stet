@@ -7,6 +7,11 @@ import ./tile { Code, Tile, Turn }
 // One way to draw a tile: a number from the list, and how far to turn it.
 pub data Look { number: AtlasNumber, turn: Turn }
 
+// As in "10", or "10r90".
+pub fn Look.label(self) -> Text {
+  if @turn == :unturned { "{@number}" } else { "{@number}r{@turn.degrees}" }
+}
+
 pub type TileList {
   pub readonly entries: List<Entry>,
   // The ticks that would make the same tiles.
