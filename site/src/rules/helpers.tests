@@ -90,8 +90,8 @@ pub fn scribble(
   rows.map(row => row.join(""))
 }
 
-// The lines of a list that's never refused: the plain tiles, and then others at random, most of which
-// have two terrains. Their numbers are even, and in no order.
+// The lines of a list that's never refused: the plain tiles, and then others at random, most of
+// which have two terrains. Their numbers are even, and in no order.
 pub fn scribbled_list(seed: Seed, count: Int) -> List<Text> {
   List.filled_by(4 + count, i => {
     dice = Spot { x: i, y: -3 }

@@ -81,7 +81,11 @@ pub spec fn tells_all(file: MapFile, conversion: Conversion) -> Bool {
   (tiles, has_list) = (conversion.tiles, conversion.list is not none)
   (file.width, file.height, file.seed) == (tiles.width, tiles.height, conversion.seed)
     and are_numbers(file.tiles, conversion.placed)
-    and (if file.turns is some(rows) { has_list and are_turns(rows, conversion.placed) } else { not has_list })
+    and (if file.turns is some(rows) {
+      has_list and are_turns(rows, conversion.placed)
+    } else {
+      not has_list
+    })
     and are_marks(file.marks, conversion.sketch.marks)
     and are_places(file.slivers, tiles, :sliver)
     and are_missing(file.missing_art, tiles, has_list)
@@ -135,7 +139,10 @@ spec fn are_missing(missing: [MissingTile], tiles: Grid<Laid>, has_list: Bool) -
 }
 
 spec fn is_about(entry: MissingTile, tile: Tile, has_list: Bool) -> Bool {
-  if has_list { return entry.number is none and entry.corners == tile.symbols() }
+  if has_list {
+    return entry.number is none and entry.corners == tile.symbols()
+  }
+
   entry.corners is none
     and entry.number is some(number)
     and 0 <= number < 256

@@ -62,10 +62,10 @@ pub fn Tile.symbols(self) -> Text {
 }
 
 // How far a tile is turned, clockwise.
-pub table Turn | degrees: Int {
-  unturned | 0
-  quarter | 90
-  half | 180
+pub table Turn   | degrees: Int {
+  unturned       | 0
+  quarter        | 90
+  half           | 180
   three_quarters | 270
 }
 
