@@ -66,6 +66,11 @@
 
 .thumbnail { display: block; width: 100%; border-radius: 3px }
 
+.tile-list { display: grid; grid-template-columns: minmax(0, 1fr); gap: 0.4rem; padding-bottom: 0.9rem; border-bottom: 1px solid var(--border) }
+.tile-list { --code-min-height: 5rem; --code-max-height: 14rem }
+.tile-list h2 { margin: 0 }
+.tile-list code { white-space: nowrap }
+
 .transition, .stage-setting { display: grid; gap: 0.4rem }
 .transition header { display: flex; align-items: center; justify-content: space-between; gap: 0.5rem }
 .transition small, .stage-setting small:not(.danger) { color: var(--muted-foreground) }
@@ -74,8 +79,9 @@
 .tile-toggles { display: grid; grid-template-columns: repeat(14, 1fr); gap: 2px }
 .tile-toggles.looks { grid-template-columns: repeat(16, 1fr) }
 .tile-toggles button { min-width: 0; min-height: 0; height: auto; padding: 0 }
+.tile-toggles button:disabled { opacity: 1 }
 .tile-toggles button[aria-pressed="false"] { opacity: 0.28; filter: grayscale(0.7) }
-.tile-toggles button:hover { opacity: 1; outline: 2px solid var(--primary) }
+.tile-toggles button:enabled:hover { opacity: 1; outline: 2px solid var(--primary) }
 
 label.setting { display: flex; align-items: center; justify-content: space-between; gap: 1rem }
 label.setting select { width: 6.5rem }

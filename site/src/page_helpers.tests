@@ -21,3 +21,19 @@ pub fn show_step(tab: BrowserTab, title: Str) { tab.click(css(".steps strong", t
 pub fn drawn(tab: BrowserTab, selector: Str) -> Text {
   tab.attribute(css("svg.map {selector}"), "d") else ""
 }
+
+// Leaves "Tile set" open.
+pub fn paste_list(tab: BrowserTab, text: Str) {
+  tab.click("Tile set")
+  tab.type("Tile list", "")
+  if text != "" { tab.paste("Tile list", text) }
+}
+
+// Downloads one of the exports, by its tab's title.
+pub fn exported(tab: BrowserTab, title: Str) -> Text {
+  tab.click("Export")
+  tab.click(css("dialog [role=tab]", text: title))
+  tab.click(css("dialog footer .primary"))
+  tab.click("Close")
+  (tab.downloads().last() else panic("nothing was downloaded")).text()
+}

@@ -3,9 +3,11 @@ import storage
 import extra/undo
 import widgets/toasts
 import ./project { Project }
-import ./rules/convert { Conversion, convert }
+import ./rules/convert { Conversion, convert, convert_with_list }
+import ./rules/kit { Kit }
 import ./rules/sketch { Reading, Unreadable, read_sketch }
 import ./rules/tile { Tile }
+import ./rules/tile_list { Refusal, TileList, read_tile_list }
 
 // Undo would erase what another tab has saved, so that clears the history.
 live store = storage.slot("project", Project.example(), on.outside_change: forget_history())
@@ -13,21 +15,44 @@ live store = storage.slot("project", Project.example(), on.outside_change: forge
 var history = undo.History<Project>.new(max_steps: 200)
 
 // The changes in a run of typing, or in one stroke of a brush, are undone together.
-pub type Run = sketch_typing | seed_typing | stroke
+pub type Run = sketch_typing | list_typing | seed_typing | stroke
 var open_run: Run? = none
 
 pub live text = @store.value.sketch
-pub live kit = @store.value.kit
+pub live list_text = @store.value.tile_list
+live ticks = @store.value.kit
 pub live settings = @store.value.settings
 
 pub live can_undo = @history.can_undo()
 pub live can_redo = @history.can_redo()
 
+pub type TileSet = ticked | listed(TileList) | refused(Refusal)
+
+pub live tile_set = tile_set_of(@list_text)
+pub live uses_ticks = @tile_set is :ticked
+
+// The tiles that are made, as the ticks show them.
+pub live kit = match @tile_set {
+  :ticked => @ticks
+  :listed(list) => list.kit
+  :refused(_) => Kit.of([])
+}
+
+fn tile_set_of(list: Str) -> TileSet {
+  found = read_tile_list(list) catch refusal { return :refused(refusal) }
+  :listed(found else return :ticked)
+}
+
 pub type Attempt = readable(Reading) | unreadable(Unreadable)
 
 pub live attempt = try_reading(@text)
 pub live reading: Reading? = if @attempt is :readable(found) { found } else { none }
-pub live conversion: Conversion? = @reading.map(found => convert(found.sketch, @kit, @settings))
+
+pub live conversion: Conversion? = match @tile_set {
+  :ticked => @reading.map(found => convert(found.sketch, @ticks, @settings))
+  :listed(list) => @reading.map(found => convert_with_list(found.sketch, list, @settings))
+  :refused(_) => none
+}
 
 fn try_reading(sketch: Str) -> Attempt {
   :readable(read_sketch(sketch) catch problem { return :unreadable(problem) })
@@ -53,24 +78,35 @@ pub fn change(make_change: fn(edit Project), run: Run? = none) {
 pub fn set_text(sketch: Str, run: Run? = none) {
   shown = copy @text
   if sketch == shown { return }
-  if newest().sketch != shown {
-    return toasts.show(
-      "Another tab has changed the sketch, so that's shown here instead.",
-      kind: :warning,
-    )
-  }
-
+  if newest().sketch != shown { return warn_of_newer("sketch") }
   change((edit project) => project.sketch = sketch, run: run)
 }
 
+pub fn set_list_text(list: Str, run: Run? = none) {
+  shown = copy @list_text
+  if list == shown { return }
+  if newest().tile_list != shown { return warn_of_newer("tile list") }
+  change((edit project) => project.tile_list = list, run: run)
+}
+
+fn warn_of_newer(part: Str) {
+  toasts.show("Another tab has changed the {part}, so that's shown here instead.", kind: :warning)
+}
+
+// The ticks aren't offered beside a list, but this tab may not have heard of one.
+pub fn change_ticks(make_change: fn(edit Kit)) {
+  if not newest().uses_ticks() { return warn_of_newer("tile list") }
+  change((edit project) => make_change(edit project.kit))
+}
+
 pub fn set_made(tiles: [Tile], is_made: Bool) {
-  change((edit project) => project.kit.set_made(tiles, is_made))
+  change_ticks((edit ticked) => ticked.set_made(tiles, is_made))
 }
 
 pub fn end_run() { @open_run = none }
 
 task end_typing_at_a_pause {
-  run while @open_run is some(:sketch_typing | :seed_typing)
+  run while @open_run is some(:sketch_typing | :list_typing | :seed_typing)
   restart on @store.value
 
   await sleep(1500ms)

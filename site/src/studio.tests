@@ -1,6 +1,6 @@
 import json
 import test_tabs { BrowserTab, css, open_tab, wait }
-import ./page_helpers { drawn, open_with, step_summaries }
+import ./page_helpers { drawn, open_with, paste_list, step_summaries }
 
 with test_tabs
 
@@ -130,4 +130,15 @@ test "the converter still works when nothing can be saved" {
   expect step_summaries(tab)[..2] == ["4 × 1", "off"]
   tab.click("Undo")
   expect step_summaries(tab)[..2] == ["4 × 1", "0 changed"]
+}
+
+test "an edit to the list or the ticks gives way to a list that this tab hasn't heard of" {
+  tab = open_with("...")
+  paste_list(tab, "# old")
+  save_unheard(tab, "# old", "0 = ~~~~")
+  if each(true, false) { tab.press_in("Tile list", "r") } else { tab.click("Forest on water") }
+  expect tab.is_visible("Another tab has changed the tile list, so that's shown here instead.")
+  expect tab.value("Tile list") == "0 = ~~~~" and not tab.is_checked("Forest on water")
+  saved = json.decode<Project>(tab.stored(:local, "project") else panic("nothing is saved"))
+  expect saved.tile_list == "0 = ~~~~" and saved.kit == Project.example().kit
 }

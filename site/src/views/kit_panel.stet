@@ -5,16 +5,24 @@ import ../rules/tile { Looks, Tile, plain_number }
 import ../rules/bands { Bands }
 import ../studio
 import ./layers { Thumbnail }
+import ./list_field { ListField }
 
 pub view KitPanel() {
   live bands = Bands(studio.kit)
 
-  <p class="muted">"Tick the transitions that your artists have made, or press single tiles."</p>
+  <ListField/>
+  <p class="muted">
+    if studio.uses_ticks {
+      "Tick the transitions that your artists have made, or press single tiles."
+    } else {
+      "The ticks show what the list makes. Empty the list to get your own ticks back."
+    }
+  </p>
   for transition in transitions key transition.title() {
     <TransitionRow transition={transition} bands={@bands}/>
   }
   <Junctions/>
-  <PlainLooks/>
+  if studio.uses_ticks { <PlainLooks/> }
 }
 
 view TransitionRow(transition: Transition, bands: Bands) {
@@ -31,7 +39,12 @@ view TransitionRow(transition: Transition, bands: Bands) {
   <section class="transition">
     <header>
       <label>
-        <input type="checkbox" checked={studio.kit.joins(transition)} on.change={tick(checked)}/>
+        <input
+          type="checkbox"
+          checked={studio.kit.joins(transition)}
+          disabled={not studio.uses_ticks}
+          on.change={tick(checked)}
+        />
         {transition.title()}
       </label>
       <small>{status_of(transition, bands)}</small>
@@ -43,6 +56,7 @@ view TransitionRow(transition: Transition, bands: Bands) {
 }
 
 fn status_of(transition: Transition, bands: Bands) -> Text {
+  if studio.tile_set is :refused(_) { return "" }
   if studio.kit.joins(transition) {
     return "{transition.tiles().count(tile => studio.kit.has(tile))} of 14 made"
   }
@@ -55,12 +69,14 @@ fn status_of(transition: Transition, bands: Bands) -> Text {
 
 view TileToggle(tile: Tile) {
   live is_made = studio.kit.has(tile)
+  live label = if studio.uses_ticks { "{tile.code()}" } else { tile.symbols() }
 
   <button
     class="plain"
     aria-label={tile.name()}
     aria-pressed={@is_made}
-    data-tip="{tile.code()}: {tile.piece()}"
+    data-tip="{@label}: {tile.piece()}"
+    disabled={not studio.uses_ticks}
     on.click={studio.set_made([tile], not @is_made)}
   >
     <Thumbnail number={tile.code()}/>
@@ -76,6 +92,7 @@ view Junctions() {
         <input
           type="checkbox"
           checked={@made == junctions.size}
+          disabled={not studio.uses_ticks}
           on.change={studio.set_made(junctions, checked)}
         />
         "Junctions"
@@ -83,7 +100,10 @@ view Junctions() {
       <small>"{@made} of {junctions.size} made"</small>
     </header>
     <small>
-      "These are for where three or four terrains meet. Most maps need few or none, so tick those off in the list of missing art."
+      "These are for where three or four terrains meet."
+      if studio.uses_ticks {
+        " Most maps need few or none, so tick those off in the list of missing art."
+      }
     </small>
     <div class="tile-toggles">
       if @made < junctions.size {
@@ -98,7 +118,7 @@ view Junctions() {
 view PlainLooks() {
   fn choose(count: Int) {
     looks = Looks.of(count) else return
-    studio.change((edit project) => project.kit.looks = looks)
+    studio.change_ticks((edit ticks) => ticks.looks = looks)
   }
 
   <section class="transition">

@@ -5,6 +5,7 @@ import ../rules/convert { Conversion }
 import ../rules/grid { longest_side }
 import ../rules/sketch { Unreadable }
 import ../studio
+import ./list_field { explain_refusal }
 import ./map_picture { MapPicture, Step }
 import ./sketch_panel { note_on_spaces }
 import ./toolbar { Inspector, Toolbar }
@@ -38,11 +39,17 @@ pub view MapPanel() {
         </div>
         <Inspector conversion={conversion} step={@step}/>
       </tabs.Panel>
-    } else if studio.attempt is :unreadable(problem) {
+    } else {
       <div class="empty" role="alert">
-        <p>{explain(problem)}</p>
-        if problem is :too_large(_, _, margin) and note_on_spaces(margin) is some(note) {
-          <p>{note}</p>
+        if studio.attempt is :unreadable(problem) {
+          <p>{explain(problem)}</p>
+          if problem is :too_large(_, _, margin) and note_on_spaces(margin) is some(note) {
+            <p>{note}</p>
+          }
+        }
+        if studio.tile_set is :refused(refusal) {
+          <p>"There are no tiles until the tile list is mended, under “Tile set”."</p>
+          <p>{explain_refusal(refusal)}</p>
         }
       </div>
     }

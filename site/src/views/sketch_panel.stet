@@ -38,7 +38,7 @@ pub view SketchPanel() {
 }
 
 // A code field indents at Tab and Enter, which in a sketch would add or remove cells.
-fn prevent_indenting(event: KeyEvent) {
+pub fn prevent_indenting(event: KeyEvent) {
   if event.key is "Tab" | "Enter" { event.stop_propagation() }
 }
 

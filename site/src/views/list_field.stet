@@ -1,0 +1,72 @@
+// The text of the studio's tile list, with its help and why it's refused.
+import extra/code_view
+import ../rules/list_line { Flaw }
+import ../rules/tile { Tile }
+import ../rules/tile_list { Refusal }
+import ../studio
+import ./sketch_panel { prevent_indenting }
+
+pub view ListField() {
+  // The field edits a var of its own, which is kept in step with the project.
+  var draft = studio.list_text
+
+  task follow_project {
+    restart on studio.list_text
+
+    @draft = studio.list_text
+  }
+
+  task update_project {
+    restart on @draft
+
+    studio.set_list_text(@draft, run: :list_typing)
+  }
+
+  live refusal: Refusal? = if studio.tile_set is :refused(why) { why } else { none }
+  live marks = @refusal.map(why => underlines(why, studio.list_text)) else []
+
+  <section class="tile-list">
+    <h2>"Tile list"</h2>
+    <code_view.CodeField
+      aria-label="Tile list"
+      aria-invalid={@refusal is not none}
+      value={edit @draft}
+      marks={@marks}
+      placeholder="Your own tiles, in place of the ticks"
+      on.keydown={prevent_indenting(event)}
+    />
+    if @refusal is some(why) { <small class="danger">{explain_refusal(why)}</small> }
+    <small class="muted">
+      "A line such as " <code>"10 = ~~.. turns"</code>
+      " has a number from 0 to 9999, and four corners of " <code>"~ . * ^"</code>
+      " clockwise from the north-west. Write " <code>"turns"</code>
+      " if the game may turn it, and " <code>"#"</code>
+      " before a comment. Each terrain needs a plain tile."
+    </small>
+  </section>
+}
+
+fn underlines(refusal: Refusal, text: Str) -> List<code_view.Mark> {
+  match refusal {
+    :malformed(line, _) | :repeated(line, _, _) => [
+      code_view.Mark { line, start: 0, end: text.lines()[line - 1].size },
+    ]
+    :lacks_plain(_) => []
+  }
+}
+
+pub fn explain_refusal(refusal: Refusal) -> Text {
+  match refusal {
+    :malformed(line, flaw) => "Line {line}: {explain_flaw(flaw)}"
+    :repeated(line, number, first_line) =>
+      "Line {line}: the number {number} is already used on line {first_line}."
+    :lacks_plain(terrain) => "The list has no plain {terrain.name} tile, with the corners “{Tile.plain(terrain).symbols()}”."
+  }
+}
+
+table explain_flaw(flaw: Flaw) -> Str {
+  :no_equals_sign => "it needs a number, “=” and four corners, as in “10 = ~~..”."
+  :bad_number     => "the number has to be a whole one from 0 to 9999."
+  :bad_corners    => "it needs just four corners, each of them ~ . * or ^, with nothing between them."
+  :bad_ending     => "only the word “turns” may follow the corners."
+}

@@ -1,0 +1,133 @@
+import test_tabs { BrowserTab, css, open_blank_tab, open_tab, wait }
+import ../page_helpers { exported, open_with, paste_list, step_summaries }
+import ../rules/helpers { shore_list }
+import ../rules/kit { transitions }
+
+with test_tabs
+
+const small_island = "~~~~~ ~...~ ~...~ ~...~ ~~~~~"
+
+fn ticked(tab: BrowserTab) -> List<Text> {
+  transitions.map(transition => transition.title()).filter(title => tab.is_checked(title))
+}
+
+test "a list is the tile set, which the ticks show and can't change" {
+  tab = open_with(small_island)
+  tab.click("Tile set")
+  controls = ["Sand on water", "Forest on sand", "Junctions", "Sand on water, north edge"]
+  expect not controls.any(control => tab.is_disabled(control))
+  expect tab.is_visible("Looks for each plain tile")
+  expect tab.attribute("Sand on water, north edge", "data-tip") == "5: north edge"
+
+  paste_list(tab, shore_list)
+  expect ticked(tab) == ["Sand on water"]
+  expect tab.texts(css(".transition header small"))[0] == "12 of 14 made"
+  expect tab.count(css(".tile-toggles [aria-pressed=true]")) == 12
+  expect controls.all(control => tab.is_disabled(control))
+  expect not tab.is_visible("Looks for each plain tile")
+  expect tab.attribute("Sand on water, north edge", "data-tip") == "~~..: north edge"
+  expect step_summaries(tab).last() == "0 flagged"
+  expect exported(tab, "Numbers (CSV)").lines()[3] == "0,11r270,10r180,11r180,0"
+}
+
+test "a bad line is named and underlined, and leaves no tiles and nothing to export" {
+  set_time_limit(120s)
+  tab = open_with(small_island)
+  number = "the number has to be a whole one from 0 to 9999."
+  corners = "it needs just four corners, each of them ~ . * or ^, with nothing between them."
+  cases = [
+    ("10 = ....", "the number 10 is already used on line 6."),
+    ("10000 = ....", number),
+    ("-1 = ....", number),
+    ("13 = ~~.", corners),
+    ("13 = ~~ ..", corners),
+    ("13 = wwss", corners),
+    ("13 = ~~.. flips", "only the word “turns” may follow the corners."),
+    ("13", "it needs a number, “=” and four corners, as in “10 = ~~..”."),
+  ]
+
+  for (line, why) in cases {
+    paste_list(tab, shore_list + line)
+    expect tab.texts(css(".tile-list .danger")) == ["Line 9: {why}"]
+    expect tab.texts(css(".map-panel [role=alert] p")).last() == "Line 9: {why}"
+    expect tab.texts(css(".tile-list mark, .tile-list [class*=mark]")) == [line]
+    expect tab.is_disabled("Export") and tab.count(css("svg.map")) == 0
+    expect ticked(tab) == [] and tab.is_disabled("Sand on water")
+  }
+
+  paste_list(tab, shore_list + "9999 = ....")
+  expect tab.count(css(".tile-list .danger")) == 0 and tab.count(css("svg.map")) == 1
+  expect not tab.is_disabled("Export")
+}
+
+test "a list without plain forest is refused though no cell needs it, and stays after a reload" {
+  tab = open_with(small_island)
+  list = shore_list.replace("2 = ****\n3 = ^^^^\n", "")
+  paste_list(tab, list)
+  tab.reload()
+  expect tab.texts(css(".map-panel [role=alert] p")) == [
+    "There are no tiles until the tile list is mended, under “Tile set”.",
+    "The list has no plain forest tile, with the corners “****”.",
+  ]
+
+  tab.click("Tile set")
+  expect tab.value("Tile list") == list and tab.is_disabled("Export")
+}
+
+// The page wrote both of these before it had tile lists.
+const old_project =
+  `{"sketch":"~~~***","kit":{"made":[5,20,65,80,1,4,16,64,21,69,81,84],"looks":3},`
+    + `"settings":{"seed":77,"speck_size":2,"skipped":["specks"]}}`
+
+const old_json = """
+  \{
+    "width": 6,
+    "height": 1,
+    "seed": 77,
+    "marks": [],
+    "missing_art": [
+      \{"number":40,"name":"Forest on water, west edge","cells":[\{"column":4,"row":1}]}
+    ],
+    "slivers": [],
+    "tiles": [
+      [256,0,256,170,258,258]
+    ]
+  }
+
+  """
+
+test "an older project opens as it was, and has its ticks whenever every line is skipped" {
+  tab = open_blank_tab()
+  tab.store(:local, "project", old_project)
+  tab.visit("/")
+  expect tab.value("Sketch text") == "~~~***" and step_summaries(tab)[1] == "off"
+  tab.click("Tile set")
+  expect tab.value("Tile list") == "" and ticked(tab) == ["Sand on water"]
+  paste_list(tab, "# nothing yet")
+  expect exported(tab, "Map (JSON)") == old_json and not tab.is_disabled("Sand on water")
+  paste_list(tab, shore_list + "20 = ..** turns")
+  expect ticked(tab) == ["Sand on water", "Forest on sand"]
+  paste_list(tab, "")
+  expect ticked(tab) == ["Sand on water"] and exported(tab, "Map (JSON)") == old_json
+}
+
+test "a run of typing in the list is one step to undo, apart from the sketch's" {
+  tab = open_with("...")
+  tab.click("Tile set")
+  tab.type("Tile list", "# a")
+  wait(2s)
+  tab.type("Tile list", "# b")
+  tab.click("Undo")
+  expect tab.value("Tile list") == "# a"
+  tab.click("Undo")
+  expect tab.value("Tile list") == "" and step_summaries(tab)[0] == "3 × 1"
+  tab.click("Redo")
+  expect tab.value("Tile list") == "# a"
+}
+
+test "another tab's list shows here" {
+  (tab, other) = (open_with("..."), open_tab("/"))
+  tab.click("Tile set")
+  paste_list(other, shore_list)
+  expect tab.value("Tile list") == shore_list and ticked(tab) == ["Sand on water"]
+}
