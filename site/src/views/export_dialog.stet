@@ -37,8 +37,12 @@ fn download(format: Format, text: Str) {
 }
 
 pub view ExportDialog(conversion: Conversion, on.close) {
-  var format = Format.json
+  var chosen = Format.json
 
+  // The sheet is laid out by the page's own numbers. A list can arrive while it's shown.
+  live has_list = conversion.list is not none
+  live formats = Format.all.filter(offered => offered != :sheet or not @has_list)
+  live format = if @formats.has(@chosen) { @chosen } else { Format.json }
   live text = contents(@format, conversion)
   live flagged = conversion.flagged().size
 
@@ -52,9 +56,9 @@ pub view ExportDialog(conversion: Conversion, on.close) {
     <tabs.Tabs
       id="formats"
       aria-label="Formats"
-      items={Format.all}
+      items={@formats}
       selected={@format}
-      on.select={@format = value}
+      on.select={@chosen = value}
     >
       view label(format) { {format.title} }
     </tabs.Tabs>
@@ -67,8 +71,12 @@ pub view ExportDialog(conversion: Conversion, on.close) {
       }
     </tabs.Panel>
     <p class="muted numbering">
-      "A tile's number is 64 × NW + 16 × NE + 4 × SE + SW, where a corner is 0 for water, 1 for sand, 2 for forest and 3 for rock. "
-      "Numbers from 256 are other looks for plain tiles, whose terrain is the number modulo 4."
+      if @has_list {
+        "The numbers are your tile list's. The JSON's “turns” says how many degrees to turn each tile clockwise, and the CSV writes that as in 10r90."
+      } else {
+        "A tile's number is 64 × NW + 16 × NE + 4 × SE + SW, where a corner is 0 for water, 1 for sand, 2 for forest and 3 for rock. "
+        "Numbers from 256 are other looks for plain tiles, whose terrain is the number modulo 4."
+      }
     </p>
     <footer>
       <button on.click={on.close()}>"Close"</button>

@@ -131,3 +131,46 @@ test "another tab's list shows here" {
   paste_list(other, shore_list)
   expect tab.value("Tile list") == shore_list and ticked(tab) == ["Sand on water"]
 }
+
+fn inspected(tab: BrowserTab, keys: [Text]) -> List<Text> {
+  for key in keys { tab.press_in("Cell inspector", key) }
+  tab.texts(css(".inspector strong"))
+}
+
+test "the page gives a cell by the list's number and turn, and a missing tile by its corners" {
+  tab = open_with(small_island)
+  paste_list(tab, shore_list.replace("~~.~ turns", "~~.~"))
+  expect step_summaries(tab).last() == "3 flagged"
+  expect tab.texts(css(".missing-art th")) == ["Tile", "Corners", "Cells"]
+  expect tab.texts(css(".missing-art td:nth-child(2)")) == ["~~~.", "~.~~", ".~~~"]
+  expect tab.count(css(".missing-art button", text: "Made")) == 0
+  expect inspected(tab, ["down", "down", "right", "right"])
+    == ["Tile 10: Sand on water, north edge"]
+  expect inspected(tab, ["right"])
+    == ["Tile 1 stands in for ~~~.: Sand on water, north-east outer corner"]
+  expect inspected(tab, ["down"]) == ["Tile 10r90: Sand on water, east edge"]
+
+  paste_list(tab, "")
+  tab.click("Sand on water, east edge")
+  expect tab.texts(css(".missing-art th")) == ["Tile", "No.", "Cells", "Made"]
+  expect tab.count(css(".missing-art button", text: "Made")) == 1
+}
+
+test "a sliver's stand-in has the list's number too" {
+  tab = open_with("WSW")
+  paste_list(tab, shore_list)
+  expect inspected(tab, ["right", "right"])
+    == ["Tile 1 stands in, since no tile can draw ground this thin"]
+}
+
+test "a list takes away the tile sheet and the page's numbering, even while they're shown" {
+  tab = open_with(small_island)
+  tab.click("Export")
+  tab.click("Tile sheet")
+  expect tab.has_text(css("dialog"), "64 × NW") and tab.count(css(".sheet-preview")) == 1
+  paste_list(open_tab("/"), shore_list)
+  expect tab.texts(css("dialog [role=tab]")) == ["Map (JSON)", "Numbers (CSV)", "Missing art"]
+  expect not tab.has_text(css("dialog"), "64 × NW") and tab.count(css(".sheet-preview")) == 0
+  tab.click("Download tiles.json")
+  expect tab.downloads()[0].text().contains("[0,270,180,180,0]")
+}

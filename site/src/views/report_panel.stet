@@ -1,7 +1,8 @@
 // What the conversion still needs, and what it took care to keep.
 import fields
 import extra/data_table
-import ../rules/report { HeldBack, Need, Route }
+import ../rules/convert { Conversion }
+import ../rules/report { HeldBack, Need, Route, missing_label }
 import ../rules/tile { Code, Tile }
 import ../spotlight { Topic }
 import ../studio
@@ -11,8 +12,8 @@ const most_held_back_listed = 50
 
 pub view ReportPanel() {
   <div class="report">
-    if studio.conversion is not none {
-      <MissingArt/>
+    if studio.conversion is some(conversion) {
+      <MissingArt conversion={conversion}/>
       <Routes/>
       <HeldBackRepairs/>
     }
@@ -31,22 +32,32 @@ view Pointer(topic: Topic, children: view(), ...button) {
   </button>
 }
 
-data ArtRow { number: Int, name: Text, cells: Int }
+data ArtRow { number: Int, label: Text, name: Text, cells: Int }
 ArtRow is fields.Fields
 
-view MissingArt() {
+fn art_columns(has_list: Bool) -> List<data_table.Column> {
+  name = data_table.column("name", "Tile", sortable: false)
+  cells = data_table.column("cells", "Cells", sortable: false, width: 52, numeric: true)
+  if has_list {
+    return [name, data_table.column("label", "Corners", sortable: false, width: 76), cells]
+  }
+
+  number = data_table.column("number", "No.", sortable: false, width: 48, numeric: true)
+  [name, number, cells, data_table.actions_column("Made", width: 68)]
+}
+
+view MissingArt(conversion: Conversion) {
   live rows = spotlight.needs.map(need => {
-    ArtRow { number: need.tile.code(), name: need.tile.name(), cells: need.spots.size }
+    ArtRow {
+      number: need.tile.code(),
+      label: missing_label(conversion, need.tile),
+      name: need.tile.name(),
+      cells: need.spots.size,
+    }
   })
 
-  live columns = [
-    data_table.column("name", "Tile", sortable: false),
-    data_table.column("number", "No.", sortable: false, width: 48, numeric: true),
-    data_table.column("cells", "Cells", sortable: false, width: 52, numeric: true),
-    data_table.actions_column("Made", width: 68),
-  ]
-
-  live table = data_table.table(@rows, row => "{row.number}", @columns, is_paged: false)
+  live columns = art_columns(conversion.list is not none)
+  live table = data_table.table(@rows, row => row.label, @columns, is_paged: false)
 
   <section class="missing-art" aria-label="Missing art">
     <h2>
@@ -68,6 +79,7 @@ view MissingArt() {
               <Thumbnail number={tile.code()}/>
               <span>{tile.title()} <small>{tile.piece()}</small></span>
             </Pointer>
+            "label" => <code>{row.label}</code>
             "number" | "cells" => "{@table.cell_text(row, field)}"
             else => <button
               class="small"

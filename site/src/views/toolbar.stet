@@ -1,8 +1,8 @@
 // The tools beside the map, and the line below it that describes the cell under the pointer.
 import icons { Drawing, Icon }
 import ../rules/convert { Conversion }
-import ../rules/report { history_of }
-import ../rules/tiling { Laid }
+import ../rules/grid { Spot }
+import ../rules/report { history_of, missing_label }
 import ../tools { Tool }
 import ./layers { Thumbnail }
 import ./map_picture { Step }
@@ -54,10 +54,9 @@ pub view Inspector(conversion: Conversion, step: Step) {
     on.keydown={tools.press_key(event)}
   >
     if tools.pointed is some(spot) and conversion.tiles.has(spot) {
-      laid = conversion.tiles.at(spot)
-      <Thumbnail number={laid.number}/>
+      <Thumbnail number={conversion.tiles.at(spot).number}/>
       <div>
-        <strong>{describe(laid)}</strong>
+        <strong>{describe(conversion, spot)}</strong>
         <small>"At {spot.label()}. {history_of(conversion, spot)}"</small>
       </div>
     } else {
@@ -72,10 +71,12 @@ table caption(step: Step) -> Str {
   :tiles     => "Dotted lines are routes, and a red square is a cell that the tile set can't draw."
 }
 
-fn describe(laid: Laid) -> Text {
+fn describe(conversion: Conversion, spot: Spot) -> Text {
+  (laid, label) = (conversion.tiles.at(spot), conversion.placed.at(spot).label())
   match laid.flag {
-    none => "Tile {laid.number}: {laid.tile().name()}"
-    some(:sliver) => "Tile {laid.number} stands in, since no tile can draw ground this thin"
-    some(:missing_art(tile)) => "Tile {laid.number} stands in for {tile.code()}: {tile.name()}"
+    none => "Tile {label}: {laid.tile().name()}"
+    some(:sliver) => "Tile {label} stands in, since no tile can draw ground this thin"
+    some(:missing_art(tile)) =>
+      "Tile {label} stands in for {missing_label(conversion, tile)}: {tile.name()}"
   }
 }
