@@ -3,6 +3,7 @@ import json { Json }
 import ./rules/convert { Settings }
 import ./rules/kit { Kit }
 import ./rules/list_line { read_line }
+import ./rules/tile_list { as_tile_list }
 import ./samples
 
 pub data Project { sketch: Text, kit: Kit, settings: Settings, tile_list: Text = "" }
@@ -15,4 +16,10 @@ pub fn Project.example() -> Project {
 // The ticks are set aside while the list has any line that isn't skipped, even if it's refused.
 pub fn Project.uses_ticks(self) -> Bool {
   @tile_list.lines().all(line => read_line(line) == :skipped)
+}
+
+// Any comments in the list stay above the new lines.
+pub fn Project.start_list_from_ticks(edit self) {
+  line_end = if @tile_list == "" or @tile_list.ends_with("\n") { "" } else { "\n" }
+  @tile_list = "{@tile_list}{line_end}{as_tile_list(@kit)}"
 }

@@ -94,13 +94,17 @@ fn warn_of_newer(part: Str) {
 }
 
 // The ticks aren't offered beside a list, but this tab may not have heard of one.
-pub fn change_ticks(make_change: fn(edit Kit)) {
+pub fn change_while_ticked(make_change: fn(edit Project)) {
   if not newest().uses_ticks() { return warn_of_newer("tile list") }
-  change((edit project) => make_change(edit project.kit))
+  change(make_change)
+}
+
+pub fn start_list_from_ticks() {
+  change_while_ticked((edit project) => project.start_list_from_ticks())
 }
 
 pub fn set_made(tiles: [Tile], is_made: Bool) {
-  change_ticks((edit ticked) => ticked.set_made(tiles, is_made))
+  change_while_ticked((edit project) => project.kit.set_made(tiles, is_made))
 }
 
 pub fn end_run() { @open_run = none }

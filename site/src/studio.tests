@@ -136,7 +136,8 @@ test "an edit to the list or the ticks gives way to a list that this tab hasn't 
   tab = open_with("...")
   paste_list(tab, "# old")
   save_unheard(tab, "# old", "0 = ~~~~")
-  if each(true, false) { tab.press_in("Tile list", "r") } else { tab.click("Forest on water") }
+  control = each("Tile list", "Forest on water", "Start from the ticks")
+  if control == "Tile list" { tab.press_in(control, "r") } else { tab.click(control) }
   expect tab.is_visible("Another tab has changed the tile list, so that's shown here instead.")
   expect tab.value("Tile list") == "0 = ~~~~" and not tab.is_checked("Forest on water")
   saved = json.decode<Project>(tab.stored(:local, "project") else panic("nothing is saved"))

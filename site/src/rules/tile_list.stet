@@ -2,7 +2,7 @@
 import ./kit { Kit }
 import ./list_line { AtlasNumber, Entry, Flaw, read_line }
 import ./terrain { Terrain }
-import ./tile { Code, Tile, Turn }
+import ./tile { Code, Tile, Turn, number_count }
 
 // One way to draw a tile: a number from the list, and how far to turn it.
 pub data Look { number: AtlasNumber, turn: Turn }
@@ -117,4 +117,14 @@ fn kit_with(looks_by_code: [List<Look>]) -> Kit {
   }
 
   Kit { made, looks: 1 }
+}
+
+// The lines for the ticked tiles and the plain looks, under the page's own numbers.
+pub fn as_tile_list(ticks: Kit) -> Text {
+  var text = ""
+  for number in 0..number_count {
+    if ticks.has_number(number) { text.add("{number} = {Tile.numbered(number).symbols()}\n") }
+  }
+
+  text
 }

@@ -52,3 +52,19 @@ test "the lowest terrain that lacks a plain tile is named" {
   expect read_tile_list(shore_list.replace("3 = ^^^^", "")) fails :lacks_plain(:rock)
   expect read_tile_list("10 = ~~.. turns") fails :lacks_plain(:water)
 }
+
+test "any ticks can be written as a list that makes the same tiles, with the same numbers" (
+  ticks: Kit,
+) {
+  list = list_of(as_tile_list(ticks))
+  numbers = List
+    .filled_by(256 + 4 * (ticks.looks - 1), number => number)
+    .filter(number => number >= 256 or number % 85 == 0 or ticks.made.has(number))
+  expect list.entries.map(entry => Int(entry.number)) == numbers
+  expect list.entries.all(
+    entry => entry.drawn == Tile.numbered(entry.number) and not entry.may_turn
+  )
+  for code in 0..256 {
+    expect list.kit.has(Tile.numbered(code)) == ticks.has(Tile.numbered(code))
+  }
+}

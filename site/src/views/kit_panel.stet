@@ -118,7 +118,7 @@ view Junctions() {
 view PlainLooks() {
   fn choose(count: Int) {
     looks = Looks.of(count) else return
-    studio.change_ticks((edit ticks) => ticks.looks = looks)
+    studio.change_while_ticked((edit project) => project.kit.looks = looks)
   }
 
   <section class="transition">

@@ -43,6 +43,13 @@ pub view ListField() {
       " if the game may turn it, and " <code>"#"</code>
       " before a comment. Each terrain needs a plain tile."
     </small>
+    <div class="row">
+      if studio.uses_ticks {
+        <button class="small" on.click={studio.start_list_from_ticks()}>
+          "Start from the ticks"
+        </button>
+      }
+    </div>
   </section>
 }
 

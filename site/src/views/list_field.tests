@@ -1,3 +1,5 @@
+import codec
+import sha256
 import test_tabs { BrowserTab, css, open_blank_tab, open_tab, wait }
 import ../page_helpers { exported, open_with, paste_list, step_summaries }
 import ../rules/helpers { shore_list }
@@ -173,4 +175,31 @@ test "a list takes away the tile sheet and the page's numbering, even while they
   expect not tab.has_text(css("dialog"), "64 × NW") and tab.count(css(".sheet-preview")) == 0
   tab.click("Download tiles.json")
   expect tab.downloads()[0].text().contains("[0,270,180,180,0]")
+}
+
+test "a list that's started from the ticks gives the same map, and one Undo takes it back" {
+  tab = open_tab("/")
+  tab.click("Tile set")
+  tab.click("Start from the ticks")
+  list = tab.value("Tile list")
+  lines = list.lines()
+  expect lines.size == 52 and lines[..2] == ["0 = ~~~~", "1 = ~~~."] and lines[51] == "267 = ^^^^"
+  expect step_summaries(tab)[1..] == ["9 changed", "107 changed", "24 changed", "2 flagged"]
+  expect tab.texts(css(".missing-art td:nth-child(2)")) == [".*~~", "*.~~"]
+  expect not tab.is_visible("Start from the ticks")
+  tab.click("Undo")
+  expect tab.value("Tile list") == "" and tab.is_visible("Start from the ticks")
+
+  // The page gave this digest before it had tile lists.
+  expect codec.hex(sha256.sha256(exported(tab, "Map (JSON)"))[..6]) == "91943a8e09ff"
+}
+
+test "starting from the ticks keeps a comment, and is undone apart from its typing" {
+  tab = open_with("...")
+  tab.click("Tile set")
+  tab.type("Tile list", "# ours")
+  tab.click("Start from the ticks")
+  expect tab.value("Tile list").starts_with("# ours\n0 = ~~~~\n")
+  tab.click("Undo")
+  expect tab.value("Tile list") == "# ours"
 }
