@@ -1,4 +1,4 @@
-// Opens a sketch from a file that's been chosen or dropped.
+// Opens a sketch or a tile list from a file that's been chosen or dropped.
 import widgets/toasts
 import ./studio
 
@@ -14,11 +14,27 @@ pub action open_files(files: List<File>) {
     return toasts.show("{name} is too large to be a sketch.", kind: :error)
   }
 
-  text =
-    await Files.read_text(file) else return toasts.show("{name} isn't UTF-8 text.", kind: :error)
+  text = await text_of(file) else return
+  studio.set_text(text)
+}
+
+pub action open_list(files: List<File>) {
+  restart if running
+
+  file = files.first() else return
+  text = await text_of(file) else return
+  studio.set_list_text(text)
+}
+
+// Returns none once it has told the designer that the file isn't text.
+fn text_of(file: File) -> Text? {
+  text = await Files.read_text(file) else {
+    toasts.show("{Files.name(file)} isn't UTF-8 text.", kind: :error)
+    return none
+  }
 
   // Some Windows editors begin a file with a byte order mark, which isn't a cell.
-  studio.set_text(with_newlines(text.strip_prefix("\u{feff}") else text))
+  with_newlines(text.strip_prefix("\u{feff}") else text)
 }
 
 // The field ends a line at any of these, so the map has to as well.

@@ -1,5 +1,8 @@
 // The text of the studio's tile list, with its help and why it's refused.
+import icons { Icon }
+import uploads
 import extra/code_view
+import ../opening
 import ../rules/list_line { Flaw }
 import ../rules/tile { Tile }
 import ../rules/tile_list { Refusal }
@@ -44,6 +47,9 @@ pub view ListField() {
       " before a comment. Each terrain needs a plain tile."
     </small>
     <div class="row">
+      <uploads.FileButton class="small" multiple={false} on.files={opening.open_list(value)}>
+        <Icon name={icons.folder_open}/>"Open a list"
+      </uploads.FileButton>
       if studio.uses_ticks {
         <button class="small" on.click={studio.start_list_from_ticks()}>
           "Start from the ticks"

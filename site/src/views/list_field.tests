@@ -1,9 +1,12 @@
 import codec
+import json
 import sha256
 import test_tabs { BrowserTab, css, open_blank_tab, open_tab, wait }
-import ../page_helpers { exported, open_with, paste_list, step_summaries }
-import ../rules/helpers { shore_list }
+import ../page_helpers { exported, open_with, paste_list, paste_sketch, step_summaries }
+import ../rules/helpers { largest_rows, shore_list }
 import ../rules/kit { transitions }
+import ../rules/plain { ListedFile, expect_list_kept }
+import ../rules/tile { Tile }
 
 with test_tabs
 
@@ -202,4 +205,35 @@ test "starting from the ticks keeps a comment, and is undone apart from its typi
   expect tab.value("Tile list").starts_with("# ours\n0 = ~~~~\n")
   tab.click("Undo")
   expect tab.value("Tile list") == "# ours"
+}
+
+fn open_list(tab: BrowserTab, name: Str, bytes: [u8]) {
+  tab.add_file(name, "text/plain", bytes)
+  tab.type(css(".tile-list input[type=file]"), name)
+}
+
+test "a file opens into the list with any line endings, as one step to undo" {
+  tab = open_with(small_island)
+  tab.click("Tile set")
+  open_list(tab, "tiles.txt", "\u{feff}{shore_list.replace("\n", each("\r\n", "\r"))}".bytes)
+  expect tab.value("Tile list") == shore_list and ticked(tab) == ["Sand on water"]
+  open_list(tab, "atlas.png", [0x89, 0xff, 0xfe])
+  expect tab.is_visible("atlas.png isn't UTF-8 text.") and tab.value("Tile list") == shore_list
+  tab.click("Undo")
+  expect tab.value("Tile list") == "" and step_summaries(tab)[0] == "5 × 5"
+}
+
+test "the largest map keeps every rule with the longest list, which is larger than any sketch" {
+  set_time_limit(120s)
+  rows = largest_rows(3)
+  tiles =
+    [0, 85, 170, 255, 5, 4, 21, 90, 89, 106, 175, 174].map(code => Tile.numbered(code).symbols())
+  list = List.filled_by(10_000, i => "{i} = {tiles[i % 12]} turns  # by Åsa\n").join("")
+  tab = open_tab("/")
+  paste_sketch(tab, rows.join("\n"))
+  tab.click("Tile set")
+  open_list(tab, "tiles.txt", list.bytes)
+  file = json.decode<ListedFile>(exported(tab, "Map (JSON)"))
+  _ = expect_list_kept(rows, list, file)
+  expect file.missing_art != [] and Set.of(file.tiles.flatten()).size > 3000
 }
