@@ -69,7 +69,7 @@
 .tile-list { display: grid; grid-template-columns: minmax(0, 1fr); gap: 0.4rem; padding-bottom: 0.9rem; border-bottom: 1px solid var(--border) }
 .tile-list { --code-min-height: 5rem; --code-max-height: 14rem }
 .tile-list h2 { margin: 0 }
-.tile-list code { white-space: nowrap }
+.tile-list small code { white-space: nowrap }
 
 .transition, .stage-setting { display: grid; gap: 0.4rem }
 .transition header { display: flex; align-items: center; justify-content: space-between; gap: 0.5rem }

@@ -203,7 +203,7 @@ test "starting from the ticks keeps a comment, and is undone apart from its typi
   tab.type("Tile list", "# ours")
   tab.click("Start from the ticks")
   expect tab.value("Tile list").starts_with("# ours\n0 = ~~~~\n")
-  tab.click("Undo")
+  tab.press("control+z")
   expect tab.value("Tile list") == "# ours"
 }
 
@@ -236,4 +236,14 @@ test "the largest map keeps every rule with the longest list, which is larger th
   file = json.decode<ListedFile>(exported(tab, "Map (JSON)"))
   _ = expect_list_kept(rows, list, file)
   expect file.missing_art != [] and Set.of(file.tiles.flatten()).size > 3000
+}
+
+test "the field draws every space that was typed, so the caret stays on its text" {
+  tab = open_with("...")
+  widths = ["1 x", "1       x"].map(line => {
+    paste_list(tab, line)
+    tab.bounding_box(css(".tile-list mark, .tile-list [class*=mark]")).width
+  })
+
+  expect widths[1] > 2.5 * widths[0]
 }
