@@ -4,15 +4,20 @@ import ./chance { Seed }
 import ./grid { Grid, Spot, in_reading_order }
 import ./hubs { are_hubs }
 import ./kit { Kit }
-import ./placing { are_own_numbers, are_picked, own_numbers, pick_looks }
+import ./list_line { Entry }
+import ./placing {
+  are_own_numbers, are_picked, fit_in_the_game, new_lines_leave_other_cells, own_numbers,
+  pick_looks, picks_fit,
+}
 import ./sketch { Sketch }
 import ./slivers { widen_slivers }
 import ./specks { SpeckSize, remove_specks }
 import ./terrain { Terrain }
-import ./tile_list { Look, TileList }
+import ./tile { Tile }
+import ./tile_list { Look, TileList, makes, same_tiles_same_kit }
 import ./tiling {
   Laid, agree_or_are_flagged, draw_ground, flags_are_true, flags_only_edges, lay_tiles,
-  show_each_step,
+  show_each_step, stand_ins_are_plain,
 }
 import ./worksite { Holdup, Worksite, keeps_apart, keeps_locks, keeps_routes }
 
@@ -47,11 +52,12 @@ pub type Conversion {
   claim keeps_apart(@sketch, @ground)
   claim draw_ground(@tiles, @ground, @kit)
   claim agree_or_are_flagged(@tiles) and flags_are_true(@tiles, @ground, @kit)
-  claim flags_only_edges(@tiles, @ground)
+  claim flags_only_edges(@tiles, @ground) and stand_ins_are_plain(@tiles)
   claim match @list {
     none => are_own_numbers(@placed, @tiles)
     some(list) => @kit == list.kit and are_picked(@placed, @tiles, list.entries, @seed)
   }
+  claim if @list is some(list) { fit_in_the_game(@placed, @tiles, list.entries) }
   claim are_hubs(@sketch, @hubs)
   claim @outcomes.size == Stage.all.size and are_outcomes(@sketch, @outcomes, @ground)
 
@@ -121,6 +127,7 @@ pub fn convert_with_list(sketch: Sketch, list: TileList, settings: Settings) -> 
 
   conversion = convert(sketch, list.kit, settings)
   placed = pick_looks(conversion.tiles, list, settings.seed)
+  proof picks_fit(placed, conversion.tiles, list, settings.seed)
   Conversion { ..conversion, list, placed }
 }
 
@@ -160,4 +167,61 @@ pub fn Conversion.flagged(self) -> List<Spot> {
   claim in_reading_order(result)
 
   @tiles.spots().filter(spot => @tiles.at(spot).flag is not none)
+}
+
+// Two designers who have the same lines get the same map.
+pub proof fn order_of_lines_changes_nothing(
+  sketch: Sketch,
+  a: TileList,
+  b: TileList,
+  settings: Settings,
+) {
+  require every entry: Entry { a.entries.has(entry) == b.entries.has(entry) }
+
+  claim if convert_with_list(sketch, a, settings) returns from_a {
+    if convert_with_list(sketch, b, settings) returns from_b {
+      from_a.tiles == from_b.tiles and every spot: Spot {
+        if from_a.placed.has(spot) { from_a.placed.at(spot) == from_b.placed.at(spot) }
+      }
+    }
+  }
+
+  same_tiles_same_kit(a, b)
+  if convert_with_list(sketch, a, settings) returns before {
+    if convert_with_list(sketch, b, settings) returns after {
+      new_lines_leave_other_cells(a, b, before.tiles, settings.seed, before.placed, after.placed)
+    }
+  }
+}
+
+// A line that makes no new tile doesn't reshuffle a map.
+pub proof fn new_art_takes_only_its_own_cells(
+  sketch: Sketch,
+  a: TileList,
+  b: TileList,
+  added: Entry,
+  settings: Settings,
+) {
+  require every entry: Entry {
+    b.entries.has(entry) == (a.entries.has(entry) or entry == added)
+  }
+
+  require every tile: Tile { makes(a.entries, tile) == makes(b.entries, tile) }
+
+  claim if convert_with_list(sketch, a, settings) returns before {
+    if convert_with_list(sketch, b, settings) returns after {
+      after.tiles == before.tiles and every spot: Spot {
+        if after.placed.has(spot) and after.placed.at(spot).number != added.number {
+          after.placed.at(spot) == before.placed.at(spot)
+        }
+      }
+    }
+  }
+
+  same_tiles_same_kit(a, b)
+  if convert_with_list(sketch, a, settings) returns before {
+    if convert_with_list(sketch, b, settings) returns after {
+      new_lines_leave_other_cells(a, b, before.tiles, settings.seed, before.placed, after.placed)
+    }
+  }
 }

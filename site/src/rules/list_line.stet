@@ -15,7 +15,25 @@ pub type Line = skipped | entry(Entry) | malformed(Flaw)
 const padding = ascii_set(" \t")
 const corner_symbols = ascii_set("~.*^")
 
+// The line is this entry, in README.md's terms. This mustn't call the helpers below, or a slip in
+// one would change both.
+spec fn spells(line: Str, entry: Entry) -> Bool {
+  (before, some(after)) = line.cut('#').0.cut('=') else return false
+  rest = after.trim_chars(spaces_and_tabs)
+  before.trim_chars(spaces_and_tabs).parse_digits(10) == Int(entry.number)
+    and rest.size >= 4
+    and (every i in 0..4 { rest[i] == "~.*^"[Int(entry.drawn.corners()[i])] })
+    and rest[4..].trim_start_chars(spaces_and_tabs) == if entry.may_turn { "turns" } else { "" }
+}
+
+const spaces_and_tabs = ascii_set([9, 32])
+
 pub fn read_line(line: Str) -> Line {
+  claim (result == :skipped) == line.cut('#').0.is_blank()
+  claim if result != :skipped {
+    every entry: Entry { (result == :entry(entry)) == spells(line, entry) }
+  }
+
   content = line.cut('#').0
   if content.is_blank() { return :skipped }
   (before, some(after)) = content.cut('=') else return :malformed(:no_equals_sign)

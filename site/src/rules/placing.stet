@@ -4,7 +4,7 @@ import ./grid { Grid, Spot }
 import ./list_line { AtlasNumber, Entry }
 import ./tile { Tile }
 import ./tile_list { Look, TileList, is_look }
-import ./tiling { Laid }
+import ./tiling { Laid, agree_or_are_flagged }
 
 pub spec fn are_own_numbers(placed: Grid<Look>, tiles: Grid<Laid>) -> Bool {
   placed.width == tiles.width and placed.height == tiles.height and every spot: Spot {
@@ -61,4 +61,100 @@ fn pick(list: TileList, tile: Tile, dice: Dice) -> Look {
 
   list.looks(tile).min_by(look => lot(dice, look.number))
     else panic("a tile that's made has a look")
+}
+
+// A game knows only the list, the numbers and the turns. Each number is one that it has, and may
+// turn so far, and then neighbors that aren't flagged agree.
+pub spec fn fit_in_the_game(placed: Grid<Look>, tiles: Grid<Laid>, entries: [Entry]) -> Bool {
+  every spot: Spot {
+    if placed.has(spot) {
+      look = placed.at(spot)
+      (any entry in entries {
+        entry.number == look.number and (entry.may_turn or look.turn.degrees == 0)
+      })
+        and every here: Tile {
+          every other: Tile {
+            if shows(placed, tiles, entries, spot, here) {
+              (not shows(placed, tiles, entries, Spot { x: spot.x + 1, y: spot.y }, other)
+                  or here.agrees_east(other))
+                and (not shows(placed, tiles, entries, Spot { x: spot.x, y: spot.y + 1 }, other)
+                  or here.agrees_south(other))
+            }
+          }
+        }
+    }
+  }
+}
+
+// The cell isn't flagged, and a game could draw it with these corners.
+spec fn shows(
+  placed: Grid<Look>,
+  tiles: Grid<Laid>,
+  entries: [Entry],
+  spot: Spot,
+  tile: Tile,
+) -> Bool {
+  placed.has(spot) and tiles.has(spot) and tiles.at(spot).flag is none and any entry in entries {
+    entry.number == placed.at(spot).number and entry.drawn.turned(placed.at(spot).turn) == tile
+  }
+}
+
+pub proof fn picks_fit(placed: Grid<Look>, tiles: Grid<Laid>, list: TileList, seed: Seed) {
+  require are_picked(placed, tiles, list.entries, seed) and agree_or_are_flagged(tiles)
+  claim fit_in_the_game(placed, tiles, list.entries)
+
+  prove every spot: Spot {
+    every tile: Tile {
+      if shows(placed, tiles, list.entries, spot, tile) { tile == tiles.at(spot).tile() }
+    }
+  }
+}
+
+// Only a line that's new can take a cell from the look that it had.
+pub proof fn new_lines_leave_other_cells(
+  a: TileList,
+  b: TileList,
+  tiles: Grid<Laid>,
+  seed: Seed,
+  before: Grid<Look>,
+  after: Grid<Look>,
+) {
+  require every entry in a.entries { b.entries.has(entry) }
+  require are_picked(before, tiles, a.entries, seed) and are_picked(after, tiles, b.entries, seed)
+  claim every spot: Spot {
+    if tiles.has(spot) { is_kept_or_new(before.at(spot), after.at(spot), a, b) }
+  }
+
+  prove every spot: Spot {
+    if tiles.has(spot) { is_kept_or_new(before.at(spot), after.at(spot), a, b) }
+  } by {
+    if tiles.has(spot) {
+      pick_is_kept_or_new(
+        a,
+        b,
+        tiles.at(spot).tile(),
+        Dice(seed, spot),
+        before.at(spot),
+        after.at(spot),
+      )
+    }
+  }
+}
+
+spec fn is_kept_or_new(before: Look, after: Look, a: TileList, b: TileList) -> Bool {
+  after == before
+    or any entry in b.entries { entry.number == after.number and not a.entries.has(entry) }
+}
+
+proof fn pick_is_kept_or_new(
+  a: TileList,
+  b: TileList,
+  tile: Tile,
+  dice: Dice,
+  before: Look,
+  after: Look,
+) {
+  require every entry in a.entries { b.entries.has(entry) }
+  require is_pick(before, a.entries, tile, dice) and is_pick(after, b.entries, tile, dice)
+  claim is_kept_or_new(before, after, a, b)
 }

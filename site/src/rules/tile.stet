@@ -58,6 +58,8 @@ pub fn Tile.corners(self) -> [Terrain; 4] { [@north_west, @north_east, @south_ea
 
 // Its corners as a tile list writes them, such as "~~..".
 pub fn Tile.symbols(self) -> Text {
+  claim result.size == 4 and every i in 0..4 { result[i] == "~.*^"[Int(@corners()[i])] }
+
   "{@north_west.symbol}{@north_east.symbol}{@south_east.symbol}{@south_west.symbol}"
 }
 
@@ -69,9 +71,10 @@ pub table Turn   | degrees: Int {
   three_quarters | 270
 }
 
+claim every turn: Turn { turn.degrees == 90 * Int(turn) }
+
 pub fn Tile.turned(self, turn: Turn) -> Tile {
   // Each quarter turn moves every corner on to the next one clockwise.
-  claim turn.degrees == 90 * Int(turn)
   claim every i in 0..4 { result.corners()[(i + Int(turn)) % 4] == @corners()[i] }
 
   (a, b, c, d) = (@north_west, @north_east, @south_east, @south_west)

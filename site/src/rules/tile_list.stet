@@ -22,6 +22,22 @@ pub type TileList {
   claim every tile: Tile { @kit.has(tile) == makes(@entries, tile) }
   claim @looks_by_code.size == 256
     and every tile: Tile { are_looks(@looks_by_code[tile.code()], @entries, tile) }
+  claim every code: Code {
+    @looks_by_code[code].is_empty() != makes(@entries, Tile.numbered(code))
+  }
+  claim identical(@kit, kit_with(have_any(@looks_by_code)))
+
+// What a list makes is all that the stages can tell about it.
+pub proof fn same_tiles_same_kit(a: TileList, b: TileList) {
+  require every tile: Tile { makes(a.entries, tile) == makes(b.entries, tile) }
+  claim identical(a.kit, b.kit)
+
+  prove every code: Code {
+    a.looks_by_code[code].is_empty() == b.looks_by_code[code].is_empty()
+  }
+
+  prove have_any(a.looks_by_code) == have_any(b.looks_by_code)
+}
 
 // The line gives these corners when it's turned so far, and allows that turn.
 pub spec fn gives(entry: Entry, turn: Turn, tile: Tile) -> Bool {
@@ -60,8 +76,61 @@ pub type Refusal =
   | repeated(line: Int, number: AtlasNumber, first_line: Int)
   | lacks_plain(Terrain)
 
+spec fn has_entry(lines: [Str], entry: Entry) -> Bool {
+  any line in lines { read_line(line) == :entry(entry) }
+}
+
+spec fn has_number(line: Str, number: Int) -> Bool {
+  read_line(line) is :entry(entry) and entry.number == number
+}
+
+// None of the first few lines is malformed, or repeats a number.
+spec fn are_sound(lines: [Str], count: Int) -> Bool {
+  0 <= count <= lines.size and every later in 0..count {
+    match read_line(lines[later]) {
+      :skipped => true
+      :malformed(_) => false
+      :entry(entry) => every earlier in 0..later { not has_number(lines[earlier], entry.number) }
+    }
+  }
+}
+
+spec fn is_reason(refusal: Refusal, lines: [Str]) -> Bool {
+  match refusal {
+    :malformed(line, flaw) => are_sound(lines, line - 1)
+      and line <= lines.size
+      and read_line(lines[line - 1]) == :malformed(flaw)
+    :repeated(line, number, first_line) => are_sound(lines, line - 1)
+      and 1 <= first_line < line <= lines.size
+      and has_number(lines[first_line - 1], number)
+      and has_number(lines[line - 1], number)
+    :lacks_plain(terrain) => are_sound(lines, lines.size)
+      and (any entry: Entry { has_entry(lines, entry) })
+      and not lists_plain(lines, terrain)
+      and every lower: Terrain {
+        if Int(lower) < Int(terrain) { lists_plain(lines, lower) }
+      }
+  }
+}
+
+spec fn lists_plain(lines: [Str], terrain: Terrain) -> Bool {
+  any entry: Entry {
+    has_entry(lines, entry) and entry.drawn == Tile.plain(terrain)
+  }
+}
+
 // Returns none if every line is skipped.
 pub fn read_tile_list(text: Str) -> TileList? fails Refusal {
+  spec lines = text.lines()
+  claim if fails refusal { is_reason(refusal, lines) }
+  claim if succeeds { are_sound(lines, lines.size) }
+  claim if succeeds {
+    match result {
+      none => every line in lines { read_line(line) == :skipped }
+      some(list) => every entry: Entry { list.entries.has(entry) == has_entry(lines, entry) }
+    }
+  }
+
   entries = read_entries(text.lines())
   if entries.is_empty() { return none }
   if Terrain.all.first_where(terrain => not has_plain(entries, terrain)) is some(terrain) {
@@ -69,12 +138,28 @@ pub fn read_tile_list(text: Str) -> TileList? fails Refusal {
   }
 
   looks_by_code = List.filled_by(256, code => find_looks(entries, Tile.numbered(code)))
-  TileList { entries, kit: kit_with(looks_by_code), looks_by_code }
+  TileList { entries, kit: kit_with(have_any(looks_by_code)), looks_by_code }
 }
 
 fn read_entries(lines: [Str]) -> List<Entry> fails Refusal {
+  claim if fails refusal { is_reason(refusal, lines) }
+  claim if succeeds {
+    are_sound(lines, lines.size) and result.all_distinct(entry => entry.number)
+  }
+
+  claim if succeeds {
+    every entry: Entry { result.has(entry) == has_entry(lines, entry) }
+  }
+
   var entries = List<Entry>(), line_of = Map<AtlasNumber, Int>()
   for index, line in lines {
+    invariant are_sound(lines, index) and entries.all_distinct(entry => entry.number)
+    invariant every entry: Entry { entries.has(entry) == has_entry(lines[..index], entry) }
+    invariant every entry in entries { line_of.has(entry.number) }
+    invariant every number, first_line in line_of {
+      1 <= first_line <= index and has_number(lines[first_line - 1], number)
+    }
+
     match read_line(line) {
       :skipped => {}
       :malformed(flaw) => fail Refusal.malformed(index + 1, flaw)
@@ -98,6 +183,7 @@ fn has_plain(entries: [Entry], terrain: Terrain) -> Bool {
 
 fn find_looks(entries: [Entry], tile: Tile) -> List<Look> {
   claim are_looks(result, entries, tile)
+  claim result.is_empty() != makes(entries, tile)
 
   looks = entries.filter_map(entry => look_for(entry, tile))
   drawn = looks.filter(look => look.turn == :unturned)
@@ -109,11 +195,20 @@ fn look_for(entry: Entry, tile: Tile) -> Look? {
   if turn == :unturned or entry.may_turn { Look { number: entry.number, turn } } else { none }
 }
 
+fn have_any(looks_by_code: [List<Look>]) -> List<Bool> {
+  looks_by_code.map(looks => not looks.is_empty())
+}
+
 // The list has looks of its own, so the page's plain tiles need only one.
-fn kit_with(looks_by_code: [List<Look>]) -> Kit {
+fn kit_with(is_made: [Bool]) -> Kit {
+  require is_made.size == 256
+  claim every tile: Tile {
+    result.has(tile) == (tile.is_plain() or is_made[tile.code()])
+  }
+
   var made = Set<Code>()
   for code in 0..256 {
-    if not looks_by_code[code].is_empty() and not Tile.numbered(code).is_plain() { made.add(code) }
+    if is_made[code] and not Tile.numbered(code).is_plain() { made.add(code) }
   }
 
   Kit { made, looks: 1 }

@@ -136,6 +136,12 @@ spec fn level_at(ground: Grid<Terrain>, x: Int, y: Int) -> Int {
   if 0 <= x < ground.width and 0 <= y < ground.height { Int(ground.rows[y][x]) } else { 3 }
 }
 
+pub spec fn stand_ins_are_plain(tiles: Grid<Laid>) -> Bool {
+  every spot: Spot {
+    if tiles.has(spot) and tiles.at(spot).flag is not none { tiles.at(spot).tile().is_plain() }
+  }
+}
+
 // Whatever counts as a sliver, a cell that touches no lower ground is never flagged.
 pub spec fn flags_only_edges(tiles: Grid<Laid>, ground: Grid<Terrain>) -> Bool {
   every spot: Spot {
@@ -176,6 +182,7 @@ pub fn lay_tiles(ground: Grid<Terrain>, kit: Kit, seed: Seed) -> Grid<Laid> {
   claim draw_ground(result, ground, kit)
   claim flags_are_true(result, ground, kit)
   claim flags_only_edges(result, ground)
+  claim stand_ins_are_plain(result)
   claim show_each_step(result, ground)
 
   Grid.filled_by(ground.width, ground.height, spot => lay_tile(ground, kit, seed, spot))
