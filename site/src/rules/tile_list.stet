@@ -31,12 +31,6 @@ pub type TileList {
 pub proof fn same_tiles_same_kit(a: TileList, b: TileList) {
   require every tile: Tile { makes(a.entries, tile) == makes(b.entries, tile) }
   claim identical(a.kit, b.kit)
-
-  prove every code: Code {
-    a.looks_by_code[code].is_empty() == b.looks_by_code[code].is_empty()
-  }
-
-  prove have_any(a.looks_by_code) == have_any(b.looks_by_code)
 }
 
 // The line gives these corners when it's turned so far, and allows that turn.
