@@ -50,7 +50,8 @@ terrain of the four cells that meet there, and the ground is taken to carry on p
    The numbers 256 to 267 are other looks for plain tiles, whose terrain is the number modulo 4.
    A cell that still can't be drawn is flagged, and gets a plain tile of its own terrain.
 
-The seed settles ties between repairs, and picks the looks.
+The seed settles ties between repairs, and picks the looks. With a tile list, its numbers take the
+place of those in step 4.
 
 ## A tile list
 
@@ -81,7 +82,7 @@ Spaces and tabs around the parts are free. Blank lines, and everything from a `#
 
 ### Proved
 
-These hold for every text, tile set, setting and seed, whenever the call finishes. The rules about
+These hold for every text, tile set, list, setting and seed, whenever the call finishes. The rules about
 tiles, locks and routes are claims on `Conversion` in site/src/rules/convert.stet, from which the
 preview and the exports are made.
 
@@ -113,10 +114,21 @@ preview and the exports are made.
 - **A repair is only refused** if it would change a locked cell, cut a route or open one, and the
   reason that's given is true. Each cell that a stage reports as held back is listed once. What the
   stages propose, and which refusals they report, is only tested.
-- **The CSV** has each cell's tile number, in its row and column. It has no flags, so a game that
-  needs those has to read the JSON.
+- **A tile list is what was typed.** It has just the tiles that its lines spell, and is refused just
+  as above, for the first bad line or the lowest terrain. Which part of a malformed line is blamed is
+  only tested.
+- **Every number that's placed with a list is in the list,** and is turned only if its line allows
+  that. Turned so, neighboring tiles agree, or one is flagged. Each cell has one of its tile's looks,
+  and a flagged cell's tile is plain.
+- **A list gives the ground and flags of ticks** for just the tiles that it makes, with one plain look.
+  That ticks give the same in another order, or with more looks, is only tested.
+- **The order of a list's lines changes no tile.** Adding a line that makes no new tile changes only
+  the cells that then take its number.
+- **The CSV** has each cell's tile number and any turn, in its row and column. It has no flags, so a
+  game that needs those has to read the JSON.
 - **The JSON's contents** are the map's size, the seed, every tile number and mark, and each flagged
-  cell once, under its own flag. Writing them out as text isn't proved, but is checked as below.
+  cell once, under its own flag. With a list, and only then, it has every turn, and corners in place
+  of a missing tile's number. Writing them out as text isn't proved, but is checked as below.
 
 ### Checked
 
@@ -125,7 +137,8 @@ preview and the exports are made.
 - **At each reading,** every mark has to stand on sand or forest.
 - **The same sketch, tile set, settings and seed give the same tiles.** The compiler checks that the
   converter uses no clock or random source. Tests pin the tiles of four maps, one of them in the
-  browser too, and check that the order in which art was ticked makes no difference.
+  browser too, and the picks from one list. They check that the order in which art was ticked makes
+  no difference.
 
 ### Only tested
 
@@ -135,14 +148,16 @@ preview and the exports are made.
 - That the repairs are small and sensible. With the starter tile set they leave nothing flagged on 20
   made-up islands and 20 scribbles, but they aren't always the fewest changes, and can leave flags.
 - That no other stage lays bands while those are switched off.
+- That a list's looks are picked about evenly, and the lines that "Start from the ticks" writes.
 - The words of a cell's history, and the tiles' names.
 - The text of the artists' list, and the sheet of placeholders.
 - That a brush changes only its own cells in the text, and passes over locks and marks.
-- All that the page does: handing its text, tile set and settings to the converter, drawing the map
+- All that the page does: handing its text, tile set, list and settings to the converter, drawing the map
   and the report, opening, downloading, undo and saving.
 
 A plain model in site/src/rules/plain.tests also checks the locks, routes and edges with only the
 typed rows and the JSON. It runs on scribbles, and on a map of 128 × 128 that goes through the page.
+It does the same with tile lists, of up to 10,000 lines, which it reads and turns by itself.
 
 ## Choices and limits
 
@@ -156,10 +171,18 @@ typed rows and the JSON. It runs on scribbles, and on a map of 128 × 128 that g
   At 128 × 128, one island or pure noise took up to 0.6 s here. Nine marks on nine islands took 0.1 to
   0.8 s, the slowest with thousands of repairs held back. But a maze with marks in it took up to 9 s,
   in which the page doesn't answer.
+- With a list of 10,000 lines, an island of 128 × 128 took 0.1 to 0.5 s here, the slowest when nearly
+  every line was water. Opening its export took 1 s.
+- The page doesn't have your art, so with a list the preview draws all of a tile's looks alike. Point
+  at a cell for its number.
+- "Start from the ticks" keeps the ground and the flags, but the plain tiles' looks are picked afresh,
+  since a list picks them in a way that new art can't reshuffle.
+- In a list, `007` is the number 7, and `#` starts a comment, though it's rock in a sketch. While a
+  list is refused, nothing is ticked. A dropped file always opens as the sketch.
 - Where three terrains meet in one tile, that junction is listed as missing art, and isn't banded
   away, unless two of them have no transition.
-- The browser keeps one project, which all of its tabs share. If a tab has missed a newer sketch, an
-  edit to the old one there is dropped, and the newer one is shown with a notice.
+- The browser keeps one project, which all of its tabs share. If a tab has missed a newer sketch or
+  list, an edit to the old one there is dropped, and the newer one is shown with a notice.
 - A browser that's killed may lose its last minute of saves.
 
 ## The code
@@ -167,7 +190,8 @@ typed rows and the JSON. It runs on scribbles, and on a map of 128 × 128 that g
 - site/src/rules/ has the converter, with no vars or views. The stages only propose changes, and
   worksite.stet is the one place that makes or refuses them. It asks territories.stet whether one would
   open a route. notation.stet says what a sketch's text means, for the proofs, and map_file.stet has
-  what goes in the JSON.
+  what goes in the JSON. list_line.stet and tile_list.stet read a tile list, and placing.stet picks
+  each cell's look from it.
 - site/src/picture/ turns tile numbers into SVG paths.
 - site/src/studio.stet, tools.stet and spotlight.stet hold the page's state, and views/ draws it.
 

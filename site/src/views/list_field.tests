@@ -180,7 +180,7 @@ test "a list takes away the tile sheet and the page's numbering, even while they
   expect tab.downloads()[0].text().contains("[0,270,180,180,0]")
 }
 
-test "a list that's started from the ticks gives the same map, and one Undo takes it back" {
+test "a list that's started from the ticks repairs the map as they did, and one Undo takes it back" {
   tab = open_tab("/")
   tab.click("Tile set")
   tab.click("Start from the ticks")
