@@ -40,18 +40,38 @@ look, B for the brush's size, and Ctrl+Z and Ctrl+Shift+Z.
 The terrains stack in the order water, sand, forest, rock. Each corner of a tile takes the lowest
 terrain of the four cells that meet there, and the ground is taken to carry on past the border.
 
-1. **Specks.** A patch of up to two cells, or the size that you choose, becomes the ground around it.
-2. **Bands.** Two terrains may meet once their four straight edges are made. Otherwise a band or two
+1. **Border,** if [Sea at the border](#sea-at-the-border) is on. The border's land becomes water.
+2. **Specks.** A patch of up to two cells, or the size that you choose, becomes the ground around it.
+3. **Bands.** Two terrains may meet once their four straight edges are made. Otherwise a band or two
    is cut from the higher one, or laid over the lower one if a lock or a route is in the way.
-3. **Slivers.** Ground that's one cell wide, a kink in a narrow strip, or a pinch with no diagonal
+4. **Slivers.** Ground that's one cell wide, a kink in a narrow strip, or a pinch with no diagonal
    tile is widened, or trimmed where that's a much smaller change. One such repair changes at most
    12 cells, counting the bands that it takes along. With bands switched off, it lays none.
-4. **Tiles.** A tile's number is 64 × NW + 16 × NE + 4 × SE + SW, counting water as 0 and rock as 3.
+5. **Tiles.** A tile's number is 64 × NW + 16 × NE + 4 × SE + SW, counting water as 0 and rock as 3.
    The numbers 256 to 267 are other looks for plain tiles, whose terrain is the number modulo 4.
    A cell that still can't be drawn is flagged, and gets a plain tile of its own terrain.
 
 The seed settles ties between repairs, and picks the looks. With a tile list, its numbers take the
-place of those in step 4.
+place of those in step 5.
+
+## Sea at the border
+
+The game surrounds each map with open sea, so land on the border ends there in a straight cut. This
+switch, under **Repairs**, gives that land a shore. It's off by default and in older projects, and is
+saved and undone like the other settings. With it off, every export is as it was before the switch.
+
+The border is the first and last rows and columns, so a map that's one or two cells wide or high is
+all border. With the switch on:
+
+- **The Border stage turns the border's sand, forest and rock into water,** even if the other stages
+  are off, and with ticks or a list alike. The map keeps its size, and the sketch keeps its text.
+- **Locks and routes come first.** A border cell stays land if it's locked, has a mark, or is needed
+  for a route between marks that's as short as in the sketch. It's listed under "Repairs held back",
+  and still ends in a straight cut. To clear it, unlock it or move the marks inland.
+- **Water on the border stays water,** whether it was typed or a stage made it. The later stages repair
+  the new coast like any other, but a sliver beside the border is widened inward, or trimmed.
+- **"Would put land on the border"** is the reason given if some way to make a repair was refused for
+  that alone. A way that would also change a lock, or cut or open a route, is refused for that.
 
 ## A tile list
 
@@ -102,7 +122,7 @@ preview and the exports are made.
 - **Only tiles that exist are placed,** taking it that the plain ones do.
 - **A cell is flagged just when it can't be drawn.** It's a sliver if every block of 2 × 2 cells that
   holds it has lower ground, or if every block that it shares with a cell beside it has ground lower
-  than both. Any other cell gets the tile that step 4 gives it, or is flagged for that tile if it
+  than both. Any other cell gets the tile that step 5 gives it, or is flagged for that tile if it
   isn't made. A cell that touches no lower ground is never flagged.
 - **The lists of missing art and of slivers are exact.** Each flagged cell is listed once, under its
   own flag. Each tile is listed once, with the most needed first, and none that no cell needs.
