@@ -38,7 +38,7 @@ const most_sweeps = 6
 // A band is cut from the higher terrain, so that coasts stay where they were drawn. Where that's
 // refused, it's laid over the lower terrain instead.
 pub fn insert_bands(edit site: Worksite, kit: Kit) -> List<Holdup> {
-  claim site.sketch == old site.sketch
+  claim site.follows(old site)
 
   bands = Bands(kit)
   var work = Banding { laid_outward: Set(), holdups: [] }
@@ -61,7 +61,7 @@ pub fn insert_bands(edit site: Worksite, kit: Kit) -> List<Holdup> {
 type Banding { laid_outward: Set<Spot>, holdups: List<Holdup> }
 
 fn Banding.separate(edit self, edit site: Worksite, bands: Bands, spot: Spot) {
-  claim site.sketch == old site.sketch
+  claim site.follows(old site)
 
   for near in site.ground.around(spot).sorted_by(near => Int(site.ground.at(near))) {
     (upper, lower) = (site.ground.at(spot), site.ground.at(near))
@@ -74,7 +74,7 @@ fn Banding.separate(edit self, edit site: Worksite, bands: Bands, spot: Spot) {
 }
 
 fn Banding.lay(edit self, edit site: Worksite, spot: Spot, terrain: Terrain) -> Bool {
-  claim site.sketch == old site.sketch
+  claim site.follows(old site)
 
   if @laid_outward.has(spot) { return false }
   refusal = site.attempt([Change { spot, terrain }]) else return true

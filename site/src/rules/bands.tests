@@ -1,8 +1,12 @@
 import ./helpers { rows_of, sketch_of }
 import ./kit { Transition }
 
-fn banded(rows: Str, kit: Kit = Kit.starter()) -> (Text, List<Holdup>) {
-  var site = Worksite(sketch_of(rows))
+fn banded(
+  rows: Str,
+  kit: Kit = Kit.starter(),
+  sea_at_border: Bool = false,
+) -> (Text, List<Holdup>) {
+  var site = Worksite(sketch_of(rows), sea_at_border: sea_at_border)
   holdups = insert_bands(edit site, kit)
   (rows_of(site.ground), holdups)
 }
@@ -41,4 +45,11 @@ test "a band of water stops short of cutting a route" {
   (rows, holdups) = banded("1..**2", kit: moats)
   expect rows == "...***"
   expect holdups[0].refusal is :cuts_route(_, _)
+}
+
+test "a locked shore doesn't push its band out into a sea at the border" {
+  (rows, holdups) = banded("~~F**", sea_at_border: true)
+  expect rows == "~~***" and banded("~~F**").0 == "~.***"
+  expect holdups.map(holdup => (holdup.spot.x, holdup.refusal))
+    == [(2, :locked), (1, :land_on_border)]
 }

@@ -54,6 +54,11 @@ pub proof fn has_each_cell(grid: Grid<Int>, x: Int, y: Int) {
   claim if grid.has(Spot { x, y }) { grid.at(Spot { x, y }) == grid.rows[y][x] }
 }
 
+// Whether a cell is in the map's first or last row or column.
+pub fn Grid.is_on_border(self, spot: Spot) -> Bool {
+  @has(spot) and (spot.x == 0 or spot.y == 0 or spot.x == @width - 1 or spot.y == @height - 1)
+}
+
 // Past the border, this gives the nearest cell on the map.
 pub fn Grid.nearest(self, spot: Spot) -> read T {
   @rows[spot.y.clamp(0, @height - 1)][spot.x.clamp(0, @width - 1)]

@@ -11,7 +11,7 @@ const most_sweeps = 4
 
 // A repair takes along any of these bands that its cells need.
 pub fn widen_slivers(edit site: Worksite, kit: Kit, bands: Bands, seed: Seed) -> List<Holdup> {
-  claim site.sketch == old site.sketch
+  claim site.follows(old site)
 
   var planner = Planner(site.ground, kit, bands, seed), holdups = List<Holdup>()
   for _ in 0..most_sweeps {
@@ -31,9 +31,9 @@ pub fn widen_slivers(edit site: Worksite, kit: Kit, bands: Bands, seed: Seed) ->
 }
 
 // Makes the cheapest repair that the site allows. If it allows none, returns why it refused that
-// one.
+// one, unless the border was all that stopped another.
 fn mend(edit site: Worksite, edit planner: Planner, spot: Spot) -> Refusal? {
-  claim site.sketch == old site.sketch
+  claim site.follows(old site)
 
   var refusals = List<Refusal>()
   for changes in planner.plans_for(spot) {
@@ -45,5 +45,5 @@ fn mend(edit site: Worksite, edit planner: Planner, spot: Spot) -> Refusal? {
     }
   }
 
-  refusals.first()
+  if refusals.has(:land_on_border) { :land_on_border } else { refusals.first() }
 }

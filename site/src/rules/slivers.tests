@@ -1,8 +1,13 @@
 import ./helpers { rows_of, sketch_of }
 import ./kit { transitions }
 
-fn widened(rows: Str, kit: Kit = Kit.starter(), seed: Seed = 1) -> (Text, List<Holdup>) {
-  var site = Worksite(sketch_of(rows))
+fn widened(
+  rows: Str,
+  kit: Kit = Kit.starter(),
+  seed: Seed = 1,
+  sea_at_border: Bool = false,
+) -> (Text, List<Holdup>) {
+  var site = Worksite(sketch_of(rows), sea_at_border: sea_at_border)
   holdups = widen_slivers(edit site, kit, Bands(kit), seed)
   (rows_of(site.ground), holdups)
 }
@@ -46,4 +51,19 @@ test "an island isn't worn away for want of its art" {
 
 test "a kink in a causeway is filled out, and leaves no pinch" {
   expect widened("~~..~ ~W..~ ~..~~ ~..~~").0 == "~~..~ ~~..~ ~...~ ~...~"
+}
+
+test "a sliver beside a sea at the border is widened inward, or else trimmed" (seed: Seed) {
+  expect widened("~~~~~ ~...~ ~~~~~ ~~~~~", seed: seed, sea_at_border: true)
+    == ("~~~~~ ~...~ ~...~ ~~~~~", [])
+  expect widened("~~~~~ ~...~ ~~~~~", seed: seed, sea_at_border: true) == ("~~~~~ ~~~~~ ~~~~~", [])
+}
+
+test "a sliver that stays blames the border, just if it could have been widened there" (
+  seed: Seed,
+) {
+  (top, refusal) = each(("~~~~~", Refusal.land_on_border), ("WWWWW", Refusal.locked))
+  (rows, holdups) = widened("{top} ~SSS~ WWWWW ~~~~~", seed: seed, sea_at_border: true)
+  expect rows == "~~~~~ ~...~ ~~~~~ ~~~~~"
+  expect holdups == [1, 2, 3].map(x => Holdup { spot: Spot { x, y: 1 }, refusal })
 }

@@ -8,7 +8,7 @@ import ./worksite { Change, Holdup, Refusal, Worksite }
 pub type SpeckSize = Int where 1 <= it <= 6
 
 pub fn remove_specks(edit site: Worksite, largest: SpeckSize, seed: Seed) -> List<Holdup> {
-  claim site.sketch == old site.sketch
+  claim site.follows(old site)
 
   var holdups = List<Holdup>()
 
@@ -23,17 +23,18 @@ pub fn remove_specks(edit site: Worksite, largest: SpeckSize, seed: Seed) -> Lis
   holdups
 }
 
-// Returns why the speck has to stay, if it does.
+// Returns why the speck has to stay, if it does. That's the border, if it alone stopped some way to
+// remove it.
 fn remove(edit site: Worksite, speck: [Spot], seed: Seed) -> Refusal? {
-  claim site.sketch == old site.sketch
+  claim site.follows(old site)
 
-  var refusal: Refusal? = none
+  var refusals = List<Refusal>()
   for terrain in surroundings(site.ground, speck, seed) {
-    refusal = site.attempt(speck.map(spot => Change { spot, terrain }))
-    if refusal is none { break }
+    refusal = try site.attempt(speck.map(spot => Change { spot, terrain }))
+    refusals.push(refusal)
   }
 
-  refusal
+  if refusals.has(:land_on_border) { :land_on_border } else { refusals.last() }
 }
 
 // Returns the patch that starts at this cell in reading order, if it has just this many cells.

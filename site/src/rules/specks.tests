@@ -1,7 +1,12 @@
 import ./helpers { rows_of, sketch_of }
 
-fn cleaned(rows: Str, largest: SpeckSize = 2, seed: Seed = 1) -> (Text, List<Holdup>) {
-  var site = Worksite(sketch_of(rows))
+fn cleaned(
+  rows: Str,
+  largest: SpeckSize = 2,
+  seed: Seed = 1,
+  sea_at_border: Bool = false,
+) -> (Text, List<Holdup>) {
+  var site = Worksite(sketch_of(rows), sea_at_border: sea_at_border)
   holdups = remove_specks(edit site, largest, seed)
   (rows_of(site.ground), holdups)
 }
@@ -34,4 +39,11 @@ test "a speck that carries a route becomes other ground that can be walked on" {
 test "the seed settles a tie" {
   results = Set.of(List.filled_by(20, seed => cleaned("*** *^. ...", seed: seed).0))
   expect results == Set.of(["*** **. ...", "*** *.. ..."])
+}
+
+test "a speck of sea at the border stays, and blames the border if rock could have filled it" {
+  rows = each(".1.~.2. ..^^^.. ..^^^..", ".1.~.2. ...^... ..^^^..")
+  (after, holdups) = cleaned(rows, sea_at_border: true)
+  expect after.starts_with("...~...") and cleaned(rows).0.starts_with("...^...")
+  expect holdups == [Holdup { spot: Spot { x: 3, y: 0 }, refusal: :land_on_border }]
 }

@@ -1,5 +1,6 @@
 // A map under repair. Its ground can only be changed by `repair`, which refuses to touch a locked
-// cell, to cut a route or to open one. So the stages may propose whatever they like.
+// cell, to cut a route, to open one, or to fill in a sea at the border. So the stages may propose
+// whatever they like.
 import ./grid { Grid, Spot }
 import ./hubs { are_hubs, find_hubs, hubs_tell_who_is_joined }
 import ./sketch { Mark, Sketch }
@@ -43,9 +44,20 @@ spec fn opens_route(before: Grid<Terrain>, after: Grid<Terrain>, from: Spot, to:
   can_walk(after, from, to) and not can_walk(before, from, to)
 }
 
+// Water on the border is still water.
+pub spec fn keeps_sea(before: Grid<Terrain>, after: Grid<Terrain>) -> Bool {
+  after.width == before.width and after.height == before.height and every spot: Spot {
+    if before.is_on_border(spot) and before.at(spot) == :water { after.at(spot) == :water }
+  }
+}
+
 pub data Change { spot: Spot, terrain: Terrain }
 
-pub type Refusal = locked | cuts_route(from: Mark, to: Mark) | opens_route(from: Mark, to: Mark)
+pub type Refusal =
+  | locked
+  | cuts_route(from: Mark, to: Mark)
+  | opens_route(from: Mark, to: Mark)
+  | land_on_border
 
 // A repair that was wanted at this spot, and why it wasn't made.
 pub data Holdup { spot: Spot, refusal: Refusal }
@@ -57,6 +69,7 @@ data Trail { from: Mark, to: Mark, most_cells: Size, path: List<Spot> }
 // homes.
 pub type Worksite {
   pub readonly sketch: Sketch,
+  pub readonly sea_at_border: Bool,
   pub readonly ground: Grid<Terrain>,
   pub readonly hubs: List<Size>,
   trails: List<Trail>,
@@ -68,24 +81,35 @@ pub type Worksite {
   claim are_hubs(@sketch, @hubs) and are_homes(@sketch, @territories.homes)
   claim @territories.fit(@ground)
 
-pub fn Worksite.new(sketch: Sketch) -> Worksite {
+pub fn Worksite.new(sketch: Sketch, sea_at_border: Bool = false) -> Worksite {
   claim result.sketch == sketch and result.ground == sketch.ground
+  claim result.sea_at_border == sea_at_border
 
   hubs = find_hubs(sketch)
   territories = Territories(sketch.ground, homes_of(sketch, hubs))
-  Worksite { sketch, ground: sketch.ground, hubs, trails: find_trails(sketch), territories }
+  trails = find_trails(sketch)
+  Worksite { sketch, sea_at_border, ground: sketch.ground, hubs, trails, territories }
+}
+
+// What any run of repairs keeps, besides the site's own claims.
+pub spec fn Worksite.follows(self, earlier: Worksite) -> Bool {
+  @sketch == earlier.sketch
+    and @sea_at_border == earlier.sea_at_border
+    and if @sea_at_border { keeps_sea(earlier.ground, @ground) }
 }
 
 // Makes all of the changes, or none.
 pub fn Worksite.repair(edit self, changes: [Change]) fails Refusal {
   spec wanted = changed(old @ground, changes)
-  claim succeeds
-    == (keeps_locks(@sketch, wanted)
-      and keeps_routes(@sketch, wanted)
-      and keeps_apart(@sketch, wanted))
-  claim if fails refusal { is_reason(refusal, @sketch, wanted) }
+  spec fills_sea = (old @sea_at_border) and not keeps_sea(old @ground, wanted)
+  claim succeeds == (keeps_sketch(@sketch, wanted) and not fills_sea)
+  claim (fails :land_on_border) == (keeps_sketch(@sketch, wanted) and fills_sea)
+  claim if fails refusal {
+    refusal == :land_on_border or is_reason(refusal, @sketch, wanted)
+  }
+
   claim @ground == if succeeds { wanted } else { old @ground }
-  claim @sketch == old @sketch
+  claim @follows(old self)
 
   ground = changed(@ground, changes)
   if changes.any(change => breaks_lock(@sketch, ground, change.spot)) { fail Refusal.locked }
@@ -95,11 +119,16 @@ pub fn Worksite.repair(edit self, changes: [Change]) fails Refusal {
   }
 
   proof trails_keep_routes(@sketch, ground, new_trails else @trails)
-  @territories.follow(@ground, ground, changes.map(change => change.spot)) catch meeting {
-    fail opened_by(meeting, @sketch)
+  spots = changes.map(change => change.spot)
+  @territories.follow(@ground, ground, spots) catch meeting { fail opened_by(meeting, @sketch) }
+  proof territories_keep_apart(@sketch, ground, @territories)
+
+  // This comes last, so that the border is only blamed where nothing else is in the way.
+  if @sea_at_border and spots.any(spot => fills_border(@ground, ground, spot)) {
+    @territories.follow(ground, @ground, spots) catch _ { panic("the homes were apart") }
+    fail Refusal.land_on_border
   }
 
-  proof territories_keep_apart(@sketch, ground, @territories)
   if take new_trails is some(trails) { @trails = trails }
   @ground = ground
 }
@@ -109,13 +138,19 @@ pub fn Worksite.attempt(edit self, changes: [Change]) -> Refusal? {
   spec wanted = changed(old @ground, changes)
   claim match result {
     none => @ground == wanted
+    some(:land_on_border) =>
+      @ground == old @ground and @sea_at_border and not keeps_sea(@ground, wanted)
     some(refusal) => @ground == old @ground and is_reason(refusal, @sketch, wanted)
   }
 
-  claim @sketch == old @sketch
+  claim @follows(old self)
 
   @repair(changes) catch refusal { return refusal }
   none
+}
+
+spec fn keeps_sketch(sketch: Sketch, ground: Grid<Terrain>) -> Bool {
+  keeps_locks(sketch, ground) and keeps_routes(sketch, ground) and keeps_apart(sketch, ground)
 }
 
 // The wanted ground really would change a locked cell, or cut or open the named marks' route.
@@ -129,6 +164,7 @@ spec fn is_reason(refusal: Refusal, sketch: Sketch, wanted: Grid<Terrain>) -> Bo
       and sketch.marks.has(to)
       and from.digit <= to.digit
       and opens_route(sketch.ground, wanted, from.spot, to.spot)
+    :land_on_border => false
   }
 }
 
@@ -163,6 +199,10 @@ spec fn differs_only_at(after: Grid<Terrain>, before: Grid<Terrain>, changes: [C
 
 fn breaks_lock(sketch: Sketch, ground: Grid<Terrain>, spot: Spot) -> Bool {
   sketch.is_locked(spot) and ground.at(spot) != sketch.ground.at(spot)
+}
+
+fn fills_border(before: Grid<Terrain>, after: Grid<Terrain>, spot: Spot) -> Bool {
+  before.is_on_border(spot) and before.at(spot) == :water and after.at(spot) != :water
 }
 
 // A shortest walk between each two marks that the sketch joins, and from each mark to itself.

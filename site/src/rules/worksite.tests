@@ -72,3 +72,28 @@ test "a lone mark isn't drowned" {
   var site = Worksite(sketch_of("~1~"))
   expect site.repair([turn(1, 0, :water)]) fails :cuts_route(_, _)
 }
+
+test "with sea at the border, water there stays, whether it was typed or made" {
+  var site = Worksite(sketch_of("~~~. ~~.. ~~~~"), sea_at_border: true)
+  (x, y) = each((1, 0), (0, 1), (1, 2), (3, 2), (3, 1))
+  site.repair([turn(3, 1, :water)])
+  land = each(Terrain.sand, :forest, :rock)
+  expect site.repair([turn(1, 1, :sand), turn(x, y, land)]) fails :land_on_border
+  site.repair([turn(1, 1, :sand), turn(3, 0, :rock)])
+  expect rows_of(site.ground) == "~~~^ ~..~ ~~~~"
+}
+
+test "the border isn't blamed where a lock or a route is in the way too" {
+  var site = Worksite(sketch_of("W1~2.3~"), sea_at_border: true)
+  expect site.repair([turn(0, 0, :sand)]) fails :locked
+  expect site.repair([turn(2, 0, :sand)]) fails :opens_route(_, _)
+  expect site.repair([turn(6, 0, :sand), turn(4, 0, :rock)]) fails :cuts_route(_, _)
+  expect site.repair([turn(2, 0, :rock)]) fails :land_on_border
+}
+
+test "a repair that's refused for the border joins no land to a mark" {
+  var site = Worksite(sketch_of("~~~~~~~ ~1~.~2~ ~~~~~~~"), sea_at_border: true)
+  expect site.repair([turn(2, 1, :sand), turn(2, 0, :sand)]) fails :land_on_border
+  site.repair([turn(4, 1, :sand)])
+  expect site.repair([turn(2, 1, :sand)]) fails :opens_route(_, _)
+}

@@ -155,5 +155,6 @@ fn reason_for(held: HeldBack) -> Text {
     :cuts_route(from, to) if from == to => "would leave {to.name} no ground"
     :cuts_route(from, to) => "would cut the route from {from.name} to {to.name}"
     :opens_route(from, to) => "would open a route from {from.name} to {to.name}"
+    :land_on_border => "would put land on the border"
   }
 }
