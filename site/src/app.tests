@@ -7,7 +7,8 @@ with test_tabs
 
 test "each step says how many cells it changed, and draws its own ground" {
   tab = open_with("~****~^~~.W ~****~~~~.W ~****~~~~.W")
-  expect step_summaries(tab) == ["11 × 3", "1 changed", "6 changed", "3 changed", "0 flagged"]
+  expect step_summaries(tab)
+    == ["11 × 3", "off", "1 changed", "6 changed", "3 changed", "0 flagged"]
   show_step(tab, "As typed")
   expect drawn(tab, "[data-paint=rock]") == "M120 0h20v20h-20z"
   show_step(tab, "Specks")
@@ -50,7 +51,7 @@ test "the guesses about a rough sketch are listed" {
 test "spaces around an island are its sea, and the guesses say how much they add" {
   tab = open_with("")
   paste_sketch(tab, island_in_spaces())
-  expect step_summaries(tab)[..3] == ["12 × 10", "0 changed", "24 changed"]
+  expect step_summaries(tab)[..4] == ["12 × 10", "off", "0 changed", "24 changed"]
   expect tab.texts(css(".doubts li"))
     == ["Spaces at the ends of lines add 2 columns and 4 rows of water."]
 }
@@ -147,7 +148,7 @@ test "the largest map is converted and drawn" {
   set_time_limit(120s)
   tab = open_tab("/")
   paste_sketch(tab, rough_island(3, 128, 128))
-  expect step_summaries(tab)[0] == "128 × 128" and step_summaries(tab)[4] == "0 flagged"
+  expect step_summaries(tab)[0] == "128 × 128" and step_summaries(tab)[5] == "0 flagged"
   expect tab.attribute(css("svg.map"), "viewBox") == "0 0 2560 2560"
 }
 

@@ -27,7 +27,7 @@ test "a change to the tile set is undone by itself" {
   tab.click("Forest on water")
   tab.click("Undo")
   expect not tab.is_checked("Forest on water")
-  expect step_summaries(tab)[..3] == ["6 × 1", "0 changed", "1 changed"]
+  expect step_summaries(tab)[..4] == ["6 × 1", "off", "0 changed", "1 changed"]
 }
 
 test "the sketch, the tile set and the seed come back after a reload, and give the same tiles" {
@@ -127,9 +127,9 @@ test "the converter still works when nothing can be saved" {
   expect step_summaries(tab)[0] == "4 × 1"
   tab.click("Repairs")
   tab.click("Remove specks")
-  expect step_summaries(tab)[..2] == ["4 × 1", "off"]
+  expect step_summaries(tab)[..3] == ["4 × 1", "off", "off"]
   tab.click("Undo")
-  expect step_summaries(tab)[..2] == ["4 × 1", "0 changed"]
+  expect step_summaries(tab)[..3] == ["4 × 1", "off", "0 changed"]
 }
 
 test "an edit to the list or the ticks gives way to a list that this tab hasn't heard of" {

@@ -1,4 +1,4 @@
-// The second stage, which puts a band between two terrains that have no tiles for meeting.
+// The third stage, which puts a band between two terrains that have no tiles for meeting.
 import ./grid { Grid, Spot }
 import ./kit { Kit, transitions }
 import ./terrain { Terrain }

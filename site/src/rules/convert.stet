@@ -1,5 +1,6 @@
 // Runs the stages in order, and keeps what each one did.
 import ./bands { Bands, insert_bands }
+import ./border { flood_border }
 import ./chance { Seed }
 import ./grid { Grid, Spot, in_reading_order }
 import ./hubs { are_hubs }
@@ -22,12 +23,37 @@ import ./tiling {
 import ./worksite { Holdup, Worksite, keeps_apart, keeps_locks, keeps_routes }
 
 pub table Stage | title: Str | task: Str {
+  border        | "Border"   | "Sea at the border"
   specks        | "Specks"   | "Remove specks"
   bands         | "Bands"    | "Insert bands"
   slivers       | "Slivers"  | "Widen slivers"
 }
 
-pub data Settings { seed: Seed = 1, speck_size: SpeckSize = 2, skipped: Set<Stage> = Set() }
+// Border is off until it's asked for, so it has a switch of its own, and `skipped` is for the rest.
+pub data Settings {
+  seed: Seed = 1,
+  speck_size: SpeckSize = 2,
+  skipped: Set<Stage> = Set(),
+  sea_at_border: Bool = false,
+}
+
+pub fn Settings.runs(self, stage: Stage) -> Bool {
+  if stage == :border { @sea_at_border } else { not @skipped.has(stage) }
+}
+
+pub fn Settings.switch(edit self, stage: Stage, is_on: Bool) {
+  claim every other: Stage {
+    @runs(other) == if other == stage { is_on } else { old @runs(other) }
+  }
+
+  if stage == :border {
+    @sea_at_border = is_on
+  } else if is_on {
+    @skipped.swap_remove(stage)
+  } else {
+    @skipped.add(stage)
+  }
+}
 
 // The ground that a stage left, the cells that it changed, and the repairs that it couldn't make.
 pub data Outcome { stage: Stage, ground: Grid<Terrain>, changed: List<Spot>, holdups: List<Holdup> }
@@ -90,10 +116,10 @@ pub fn convert(sketch: Sketch, kit: Kit, settings: Settings) -> Conversion {
   claim never uses Clock
   claim never uses Random
   claim every outcome in result.outcomes {
-    if settings.skipped.has(outcome.stage) { outcome.changed == [] and outcome.holdups == [] }
+    if not settings.runs(outcome.stage) { outcome.changed == [] and outcome.holdups == [] }
   }
 
-  var site = Worksite(sketch), outcomes = List<Outcome>()
+  var site = Worksite(sketch, sea_at_border: settings.sea_at_border), outcomes = List<Outcome>()
   for done, stage in Stage.all {
     invariant outcomes.size == done and are_outcomes(sketch, outcomes, site.ground)
 
@@ -132,15 +158,16 @@ pub fn convert_with_list(sketch: Sketch, list: TileList, settings: Settings) -> 
 }
 
 fn run(stage: Stage, edit site: Worksite, kit: Kit, settings: Settings) -> List<Holdup> {
-  claim site.sketch == old site.sketch
-  claim if settings.skipped.has(stage) { site.ground == old site.ground and result == [] }
+  claim site.follows(old site)
+  claim if not settings.runs(stage) { site.ground == old site.ground and result == [] }
 
-  if settings.skipped.has(stage) { return [] }
+  if not settings.runs(stage) { return [] }
   match stage {
+    :border => flood_border(edit site)
     :specks => remove_specks(edit site, settings.speck_size, settings.seed)
     :bands => insert_bands(edit site, kit)
     :slivers => {
-      bands = if settings.skipped.has(:bands) { Bands.off() } else { Bands(kit) }
+      bands = if settings.runs(:bands) { Bands(kit) } else { Bands.off() }
       widen_slivers(edit site, kit, bands, settings.seed)
     }
   }

@@ -18,8 +18,8 @@ test "each stage starts from the last one's ground, and lists the cells that it 
   sketch = sketch_of("~****~^~~.W ~****~~~~.W ~****~~~~.W")
   conversion = convert(sketch, Kit.starter(), Settings {})
   expect conversion.outcomes.map(outcome => Text(rows_of(outcome.ground).first_bytes(11)))
-    == ["~****~~~~.~", "~.**.~~~~.~", "~.**.~~~..~"]
-  expect conversion.outcomes.map(outcome => outcome.changed.size) == [1, 6, 3]
+    == ["~****~^~~.~", "~****~~~~.~", "~.**.~~~~.~", "~.**.~~~..~"]
+  expect conversion.outcomes.map(outcome => outcome.changed.size) == [0, 1, 6, 3]
   expect conversion.flagged() == []
 }
 

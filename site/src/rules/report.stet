@@ -199,6 +199,7 @@ pub fn history_of(conversion: Conversion, spot: Spot) -> Text {
 }
 
 table reason(stage: Stage) -> Str {
+  :border  => "to keep sea at the border"
   :specks  => "to remove a speck"
   :bands   => "as a band"
   :slivers => "to mend a sliver"

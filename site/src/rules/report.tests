@@ -60,7 +60,7 @@ test "a cell's history goes from what was typed to what's tiled, by the stages t
     expect terrains.first() == conversion.sketch.ground.at(spot)
     expect terrains.last() == conversion.ground.at(spot)
     expect story.starts_with("Locked") == "WF".has(rows[spot.y][spot.x])
-    expect ["speck", "band", "sliver"].map(word => story.contains(word))
+    expect ["border", "speck", "band", "sliver"].map(word => story.contains(word))
       == conversion.outcomes.map(outcome => outcome.changed.has(spot))
   }
 }

@@ -1,4 +1,4 @@
-// The third stage, which widens ground that's too thin for any tile to draw.
+// The fourth stage, which widens ground that's too thin for any tile to draw.
 import ./bands { Bands }
 import ./chance { Seed }
 import ./grid { Spot }

@@ -1,4 +1,4 @@
-// The first stage, which replaces stray patches with the ground around them.
+// The second stage, which replaces stray patches with the ground around them.
 import ./chance { Seed, roll }
 import ./grid { Grid, Spot }
 import ./terrain { Terrain }

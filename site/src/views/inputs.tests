@@ -22,12 +22,12 @@ test "each transition says what's made, or which bands stand in for it" {
 test "ticking a transition does away with its band, and unticking brings it back" {
   tab = open_with("~~~***")
   tab.click("Tile set")
-  expect step_summaries(tab)[2] == "1 changed"
+  expect step_summaries(tab)[3] == "1 changed"
   tab.click("Forest on water")
-  expect step_summaries(tab)[2..] == ["0 changed", "0 changed", "0 flagged"]
+  expect step_summaries(tab)[3..] == ["0 changed", "0 changed", "0 flagged"]
   expect tab.texts(css(".transition header small"))[4] == "12 of 14 made"
   tab.click("Forest on water")
-  expect step_summaries(tab)[2] == "1 changed"
+  expect step_summaries(tab)[3] == "1 changed"
 }
 
 test "taking away one tile flags the cell that needs it" {
@@ -41,13 +41,13 @@ test "taking away one tile flags the cell that needs it" {
 test "a stage can be switched off, and a speck's size changed" {
   tab = open_with("~~~~ ~..~ ~..~ ~~~~ ~~~. ~~~~")
   tab.click("Repairs")
-  expect step_summaries(tab)[1] == "1 changed"
+  expect step_summaries(tab)[2] == "1 changed"
   tab.type("Largest speck", "4 cells")
-  expect step_summaries(tab)[1] == "5 changed"
+  expect step_summaries(tab)[2] == "5 changed"
   tab.click("Remove specks")
-  expect step_summaries(tab)[1] == "off" and drawn(tab, "[data-paint=sand]") != ""
+  expect step_summaries(tab)[2] == "off" and drawn(tab, "[data-paint=sand]") != ""
   tab.click("Remove specks")
-  expect step_summaries(tab)[1] == "5 changed"
+  expect step_summaries(tab)[2] == "5 changed"
 }
 
 test "a seed brings its own tiles back, and a mistyped one changes nothing" {

@@ -61,7 +61,7 @@ fn status_of(transition: Transition, bands: Bands) -> Text {
     return "{transition.tiles().count(tile => studio.kit.has(tile))} of 14 made"
   }
 
-  if studio.settings.skipped.has(:bands) { return "bands are off" }
+  if not studio.settings.runs(:bands) { return "bands are off" }
   first = bands.between(transition.upper, transition.lower) else return "no band can help"
   second = bands.between(first, transition.lower) else return "gets a band of {first.name}"
   "gets bands of {first.name} and {second.name}"

@@ -105,7 +105,7 @@ test "an older project opens as it was, and has its ticks whenever every line is
   tab = open_blank_tab()
   tab.store(:local, "project", old_project)
   tab.visit("/")
-  expect tab.value("Sketch text") == "~~~***" and step_summaries(tab)[1] == "off"
+  expect tab.value("Sketch text") == "~~~***" and step_summaries(tab)[2] == "off"
   tab.click("Tile set")
   expect tab.value("Tile list") == "" and ticked(tab) == ["Sand on water"]
   paste_list(tab, "# nothing yet")
@@ -187,7 +187,7 @@ test "a list that's started from the ticks repairs the map as they did, and one 
   list = tab.value("Tile list")
   lines = list.lines()
   expect lines.size == 52 and lines[..2] == ["0 = ~~~~", "1 = ~~~."] and lines[51] == "267 = ^^^^"
-  expect step_summaries(tab)[1..] == ["9 changed", "107 changed", "24 changed", "2 flagged"]
+  expect step_summaries(tab)[2..] == ["9 changed", "107 changed", "24 changed", "2 flagged"]
   expect tab.texts(css(".missing-art td:nth-child(2)")) == [".*~~", "*.~~"]
   expect not tab.is_visible("Start from the ticks")
   tab.click("Undo")

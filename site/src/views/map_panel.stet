@@ -10,7 +10,9 @@ import ./map_picture { MapPicture, Step }
 import ./sketch_panel { note_on_spaces }
 import ./toolbar { Inspector, Toolbar }
 
-const steps: List<Step> = [:sketch, :repair(:specks), :repair(:bands), :repair(:slivers), :tiles]
+const steps: List<Step> = [
+  :sketch, :repair(:border), :repair(:specks), :repair(:bands), :repair(:slivers), :tiles,
+]
 
 var step = Step.tiles
 
@@ -59,7 +61,7 @@ pub view MapPanel() {
 fn summary_of(shown: Step, conversion: Conversion) -> Text {
   match shown {
     :sketch => "{conversion.ground.width} × {conversion.ground.height}"
-    :repair(stage) if studio.settings.skipped.has(stage) => "off"
+    :repair(stage) if not studio.settings.runs(stage) => "off"
     :repair(stage) => "{conversion.outcome(stage).changed.size} changed"
     :tiles => "{conversion.flagged().size} flagged"
   }

@@ -6,6 +6,7 @@ import ../rules/specks { SpeckSize }
 import ../studio
 
 table explanation(stage: Stage) -> Str {
+  :border  => "The first and last rows and columns become water and stay so, apart from land that a lock or a route needs."
   :specks  => "A stray patch becomes the ground around it."
   :bands   => "Terrains that have no tiles for meeting get others between them, such as sand between forest and water."
   :slivers => "Ground that's one cell wide has no tile, so it's widened. Where there's no room, it's trimmed."
@@ -21,7 +22,7 @@ pub view RepairsPanel() {
         <input
           type="checkbox"
           role="switch"
-          checked={not studio.settings.skipped.has(stage)}
+          checked={studio.settings.runs(stage)}
           on.change={switch(stage, checked)}
         />
         {stage.task}
@@ -34,13 +35,7 @@ pub view RepairsPanel() {
 }
 
 fn switch(stage: Stage, is_on: Bool) {
-  studio.change((edit project) => {
-    if is_on {
-      project.settings.skipped.swap_remove(stage)
-    } else {
-      project.settings.skipped.add(stage)
-    }
-  })
+  studio.change((edit project) => project.settings.switch(stage, is_on))
 }
 
 view SpeckSizeField() {

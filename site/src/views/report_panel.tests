@@ -67,7 +67,7 @@ test "a speck that keeps two places apart is flagged, and held back under their 
   tab.click("Repairs")
   tab.click("Insert bands")
   tab.click("Widen slivers")
-  expect step_summaries(tab) == ["7 × 2", "0 changed", "off", "off", "2 flagged"]
+  expect step_summaries(tab) == ["7 × 2", "off", "0 changed", "off", "off", "2 flagged"]
   expect drawn(tab, ".flags") == "M60 0m1.5 1.5h17v17h-17zM60 20m1.5 1.5h17v17h-17z"
   expect tab.is_visible("No tile can draw 2 cells that are still too thin.")
   expect tab.texts(css(".held-back li span")) == ["Specks, column 4, row 1"]
@@ -76,7 +76,7 @@ test "a speck that keeps two places apart is flagged, and held back under their 
 
 test "a speck that only makes a route longer is removed" {
   tab = open_with("1..^..2 ...^... .......")
-  expect step_summaries(tab)[1] == "2 changed"
+  expect step_summaries(tab)[2] == "2 changed"
   expect tab.texts(css(".routes li small")) == ["6 steps, was 10"]
 }
 

@@ -1,0 +1,116 @@
+import ./chance { Seed }
+import ./convert { Conversion, Settings, Stage, convert, convert_with_list }
+import ./exports { as_csv }
+import ./grid { Spot }
+import ./helpers { list_of, rows_of, shore_list, sketch_of }
+import ./kit { Kit }
+import ./report { held_back, history_of, missing_art }
+
+const sea_on = Settings { sea_at_border: true }
+
+fn converted(rows: Str, settings: Settings = sea_on) -> Conversion {
+  convert(sketch_of(rows), Kit { ..Kit.starter(), looks: 1 }, settings)
+}
+
+fn square_of(symbol: Str, side: Int) -> Text { List.filled(side, symbol.repeat(side)).join(" ") }
+
+fn counts(conversion: Conversion) -> List<Int> {
+  conversion.outcomes.map(outcome => outcome.changed.size)
+}
+
+test "land that fills the map gets a shore all round, but only with the switch on" {
+  conversion = converted(square_of(".", 5))
+  expect counts(conversion) == [16, 0, 0, 0] and conversion.flagged() == []
+  expect as_csv(conversion) == "0,0,0,0,0\n0,4,5,1,0\n0,20,85,65,0\n0,16,80,64,0\n0,0,0,0,0\n"
+  expect as_csv(converted(square_of(".", 5), settings: Settings {})) == "85,85,85,85,85\n".repeat(5)
+}
+
+test "a spit ends short of the border, and its cells there tell why" {
+  conversion = converted("~~~~~~~ ~...~~~ ~...... ~...... ~~~~~~~")
+  expect as_csv(conversion) == """
+    0,0,0,0,0,0,0
+    0,4,5,1,0,0,0
+    0,20,85,69,5,1,0
+    0,16,80,80,80,64,0
+    0,0,0,0,0,0,0
+
+    """
+  expect conversion.outcome(:border).changed == [Spot { x: 6, y: 2 }, Spot { x: 6, y: 3 }]
+  expect history_of(conversion, Spot { x: 6, y: 2 })
+    == "Typed as sand. Became water to keep sea at the border."
+}
+
+test "a forest's new coast gets its beach" {
+  conversion = converted(square_of("*", 6))
+  expect counts(conversion) == [20, 0, 12, 0] and conversion.flagged() == []
+  expect as_csv(conversion).lines()[2] == "0,20,89,86,65,0"
+}
+
+test "the border is flooded though the other stages are off" {
+  settings = Settings { ..sea_on, skipped: Set.of([Stage.specks, Stage.bands, Stage.slivers]) }
+  conversion = converted(square_of("*", 4), settings: settings)
+  expect counts(conversion) == [12, 0, 0, 0] and conversion.flagged().size == 4
+  expect missing_art(conversion).map(need => Int(need.tile.code())).sorted() == [2, 8, 32, 128]
+}
+
+test "a bar beside the border is widened inward, or trimmed if there's no room" {
+  settings = Settings { ..sea_on, seed: each(1..=20) }
+  widened = converted("~~~~~~~ ~.....~ ~~~~~~~ ~~~~~~~", settings: settings)
+  expect counts(widened) == [0, 0, 0, 5]
+  expect rows_of(widened.ground) == "~~~~~~~ ~.....~ ~.....~ ~~~~~~~"
+  trimmed = converted("~~~~~~~ ~.....~ ~~~~~~~", settings: settings)
+  expect as_csv(trimmed) == "0,0,0,0,0,0,0\n".repeat(3) and trimmed.flagged() == []
+  expect held_back(widened) == [] and held_back(trimmed) == []
+}
+
+test "with the switch off, that bar may still be widened into the border" {
+  conversion = converted("~~~~~~~ ~.....~ ~~~~~~~ ~~~~~~~", settings: Settings { seed: 2 })
+  expect rows_of(conversion.ground) == "~.....~ ~.....~ ~~~~~~~ ~~~~~~~"
+}
+
+test "a map that's one or two cells wide or high is all border" {
+  conversion = converted("^^^^^ ^^^^^")
+  expect counts(conversion) == [10, 0, 0, 0] and as_csv(conversion) == "0,0,0,0,0\n".repeat(2)
+  expect as_csv(converted(".")) == "0\n"
+  expect as_csv(converted("** ** ** **")) == "0,0\n".repeat(4)
+}
+
+test "the largest map loses just its border" {
+  conversion = converted(square_of(".", 128))
+  expect counts(conversion) == [508, 0, 0, 0] and conversion.flagged() == []
+}
+
+test "the new coast is drawn from a tile list too" {
+  list = list_of(shore_list.replace("12 = ~... turns", ""))
+  expect as_csv(convert_with_list(sketch_of(square_of(".", 5)), list, sea_on)).lines()[1..3]
+    == ["0,11,10,11r90,0", "0,10r270,1,10r90,0"]
+}
+
+fn flooded(rows: Str) -> (Text, List<Holdup>) {
+  var site = Worksite(sketch_of(rows), sea_at_border: true)
+  holdups = flood_border(edit site)
+  (rows_of(site.ground), holdups)
+}
+
+test "locked land and a mark's ground stay on the border, and say why" {
+  (rows, holdups) = flooded(".R.W. ..... ...1.")
+  expect rows == "~^~~~ ~...~ ~~~.~"
+  expect holdups.map(holdup => holdup.spot) == [Spot { x: 1, y: 0 }, Spot { x: 3, y: 2 }]
+  expect holdups[0].refusal == :locked and holdups[1].refusal is :cuts_route(_, _)
+}
+
+test "a route stays on the border, unless there's as short a way inland" {
+  (rows, holdups) = flooded("....... .1.^.2. ...^... ....... .......")
+  expect rows == "~~...~~ ~..^..~ ~..^..~ ~.....~ ~~~~~~~"
+  expect holdups.map(holdup => holdup.spot.x) == [2, 3, 4]
+  expect holdups.all(holdup => holdup.refusal is :cuts_route(_, _))
+  expect flooded("....... .1.^.2. ....... .......") == ("~~~~~~~ ~..^..~ ~.....~ ~~~~~~~", [])
+}
+
+test "a cell that Border flooded isn't widened into, beside one that it held back" (seed: Seed) {
+  conversion = converted("..S.. ..... ..... ..... .....", settings: Settings { ..sea_on, seed })
+  expect rows_of(conversion.ground) == "~~.~~ ~...~ ~...~ ~...~ ~~~~~"
+  expect conversion.flagged() == [Spot { x: 2, y: 0 }, Spot { x: 2, y: 1 }]
+  expect held_back(conversion).map(held => (held.stage, held.spot.y, held.refusal))
+    == [(:border, 0, :locked), (:slivers, 1, :land_on_border)]
+}
