@@ -187,6 +187,7 @@ dialog.export [role="tabpanel"] p { margin: 0 }
   .top h1 { width: 100% }
   .top .primary { margin-left: auto }
   .top > button:not(.icon) { padding-inline: 0.55rem }
+  .steps { display: grid; grid: auto-flow 2.9rem / repeat(3, 1fr); height: auto }
   .steps small { font-size: 0.72rem }
   .tools { gap: 3px; padding-inline: 0 }
   .inspector { height: 5rem }

@@ -156,6 +156,7 @@ test "on a phone the map comes first, and nothing runs off the side" {
   tab = open_tab("/")
   tab.resize(390, 800)
   expect tab.bounding_box(css("svg.map")).y < tab.bounding_box("Sketch text").y
+  expect not tab.overflows_horizontally(css(".steps"))
   for input in ["Tile set", "Repairs", "Sketch"] {
     tab.click(input)
     expect not tab.overflows_horizontally(css("html"))
