@@ -2,8 +2,9 @@ import ./chance { Seed }
 import ./convert { Conversion, Settings, Stage, convert, convert_with_list }
 import ./exports { as_csv }
 import ./grid { Spot }
-import ./helpers { list_of, rows_of, shore_list, sketch_of }
+import ./helpers { list_of, rows_of, scribble, shore_list, sketch_of }
 import ./kit { Kit }
+import ./plain { plain_border, plain_sketch }
 import ./report { held_back, history_of, missing_art }
 
 const sea_on = Settings { sea_at_border: true }
@@ -113,4 +114,19 @@ test "a cell that Border flooded isn't widened into, beside one that it held bac
   expect conversion.flagged() == [Spot { x: 2, y: 0 }, Spot { x: 2, y: 1 }]
   expect held_back(conversion).map(held => (held.stage, held.spot.y, held.refusal))
     == [(:border, 0, :locked), (:slivers, 1, :land_on_border)]
+}
+
+type SmallSide = Int where 1 <= it <= 10
+type MarkCount = Int where 0 <= it <= 9
+
+test "a scribble's border is flooded as a plain model does it, a cell at a time" (
+  seed: Seed,
+  width: SmallSide,
+  height: SmallSide,
+  mark_count: MarkCount,
+) {
+  rows = scribble(seed, width, height, each("~~...***^^WSR", "......^"), mark_count: mark_count)
+  ground = converted(rows.join(" ")).outcome(:border).ground
+  expect ground.rows.map(row => row.map(terrain => Int(terrain)))
+    == plain_border(plain_sketch(rows))
 }

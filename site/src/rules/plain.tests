@@ -66,6 +66,34 @@ pub fn steps_from(levels: Levels, x: Int, y: Int) -> Map<(Int, Int), Int> {
   steps
 }
 
+// The border's cells as (x, y): the first and last rows, and then the first and last columns.
+pub fn border_cells(levels: Levels) -> List<(Int, Int)> {
+  (width, height) = (levels[0].size, levels.size)
+  [0, height - 1].flat_map(y => List.filled_by(width, x => (x, y)))
+    + [0, width - 1].flat_map(x => List.filled_by(height, y => (x, y)))
+}
+
+// Floods each cell of the border in turn, unless it's locked, or that would cut a route.
+pub fn plain_border(typed: PlainSketch) -> Levels {
+  var levels = copy typed.levels
+  for (x, y) in border_cells(typed.levels) {
+    var flooded = copy levels
+    flooded[y][x] = 0
+    if not typed.locks[y][x] and route_lengths(flooded, typed.marks) == route_lengths(levels, typed.marks) {
+      levels = flooded
+    }
+  }
+
+  levels
+}
+
+fn route_lengths(levels: Levels, marks: [PlainMark]) -> List<Int?> {
+  marks.flat_map(from => {
+    steps = steps_from(levels, from.x, from.y)
+    marks.map(to => steps.get((to.x, to.y)))
+  })
+}
+
 pub data Cell is Json { column: Int, row: Int }
 pub data Missing is Json { number: Int, cells: List<Cell> }
 
