@@ -130,3 +130,10 @@ test "a scribble's border is flooded as a plain model does it, a cell at a time"
   expect ground.rows.map(row => row.map(terrain => Int(terrain)))
     == plain_border(plain_sketch(rows))
 }
+
+test "a scribble's new coast is mended in full, if nothing in it is locked or marked" {
+  seed = each(0..20)
+  conversion =
+    converted(scribble(seed, 20, 20, "~.*^").join(" "), settings: Settings { ..sea_on, seed })
+  expect conversion.flagged() == [] and held_back(conversion) == []
+}

@@ -1,10 +1,14 @@
+import codec
+import sha256
 import ./chance { Seed, roll }
 import ./convert { Settings, Stage, convert, convert_with_list }
 import ./helpers {
   island_in_spaces, largest_rows, list_of, scribble, scribbled_list, shore_list, sketch_of,
 }
 import ./kit { Kit, transitions }
-import ./plain { Cell, GameFile, ListedFile, expect_list_kept, expect_rules_kept, plain_looks }
+import ./plain {
+  Cell, GameFile, ListedFile, expect_list_kept, expect_rules_kept, expect_sea_kept, plain_looks,
+}
 import ./sketch { read_sketch }
 import ./tile { Code, Looks, Tile }
 
@@ -86,6 +90,7 @@ fn expect_true_files(rows: [Text], kit: Kit, settings: Settings) -> GameFile {
   var made = Set<Int>()
   for code in kit.made { made.add(code) }
   expect_rules_kept(rows, made, kit.looks, file)
+  if settings.sea_at_border { expect_sea_kept(rows, file) }
 
   csv_rows =
     as_csv(conversion).lines().map(line => line.split(',').list().filter_map(it => it.to_int()))
@@ -263,4 +268,28 @@ test "with any list, a scribble's files keep every rule, and draw what ticking i
     expect fields.filter_map(field => field.0.to_int()) == file.tiles[y]
     expect fields.filter_map(field => (field.1 else "0").to_int()) == file.turns[y]
   }
+}
+
+// The three files of 200 scribbles, with ticks and with a list, and with each set of stages.
+fn digest_of_scribbles() -> Text {
+  var files = ""
+  for seed in 0..200 {
+    rows = scribble(seed, 1 + seed % 11, 1 + seed % 7, "~~~....****^^^WSFR", mark_count: seed % 5)
+    stages = [Stage.specks, Stage.bands, Stage.slivers]
+    skipped = Set.of([0, 1, 2].filter(i => (seed >> i) & 1 == 1).map(i => stages[i]))
+    (sketch, settings) = (sketch_of(rows.join(" ")), Settings { seed, skipped })
+    list = list_of(scribbled_list(seed, 60).join("\n"))
+    for conversion in [
+      convert(sketch, Kit.starter(), settings),
+      convert_with_list(sketch, list, settings),
+    ] {
+      files.add(as_json(conversion) + as_csv(conversion) + as_art_list(conversion))
+    }
+  }
+
+  codec.hex(sha256.sha256(files)[..6])
+}
+
+test "with no sea at the border, the files have the digest that they had before the switch" {
+  expect digest_of_scribbles() == "b8d00014f9c6"
 }

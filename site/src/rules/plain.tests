@@ -67,7 +67,7 @@ pub fn steps_from(levels: Levels, x: Int, y: Int) -> Map<(Int, Int), Int> {
 }
 
 // The border's cells as (x, y): the first and last rows, and then the first and last columns.
-pub fn border_cells(levels: Levels) -> List<(Int, Int)> {
+fn border_cells(levels: Levels) -> List<(Int, Int)> {
   (width, height) = (levels[0].size, levels.size)
   [0, height - 1].flat_map(y => List.filled_by(width, x => (x, y)))
     + [0, width - 1].flat_map(x => List.filled_by(height, y => (x, y)))
@@ -141,6 +141,14 @@ pub fn expect_rules_kept(rows: [Text], made: Set<Int>, looks: Int, file: GameFil
       typed_steps = was.get((to.x, to.y)) else continue
       expect now.get((to.x, to.y)) is some(steps) and steps <= typed_steps
     }
+  }
+}
+
+// With sea at the border, the game gets plain water in each cell there that could be flooded.
+pub fn expect_sea_kept(rows: [Text], file: GameFile) {
+  flooded = plain_border(plain_sketch(rows))
+  for (x, y) in border_cells(flooded) {
+    if flooded[y][x] == 0 { expect corner_digits(file.tiles[y][x]) == [0, 0, 0, 0] }
   }
 }
 

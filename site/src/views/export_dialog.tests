@@ -87,6 +87,11 @@ test "the largest map's download keeps every rule, and has what the page shows" 
   rows = largest_rows(3)
   tab = open_tab("/")
   paste_sketch(tab, rows.join("\n"))
+  if each(false, true) {
+    tab.click("Repairs")
+    tab.click("Sea at the border")
+  }
+
   tab.click("Export")
   tab.click("Download tiles.json")
   tab.click("Close")
