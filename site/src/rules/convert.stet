@@ -1,6 +1,6 @@
 // Runs the stages in order, and keeps what each one did.
 import ./bands { Bands, insert_bands }
-import ./border { flood_border }
+import ./border { flood_border, is_flooded }
 import ./chance { Seed }
 import ./grid { Grid, Spot, in_reading_order }
 import ./hubs { are_hubs }
@@ -20,7 +20,7 @@ import ./tiling {
   Laid, agree_or_are_flagged, draw_ground, flags_are_true, flags_only_edges, lay_tiles,
   show_each_step, stand_ins_are_plain,
 }
-import ./worksite { Holdup, Worksite, keeps_apart, keeps_locks, keeps_routes }
+import ./worksite { Holdup, Worksite, keeps_apart, keeps_locks, keeps_routes, keeps_sea }
 
 pub table Stage | title: Str | task: Str {
   border        | "Border"   | "Sea at the border"
@@ -110,18 +110,39 @@ spec fn are_changes(spots: [Spot], before: Grid<Terrain>, after: Grid<Terrain>) 
   }
 }
 
+// Wherever this ground has water on the border, the tile is plain water, and is no stand-in.
+spec fn draws_sea(tiles: Grid<Laid>, ground: Grid<Terrain>) -> Bool {
+  every spot: Spot {
+    if ground.is_on_border(spot) and ground.at(spot) == :water {
+      tiles.has(spot) and tiles.at(spot).tile() == Tile.numbered(0) and tiles.at(spot).flag is none
+    }
+  }
+}
+
 pub fn convert(sketch: Sketch, kit: Kit, settings: Settings) -> Conversion {
   claim result.sketch == sketch and result.kit == kit and result.seed == settings.seed
   claim result.list is none
   claim never uses Clock
   claim never uses Random
   claim every outcome in result.outcomes {
-    if not settings.runs(outcome.stage) { outcome.changed == [] and outcome.holdups == [] }
+    is_off = if outcome.stage == :border { not settings.sea_at_border } else { settings.skipped.has(outcome.stage) }
+    if is_off { outcome.changed == [] and outcome.holdups == [] }
+  }
+
+  claim if settings.sea_at_border {
+    is_flooded(sketch, result.outcomes[0].ground, result.outcomes[0].holdups)
+      and draws_sea(result.tiles, sketch.ground)
+      and every outcome in result.outcomes { draws_sea(result.tiles, outcome.ground) }
   }
 
   var site = Worksite(sketch, sea_at_border: settings.sea_at_border), outcomes = List<Outcome>()
   for done, stage in Stage.all {
     invariant outcomes.size == done and are_outcomes(sketch, outcomes, site.ground)
+    invariant if settings.sea_at_border {
+      keeps_sea(sketch.ground, site.ground)
+        and (done == 0 or is_flooded(sketch, outcomes[0].ground, outcomes[0].holdups))
+        and every outcome in outcomes { keeps_sea(outcome.ground, site.ground) }
+    }
 
     before = copy site.ground
     holdups = run(stage, edit site, kit, settings)
@@ -158,7 +179,12 @@ pub fn convert_with_list(sketch: Sketch, list: TileList, settings: Settings) -> 
 }
 
 fn run(stage: Stage, edit site: Worksite, kit: Kit, settings: Settings) -> List<Holdup> {
+  proved require stage != :border or site.ground == site.sketch.ground
   claim site.follows(old site)
+  claim if stage == :border and settings.sea_at_border {
+    is_flooded(site.sketch, site.ground, result)
+  }
+
   claim if not settings.runs(stage) { site.ground == old site.ground and result == [] }
 
   if not settings.runs(stage) { return [] }

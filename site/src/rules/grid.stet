@@ -56,6 +56,8 @@ pub proof fn has_each_cell(grid: Grid<Int>, x: Int, y: Int) {
 
 // Whether a cell is in the map's first or last row or column.
 pub fn Grid.is_on_border(self, spot: Spot) -> Bool {
+  claim result == (@has(spot) and not spot.beside().all(near => @has(near)))
+
   @has(spot) and (spot.x == 0 or spot.y == 0 or spot.x == @width - 1 or spot.y == @height - 1)
 }
 

@@ -79,7 +79,8 @@ pub fn plain_border(typed: PlainSketch) -> Levels {
   for (x, y) in border_cells(typed.levels) {
     var flooded = copy levels
     flooded[y][x] = 0
-    if not typed.locks[y][x] and route_lengths(flooded, typed.marks) == route_lengths(levels, typed.marks) {
+    if not typed.locks[y][x]
+        and route_lengths(flooded, typed.marks) == route_lengths(levels, typed.marks) {
       levels = flooded
     }
   }

@@ -139,7 +139,7 @@ pub fn Worksite.attempt(edit self, changes: [Change]) -> Refusal? {
   claim match result {
     none => @ground == wanted
     some(:land_on_border) =>
-      @ground == old @ground and @sea_at_border and not keeps_sea(@ground, wanted)
+      @ground == old @ground and keeps_sketch(@sketch, wanted) and @sea_at_border and not keeps_sea(@ground, wanted)
     some(refusal) => @ground == old @ground and is_reason(refusal, @sketch, wanted)
   }
 
@@ -149,7 +149,7 @@ pub fn Worksite.attempt(edit self, changes: [Change]) -> Refusal? {
   none
 }
 
-spec fn keeps_sketch(sketch: Sketch, ground: Grid<Terrain>) -> Bool {
+pub spec fn keeps_sketch(sketch: Sketch, ground: Grid<Terrain>) -> Bool {
   keeps_locks(sketch, ground) and keeps_routes(sketch, ground) and keeps_apart(sketch, ground)
 }
 
@@ -174,7 +174,7 @@ fn opened_by(meeting: Meeting, sketch: Sketch) -> Refusal {
   if one.digit < other.digit { :opens_route(one, other) } else { :opens_route(other, one) }
 }
 
-fn changed(take ground: Grid<Terrain>, changes: [Change]) -> Grid<Terrain> {
+pub fn changed(take ground: Grid<Terrain>, changes: [Change]) -> Grid<Terrain> {
   claim differs_only_at(result, old ground, changes)
 
   // Where two changes name one cell, the later one stands.
@@ -182,6 +182,12 @@ fn changed(take ground: Grid<Terrain>, changes: [Change]) -> Grid<Terrain> {
     result.has(change.spot)
       and (result.at(change.spot) == change.terrain
         or any later in i + 1..changes.size { changes[later].spot == change.spot })
+  }
+
+  claim every change in changes {
+    any last in changes {
+      last.spot == change.spot and result.at(last.spot) == last.terrain
+    }
   }
 
   for change in changes { ground.set(change.spot, change.terrain) }
