@@ -2,7 +2,7 @@
 import ./grid { Grid, Spot }
 import ./sketch { Sketch }
 import ./terrain { Terrain }
-import ./walking { can_stand, can_walk, can_walk_within, Walk, is_walk, walk_along }
+import ./walking { Walk, can_stand, is_walk }
 import ./worksite {
   Change, Holdup, Refusal, Worksite, changed, keeps_apart, keeps_routes, keeps_sketch,
 }

@@ -125,7 +125,12 @@ pub fn convert(sketch: Sketch, kit: Kit, settings: Settings) -> Conversion {
   claim never uses Clock
   claim never uses Random
   claim every outcome in result.outcomes {
-    is_off = if outcome.stage == :border { not settings.sea_at_border } else { settings.skipped.has(outcome.stage) }
+    is_off = if outcome.stage == :border {
+      not settings.sea_at_border
+    } else {
+      settings.skipped.has(outcome.stage)
+    }
+
     if is_off { outcome.changed == [] and outcome.holdups == [] }
   }
 

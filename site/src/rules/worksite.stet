@@ -138,8 +138,10 @@ pub fn Worksite.attempt(edit self, changes: [Change]) -> Refusal? {
   spec wanted = changed(old @ground, changes)
   claim match result {
     none => @ground == wanted
-    some(:land_on_border) =>
-      @ground == old @ground and keeps_sketch(@sketch, wanted) and @sea_at_border and not keeps_sea(@ground, wanted)
+    some(:land_on_border) => @ground == old @ground
+      and keeps_sketch(@sketch, wanted)
+      and @sea_at_border
+      and not keeps_sea(@ground, wanted)
     some(refusal) => @ground == old @ground and is_reason(refusal, @sketch, wanted)
   }
 
@@ -149,6 +151,7 @@ pub fn Worksite.attempt(edit self, changes: [Change]) -> Refusal? {
   none
 }
 
+// The rules that hold with any settings.
 pub spec fn keeps_sketch(sketch: Sketch, ground: Grid<Terrain>) -> Bool {
   keeps_locks(sketch, ground) and keeps_routes(sketch, ground) and keeps_apart(sketch, ground)
 }
@@ -184,6 +187,7 @@ pub fn changed(take ground: Grid<Terrain>, changes: [Change]) -> Grid<Terrain> {
         or any later in i + 1..changes.size { changes[later].spot == change.spot })
   }
 
+  // So each cell that's named gets a terrain that was asked for.
   claim every change in changes {
     any last in changes {
       last.spot == change.spot and result.at(last.spot) == last.terrain
