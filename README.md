@@ -103,8 +103,8 @@ Spaces and tabs around the parts are free. Blank lines, and everything from a `#
 ### Proved
 
 These hold for every text, tile set, list, setting and seed, whenever the call finishes. The rules about
-tiles, locks and routes are claims on `Conversion` in site/src/rules/convert.stet, from which the
-preview and the exports are made.
+tiles, locks, routes and the border are claims in site/src/rules/convert.stet, on `Conversion` and on
+the functions that make one. The preview and the exports are made from that.
 
 - **The sketch is what was typed:** its rows and size, each typed terrain, every lock, and a mark at
   the first of each digit. That leaves out tabs, form feeds and carriage returns at the very end of a
@@ -119,6 +119,10 @@ preview and the exports are made.
   that's crossed.
 - **No repair opens a route.** Two marks that couldn't be walked between in the sketch still can't be
   after each stage. A repair may shorten a route, or join a mark to land that has no mark.
+- **With sea at the border, water there stays.** A border cell that's water in the sketch, or after any
+  stage, gets a plain water tile, and no flag.
+- **Border only floods the border, and leaves only land that's needed.** Each cell that it leaves is
+  locked, or the land that's left can't keep the routes without it. It holds back just those cells.
 - **Only tiles that exist are placed,** taking it that the plain ones do.
 - **A cell is flagged just when it can't be drawn.** It's a sliver if every block of 2 × 2 cells that
   holds it has lower ground, or if every block that it shares with a cell beside it has ground lower
@@ -131,9 +135,10 @@ preview and the exports are made.
 - **The listed routes** are shortest walks, before the repairs and after. Each mark has one from the first
   mark that the sketch joins it to, unless it's that mark. The lone marks are just those that the
   sketch joins to no other.
-- **A repair is only refused** if it would change a locked cell, cut a route or open one, and the
-  reason that's given is true. Each cell that a stage reports as held back is listed once. What the
-  stages propose, and which refusals they report, is only tested.
+- **A repair is only refused** if it would change a locked cell, cut a route, open one, or put land on
+  the border's water while that's kept as sea. The reason that's given is true, and is the border just
+  when nothing else is in the way. Each cell that a stage reports as held back is listed once. What
+  Specks, Bands and Slivers propose, and which refusals they report, is only tested.
 - **A tile list is what was typed.** It has just the tiles that its lines spell, and is refused just
   as above, for the first bad line or the lowest terrain. Which part of a malformed line is blamed is
   only tested.
@@ -167,6 +172,9 @@ preview and the exports are made.
 - That a sketch is read the same, and so gets the same tiles, with `~` for each space in its rows.
 - That the repairs are small and sensible. With the starter tile set they leave nothing flagged on 20
   made-up islands and 20 scribbles, but they aren't always the fewest changes, and can leave flags.
+- That with sea at the border off, the exports are as before the switch. Those of 200 scribbles are
+  pinned to the old page's, with ticks and with a list.
+- That a sliver beside the border is widened inward or trimmed, and the order in which Border floods.
 - That no other stage lays bands while those are switched off.
 - That a list's looks are picked about evenly, and the lines that "Start from the ticks" writes.
 - The words of a cell's history, and the tiles' names.
@@ -178,12 +186,16 @@ preview and the exports are made.
 A plain model in site/src/rules/plain.tests also checks the locks, routes and edges with only the
 typed rows and the JSON. It runs on scribbles, and on a map of 128 × 128 that goes through the page.
 It does the same with tile lists, of up to 10,000 lines, which it reads and turns by itself.
+On scribbles, it floods the border by itself too.
 
 ## Choices and limits
 
 - Only the shortest length between two marks is kept. A repair may move a route, or close one of two
   ways, as long as the walk takes no more steps than in the sketch. To keep a longer way too, lock
   its cells.
+- Border floods the first row, the last row, the first column and then the last. If either of two ways
+  along the border would keep a route, the one that it comes to later stays, even if it has more land
+  on the border. Later stages may still change such land, and if they make it water, that stays.
 - A marked cell's terrain is guessed, and may change between sand and forest. It can't also be locked.
 - The CSV has no flags, so a game that reads it can't tell a stand-in from a true tile. The export
   warns of those, and the JSON lists them.
@@ -191,6 +203,9 @@ It does the same with tile lists, of up to 10,000 lines, which it reads and turn
   At 128 × 128, one island or pure noise took up to 0.6 s here. Nine marks on nine islands took 0.1 to
   0.8 s, the slowest with thousands of repairs held back. But a maze with marks in it took up to 9 s,
   in which the page doesn't answer.
+- Sea at the border added up to 0.2 s to a map of 128 × 128 that kept no route on its border. Each
+  cell that a route keeps there takes a search. So with nine marks, several of them on the border,
+  converting took 0.5 to 7 s, the slowest with five along one side.
 - With a list of 10,000 lines, an island of 128 × 128 took 0.1 to 0.5 s here, the slowest when nearly
   every line was water. Opening its export took 1 s.
 - The page doesn't have your art, so with a list the preview draws all of a tile's looks alike. Point
