@@ -203,7 +203,7 @@ On scribbles, it floods the border by itself too.
   At 128 × 128, one island or pure noise took up to 0.6 s here. Nine marks on nine islands took 0.1 to
   0.8 s, the slowest with thousands of repairs held back. But a maze with marks in it took up to 9 s,
   in which the page doesn't answer.
-- Sea at the border added up to 0.2 s to a map of 128 × 128 that kept no route on its border. Each
+- Sea at the border added up to 0.4 s to a map of 128 × 128 that kept no route on its border. Each
   cell that a route keeps there takes a search. So with nine marks, several of them on the border,
   converting took 0.5 to 7 s, the slowest with five along one side.
 - With a list of 10,000 lines, an island of 128 × 128 took 0.1 to 0.5 s here, the slowest when nearly
