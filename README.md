@@ -102,51 +102,55 @@ Spaces and tabs around the parts are free. Blank lines, and everything from a `#
 
 ### Proved
 
-These hold for every text, tile set, list, setting and seed, whenever the call finishes. The rules about
-tiles, locks, routes and the border are claims in site/src/rules/convert.stet, on `Conversion` and on
-the functions that make one. The preview and the exports are made from that.
+These hold for every sketch, tile set, list, setting and seed, whenever the converter finishes. Most
+of the claims are in site/src/rules/convert.stet. Two things that they all leave out are only tested:
+the page around the converter, and that Specks, Bands and Slivers mend anything.
 
-- **The sketch is what was typed:** its rows and size, each typed terrain, every lock, and a mark at
-  the first of each digit. That leaves out tabs, form feeds and carriage returns at the very end of a
-  line, blank lines around the map that have no space in them, and any line that starts with a digit
-  from 1 to 9 and `=`. A text is only refused if it has no cells, or over 128 along a side. The terrain
-  that's guessed under a mark or an unknown character is only tested.
+Walking goes from cell to cell over sand and forest: north, east, south or west, and never diagonally.
+
+- **The sketch is what was typed:** its size, each typed terrain, every lock, and a mark at the first
+  of each digit. It's only refused if it has no cells, or over 128 along a side. These aren't cells:
+  lines such as `1 = Camp`, blank lines around the map that have no space in them, and tabs, form feeds
+  and carriage returns at a line's very end. The terrain that's guessed under a mark or an unknown
+  character is only tested.
 - **Neighboring tiles agree** on both corners of their shared edge, or one of the two is flagged.
-- **Locked cells never change,** at any stage. Every cell's tile has that cell's terrain on top.
+- **Locked cells never change,** at any stage. The highest terrain in each tile is its cell's,
+  after the repairs.
 - **No repair cuts a route.** Two marks that could be walked between in the sketch still can be after
-  each stage, in no more steps, and a lone mark keeps ground to stand on. Walking goes north, east,
-  south or west, over sand and forest. At every such step, both tiles show sand or forest on the edge
-  that's crossed.
+  each stage, in no more steps, and every mark keeps ground to stand on. Wherever a step crosses
+  between two tiles, each has sand or forest on at least one corner of that edge.
 - **No repair opens a route.** Two marks that couldn't be walked between in the sketch still can't be
   after each stage. A repair may shorten a route, or join a mark to land that has no mark.
+  This is proved of the cells, and not of the drawing. Repairs can thin a rock wall until two parts
+  touch only at a corner. The tiles then show an open pass there, and nothing is flagged.
 - **With sea at the border, water there stays.** A border cell that's water in the sketch, or after any
   stage, gets a plain water tile, and no flag.
-- **Border only floods the border, and leaves only land that's needed.** Each cell that it leaves is
-  locked, or the land that's left can't keep the routes without it. It holds back just those cells.
-- **Only tiles that exist are placed,** taking it that the plain ones do.
-- **A cell is flagged just when it can't be drawn.** It's a sliver if every block of 2 × 2 cells that
-  holds it has lower ground, or if every block that it shares with a cell beside it has ground lower
-  than both. Any other cell gets the tile that step 5 gives it, or is flagged for that tile if it
-  isn't made. A cell that touches no lower ground is never flagged.
+- **Border only turns border cells into water, and leaves only land that's needed.** Each cell that it
+  leaves is locked, has a mark, or keeps a route as short as in the sketch. It lists just those as held
+  back. The need is judged before the other stages, so a cell stays even if they make a shorter way.
+- **Only tiles that are made are placed.** With ticks, the plain tiles always count as made.
+- **A cell is flagged just when it can't be drawn:** it's a sliver, or the tile for its corners isn't
+  made. Any other cell gets that tile. A sliver is ground that's too thin. Either every 2 × 2 block
+  that holds the cell has lower ground, or every one that it shares with some cell beside it has
+  ground lower than both. A cell that touches no lower ground is never flagged.
 - **The lists of missing art and of slivers are exact.** Each flagged cell is listed once, under its
   own flag. Each tile is listed once, with the most needed first, and none that no cell needs.
 - **The stages' results** lead from the sketch to the ground that's tiled, and each lists just the
   cells that it changed. A stage that's switched off changes nothing.
-- **The listed routes** are shortest walks, before the repairs and after. Each mark has one from the first
-  mark that the sketch joins it to, unless it's that mark. The lone marks are just those that the
-  sketch joins to no other.
+- **The listed routes** are shortest walks, before the repairs and after. In each group of marks that
+  the sketch joins, one is listed from the lowest digit to each of the others. A mark is listed as
+  having no route just if the sketch joins it to no other.
 - **A repair is only refused** if it would change a locked cell, cut a route, open one, or put land on
-  the border's water while that's kept as sea. The reason that's given is true, and is the border just
-  when nothing else is in the way. Each cell that a stage reports as held back is listed once. What
-  Specks, Bands and Slivers propose, and which refusals they report, is only tested.
+  the border's water with "Sea at the border" on. The stage is told a true reason, which is the border
+  just when nothing else is in the way. That "Repairs held back" then shows the right reason is only
+  tested, and so is which cells Specks, Bands and Slivers list there. No cell is listed twice.
 - **A tile list is what was typed.** It has just the tiles that its lines spell, and is refused just
-  as above, for the first bad line or the lowest terrain. Which part of a malformed line is blamed is
-  only tested.
+  as [A tile list](#a-tile-list) says. Which part of a malformed line is blamed is only tested.
 - **Every number that's placed with a list is in the list,** and is turned only if its line allows
   that. Turned so, neighboring tiles agree, or one is flagged. Each cell has one of its tile's looks,
   and a flagged cell's tile is plain.
-- **A list gives the ground and flags of ticks** for just the tiles that it makes, with one plain look.
-  That ticks give the same in another order, or with more looks, is only tested.
+- **A list gives the same repairs and flags as ticking its tiles would.** That's proved for one order
+  of ticking, and one look for each plain tile. That those two make no difference is only tested.
 - **The order of a list's lines changes no tile.** Adding a line that makes no new tile changes only
   the cells that then take its number.
 - **The CSV** has each cell's tile number and any turn, in its row and column. It has no flags, so a
