@@ -21,6 +21,48 @@ test "a run of typing is one step to undo, and a pause starts another" {
   expect tab.value("Sketch text") == "...." and tab.is_disabled("Redo")
 }
 
+fn paste_over(tab: BrowserTab, field: Str, text: Str) {
+  tab.press_in(field, "control+a")
+  tab.paste(field, text)
+}
+
+test "Ctrl+Z in the sketch's field takes back a stroke, and then a paste" {
+  tab = open_tab("/")
+  example = tab.value("Sketch text")
+  (pasted, painted) = ("....\n.**.\n....", "^^..\n^^*.\n....")
+  paste_over(tab, "Sketch text", pasted)
+  tab.click("Paint rock")
+  tab.point_at(css("svg.map"), 10.0, 10.0)
+  tab.pointer_down()
+  tab.pointer_up()
+  expect tab.value("Sketch text") == painted
+  tab.click("Sketch text")
+  tab.press("control+z")
+  expect tab.value("Sketch text") == pasted
+  tab.press("control+z")
+  expect tab.value("Sketch text") == example
+  for _ in 0..2 { tab.press("control+shift+z") }
+  expect tab.value("Sketch text") == painted
+  tab.reload()
+  expect tab.value("Sketch text") == painted
+}
+
+test "Ctrl+Z in the list's field takes back a start from the ticks, and then a deletion" {
+  tab = open_tab("/")
+  list = "0 = ~~~~\n1 = ....\n2 = ****\n3 = ^^^^"
+  tab.click("Tile set")
+  tab.paste("Tile list", list)
+  wait(2s)
+  tab.press("control+a")
+  tab.press("backspace")
+  tab.click("Start from the ticks")
+  tab.click("Tile list")
+  tab.press("control+z")
+  expect tab.value("Tile list") == ""
+  tab.press("control+z")
+  expect tab.value("Tile list") == list
+}
+
 test "a change to the tile set is undone by itself" {
   tab = open_with("~~~***")
   tab.click("Tile set")
