@@ -1,6 +1,7 @@
 import json
 import test_tabs { BrowserTab, css, open_tab, wait }
 import ./page_helpers { drawn, open_with, paste_list, step_summaries }
+import ./rules/helpers { scribble }
 
 with test_tabs
 
@@ -61,6 +62,56 @@ test "Ctrl+Z in the list's field takes back a start from the ticks, and then a d
   expect tab.value("Tile list") == ""
   tab.press("control+z")
   expect tab.value("Tile list") == list
+}
+
+// Takes a step for each letter: type, paste, delete, have the page overwrite the text, wait, undo
+// or redo. Returns the field's text at the start, and after each step.
+fn texts_through(tab: BrowserTab, field: Str, steps: Str, go: fn(Bool)) -> List<Text> {
+  (opener, writer) = if field == "Tile list" {
+    ("Tile set", css("button", text: "Start from the ticks"))
+  } else {
+    ("Paint rock", css("svg.map"))
+  }
+
+  tab.click(opener)
+  var texts: List<Text> = [tab.value(field)]
+  for step in steps.bytes {
+    match step {
+      't' => tab.press_in(field, "s")
+      'p' => paste_over(tab, field, "####\n#..#")
+      'd' => for key in ["control+a", "backspace"] { tab.press_in(field, key) }
+      'o' => if tab.count(writer) == 1 { tab.click(writer) }
+      'w' => wait(2s)
+      else => {
+        go(step == 'u')
+
+        // Undo and redo only ever bring back a text that was there before.
+        expect texts.has(tab.value(field))
+      }
+    }
+
+    texts.push(tab.value(field))
+  }
+
+  texts
+}
+
+test "in either field and after any edits, the keys do just what Undo and Redo do" {
+  set_time_limit(120s)
+  field = each("Sketch text", "Tile list")
+  steps = scribble(each(0..3), 24, 1, "tpdoowuuur")[0]
+  (keys, buttons) = (open_tab("/", browser: "keys"), open_tab("/", browser: "buttons"))
+  by_keys = texts_through(keys, field, steps, is_back => {
+    keys.press_in(field, if is_back { "control+z" } else { "control+shift+z" })
+  })
+
+  by_buttons = texts_through(buttons, field, steps, is_back => {
+    button = if is_back { "Undo" } else { "Redo" }
+    if buttons.is_enabled(button) { buttons.click(button) }
+  })
+
+  expect by_keys == by_buttons
+  expect keys.stored(:local, "project") == buttons.stored(:local, "project")
 }
 
 test "a change to the tile set is undone by itself" {
