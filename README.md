@@ -33,7 +33,8 @@ The digits 1 to 9 mark places, and a line such as `1 = Camp` names one. A mark s
 more forest than sand is beside it, and otherwise on sand. Short rows are filled out with water, an
 unknown character copies its neighbors, and a repeated digit is plain ground. The page lists the
 first few guesses, and counts the rest. The other keys are L to lock, U to unlock, M to mark, V to
-look, B for the brush's size, and Ctrl+Z and Ctrl+Shift+Z.
+look, B for the brush's size, and Ctrl+Z and Ctrl+Shift+Z. Those two do just what Undo and Redo do,
+in the sketch's field and the list's too.
 
 ## How it converts
 

@@ -5,8 +5,7 @@ import ./tools { Tool }
 
 pub type Action = undo | redo | pick(Tool) | widen_brush
 
-const editing: List<Command<Action>> = [
-  Command { id: :widen_brush, label: "Change the brush's size", keys: "b" },
+pub const history: List<Command<Action>> = [
   Command { id: :undo, label: "Undo", keys: "mod+z" },
   Command { id: :redo, label: "Redo", keys: "mod+shift+z" },
 ]
@@ -15,7 +14,7 @@ pub const all: List<Command<Action>> = Tool.all.map(tool => Command {
   id: Action.pick(tool),
   label: tool.title,
   keys: tool.keys,
-}) + editing
+}) + [Command { id: Action.widen_brush, label: "Change the brush's size", keys: "b" }] + history
 
 pub fn run(action: Action) {
   match action {

@@ -7,7 +7,7 @@ import ../rules/list_line { Flaw }
 import ../rules/tile { Tile }
 import ../rules/tile_list { Refusal }
 import ../studio
-import ./sketch_panel { prevent_indenting }
+import ./project_field { ProjectField }
 
 pub view ListField() {
   // The field edits a var of its own, which is kept in step with the project.
@@ -30,13 +30,12 @@ pub view ListField() {
 
   <section class="tile-list">
     <h2>"Tile list"</h2>
-    <code_view.CodeField
+    <ProjectField
       aria-label="Tile list"
       aria-invalid={@refusal is not none}
       value={edit @draft}
       marks={@marks}
       placeholder="Your own tiles, in place of the ticks"
-      on.keydown={prevent_indenting(event)}
     />
     if @refusal is some(why) { <small class="danger">{explain_refusal(why)}</small> }
     <small class="muted">

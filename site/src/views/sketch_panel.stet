@@ -3,6 +3,7 @@ import extra/code_view
 import ../rules/sketch { Doubt, Margin, Reading, Symbol, characters }
 import ../rules/terrain { Terrain }
 import ../studio
+import ./project_field { ProjectField }
 
 const most_doubts_listed = 5
 
@@ -25,21 +26,15 @@ pub view SketchPanel() {
   live doubts = studio.reading.map(reading => underlines(reading, studio.text)) else []
 
   <div class="sketch-field">
-    <code_view.CodeField
+    <ProjectField
       aria-label="Sketch text"
       value={edit @draft}
       marks={@doubts}
       placeholder="Paste or type a map here"
-      on.keydown={prevent_indenting(event)}
     />
   </div>
   if studio.reading is some(reading) { <ReadingNotes reading={reading}/> }
   <Legend/>
-}
-
-// A code field indents at Tab and Enter, which in a sketch would add or remove cells.
-pub fn prevent_indenting(event: KeyEvent) {
-  if event.key is "Tab" | "Enter" { event.stop_propagation() }
 }
 
 fn underlines(reading: Reading, text: Str) -> List<code_view.Mark> {

@@ -1,0 +1,37 @@
+// A field for one of the project's texts.
+import extra/code_view
+import widgets/shortcuts
+import ../commands
+
+pub view ProjectField(edit value: Text, marks: [code_view.Mark], ...textarea) {
+  <code_view.CodeField
+    value={edit @value}
+    marks={marks}
+    on.keydown={press_key(event)}
+    on.beforeinput={replace_own_undo(event)}
+    ...
+  />
+}
+
+fn press_key(event: KeyEvent) {
+  // A code field indents at Tab and Enter, which in a sketch would add or remove cells.
+  if event.key is "Tab" | "Enter" { event.stop_propagation() }
+
+  // The page's shortcuts leave these keys to a field. But its own undo knows nothing of the text
+  // that the page has put there, and would mix an old text into that.
+  keys = shortcuts.keys_of(event) else return
+  command = commands.history.first_where(command => command.keys == keys) else return
+  event.prevent_default()
+  commands.run(command.id)
+}
+
+// The browser's menus reach the field's own undo without those keys.
+fn replace_own_undo(event: TextEvent) {
+  match event.input_type {
+    "historyUndo" => commands.run(:undo)
+    "historyRedo" => commands.run(:redo)
+    else => return
+  }
+
+  event.prevent_default()
+}
