@@ -1,4 +1,4 @@
-import test_tabs { BrowserTab, css }
+import test_tabs { BrowserTab, css, open_blank_tab }
 import ./page_helpers { open_with }
 
 with test_tabs
@@ -71,6 +71,39 @@ test "a canceled touch ends its stroke, and a second finger doesn't draw" {
   expect rows(tab) == "..~~~~ ..~~~~ ~~~~~~ ~~~~~~"
   press_at(tab, 2, 2)
   expect rows(tab) == "..~~~~ ..~~~~ ~~..~~ ~~..~~"
+}
+
+fn open_sea_on_touch_screen(width: Int, browser: Str = "tab") -> BrowserTab {
+  tab = open_blank_tab(browser: browser)
+  tab.add_touch_screen()
+  tab.resize(width, 800)
+  tab.visit("/")
+  tab.click("Samples")
+  tab.click("Open sea, to paint on")
+  tab
+}
+
+fn swipe(tab: BrowserTab, from: (Int, Int), to: (Int, Int)) {
+  tab.finger_down(css("svg.map"), F64(20 * from.0 + 10), F64(20 * from.1 + 10))
+  tab.finger_move(css("svg.map"), F64(20 * to.0 + 10), F64(20 * to.1 + 10))
+  tab.finger_up()
+}
+
+fn count_of(tab: BrowserTab, symbol: u8) -> Int { rows(tab).bytes.count(byte => byte == symbol) }
+
+test "a finger paints and locks all of its stroke, on a map that isn't zoomed in" {
+  set_time_limit(120s)
+  tab = open_sea_on_touch_screen(each(390, 820, 1400))
+  tab.click("Paint sand")
+  swipe(tab, (4, 2), (4, 22))
+  expect count_of(tab, '.') == 44
+  swipe(tab, (9, 9), (29, 9))
+  expect count_of(tab, '.') == 88 and tab.address() == "/"
+  tab.click("Undo")
+  expect count_of(tab, '.') == 44
+  tab.click("Lock cells")
+  swipe(tab, (4, 2), (4, 22))
+  expect count_of(tab, 'S') == 44 and count_of(tab, '.') == 0
 }
 
 test "marks are put down and taken up, and a bad place is explained" {
