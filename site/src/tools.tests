@@ -106,6 +106,37 @@ test "a finger paints and locks all of its stroke, on a map that isn't zoomed in
   expect count_of(tab, 'S') == 44 and count_of(tab, '.') == 0
 }
 
+test "with every brush, a finger changes the same cells as a mouse, and the page stays still" {
+  set_time_limit(120s)
+  width = each(390, 1400)
+  (touched, clicked) =
+    (open_sea_on_touch_screen(width), open_sea_on_touch_screen(width, browser: "mouse"))
+
+  // Each stroke crosses the one before. They go every way, and some are only a cell or two long.
+  for (tool, from, to) in [
+    (Tool.sand, (10, 24), (10, 1)), (:forest, (2, 10), (40, 10)), (:rock, (30, 20), (14, 4)),
+    (:lock, (20, 2), (20, 22)), (:unlock, (20, 10), (21, 10)), (:water, (22, 10), (19, 10)),
+  ] {
+    before = rows(touched)
+    for tab in [touched, clicked] { tab.click(tool.title) }
+    place = touched.bounding_box(css("svg.map"))
+    swipe(touched, from, to)
+    point_at(clicked, from.0, from.1)
+    clicked.pointer_down()
+    point_at(clicked, to.0, to.1)
+    clicked.pointer_up()
+    expect rows(touched) == rows(clicked) and rows(touched) != before
+    expect touched.bounding_box(css("svg.map")) == place
+  }
+}
+
+test "with no brush, a finger on the map still scrolls a phone's page" {
+  tab = open_sea_on_touch_screen(390)
+  (before, top) = (rows(tab), tab.bounding_box(css("svg.map")).y)
+  swipe(tab, (10, 24), (10, 1))
+  expect tab.bounding_box(css("svg.map")).y < top and rows(tab) == before
+}
+
 test "marks are put down and taken up, and a bad place is explained" {
   tab = open_with("~~~~~~ ~....~ ~....~ ~~~~~~")
   tab.click("Mark a place")
