@@ -112,7 +112,7 @@ label.setting select { width: 6.5rem }
 
 .map { display: block; width: 100%; height: 100%; user-select: none }
 .map * { pointer-events: none }
-.map.drawing { cursor: crosshair }
+.map.drawing { cursor: crosshair; touch-action: none }
 .map .aim { fill: rgb(255 255 255 / 0.25); stroke: #fff; stroke-width: 1 }
 .map .changed { fill: #ffd21f; stroke: #4a3600; stroke-width: 1.2 }
 .map .flags { fill: rgb(229 51 42 / 0.3); stroke: var(--flag); stroke-width: 2.5 }
