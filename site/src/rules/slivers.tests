@@ -1,5 +1,8 @@
+import ./convert { Conversion, Settings, convert }
+import ./grid { Grid }
 import ./helpers { rows_of, sketch_of }
 import ./kit { transitions }
+import ./terrain { Terrain }
 
 fn widened(
   rows: Str,
@@ -66,4 +69,44 @@ test "a sliver that stays blames the border, just if it could have been widened 
   (rows, holdups) = widened("{top} ~SSS~ WWWWW ~~~~~", seed: seed, sea_at_border: true)
   expect rows == "~~~~~ ~...~ ~~~~~ ~~~~~"
   expect holdups == [1, 2, 3].map(x => Holdup { spot: Spot { x, y: 1 }, refusal })
+}
+
+data Pair { upper: Terrain, lower: Terrain }
+
+const pairs = [
+  Pair { upper: :rock, lower: :forest },
+  Pair { upper: :forest, lower: :sand },
+  Pair { upper: :sand, lower: :water },
+]
+
+fn with_strip(strip: [Spot], pair: Pair, side: Int, seed: Seed = 1) -> Conversion {
+  var ground = Grid.filled(side, side, pair.lower)
+  for spot in strip { ground.set(spot, pair.upper) }
+  convert(sketch_of(rows_of(ground)), Kit.starter(), Settings { seed })
+}
+
+fn expect_widened(strip: [Spot], pair: Pair, conversion: Conversion) {
+  expect strip[1..strip.size - 1].all(spot => conversion.ground.at(spot) == pair.upper)
+  expect conversion.flagged() == []
+  for changed in conversion.outcome(:slivers).changed {
+    expect strip.any(spot => (spot.x - changed.x).abs() <= 2 and (spot.y - changed.y).abs() <= 2)
+  }
+}
+
+// From the third row of a square map to the third from last.
+fn diagonal(side: Int, is_mirrored: Bool = false) -> List<Spot> {
+  List.filled_by(side - 4, i => Spot {
+    x: if is_mirrored { side - 3 - i } else { i + 2 },
+    y: i + 2,
+  })
+}
+
+test "a diagonal ridge, line of forest or sandbar is widened" {
+  (strip, pair) = (diagonal(10, is_mirrored: each(false, true)), each(pairs))
+  expect_widened(strip, pair, with_strip(strip, pair, 10, seed: each(1..=20)))
+}
+
+test "so is a ridge across the largest map, but one of two cells is a speck" {
+  expect_widened(diagonal(128), pairs[0], with_strip(diagonal(128), pairs[0], 128))
+  expect with_strip(diagonal(6), pairs[0], 6).ground == Grid.filled(6, 6, Terrain.forest)
 }
