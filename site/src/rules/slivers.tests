@@ -1,8 +1,10 @@
+import ./chance { roll }
 import ./convert { Conversion, Settings, convert }
 import ./grid { Grid }
 import ./helpers { rows_of, sketch_of }
 import ./kit { transitions }
 import ./terrain { Terrain }
+import ./walking { find_walk }
 
 fn widened(
   rows: Str,
@@ -109,4 +111,24 @@ test "a diagonal ridge, line of forest or sandbar is widened" {
 test "so is a ridge across the largest map, but one of two cells is a speck" {
   expect_widened(diagonal(128), pairs[0], with_strip(diagonal(128), pairs[0], 128))
   expect with_strip(diagonal(6), pairs[0], 6).ground == Grid.filled(6, 6, Terrain.forest)
+}
+
+type StripLength = Int where 3 <= it <= 10
+
+test "however a strip winds, it's widened in one piece if it has room" (
+  seed: Seed,
+  length: StripLength,
+  is_upright: Bool,
+) {
+  var strip = List<Spot>(), across = 12
+  for along in 2..2 + length {
+    strip.push(if is_upright { Spot { x: across, y: along } } else { Spot { x: along, y: across } })
+    across += roll(seed, Spot { x: along, y: -1 }, 3) - 1
+  }
+
+  pair = each(pairs)
+  conversion = with_strip(strip, pair, 25, seed: seed)
+  expect_widened(strip, pair, conversion)
+  as_land = conversion.ground.map(it => if it == pair.upper { Terrain.sand } else { :water })
+  expect find_walk(as_land, strip[1], strip[length - 2]) is not none
 }
