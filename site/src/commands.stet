@@ -10,11 +10,14 @@ pub const history: List<Command<Action>> = [
   Command { id: :redo, label: "Redo", keys: "mod+shift+z" },
 ]
 
+const editing: List<Command<Action>> =
+  [Command { id: :widen_brush, label: "Change the brush's size", keys: "b" }] + history
+
 pub const all: List<Command<Action>> = Tool.all.map(tool => Command {
   id: Action.pick(tool),
   label: tool.title,
   keys: tool.keys,
-}) + [Command { id: Action.widen_brush, label: "Change the brush's size", keys: "b" }] + history
+}) + editing
 
 pub fn run(action: Action) {
   match action {
