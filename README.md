@@ -47,7 +47,9 @@ terrain of the four cells that meet there, and the ground is taken to carry on p
    is cut from the higher one, or laid over the lower one if a lock or a route is in the way.
 4. **Slivers.** Ground that's one cell wide, a kink in a narrow strip, or a pinch with no diagonal
    tile is widened, or trimmed where that's a much smaller change. One such repair changes at most
-   12 cells, counting the bands that it takes along. With bands switched off, it lays none.
+   12 cells, counting the bands that it takes along. With bands switched off, it lays none. A diagonal
+   strip is widened in one piece, and may lose a cell at each end. Its other cells are only trimmed
+   where they can't be widened.
 5. **Tiles.** A tile's number is 64 × NW + 16 × NE + 4 × SE + SW, counting water as 0 and rock as 3.
    The numbers 256 to 267 are other looks for plain tiles, whose terrain is the number modulo 4.
    A cell that still can't be drawn is flagged, and gets a plain tile of its own terrain.
@@ -59,7 +61,7 @@ place of those in step 5.
 
 The game surrounds each map with open sea, so land on the border ends there in a straight cut. This
 switch, under **Repairs**, gives that land a shore. It's off by default and in older projects, and is
-saved and undone like the other settings. With it off, every export is as it was before the switch.
+saved and undone like the other settings.
 
 The border is the first and last rows and columns, so a map that's one or two cells wide or high is
 all border. With the switch on:
@@ -177,8 +179,9 @@ Walking goes from cell to cell over sand and forest: north, east, south or west,
 - That a sketch is read the same, and so gets the same tiles, with `~` for each space in its rows.
 - That the repairs are small and sensible. With the starter tile set they leave nothing flagged on 20
   made-up islands and 20 scribbles, but they aren't always the fewest changes, and can leave flags.
-- That with sea at the border off, the exports are as before the switch. Those of 200 scribbles are
-  pinned to the old page's, with ticks and with a list.
+- That a diagonal or winding strip is widened where there's room.
+- That the exports don't change by accident. Those of 200 scribbles are pinned, with ticks and with a
+  list.
 - That a sliver beside the border is widened inward or trimmed, and the order in which Border floods.
 - That no other stage lays bands while those are switched off.
 - That a list's looks are picked about evenly, and the lines that "Start from the ticks" writes.

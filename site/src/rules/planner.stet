@@ -19,13 +19,41 @@ const trimming_cost = 2
 const severing_cost = 4
 const side_effect_cost = 2
 
-pub type Planner { ground: Grid<Terrain>, bands: Bands, trouble_by_code: List<Int>, seed: Seed }
+// The diagonal strips are found once, at the start. Otherwise trimming a strip's end would make the
+// next cell an end, and so on until nothing was left.
+pub type Planner {
+  ground: Grid<Terrain>,
+  strips: Grid<StripPart?>,
+  bands: Bands,
+  trouble_by_code: List<Int>,
+  seed: Seed,
+}
 
-data Plan { changes: List<Change>, cost: Int }
+type StripPart = end | middle
+
+data Plan { changes: List<Change>, cost: Int, is_last_resort: Bool = false }
 
 pub fn Planner.new(ground: Grid<Terrain>, kit: Kit, bands: Bands, seed: Seed) -> Planner {
   trouble_by_code = List.filled_by(256, code => trouble_with(Tile.numbered(code), kit, bands))
-  Planner { ground, bands, trouble_by_code, seed }
+  strips = Grid.filled_by(ground.width, ground.height, spot => strip_part(ground, spot))
+  Planner { ground, strips, bands, trouble_by_code, seed }
+}
+
+fn strip_part(ground: Grid<Terrain>, spot: Spot) -> StripPart? {
+  if not hangs_by_a_corner(ground, spot) or not is_sliver(ground, spot, wanted_tile(ground, spot)) {
+    return none
+  }
+
+  if is_link(ground, spot) { :middle } else { :end }
+}
+
+// Whether the cell touches its own terrain at a corner, with lower ground on both sides of that.
+fn hangs_by_a_corner(ground: Grid<Terrain>, spot: Spot) -> Bool {
+  terrain = ground.at(spot)
+  ring = spot.around().map(near => ground.nearest(near))
+  [1, 3, 5, 7].any(i => {
+    ring[i] == terrain and ring[i - 1].is_below(terrain) and ring[(i + 1) % 8].is_below(terrain)
+  })
 }
 
 // A missing edge or corner is no trouble here. It's a job for the artists, and avoiding it would
@@ -44,6 +72,8 @@ fn trouble_with(tile: Tile, kit: Kit, bands: Bands) -> Int {
 }
 
 fn Planner.trouble_at(self, spot: Spot) -> Int {
+  // Widened a block at a time, a strip would be drawn as a row of boulders.
+  if @strips.at(spot) is not none and hangs_by_a_corner(@ground, spot) { return serious }
   tile = wanted_tile(@ground, spot)
   if is_sliver(@ground, spot, tile) { serious } else { @trouble_by_code[tile.code()] }
 }
@@ -63,7 +93,7 @@ pub fn Planner.plans_for(edit self, spot: Spot) -> List<List<Change>> {
     side_effects = @try_out(changes, spot) else continue
     severed = changes.count(change => is_link(@ground, change.spot))
     cost = idea.cost + changes.size + severing_cost * severed + side_effect_cost * side_effects
-    plans.push(Plan { changes, cost })
+    plans.push(Plan { ..idea, changes, cost })
   }
 
   plans.sorted_by(plan => @rank(plan)).map(plan => plan.changes)
@@ -71,11 +101,12 @@ pub fn Planner.plans_for(edit self, spot: Spot) -> List<List<Change>> {
 
 // Of two plans that cost the same, the one that leaves a smoother outline comes first. The seed
 // settles what's still tied.
-fn Planner.rank(self, plan: Plan) -> (Int, Int, Int) {
+fn Planner.rank(self, plan: Plan) -> (Bool, Int, Int, Int) {
   like_neighbors = plan.changes.sum(
     change => change.spot.around().count(near => @ground.nearest(near) == change.terrain)
   )
-  (plan.cost, -like_neighbors, roll(@seed, plan.changes[0].spot, 1000, draw: plan.changes.size))
+  lot = roll(@seed, plan.changes[0].spot, 1000, draw: plan.changes.size)
+  (plan.is_last_resort, plan.cost, -like_neighbors, lot)
 }
 
 // Each of these raises a small block around the cell to the cell's own terrain.
@@ -97,9 +128,11 @@ fn Planner.widenings(self, spot: Spot) -> List<Plan> {
 // Each of these gives the cell up to a lower terrain that it touches.
 fn Planner.trimmings(self, spot: Spot) -> List<Plan> {
   nearby = @ground.around(spot).map(near => @ground.at(near))
+  is_last_resort = @strips.at(spot) == :middle
   Terrain.all
     .filter(terrain => terrain.is_below(@ground.at(spot)) and nearby.has(terrain))
-    .map(terrain => Plan { changes: [Change { spot, terrain }], cost: trimming_cost })
+    .map(terrain => Change { spot, terrain })
+    .map(change => Plan { changes: [change], cost: trimming_cost, is_last_resort })
 }
 
 // Adds the bands that the changed cells would need. Returns none if that grows too large.
