@@ -1,11 +1,12 @@
 import codec
+import json
 import sha256
 import ../samples
-import ./exports { as_csv }
+import ./exports { as_csv, as_json }
 import ./helpers { rows_of, scribble, sketch_of, walled_island }
 import ./islands { rough_island }
 import ./kit { transitions }
-import ./plain { corner_digits }
+import ./plain { Cell, GameFile, corner_digits, steps_from }
 import ./sketch { read_sketch }
 import ./walking { find_walk }
 
@@ -183,6 +184,38 @@ test "a locked barrier from border to border keeps two marks apart" (settings: S
   sketch = sketch_of("{water}~.1.RR.2.~ ~...RR...~ {water}")
   ground = convert(sketch, Kit.starter(), settings).ground
   expect find_walk(ground, sketch.marks[0].spot, sketch.marks[1].spot) is none
+}
+
+// Whether rock is joined side to side from the first row to the last.
+fn has_solid_wall(ground: Grid<Terrain>) -> Bool {
+  rock = ground.rows.map(row => row.map(terrain => if terrain == :rock { 1 } else { 0 }))
+  List
+    .filled_by(ground.width, x => steps_from(rock, x, 0))
+    .any(reached => reached.any((cell, _) => cell.1 == ground.height - 1))
+}
+
+const locked_gap = "**RRFF** **RRFF2* *1FFRR** **FFRR**"
+
+fn unlocked(rows: Str) -> Text { rows.replace("R", "^").replace("F", "*") }
+
+test "a wall between marks ends up solid, whether its gaps were typed or a band would cut them" {
+  rows = each(
+    "...^^^^^... ...^^^^^... 1....^^^..2 ...^^^^^... ...^^^..... ...^^^.....",
+    "^******* *^****1* **^***** ***^**** ****^*** *****^** *2****^* *******^",
+    unlocked(locked_gap),
+  )
+  conversion = convert(sketch_of(rows), Kit.starter(), Settings { seed: each(1..=20) })
+  expect has_solid_wall(conversion.ground) and conversion.flagged() == []
+}
+
+test "a gap that locks keep open, or that Slivers isn't there to close, is flagged as too thin" {
+  (rows, skipped) =
+    each((Text(locked_gap), Set<Stage>()), (unlocked(locked_gap), Set.of([Stage.slivers])))
+  conversion = convert(sketch_of(rows), Kit.starter(), Settings { skipped })
+  expect conversion.ground == conversion.sketch.ground
+  expect conversion.flagged() == [Spot { x: 3, y: 1 }, Spot { x: 4, y: 2 }]
+  expect json.decode<GameFile>(as_json(conversion)).slivers
+    == [Cell { column: 4, row: 2 }, Cell { column: 5, row: 3 }]
 }
 
 test "the tiles don't depend on the order in which art was ticked or stages switched off" (
