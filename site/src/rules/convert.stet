@@ -2,6 +2,7 @@
 import ./bands { Bands, insert_bands }
 import ./border { flood_border, is_flooded }
 import ./chance { Seed }
+import ./gaps { flags_ways_through }
 import ./grid { Grid, Spot, in_reading_order }
 import ./hubs { are_hubs }
 import ./kit { Kit }
@@ -75,7 +76,7 @@ pub type Conversion {
 }
   claim keeps_locks(@sketch, @ground)
   claim keeps_routes(@sketch, @ground) and show_each_step(@tiles, @ground)
-  claim keeps_apart(@sketch, @ground)
+  claim keeps_apart(@sketch, @ground) and flags_ways_through(@sketch, @ground, @tiles)
   claim draw_ground(@tiles, @ground, @kit)
   claim agree_or_are_flagged(@tiles) and flags_are_true(@tiles, @ground, @kit)
   claim flags_only_edges(@tiles, @ground) and stand_ins_are_plain(@tiles)

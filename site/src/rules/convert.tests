@@ -3,7 +3,7 @@ import json
 import sha256
 import ../samples
 import ./exports { as_csv, as_json }
-import ./helpers { rows_of, scribble, sketch_of, walled_island }
+import ./helpers { crooked_wall, rows_of, scribble, sketch_of, walled_island }
 import ./islands { rough_island }
 import ./kit { transitions }
 import ./plain { Cell, GameFile, corner_digits, steps_from }
@@ -205,6 +205,14 @@ test "a wall between marks ends up solid, whether its gaps were typed or a band 
     unlocked(locked_gap),
   )
   conversion = convert(sketch_of(rows), Kit.starter(), Settings { seed: each(1..=20) })
+  expect has_solid_wall(conversion.ground) and conversion.flagged() == []
+}
+
+type Thickness = Int where 1 <= it <= 4
+
+test "so does any crooked wall that has room" (seed: Seed, thickness: Thickness) {
+  rows = crooked_wall(seed, 12, each(".", "*"), each("^", "R"), thickness)
+  conversion = convert(sketch_of(rows.join(" ")), Kit.starter(), Settings { seed })
   expect has_solid_wall(conversion.ground) and conversion.flagged() == []
 }
 

@@ -66,6 +66,30 @@ pub fn steps_from(levels: Levels, x: Int, y: Int) -> Map<(Int, Int), Int> {
   steps
 }
 
+// The cells that a player could get to from this one, through any gaps that have no flagged rock.
+fn reached_through_gaps(
+  levels: Levels,
+  flagged: Set<(Int, Int)>,
+  x: Int,
+  y: Int,
+) -> Set<(Int, Int)> {
+  var reached = Set<(Int, Int)>(), waiting: List<(Int, Int)> = [(x, y)]
+  while waiting.pop() is some(cell) {
+    if reached.has(cell) or levels.get(cell.1)?.get(cell.0) is not some(1 | 2) { continue }
+    reached.add(cell)
+    for (east, south) in sides { waiting.push((cell.0 + east, cell.1 + south)) }
+    for (east, south) in corners {
+      posts = [(cell.0 + east, cell.1), (cell.0, cell.1 + south)]
+      rocks = posts.filter(post => levels.get(post.1)?.get(post.0) == 3)
+      if not rocks.is_empty() and not rocks.any(rock => flagged.has(rock)) {
+        waiting.push((cell.0 + east, cell.1 + south))
+      }
+    }
+  }
+
+  reached
+}
+
 // The border's cells as (x, y): the first and last rows, and then the first and last columns.
 fn border_cells(levels: Levels) -> List<(Int, Int)> {
   (width, height) = (levels[0].size, levels.size)
@@ -137,7 +161,9 @@ pub fn expect_rules_kept(rows: [Text], made: Set<Int>, looks: Int, file: GameFil
 
   for from in typed.marks {
     (was, now) = (steps_from(typed.levels, from.x, from.y), steps_from(drawn, from.x, from.y))
+    open = reached_through_gaps(drawn, flagged, from.x, from.y)
     for to in typed.marks {
+      expect open.has((to.x, to.y)) == was.has((to.x, to.y))
       expect now.has((to.x, to.y)) == was.has((to.x, to.y))
       typed_steps = was.get((to.x, to.y)) else continue
       expect now.get((to.x, to.y)) is some(steps) and steps <= typed_steps
