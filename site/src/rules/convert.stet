@@ -2,11 +2,12 @@
 import ./bands { Bands, insert_bands }
 import ./border { flood_border, is_flooded }
 import ./chance { Seed }
-import ./gaps { flags_ways_through }
+import ./gaps { are_at_passes, flagged_passes_are_enough, flags_ways_through }
 import ./grid { Grid, Spot, in_reading_order }
 import ./hubs { are_hubs }
 import ./kit { Kit }
 import ./list_line { Entry }
+import ./passes { rock_at_passes }
 import ./placing {
   are_own_numbers, are_picked, fit_in_the_game, new_lines_leave_other_cells, own_numbers,
   pick_looks, picks_fit,
@@ -66,6 +67,8 @@ pub type Conversion {
   pub readonly seed: Seed,
   pub readonly outcomes: List<Outcome>,
   pub readonly ground: Grid<Terrain>,
+  // The rock beside each pass that the repairs left open.
+  at_passes: Set<Spot>,
   // The tiles by the page's own numbers, which spell their corners.
   pub readonly tiles: Grid<Laid>,
   pub readonly list: TileList?,
@@ -77,8 +80,9 @@ pub type Conversion {
   claim keeps_locks(@sketch, @ground)
   claim keeps_routes(@sketch, @ground) and show_each_step(@tiles, @ground)
   claim keeps_apart(@sketch, @ground) and flags_ways_through(@sketch, @ground, @tiles)
+  claim are_at_passes(@at_passes, @sketch, @ground)
   claim draw_ground(@tiles, @ground, @kit)
-  claim agree_or_are_flagged(@tiles) and flags_are_true(@tiles, @ground, @kit)
+  claim agree_or_are_flagged(@tiles) and flags_are_true(@tiles, @ground, @at_passes, @kit)
   claim flags_only_edges(@tiles, @ground) and stand_ins_are_plain(@tiles)
   claim match @list {
     none => are_own_numbers(@placed, @tiles)
@@ -156,13 +160,16 @@ pub fn convert(sketch: Sketch, kit: Kit, settings: Settings) -> Conversion {
     outcomes.push(Outcome { stage, ground: site.ground, changed, holdups })
   }
 
-  tiles = lay_tiles(site.ground, kit, settings.seed)
+  at_passes = rock_at_passes(site)
+  tiles = lay_tiles(site.ground, at_passes, kit, settings.seed)
+  proof flagged_passes_are_enough(sketch, site.ground, tiles, at_passes)
   Conversion {
     sketch,
     kit,
     seed: settings.seed,
     outcomes,
     ground: site.ground,
+    at_passes,
     list: none,
     placed: own_numbers(tiles),
     tiles,

@@ -55,6 +55,8 @@ pub fn Territories.new(ground: Grid<Terrain>, homes: [Spot]) -> Territories {
   Territories { homes, posts }
 }
 
+pub fn Territories.home_of(self, spot: Spot) -> Spot? { post_at(@posts, spot)?.home }
+
 // Goes from one ground to another that differs only at these spots, unless that joins two homes.
 pub fn Territories.follow(edit self, before: Grid<Terrain>, after: Grid<Terrain>, spots: [Spot])
     fails Meeting {
@@ -286,4 +288,33 @@ proof fn stays_in_territory(
   decreases at
 
   if at > 0 { stays_in_territory(territories, ground, path, at - 1) }
+}
+
+// A cell has a home just if it can be walked to from there.
+pub proof fn home_is_in_reach(
+  territories: Territories,
+  ground: Grid<Terrain>,
+  home: Spot,
+  spot: Spot,
+) {
+  require territories.fit(ground)
+  claim (territories.home_of(spot) == home)
+    == (territories.homes.has(home) and can_walk(ground, home, spot))
+
+  if post_at(territories.posts, spot) is some(post) {
+    if spot == post.home {
+      walk_along(ground, Walk { path: [spot] }, spot, spot)
+    } else {
+      leads_home(territories.posts, territories.homes, ground, spot, post.next)
+    }
+  }
+
+  if not territories.homes.has(home) { return }
+  prove every walk: Walk {
+    if is_walk(ground, walk.path, home, spot) { territories.home_of(spot) == home }
+  } by {
+    if is_walk(ground, walk.path, home, spot) {
+      stays_in_territory(territories, ground, walk.path, walk.path.size - 1)
+    }
+  }
 }

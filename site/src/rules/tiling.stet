@@ -79,16 +79,30 @@ pub spec fn draw_ground(tiles: Grid<Laid>, ground: Grid<Terrain>, kit: Kit) -> B
 
 // Flagging every cell would make neighbors "agree", so this says just which cells are flagged. It
 // speaks only of the cells, and mustn't call the code above, or a slip there would change both.
-pub spec fn flags_are_true(tiles: Grid<Laid>, ground: Grid<Terrain>, kit: Kit) -> Bool {
+pub spec fn flags_are_true(
+  tiles: Grid<Laid>,
+  ground: Grid<Terrain>,
+  at_passes: Set<Spot>,
+  kit: Kit,
+) -> Bool {
   every spot: Spot {
-    if ground.has(spot) { flag_is_true(tiles.at(spot), ground, kit, spot) }
+    if ground.has(spot) {
+      flag_is_true(tiles.at(spot), ground, at_passes.has(spot), kit, spot)
+    }
   }
 }
 
-spec fn flag_is_true(laid: Laid, ground: Grid<Terrain>, kit: Kit, spot: Spot) -> Bool {
+spec fn flag_is_true(
+  laid: Laid,
+  ground: Grid<Terrain>,
+  is_at_pass: Bool,
+  kit: Kit,
+  spot: Spot,
+) -> Bool {
   match laid.flag {
-    none => is_wide(ground, spot) and suits(laid.tile(), ground, spot)
+    none => is_wide(ground, spot) and suits(laid.tile(), ground, spot) and not is_at_pass
     some(:sliver) => not is_wide(ground, spot)
+      or (is_at_pass and every tile: Tile { not suits(tile, ground, spot) or kit.has(tile) })
     some(:missing_art(tile)) =>
       is_wide(ground, spot) and suits(tile, ground, spot) and not kit.has(tile)
   }
@@ -149,7 +163,7 @@ pub spec fn flags_only_edges(tiles: Grid<Laid>, ground: Grid<Terrain>) -> Bool {
   }
 }
 
-spec fn touches_lower_ground(ground: Grid<Terrain>, spot: Spot) -> Bool {
+pub spec fn touches_lower_ground(ground: Grid<Terrain>, spot: Spot) -> Bool {
   [-1, 0, 1].any(east => [-1, 0, 1].any(south => {
     level_at(ground, spot.x + east, spot.y + south) < Int(ground.at(spot))
   }))
@@ -177,19 +191,27 @@ spec fn side_toward(tile: Tile, from: Spot, to: Spot) -> (Terrain, Terrain) {
   }
 }
 
-pub fn lay_tiles(ground: Grid<Terrain>, kit: Kit, seed: Seed) -> Grid<Laid> {
+// Rock at a pass is flagged as a sliver, unless it has a flag already.
+pub fn lay_tiles(ground: Grid<Terrain>, at_passes: Set<Spot>, kit: Kit, seed: Seed) -> Grid<Laid> {
+  proved require every spot in at_passes { ground.has(spot) and touches_lower_ground(ground, spot) }
   claim agree_or_are_flagged(result)
   claim draw_ground(result, ground, kit)
-  claim flags_are_true(result, ground, kit)
+  claim flags_are_true(result, ground, at_passes, kit)
   claim flags_only_edges(result, ground)
   claim stand_ins_are_plain(result)
   claim show_each_step(result, ground)
 
-  Grid.filled_by(ground.width, ground.height, spot => lay_tile(ground, kit, seed, spot))
+  Grid.filled_by(
+    ground.width,
+    ground.height,
+    spot => lay_tile(ground, at_passes.has(spot), kit, seed, spot),
+  )
 }
 
-fn lay_tile(ground: Grid<Terrain>, kit: Kit, seed: Seed, spot: Spot) -> Laid {
-  (wanted, flag) = (wanted_tile(ground, spot), flag_at(ground, kit, spot))
+fn lay_tile(ground: Grid<Terrain>, is_at_pass: Bool, kit: Kit, seed: Seed, spot: Spot) -> Laid {
+  wanted = wanted_tile(ground, spot)
+  var flag = flag_at(ground, kit, spot)
+  if flag is none and is_at_pass { flag = :sliver }
   if flag is none and not wanted.is_plain() { return Laid { number: wanted.code(), flag } }
   Laid { number: plain_number(ground.at(spot), roll(seed, spot, kit.looks)), flag }
 }

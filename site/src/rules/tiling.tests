@@ -3,7 +3,7 @@ import ./kit { transitions }
 import ./tile { Code }
 
 fn lay(rows: Str, kit: Kit = Kit.of(transitions[..3]), seed: Seed = 1) -> Grid<Laid> {
-  lay_tiles(sketch_of(rows).ground, kit, seed)
+  lay_tiles(sketch_of(rows).ground, Set(), kit, seed)
 }
 
 fn numbers(tiles: Grid<Laid>) -> List<List<Int>> {
@@ -47,5 +47,6 @@ test "with every tile made, ground that's drawn in blocks of two by two has no f
   })
 
   every_tile = Kit { made: Set.of(List.filled_by(256, code => Code(code))), looks: 4 }
-  expect lay_tiles(ground, every_tile, seed).rows.all(row => row.all(laid => laid.flag is none))
+  expect lay_tiles(ground, Set(), every_tile, seed).rows
+    .all(row => row.all(laid => laid.flag is none))
 }

@@ -5,7 +5,9 @@ import ./grid { Grid, Spot }
 import ./hubs { are_hubs, find_hubs, hubs_tell_who_is_joined }
 import ./sketch { Mark, Sketch }
 import ./terrain { Terrain }
-import ./territories { Meeting, Territories, are_apart, homes_are_apart, is_meeting }
+import ./territories {
+  Meeting, Territories, are_apart, home_is_in_reach, homes_are_apart, is_meeting,
+}
 import ./walking {
   Walk, can_stand, can_walk, can_walk_within, find_walk, is_walk, takes_at_least, walk_along,
   walk_back, walk_back_within, walks_meet,
@@ -73,7 +75,7 @@ pub type Worksite {
   pub readonly ground: Grid<Terrain>,
   pub readonly hubs: List<Size>,
   trails: List<Trail>,
-  territories: Territories,
+  pub readonly territories: Territories,
 }
   claim keeps_locks(@sketch, @ground) and keeps_routes(@sketch, @ground)
   claim keeps_apart(@sketch, @ground)
@@ -330,14 +332,16 @@ fn homes_of(sketch: Sketch, hubs: [Size]) -> List<Spot> {
   hubs.map(hub => sketch.marks[hub].spot)
 }
 
+pub spec fn joins_all_marks(sketch: Sketch) -> Bool {
+  every a in sketch.marks {
+    every b in sketch.marks { can_walk(sketch.ground, a.spot, b.spot) }
+  }
+}
+
 // There are none if all marks are joined. Otherwise each mark can walk to its home in the sketch.
 // That's at a mark too, and no other home is in reach.
 spec fn are_homes(sketch: Sketch, homes: [Spot]) -> Bool {
-  if homes.is_empty() {
-    return every a in sketch.marks {
-      every b in sketch.marks { can_walk(sketch.ground, a.spot, b.spot) }
-    }
-  }
+  if joins_all_marks(sketch) { return homes.is_empty() }
 
   homes.size == sketch.marks.size and are_apart(homes, sketch.ground) and every i, home in homes {
     can_walk(sketch.ground, sketch.marks[i].spot, home)
@@ -364,6 +368,47 @@ proof fn territories_keep_apart(sketch: Sketch, ground: Grid<Terrain>, territori
       walks_meet(ground, a_home, b_home, a.spot)
       homes_are_apart(territories, ground, a_home, b_home)
       walks_meet(sketch.ground, a.spot, b.spot, a_home)
+    }
+  }
+}
+
+// Two cells have different homes just if some marks are apart, and a mark can walk to only one.
+pub proof fn homes_tell_lands_apart(site: Worksite) {
+  claim every a: Spot {
+    every b: Spot {
+      (site.territories.home_of(a) != site.territories.home_of(b))
+        == (not joins_all_marks(site.sketch) and any mark in site.sketch.marks {
+          can_walk(site.ground, mark.spot, a) != can_walk(site.ground, mark.spot, b)
+        })
+    }
+  }
+
+  (marks, homes) = (site.sketch.marks, site.territories.homes)
+  prove every home: Spot {
+    every spot: Spot {
+      (site.territories.home_of(spot) == home)
+        == (homes.has(home) and can_walk(site.ground, home, spot))
+    }
+  } by {
+    home_is_in_reach(site.territories, site.ground, home, spot)
+  }
+
+  // A mark can walk to just the cells that its home can.
+  prove every i, home in homes {
+    every spot: Spot {
+      can_walk(site.ground, marks[i].spot, spot) == can_walk(site.ground, home, spot)
+    }
+  } by {
+    prove can_walk(site.ground, marks[i].spot, home)
+    walk_back(site.ground, marks[i].spot, home)
+    if can_walk(site.ground, home, spot) {
+      walk_back(site.ground, home, spot)
+      walks_meet(site.ground, marks[i].spot, spot, home)
+    }
+
+    if can_walk(site.ground, marks[i].spot, spot) {
+      walk_back(site.ground, marks[i].spot, spot)
+      walks_meet(site.ground, home, spot, marks[i].spot)
     }
   }
 }

@@ -1,0 +1,37 @@
+// Finds the gaps that lead out of a territory. gaps.stet says what those are.
+import ./gaps { are_at_passes }
+import ./grid { Grid, Spot }
+import ./terrain { Terrain }
+import ./territories { Territories }
+import ./walking { can_stand }
+import ./worksite { Worksite, homes_tell_lands_apart }
+
+pub fn rock_at_passes(site: Worksite) -> Set<Spot> {
+  claim are_at_passes(result, site.sketch, site.ground)
+
+  proof homes_tell_lands_apart(site)
+  Set.of(site.ground.spots().filter(spot => is_at_pass(site.ground, site.territories, spot)))
+}
+
+pub fn is_at_pass(ground: Grid<Terrain>, territories: Territories, spot: Spot) -> Bool {
+  ground.at(spot) == :rock
+    and (has_pass(ground, territories, spot, -1, -1)
+      or has_pass(ground, territories, spot, 1, -1)
+      or has_pass(ground, territories, spot, 1, 1)
+      or has_pass(ground, territories, spot, -1, 1))
+}
+
+// Looks at one corner of a rock.
+fn has_pass(
+  ground: Grid<Terrain>,
+  territories: Territories,
+  rock: Spot,
+  east: Int,
+  south: Int,
+) -> Bool {
+  (one, other) = (rock.moved(east, 0), rock.moved(0, south))
+  can_stand(ground, one)
+    and can_stand(ground, other)
+    and not can_stand(ground, rock.moved(east, south))
+    and territories.home_of(one) != territories.home_of(other)
+}

@@ -1,0 +1,22 @@
+import ./convert { Settings, Stage, convert }
+import ./helpers { sketch_of }
+import ./kit { Kit }
+
+test rock_at_passes_in {
+  "1.^^ ..^^ ^^.. ^^.2"                 => [(2, 1), (1, 2)]
+  "^^.1 ^^.. ..~~ 2.~~"                 => [(1, 1)]
+  "1.~~ ..~~ ~~.. ~~.2"                 => []
+  "1.^^ ..^^ ^^.. ^^.."                 => []
+  "1.^^~2 ..^^~. ^^..~. ^^..~."         => [(2, 1), (1, 2)]
+  "1.... ..^.. .^... ..... ~~~~~ 2...." => []
+}
+
+fn rock_at_passes_in(rows: Str) -> List<(Int, Int)> {
+  rock_at_passes(Worksite(sketch_of(rows))).keys().map(spot => (spot.x, spot.y))
+}
+
+test "rock at a pass keeps its flag for missing art" {
+  settings = Settings { skipped: Set.of(Stage.all) }
+  tiles = convert(sketch_of("1.^^ ..^^ ^^.. ^^.2"), Kit.starter(), settings).tiles
+  expect tiles.at(Spot { x: 2, y: 1 }).flag is some(:missing_art(_))
+}
