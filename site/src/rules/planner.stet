@@ -3,9 +3,12 @@ import ./bands { Bands }
 import ./chance { Seed, roll }
 import ./grid { Grid, Spot }
 import ./kit { Kit, Transition }
+import ./passes { is_at_pass }
 import ./terrain { Terrain }
+import ./territories { Territories }
 import ./tile { Tile }
 import ./tiling { is_sliver, wanted_tile }
+import ./walking { can_stand }
 import ./worksite { Change }
 
 // Anything bigger is redrawing the map, and is left to the designer.
@@ -13,6 +16,9 @@ const most_changes = 12
 
 // The trouble that a sliver counts for. The planner is only asked about cells that are this bad.
 const serious = 3
+
+// The trouble that rock at a pass counts for. A wall is better too thin than open.
+const dire = 30
 
 // These add to a plan's cost, in which each changed cell counts for 1.
 const trimming_cost = 2
@@ -31,7 +37,11 @@ pub type Planner {
 
 type StripPart = end | middle
 
-data Plan { changes: List<Change>, cost: Int, is_last_resort: Bool = false }
+// Whatever they cost, plans are tried in this order. A breach trims the middle of a strip, or the
+// rock at a pass. A plug fills a pass with one rock, though that can't be drawn.
+type Kind = usual | breach | plug
+
+data Plan { kind: Kind, changes: List<Change>, cost: Int = 0 }
 
 pub fn Planner.new(ground: Grid<Terrain>, kit: Kit, bands: Bands, seed: Seed) -> Planner {
   trouble_by_code = List.filled_by(256, code => trouble_with(Tile.numbered(code), kit, bands))
@@ -71,29 +81,41 @@ fn trouble_with(tile: Tile, kit: Kit, bands: Bands) -> Int {
   }
 }
 
-fn Planner.trouble_at(self, spot: Spot) -> Int {
+fn Planner.trouble_at(self, territories: Territories, spot: Spot) -> Int {
+  if is_at_pass(@ground, territories, spot) { return dire }
+
   // Widened a block at a time, a strip would be drawn as a row of boulders.
   if @strips.at(spot) is not none and hangs_by_a_corner(@ground, spot) { return serious }
   tile = wanted_tile(@ground, spot)
   if is_sliver(@ground, spot, tile) { serious } else { @trouble_by_code[tile.code()] }
 }
 
-pub fn Planner.needs_repair(self, spot: Spot) -> Bool { @trouble_at(spot) >= serious }
+pub fn Planner.needs_repair(self, territories: Territories, spot: Spot) -> Bool {
+  @trouble_at(territories, spot) >= serious
+}
 
 // Brings the planner's copy of the ground up to date.
 pub fn Planner.apply(edit self, changes: [Change]) {
   for change in changes { @ground.set(change.spot, change.terrain) }
 }
 
-// The repairs that mend this cell and leave less trouble around it, with the cheapest first.
-pub fn Planner.plans_for(edit self, spot: Spot) -> List<List<Change>> {
+// The repairs that mend this cell and leave less trouble around it, with the best first.
+pub fn Planner.plans_for(edit self, territories: Territories, spot: Spot) -> List<List<Change>> {
+  at_pass = is_at_pass(@ground, territories, spot)
+  trimming = if at_pass or @strips.at(spot) == :middle { Kind.breach } else { :usual }
+  var ideas = (@widenings(spot) + @trimmings(spot, trimming)).filter_map(idea => Plan {
+    ..idea,
+    changes: try @with_bands(idea.changes),
+  })
+
+  if at_pass { ideas.append(@plugs(spot)) }
+
   var plans = List<Plan>()
-  for idea in @widenings(spot) + @trimmings(spot) {
-    changes = @with_bands(idea.changes) else continue
-    side_effects = @try_out(changes, spot) else continue
-    severed = changes.count(change => is_link(@ground, change.spot))
-    cost = idea.cost + changes.size + severing_cost * severed + side_effect_cost * side_effects
-    plans.push(Plan { ..idea, changes, cost })
+  for idea in ideas {
+    side_effects = @try_out(territories, idea, spot) else continue
+    severed = idea.changes.count(change => is_link(@ground, change.spot))
+    cost = idea.changes.size + severing_cost * severed + side_effect_cost * side_effects
+    plans.push(Plan { ..idea, cost: idea.cost + cost })
   }
 
   plans.sorted_by(plan => @rank(plan)).map(plan => plan.changes)
@@ -101,12 +123,12 @@ pub fn Planner.plans_for(edit self, spot: Spot) -> List<List<Change>> {
 
 // Of two plans that cost the same, the one that leaves a smoother outline comes first. The seed
 // settles what's still tied.
-fn Planner.rank(self, plan: Plan) -> (Bool, Int, Int, Int) {
+fn Planner.rank(self, plan: Plan) -> (Int, Int, Int, Int) {
   like_neighbors = plan.changes.sum(
     change => change.spot.around().count(near => @ground.nearest(near) == change.terrain)
   )
   lot = roll(@seed, plan.changes[0].spot, 1000, draw: plan.changes.size)
-  (plan.is_last_resort, plan.cost, -like_neighbors, lot)
+  (Int(plan.kind), plan.cost, -like_neighbors, lot)
 }
 
 // Each of these raises a small block around the cell to the cell's own terrain.
@@ -118,7 +140,7 @@ fn Planner.widenings(self, spot: Spot) -> List<Plan> {
       changes = @ground.spots_from(spot.moved(west, north), spot.moved(east, south))
         .filter(cell => @ground.at(cell).is_below(terrain))
         .map(cell => Change { spot: cell, terrain })
-      if not changes.is_empty() { plans.push(Plan { changes, cost: 0 }) }
+      if not changes.is_empty() { plans.push(Plan { kind: :usual, changes }) }
     }
   }
 
@@ -126,13 +148,17 @@ fn Planner.widenings(self, spot: Spot) -> List<Plan> {
 }
 
 // Each of these gives the cell up to a lower terrain that it touches.
-fn Planner.trimmings(self, spot: Spot) -> List<Plan> {
+fn Planner.trimmings(self, spot: Spot, kind: Kind) -> List<Plan> {
   nearby = @ground.around(spot).map(near => @ground.at(near))
-  is_last_resort = @strips.at(spot) == :middle
   Terrain.all
     .filter(terrain => terrain.is_below(@ground.at(spot)) and nearby.has(terrain))
-    .map(terrain => Change { spot, terrain })
-    .map(change => Plan { changes: [change], cost: trimming_cost, is_last_resort })
+    .map(terrain => Plan { kind, changes: [Change { spot, terrain }], cost: trimming_cost })
+}
+
+fn Planner.plugs(self, rock: Spot) -> List<Plan> {
+  rock.beside()
+    .filter(spot => can_stand(@ground, spot))
+    .map(spot => Plan { kind: :plug, changes: [Change { spot, terrain: :rock }] })
 }
 
 // Adds the bands that the changed cells would need. Returns none if that grows too large.
@@ -153,14 +179,16 @@ fn Planner.with_bands(self, take changes: List<Change>) -> List<Change>? {
   changes
 }
 
-// Returns how many cells the changes would make worse, or none if they wouldn't be worth making.
-fn Planner.try_out(edit self, changes: [Change], target: Spot) -> Int? {
+// Returns how many cells the plan would make worse, or none if it wouldn't be worth making. The
+// territories are those from before it, so a gap between one and new land is taken for a pass.
+fn Planner.try_out(edit self, territories: Territories, plan: Plan, target: Spot) -> Int? {
+  changes = plan.changes
   area = affected_by(@ground, changes, target)
   undoing = changes.map(change => Change { spot: change.spot, terrain: @ground.at(change.spot) })
-  before = area.map(spot => @trouble_at(spot))
+  before = area.map(spot => @trouble_at(territories, spot))
   @apply(changes)
-  after = area.map(spot => @trouble_at(spot))
-  is_mended = not @needs_repair(target)
+  after = area.map(spot => @trouble_at(territories, spot))
+  is_mended = @trouble_at(territories, target) < if plan.kind == :plug { dire } else { serious }
   @apply(undoing)
 
   if not is_mended or after.sum() >= before.sum() { return none }

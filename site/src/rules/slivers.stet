@@ -1,4 +1,4 @@
-// The fourth stage, which widens ground that's too thin for any tile to draw.
+// The fourth stage, which widens ground that's too thin for any tile to draw, and closes passes.
 import ./bands { Bands }
 import ./chance { Seed }
 import ./grid { Spot }
@@ -18,7 +18,7 @@ pub fn widen_slivers(edit site: Worksite, kit: Kit, bands: Bands, seed: Seed) ->
     before = copy site.ground
     holdups.clear()
     for spot in before.spots() {
-      if not planner.needs_repair(spot) { continue }
+      if not planner.needs_repair(site.territories, spot) { continue }
       if mend(edit site, edit planner, spot) is some(refusal) {
         holdups.push(Holdup { spot, refusal })
       }
@@ -27,16 +27,16 @@ pub fn widen_slivers(edit site: Worksite, kit: Kit, bands: Bands, seed: Seed) ->
     if site.ground == before { break }
   }
 
-  holdups.filter(holdup => planner.needs_repair(holdup.spot))
+  holdups.filter(holdup => planner.needs_repair(site.territories, holdup.spot))
 }
 
-// Makes the cheapest repair that the site allows. If it allows none, returns why it refused that
+// Makes the best repair that the site allows. If it allows none, returns why it refused that
 // one, unless the border was all that stopped another.
 fn mend(edit site: Worksite, edit planner: Planner, spot: Spot) -> Refusal? {
   claim site.follows(old site)
 
   var refusals = List<Refusal>()
-  for changes in planner.plans_for(spot) {
+  for changes in planner.plans_for(site.territories, spot) {
     if site.attempt(changes) is some(refusal) {
       refusals.push(refusal)
     } else {

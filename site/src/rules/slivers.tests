@@ -132,3 +132,16 @@ test "however a strip winds, it's widened in one piece if it has room" (
   as_land = conversion.ground.map(it => if it == pair.upper { Terrain.sand } else { :water })
   expect find_walk(as_land, strip[1], strip[length - 2]) is not none
 }
+
+test "a pass that locks leave no room to close neatly is plugged with one rock" (seed: Seed) {
+  (rows, _) = widened("FFRRFFFF FFRRFF2F F1F*RRFF FFFFRRFF", seed: seed)
+  expect rows == "**^^**** **^^**** ***^^^** ****^^**"
+}
+
+test "a gap is left where no marks are kept apart, or where a mark can walk around it" {
+  rows = each(
+    "**^^**** **^^**** *1**^^** ****^^**",
+    "1*****^^2 *^^***^^* *^^***^^* ***^^*^^* ***^^*^^* ******^^*",
+  )
+  expect widened(rows) == (rows_of(sketch_of(rows).ground), [])
+}
