@@ -44,18 +44,30 @@ terrain of the four cells that meet there, and the ground is taken to carry on p
 1. **Border,** if [Sea at the border](#sea-at-the-border) is on. The border's land becomes water.
 2. **Specks.** A patch of up to two cells, or the size that you choose, becomes the ground around it.
 3. **Bands.** Two terrains may meet once their four straight edges are made. Otherwise a band or two
-   is cut from the higher one, or laid over the lower one if a lock or a route is in the way.
+   is cut from the higher one, or laid over the lower one if a lock or a route is in the way, or if
+   the cut would leave a gap from one mark's land to another's.
 4. **Slivers.** Ground that's one cell wide, a kink in a narrow strip, or a pinch with no diagonal
    tile is widened, or trimmed where that's a much smaller change. One such repair changes at most
    12 cells, counting the bands that it takes along. With bands switched off, it lays none. A diagonal
    strip is widened in one piece, and may lose a cell at each end. Its other cells are only trimmed
-   where they can't be widened.
+   where they can't be widened. This stage also closes the passes in [walls](#walls).
 5. **Tiles.** A tile's number is 64 × NW + 16 × NE + 4 × SE + SW, counting water as 0 and rock as 3.
    The numbers 256 to 267 are other looks for plain tiles, whose terrain is the number modulo 4.
    A cell that still can't be drawn is flagged, and gets a plain tile of its own terrain.
 
 The seed settles ties between repairs, and picks the looks. With a tile list, its numbers take the
 place of those in step 5.
+
+## Walls
+
+A gap is a corner where rock touches rock or water diagonally, and the other two cells are sand or
+forest. Routes take no diagonal steps, but the tiles there show a way through.
+
+- **A pass is a gap that leads off a mark's land,** in a sketch that keeps any two marks apart. That
+  includes a gap which only leads to land with no mark. Other gaps join no marks, and are left.
+- **Slivers closes each pass,** typed or not, by widening the wall. Failing that, it may open a pass
+  wide if that joins no marks, or plug it with one rock, which is then flagged if it's too thin.
+- **The rock at a pass that's left is flagged,** as too thin unless it's flagged already.
 
 ## Sea at the border
 
@@ -124,16 +136,18 @@ Walking goes from cell to cell over sand and forest: north, east, south or west,
   between two tiles, each has sand or forest on at least one corner of that edge.
 - **No repair opens a route.** Two marks that couldn't be walked between in the sketch still can't be
   after each stage. A repair may shorten a route, or join a mark to land that has no mark.
-  This is proved of the cells, and not of the drawing. Repairs can thin a rock wall until two parts
-  touch only at a corner. The tiles then show an open pass there, and nothing is flagged.
+- **No way through a wall goes unflagged.** Between two marks that the sketch keeps apart, every way
+  through gaps in the finished map passes flagged rock at one of those gaps. That the repairs avoid or
+  close such gaps is only tested.
 - **With sea at the border, water there stays.** A border cell that's water in the sketch, or after any
   stage, gets a plain water tile, and no flag.
 - **Border only turns border cells into water, and leaves only land that's needed.** Each cell that it
   leaves is locked, has a mark, or keeps a route as short as in the sketch. It lists just those as held
   back. The need is judged before the other stages, so a cell stays even if they make a shorter way.
 - **Only tiles that are made are placed.** With ticks, the plain tiles always count as made.
-- **A cell is flagged just when it can't be drawn:** it's a sliver, or the tile for its corners isn't
-  made. Any other cell gets that tile. A sliver is ground that's too thin. Either every 2 × 2 block
+- **A cell is flagged just when it can't be drawn:** it's a sliver, the tile for its corners isn't
+  made, or it's rock at a pass. Any other cell gets that tile.
+  A sliver is ground that's too thin. Either every 2 × 2 block
   that holds the cell has lower ground, or every one that it shares with some cell beside it has
   ground lower than both. A cell that touches no lower ground is never flagged.
 - **The lists of missing art and of slivers are exact.** Each flagged cell is listed once, under its
@@ -191,7 +205,7 @@ Walking goes from cell to cell over sand and forest: north, east, south or west,
 - All that the page does: handing its text, tile set, list and settings to the converter, drawing the map
   and the report, opening, downloading, undo and saving.
 
-A plain model in site/src/rules/plain.tests also checks the locks, routes and edges with only the
+A plain model in site/src/rules/plain.tests also checks the locks, routes, gaps and edges with only the
 typed rows and the JSON. It runs on scribbles, and on a map of 128 × 128 that goes through the page.
 It does the same with tile lists, of up to 10,000 lines, which it reads and turns by itself.
 On scribbles, it floods the border by itself too.

@@ -1,6 +1,7 @@
 // The third stage, which puts a band between two terrains that have no tiles for meeting.
 import ./grid { Grid, Spot }
 import ./kit { Kit, transitions }
+import ./passes { would_leave_pass }
 import ./terrain { Terrain }
 import ./tiling { flag_at }
 import ./worksite { Change, Holdup, Worksite }
@@ -36,7 +37,7 @@ fn first_band(can_meet: Set<(Terrain, Terrain)>, from: Terrain, to: Terrain) -> 
 const most_sweeps = 6
 
 // A band is cut from the higher terrain, so that coasts stay where they were drawn. Where that's
-// refused, it's laid over the lower terrain instead.
+// refused, or would leave a pass through a wall, it's laid over the lower terrain instead.
 pub fn insert_bands(edit site: Worksite, kit: Kit) -> List<Holdup> {
   claim site.follows(old site)
 
@@ -77,6 +78,10 @@ fn Banding.lay(edit self, edit site: Worksite, spot: Spot, terrain: Terrain) -> 
   claim site.follows(old site)
 
   if @laid_outward.has(spot) { return false }
+
+  // A lock is left for the site to refuse, so that it's listed.
+  clears = terrain.is_walkable and not site.ground.at(spot).is_walkable
+  if clears and not site.sketch.is_locked(spot) and would_leave_pass(site, spot) { return false }
   refusal = site.attempt([Change { spot, terrain }]) else return true
   @holdups.push(Holdup { spot, refusal })
   false

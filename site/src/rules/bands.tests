@@ -1,5 +1,5 @@
 import ./helpers { rows_of, sketch_of }
-import ./kit { Transition }
+import ./kit { Transition, transitions }
 
 fn banded(
   rows: Str,
@@ -52,4 +52,9 @@ test "a locked shore doesn't push its band out into a sea at the border" {
   expect rows == "~~***" and banded("~~F**").0 == "~.***"
   expect holdups.map(holdup => (holdup.spot.x, holdup.refusal))
     == [(2, :locked), (1, :land_on_border)]
+}
+
+test "a band isn't cut where it would leave a pass, unless only water meets at that corner" {
+  expect banded("1.^^FF FF^FFF FF^FF2") == (".*^^** **^*** **^***", [])
+  expect banded("1F^W FFW2", kit: Kit.of(transitions[..5])) == ("**.~ **~.", [])
 }

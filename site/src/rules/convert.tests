@@ -214,6 +214,9 @@ test "so does any crooked wall that has room" (seed: Seed, thickness: Thickness)
   rows = crooked_wall(seed, 12, each(".", "*"), each("^", "R"), thickness)
   conversion = convert(sketch_of(rows.join(" ")), Kit.starter(), Settings { seed })
   expect has_solid_wall(conversion.ground) and conversion.flagged() == []
+
+  // A thicker one is solid as it's typed, and its bands keep it so, in case Slivers is off.
+  if thickness > 1 { expect has_solid_wall(conversion.outcome(:bands).ground) }
 }
 
 test "a gap that locks keep open, or that Slivers isn't there to close, is flagged as too thin" {
@@ -257,5 +260,5 @@ test digest_of {
   samples.granholmen, 4_294_967_295 => "652c306a9dd3"
   samples.the_pass, 1               => "ffb4a3cd5cb6"
   samples.napkin, 2                 => "8afa533926c5"
-  scribble(5, 24, 24, "~~..**^^WF", mark_count: 9).join("\n"), 3 => "01ee5092395a"
+  scribble(5, 24, 24, "~~..**^^WF", mark_count: 9).join("\n"), 3 => "0ee69a63541a"
 }

@@ -35,3 +35,16 @@ fn has_pass(
     and not can_stand(ground, rock.moved(east, south))
     and territories.home_of(one) != territories.home_of(other)
 }
+
+// Whether clearing this cell would let two territories meet in it, though only through a gap.
+pub fn would_leave_pass(site: Worksite, spot: Spot) -> Bool {
+  past_rock = site.ground.around(spot).filter(near => {
+    site.ground.rows[spot.y][near.x] == :rock or site.ground.rows[near.y][spot.x] == :rock
+  })
+
+  homes_in(site, spot.beside()).size <= 1 and homes_in(site, spot.beside() + past_rock).size > 1
+}
+
+fn homes_in(site: Worksite, cells: [Spot]) -> Set<Spot> {
+  Set.of(cells.filter_map(cell => site.territories.home_of(cell)))
+}
