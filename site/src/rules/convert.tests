@@ -5,8 +5,9 @@ import ../samples
 import ./exports { as_csv, as_json }
 import ./helpers { crooked_wall, rows_of, scribble, sketch_of, walled_island }
 import ./islands { rough_island }
-import ./kit { transitions }
+import ./kit { junctions, transitions }
 import ./plain { Cell, GameFile, corner_digits, steps_from }
+import ./report { routes }
 import ./sketch { read_sketch }
 import ./walking { find_walk }
 
@@ -163,6 +164,40 @@ test "so does a locked one, all of which stays" {
   conversion = convert(sketch_of(walled_island.replace("^", "R")), Kit.starter(), Settings {})
   expect are_apart_at_each_stage(conversion)
   expect conversion.ground.rows[3..10].all(row => row[7..10] == [:rock, :rock, :rock])
+}
+
+fn keeps_all_sea(conversion: Conversion) -> Bool {
+  conversion.ground.spots().all(spot => {
+    conversion.sketch.ground.at(spot) != :water or conversion.ground.at(spot) == :water
+  })
+}
+
+fn has_flagged_rock(conversion: Conversion, y: Int) -> Bool {
+  conversion.flagged().any(spot => spot.y == y and conversion.ground.at(spot) == :rock)
+}
+
+test "the sea stays at such a wall's ends, which are flagged" {
+  sketch = sketch_of(walled_island.replace("^", each("^", "R")))
+  var kit = Kit.starter()
+  kit.set_made(junctions, each(false, true))
+  conversion = convert(sketch, kit, Settings { seed: each(1..=5) })
+  expect keeps_all_sea(conversion)
+  expect conversion.ground.rows[6][7..10] == [:rock, :rock, :rock]
+  expect has_flagged_rock(conversion, 3) and has_flagged_rock(conversion, 9)
+}
+
+test "a locked rock in open water gets a ring of forest and a ring of sand" {
+  sea = "~~~~~~~~ ".repeat(3)
+  conversion = convert(sketch_of("{sea}~~~RR~~~ ~~~RR~~~ {sea}"), Kit.starter(), Settings {})
+  expect rows_of(conversion.ground)
+    == "~~~~~~~~ ~......~ ~.****.~ ~.*^^*.~ ~.*^^*.~ ~.****.~ ~......~ ~~~~~~~~"
+  expect conversion.flagged() == []
+}
+
+test "Granholmen keeps its two flags and its routes" {
+  conversion = convert(read_sketch(samples.granholmen).sketch, Kit.starter(), Settings {})
+  expect conversion.flagged().size == 2
+  expect routes(conversion).map(route => route.after.size - 1) == [17, 41]
 }
 
 test "with a mark on only one side, the wall gets its beaches" {
