@@ -186,6 +186,25 @@ test "the sea stays at such a wall's ends, which are flagged" {
   expect has_flagged_rock(conversion, 3) and has_flagged_rock(conversion, 9)
 }
 
+type Thickness = Int where 1 <= it <= 4
+
+test "no stage takes any sea from an island that a crooked wall divides" (
+  settings: Settings,
+  thickness: Thickness,
+  has_junctions: Bool,
+) {
+  sea = List.filled(4, "~".repeat(34))
+  land = crooked_wall(settings.seed, 8, each(".", "*"), each("^", "R"), thickness)
+  rows = sea + land.map(row => "~~~~{row}~~~~") + sea
+  var kit = Kit.starter()
+  kit.set_made(junctions, has_junctions)
+  conversion = convert(sketch_of(rows.join(" ")), kit, settings)
+  expect keeps_all_sea(conversion)
+  if not has_junctions {
+    expect has_flagged_rock(conversion, 4) and has_flagged_rock(conversion, 11)
+  }
+}
+
 test "a locked rock in open water gets a ring of forest and a ring of sand" {
   sea = "~~~~~~~~ ".repeat(3)
   conversion = convert(sketch_of("{sea}~~~RR~~~ ~~~RR~~~ {sea}"), Kit.starter(), Settings {})
@@ -242,8 +261,6 @@ test "a wall between marks ends up solid, whether its gaps were typed or a band 
   conversion = convert(sketch_of(rows), Kit.starter(), Settings { seed: each(1..=20) })
   expect has_solid_wall(conversion.ground) and conversion.flagged() == []
 }
-
-type Thickness = Int where 1 <= it <= 4
 
 test "so does any crooked wall that has room" (seed: Seed, thickness: Thickness) {
   rows = crooked_wall(seed, 12, each(".", "*"), each("^", "R"), thickness)

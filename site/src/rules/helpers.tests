@@ -53,15 +53,17 @@ pub const walled_island: Str = """
   ~~~~~~~~~~~~~~~~~
   """
 
-// Ground that's 24 cells wide, with a mark at each side, and between them a wall from the first row
-// to the last. Each of its rows is up to a cell from the one before.
+// Ground that's 26 cells wide, with a mark near each side, and between them a wall from the first
+// row to the last. Each of its rows is up to a cell from the one before.
 pub fn crooked_wall(seed: Seed, height: Int, ground: Str, rock: Str, thickness: Int) -> List<Text> {
   var rows = List<Text>(), west = 10
   for y in 0..height {
     west = (west + roll(seed, Spot { x: -1, y }, 3) - 1).clamp(6, 14)
     (first, last) = if y == height / 2 { ("1", "2") } else { (ground, ground) }
     east = 22 - west - thickness
-    rows.push("{first}{ground.repeat(west)}{rock.repeat(thickness)}{ground.repeat(east)}{last}")
+    rows.push(
+      "{ground}{first}{ground.repeat(west)}{rock.repeat(thickness)}{ground.repeat(east)}{last}{ground}"
+    )
   }
 
   rows
