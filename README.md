@@ -68,6 +68,10 @@ forest. Routes take no diagonal steps, but the tiles there show a way through.
 - **Slivers closes each pass,** typed or not, by widening the wall. Failing that, it may open a pass
   wide if that joins no marks, or plug it with one rock, which is then flagged if it's too thin.
 - **The rock at a pass that's left is flagged,** as too thin unless it's flagged already.
+- **The sea stays at a wall's end,** and the end is flagged if the tile set can't draw it. An end is
+  rock that's between two marks' lands, and whose beach would lead from one piece of land to another.
+  The ends are found after Specks, and the water within two cells of them is kept. Bands may still
+  thin an end that isn't locked. Other locked rock gets its beach.
 
 ## Sea at the border
 
@@ -86,7 +90,8 @@ all border. With the switch on:
 - **Water on the border stays water,** whether it was typed or a stage made it. The later stages repair
   the new coast like any other, but a sliver beside the border is widened inward, or trimmed.
 - **"Would put land on the border"** is the reason given if some way to make a repair was refused for
-  that alone. A way that would also change a lock, or cut or open a route, is refused for that.
+  that alone. A way that would also change a lock, cut or open a route, or take the sea at a wall's
+  end, is refused for that.
 
 ## A tile list
 
@@ -139,6 +144,7 @@ Walking goes from cell to cell over sand and forest: north, east, south or west,
 - **No way through a wall goes unflagged.** Between two marks that the sketch keeps apart, every way
   through gaps in the finished map passes flagged rock at one of those gaps. That the repairs avoid or
   close such gaps is only tested.
+- **The sea that's found at the walls' ends stays water.** Finding it is only tested.
 - **With sea at the border, water there stays.** A border cell that's water in the sketch, or after any
   stage, gets a plain water tile, and no flag.
 - **Border only turns border cells into water, and leaves only land that's needed.** Each cell that it
@@ -158,7 +164,8 @@ Walking goes from cell to cell over sand and forest: north, east, south or west,
   the sketch joins, one is listed from the lowest digit to each of the others. A mark is listed as
   having no route just if the sketch joins it to no other.
 - **A repair is only refused** if it would change a locked cell, cut a route, open one, or put land on
-  the border's water with "Sea at the border" on. The stage is told a true reason, which is the border
+  the sea at a wall's end, or on the border's water with "Sea at the border" on.
+  The stage is told a true reason, which is the border
   just when nothing else is in the way. That "Repairs held back" then shows the right reason is only
   tested, and so is which cells Specks, Bands and Slivers list there. No cell is listed twice.
 - **A tile list is what was typed.** It has just the tiles that its lines spell, and is refused just

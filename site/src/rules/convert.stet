@@ -22,7 +22,10 @@ import ./tiling {
   Laid, agree_or_are_flagged, draw_ground, flags_are_true, flags_only_edges, lay_tiles,
   show_each_step, stand_ins_are_plain,
 }
-import ./worksite { Holdup, Worksite, keeps_apart, keeps_locks, keeps_routes, keeps_sea }
+import ./worksite {
+  Holdup, Worksite, is_all_water, is_sea_at_walls, keeps_apart, keeps_locks, keeps_routes,
+  keeps_sea,
+}
 
 pub table Stage | title: Str | task: Str {
   border        | "Border"   | "Sea at the border"
@@ -145,15 +148,23 @@ pub fn convert(sketch: Sketch, kit: Kit, settings: Settings) -> Conversion {
       and every outcome in result.outcomes { draws_sea(result.tiles, outcome.ground) }
   }
 
+  claim any sea: Set<Spot> {
+    is_sea_at_walls(sea, sketch, result.outcomes[Int(Stage.specks)].ground)
+      and is_all_water(result.ground, sea)
+  }
+
   var site = Worksite(sketch, sea_at_border: settings.sea_at_border), outcomes = List<Outcome>()
   for done, stage in Stage.all {
     invariant outcomes.size == done and are_outcomes(sketch, outcomes, site.ground)
+    invariant done <= 2 or is_sea_at_walls(site.sea_at_walls, sketch, outcomes[1].ground)
     invariant if settings.sea_at_border {
       keeps_sea(sketch.ground, site.ground)
         and (done == 0 or is_flooded(sketch, outcomes[0].ground, outcomes[0].holdups))
         and every outcome in outcomes { keeps_sea(outcome.ground, site.ground) }
     }
 
+    // This waits for Specks, so that a puddle in a wall isn't taken for the sea.
+    if stage == :bands { site.keep_sea_at_walls() }
     before = copy site.ground
     holdups = run(stage, edit site, kit, settings)
     changed = changes_between(before, site.ground)

@@ -200,9 +200,12 @@ test "no stage takes any sea from an island that a crooked wall divides" (
   kit.set_made(junctions, has_junctions)
   conversion = convert(sketch_of(rows.join(" ")), kit, settings)
   expect keeps_all_sea(conversion)
-  if not has_junctions {
-    expect has_flagged_rock(conversion, 4) and has_flagged_rock(conversion, 11)
-  }
+  if has_junctions { return }
+
+  // With bands off, Slivers may trim a thin end back, and then the new end is flagged.
+  rock = conversion.ground.spots().filter(spot => conversion.ground.at(spot) == :rock)
+  ends = if settings.runs(:bands) { [4, 11] } else { [rock[0].y, rock[rock.size - 1].y] }
+  expect ends.all(y => has_flagged_rock(conversion, y))
 }
 
 test "a locked rock in open water gets a ring of forest and a ring of sand" {
@@ -312,5 +315,5 @@ test digest_of {
   samples.granholmen, 4_294_967_295 => "652c306a9dd3"
   samples.the_pass, 1               => "ffb4a3cd5cb6"
   samples.napkin, 2                 => "8afa533926c5"
-  scribble(5, 24, 24, "~~..**^^WF", mark_count: 9).join("\n"), 3 => "0ee69a63541a"
+  scribble(5, 24, 24, "~~..**^^WF", mark_count: 9).join("\n"), 3 => "dc1e344c7dae"
 }

@@ -3,11 +3,15 @@ import ./gaps { are_at_passes }
 import ./grid { Grid, Spot }
 import ./terrain { Terrain }
 import ./territories { Territories }
+import ./tiling { touches_lower_ground }
 import ./walking { can_stand }
 import ./worksite { Worksite, homes_tell_lands_apart }
 
 pub fn rock_at_passes(site: Worksite) -> Set<Spot> {
   claim are_at_passes(result, site.sketch, site.ground)
+  claim every spot in result {
+    site.ground.has(spot) and touches_lower_ground(site.ground, spot)
+  }
 
   proof homes_tell_lands_apart(site)
   Set.of(site.ground.spots().filter(spot => is_at_pass(site.ground, site.territories, spot)))

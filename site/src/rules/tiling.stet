@@ -197,6 +197,7 @@ pub fn lay_tiles(ground: Grid<Terrain>, at_passes: Set<Spot>, kit: Kit, seed: Se
   claim agree_or_are_flagged(result)
   claim draw_ground(result, ground, kit)
   claim flags_are_true(result, ground, at_passes, kit)
+  claim every spot in at_passes { result.at(spot).flag is not none }
   claim flags_only_edges(result, ground)
   claim stand_ins_are_plain(result)
   claim show_each_step(result, ground)

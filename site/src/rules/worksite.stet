@@ -1,6 +1,6 @@
 // A map under repair. Its ground can only be changed by `repair`, which refuses to touch a locked
-// cell, to cut a route, to open one, or to fill in a sea at the border. So the stages may propose
-// whatever they like.
+// cell, to cut a route, to open one, or to fill in the sea at a wall's end or the border. So the
+// stages may propose whatever they like.
 import ./grid { Grid, Spot }
 import ./hubs { are_hubs, find_hubs, hubs_tell_who_is_joined }
 import ./sketch { Mark, Sketch }
@@ -8,6 +8,7 @@ import ./terrain { Terrain }
 import ./territories {
   Meeting, Territories, are_apart, home_is_in_reach, homes_are_apart, is_meeting,
 }
+import ./wall_ends { sea_at_wall_ends }
 import ./walking {
   Walk, can_stand, can_walk, can_walk_within, find_walk, is_walk, takes_at_least, walk_along,
   walk_back, walk_back_within, walks_meet,
@@ -53,12 +54,22 @@ pub spec fn keeps_sea(before: Grid<Terrain>, after: Grid<Terrain>) -> Bool {
   }
 }
 
+pub spec fn is_sea_at_walls(sea: Set<Spot>, sketch: Sketch, ground: Grid<Terrain>) -> Bool {
+  opaque
+  identical(sea, sea_at_wall_ends(ground, sketch.marks))
+}
+
+pub spec fn is_all_water(ground: Grid<Terrain>, spots: Set<Spot>) -> Bool {
+  every spot in spots { ground.has(spot) and ground.at(spot) == :water }
+}
+
 pub data Change { spot: Spot, terrain: Terrain }
 
 pub type Refusal =
   | locked
   | cuts_route(from: Mark, to: Mark)
   | opens_route(from: Mark, to: Mark)
+  | land_at_wall_end
   | land_on_border
 
 // A repair that was wanted at this spot, and why it wasn't made.
@@ -74,6 +85,7 @@ pub type Worksite {
   pub readonly sea_at_border: Bool,
   pub readonly ground: Grid<Terrain>,
   pub readonly hubs: List<Size>,
+  pub readonly sea_at_walls: Set<Spot> = Set(),
   trails: List<Trail>,
   pub readonly territories: Territories,
 }
@@ -82,10 +94,11 @@ pub type Worksite {
   claim are_trails(@sketch, @ground, @trails) and has_each_pair(@sketch, @trails)
   claim are_hubs(@sketch, @hubs) and are_homes(@sketch, @territories.homes)
   claim @territories.fit(@ground)
+  claim is_all_water(@ground, @sea_at_walls)
 
 pub fn Worksite.new(sketch: Sketch, sea_at_border: Bool = false) -> Worksite {
   claim result.sketch == sketch and result.ground == sketch.ground
-  claim result.sea_at_border == sea_at_border
+  claim result.sea_at_border == sea_at_border and result.sea_at_walls.is_empty()
 
   hubs = find_hubs(sketch)
   territories = Territories(sketch.ground, homes_of(sketch, hubs))
@@ -93,10 +106,19 @@ pub fn Worksite.new(sketch: Sketch, sea_at_border: Bool = false) -> Worksite {
   Worksite { sketch, sea_at_border, ground: sketch.ground, hubs, trails, territories }
 }
 
+// From here on, no repair takes the sea at the ends of the walls that there are now.
+pub fn Worksite.keep_sea_at_walls(edit self) {
+  claim is_sea_at_walls(@sea_at_walls, @sketch, @ground)
+  claim identical(self, Worksite { ..old self, sea_at_walls: @sea_at_walls })
+
+  @sea_at_walls = sea_at_wall_ends(@ground, @sketch.marks)
+}
+
 // What any run of repairs keeps, besides the site's own claims.
 pub spec fn Worksite.follows(self, earlier: Worksite) -> Bool {
   @sketch == earlier.sketch
     and @sea_at_border == earlier.sea_at_border
+    and identical(@sea_at_walls, earlier.sea_at_walls)
     and if @sea_at_border { keeps_sea(earlier.ground, @ground) }
 }
 
@@ -104,10 +126,13 @@ pub spec fn Worksite.follows(self, earlier: Worksite) -> Bool {
 pub fn Worksite.repair(edit self, changes: [Change]) fails Refusal {
   spec wanted = changed(old @ground, changes)
   spec fills_sea = (old @sea_at_border) and not keeps_sea(old @ground, wanted)
-  claim succeeds == (keeps_sketch(@sketch, wanted) and not fills_sea)
-  claim (fails :land_on_border) == (keeps_sketch(@sketch, wanted) and fills_sea)
+  spec keeps_the_rest =
+    keeps_sketch(old @sketch, wanted) and is_all_water(wanted, old @sea_at_walls)
+  claim succeeds == (keeps_the_rest and not fills_sea)
+  claim (fails :land_on_border) == (keeps_the_rest and fills_sea)
+  claim (fails :land_at_wall_end) == (keeps_sketch(@sketch, wanted) and not keeps_the_rest)
   claim if fails refusal {
-    refusal == :land_on_border or is_reason(refusal, @sketch, wanted)
+    refusal is :land_on_border | :land_at_wall_end or is_reason(refusal, @sketch, wanted)
   }
 
   claim @ground == if succeeds { wanted } else { old @ground }
@@ -125,10 +150,11 @@ pub fn Worksite.repair(edit self, changes: [Change]) fails Refusal {
   @territories.follow(@ground, ground, spots) catch meeting { fail opened_by(meeting, @sketch) }
   proof territories_keep_apart(@sketch, ground, @territories)
 
-  // This comes last, so that the border is only blamed where nothing else is in the way.
-  if @sea_at_border and spots.any(spot => fills_border(@ground, ground, spot)) {
+  // These come last, so that the border is only blamed where nothing else is in the way.
+  is_at_wall = spots.any(spot => @sea_at_walls.has(spot) and ground.at(spot) != :water)
+  if is_at_wall or (@sea_at_border and spots.any(spot => fills_border(@ground, ground, spot))) {
     @territories.follow(ground, @ground, spots) catch _ { panic("the homes were apart") }
-    fail Refusal.land_on_border
+    fail if is_at_wall { Refusal.land_at_wall_end } else { Refusal.land_on_border }
   }
 
   if take new_trails is some(trails) { @trails = trails }
@@ -140,8 +166,12 @@ pub fn Worksite.attempt(edit self, changes: [Change]) -> Refusal? {
   spec wanted = changed(old @ground, changes)
   claim match result {
     none => @ground == wanted
+    some(:land_at_wall_end) => @ground == old @ground
+      and keeps_sketch(@sketch, wanted)
+      and not is_all_water(wanted, @sea_at_walls)
     some(:land_on_border) => @ground == old @ground
       and keeps_sketch(@sketch, wanted)
+      and is_all_water(wanted, @sea_at_walls)
       and @sea_at_border
       and not keeps_sea(@ground, wanted)
     some(refusal) => @ground == old @ground and is_reason(refusal, @sketch, wanted)
@@ -169,7 +199,7 @@ spec fn is_reason(refusal: Refusal, sketch: Sketch, wanted: Grid<Terrain>) -> Bo
       and sketch.marks.has(to)
       and from.digit <= to.digit
       and opens_route(sketch.ground, wanted, from.spot, to.spot)
-    :land_on_border => false
+    :land_at_wall_end | :land_on_border => false
   }
 }
 

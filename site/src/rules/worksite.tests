@@ -97,3 +97,14 @@ test "a repair that's refused for the border joins no land to a mark" {
   site.repair([turn(4, 1, :sand)])
   expect site.repair([turn(2, 1, :sand)]) fails :opens_route(_, _)
 }
+
+test "the sea at a wall's end stays once it's been found, and is blamed before the border" {
+  var site = Worksite(sketch_of("~~~~~~~ ~~~~~~~ 1..^..2"), sea_at_border: true)
+  site.keep_sea_at_walls()
+  land = each(Terrain.sand, :forest, :rock)
+  expect site.repair([turn(1, 1, land)]) fails :land_at_wall_end
+  expect site.repair([turn(3, 0, land)]) fails :land_at_wall_end
+  expect site.repair([turn(0, 1, land)]) fails :land_on_border
+  expect site.repair([turn(3, 1, :rock), turn(3, 2, :sand)]) fails :opens_route(_, _)
+  expect rows_of(site.ground) == "~~~~~~~ ~~~~~~~ ...^..."
+}

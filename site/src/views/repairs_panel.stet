@@ -9,7 +9,7 @@ table explanation(stage: Stage) -> Str {
   :border  => "The first and last rows and columns become water and stay so, apart from land that a lock or a route needs."
   :specks  => "A stray patch becomes the ground around it."
   :bands   => "Terrains that have no tiles for meeting get others between them, such as sand between forest and water."
-  :slivers => "Ground that's one cell wide has no tile, so it's widened. Where there's no room, it's trimmed."
+  :slivers => "Ground that's one cell wide has no tile, so it's widened. Where there's no room, it's trimmed. A gap in a wall between marks is closed."
 }
 
 pub view RepairsPanel() {

@@ -155,6 +155,7 @@ fn reason_for(held: HeldBack) -> Text {
     :cuts_route(from, to) if from == to => "would leave {to.name} no ground"
     :cuts_route(from, to) => "would cut the route from {from.name} to {to.name}"
     :opens_route(from, to) => "would open a route from {from.name} to {to.name}"
+    :land_at_wall_end => "would put land in the sea at a wall's end"
     :land_on_border => "would put land on the border"
   }
 }

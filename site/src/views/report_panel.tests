@@ -59,6 +59,7 @@ test "a repair that would cut a route names the two marks" {
 test "a beach around a wall is held back, since it would open a route" {
   tab = open_with(walled_island)
   expect tab.texts(css(".held-back li small")).has("would open a route from Mark 1 to Mark 2")
+  expect tab.texts(css(".held-back li small")).has("would put land in the sea at a wall's end")
 }
 
 test "a speck that keeps two places apart is flagged, and held back under their names" {

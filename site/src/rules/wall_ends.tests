@@ -1,0 +1,42 @@
+import ./convert { Conversion, Settings, convert }
+import ./helpers { rows_of, sketch_of }
+import ./kit { Kit }
+
+// Land that runs from side to side and is four rows high, with sea to its north and south.
+fn between_seas(row: Str) -> Conversion {
+  sea = "{"~".repeat(row.size)} ".repeat(3)
+  unmarked = "{row.replace("1", ".").replace("2", ".")} "
+  convert(sketch_of("{sea}{unmarked}{row} {unmarked.repeat(2)}{sea}"), Kit.starter(), Settings {})
+}
+
+fn north_shore(row: Str) -> Text { rows_of(between_seas(row).ground).split(' ').list()[2] }
+
+// Only the walls between marks go without a beach.
+test north_shore {
+  "1...RR....2......RR....." => "~~~~~~~~~~~~~~~.****.~~~"
+  "1...RR...........RR....2" => "~~~~~~~~~~~~~~~~~~~~~~~~"
+  "1...^^...........RR....2" => "~~~~~~~~~~~~~~~~~~~~~~~~"
+  "1.2.RR.................." => "~~.****.~~~~~~~~~~~~~~~~"
+}
+
+test "a locked wall gets a beach where that leads nowhere new" {
+  rows = """
+    ~~~~~~~~~~~~~~
+    ~~~~~~~~~~~~~~
+    ....RRRRRR....
+    ....RRRRRR....
+    ....RR*2RR....
+    .1..RRRRRR....
+    ....RRRRRR....
+    ..............
+    ..............
+    """
+  conversion = convert(sketch_of(rows), Kit.starter(), Settings {})
+  expect rows_of(conversion.ground).starts_with("~~..........~~ ~~.********.~~")
+  expect conversion.flagged() == []
+}
+
+test "a puddle in a wall is removed as a speck" {
+  conversion = convert(sketch_of("**^^** **^^** 1*~~*2 **^^** **^^**"), Kit.starter(), Settings {})
+  expect rows_of(conversion.ground) == "**^^** **^^** **^^** **^^** **^^**"
+}
