@@ -62,6 +62,8 @@ test "Ctrl+Z in the list's field takes back a start from the ticks, and then a d
   expect tab.value("Tile list") == ""
   tab.press("control+z")
   expect tab.value("Tile list") == list
+  tab.press("control+y")
+  expect tab.value("Tile list") == ""
 }
 
 // Takes a step for each letter: type, paste, delete, have the page overwrite the text, wait, undo

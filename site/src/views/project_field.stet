@@ -1,7 +1,7 @@
 // A field for one of the project's texts.
 import extra/code_view
-import widgets/shortcuts
-import ../commands
+import widgets/shortcuts { Command }
+import ../commands { Action }
 
 pub view ProjectField(edit value: Text, marks: [code_view.Mark], ...textarea) {
   <code_view.CodeField
@@ -13,6 +13,10 @@ pub view ProjectField(edit value: Text, marks: [code_view.Mark], ...textarea) {
   />
 }
 
+// A browser's field also redoes at Ctrl+Y.
+const history_keys: List<Command<Action>> =
+  commands.history + [Command { id: Action.redo, label: "Redo", keys: "mod+y" }]
+
 fn press_key(event: KeyEvent) {
   // A code field indents at Tab and Enter, which in a sketch would add or remove cells.
   if event.key is "Tab" | "Enter" { event.stop_propagation() }
@@ -20,7 +24,7 @@ fn press_key(event: KeyEvent) {
   // The page's shortcuts leave these keys to a field. But its own undo knows nothing of the text
   // that the page has put there, and would mix an old text into that.
   keys = shortcuts.keys_of(event) else return
-  command = commands.history.first_where(command => command.keys == keys) else return
+  command = history_keys.first_where(command => command.keys == keys) else return
   event.prevent_default()
   commands.run(command.id)
 }
