@@ -18,7 +18,8 @@ pub fn rock_at_passes(site: Worksite) -> Set<Spot> {
 }
 
 pub fn is_at_pass(ground: Grid<Terrain>, territories: Territories, spot: Spot) -> Bool {
-  ground.at(spot) == :rock
+  not territories.homes.is_empty()
+    and ground.at(spot) == :rock
     and (has_pass(ground, territories, spot, -1, -1)
       or has_pass(ground, territories, spot, 1, -1)
       or has_pass(ground, territories, spot, 1, 1)

@@ -183,15 +183,20 @@ fn Planner.with_bands(self, take changes: List<Change>) -> List<Change>? {
 // territories are those from before it, so a gap between one and new land is taken for a pass.
 fn Planner.try_out(edit self, territories: Territories, plan: Plan, target: Spot) -> Int? {
   changes = plan.changes
-  area = affected_by(@ground, changes, target)
   undoing = changes.map(change => Change { spot: change.spot, terrain: @ground.at(change.spot) })
-  before = area.map(spot => @trouble_at(territories, spot))
   @apply(changes)
-  after = area.map(spot => @trouble_at(territories, spot))
-  is_mended = @trouble_at(territories, target) < if plan.kind == :plug { dire } else { serious }
-  @apply(undoing)
 
-  if not is_mended or after.sum() >= before.sum() { return none }
+  // Most plans fail here, which is quicker than looking at all of the cells around them.
+  if @trouble_at(territories, target) >= if plan.kind == :plug { dire } else { serious } {
+    @apply(undoing)
+    return none
+  }
+
+  area = affected_by(@ground, changes, target)
+  after = area.map(spot => @trouble_at(territories, spot))
+  @apply(undoing)
+  before = area.map(spot => @trouble_at(territories, spot))
+  if after.sum() >= before.sum() { return none }
   List.filled_by(area.size, i => after[i] > before[i]).count(is_worse => is_worse)
 }
 
