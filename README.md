@@ -49,8 +49,8 @@ terrain of the four cells that meet there, and the ground is taken to carry on p
 4. **Slivers.** Ground that's one cell wide, a kink in a narrow strip, or a pinch with no diagonal
    tile is widened, or trimmed where that's a much smaller change. One such repair changes at most
    12 cells, counting the bands that it takes along. With bands switched off, it lays none. A diagonal
-   strip is widened in one piece, and may lose a cell at each end. Its other cells are only trimmed
-   where they can't be widened. This stage also closes the passes in [walls](#walls).
+   strip is widened, in one piece where there's room, and may lose a cell at each end. Its other cells
+   are only trimmed where they can't be widened. This stage also closes the passes in [walls](#walls).
 5. **Tiles.** A tile's number is 64 × NW + 16 × NE + 4 × SE + SW, counting water as 0 and rock as 3.
    The numbers 256 to 267 are other looks for plain tiles, whose terrain is the number modulo 4.
    A cell that still can't be drawn is flagged, and gets a plain tile of its own terrain.

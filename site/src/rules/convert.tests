@@ -315,5 +315,5 @@ test digest_of {
   samples.granholmen, 4_294_967_295 => "652c306a9dd3"
   samples.the_pass, 1               => "ffb4a3cd5cb6"
   samples.napkin, 2                 => "8afa533926c5"
-  scribble(5, 24, 24, "~~..**^^WF", mark_count: 9).join("\n"), 3 => "dc1e344c7dae"
+  scribble(5, 24, 24, "~~..**^^WF", mark_count: 9).join("\n"), 3 => "74749b61e551"
 }

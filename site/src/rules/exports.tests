@@ -291,5 +291,5 @@ fn digest_of_scribbles() -> Text {
 }
 
 test "with no sea at the border, the files of 200 scribbles keep their digest" {
-  expect digest_of_scribbles() == "2c663ced036d"
+  expect digest_of_scribbles() == "1c0b7bbb0ae7"
 }

@@ -14,7 +14,11 @@ import ./worksite { Change }
 // Anything bigger is redrawing the map, and is left to the designer.
 const most_changes = 12
 
-// The trouble that a sliver counts for. The planner is only asked about cells that are this bad.
+// The trouble of a strip's cell that can be drawn, but hangs by a corner, as in a row of boulders.
+// The planner is only asked about cells that are at least this bad.
+const loose = 2
+
+// The trouble that a sliver counts for.
 const serious = 3
 
 // The trouble that rock at a pass counts for. A wall is better too thin than open.
@@ -37,9 +41,10 @@ pub type Planner {
 
 type StripPart = end | middle
 
-// Whatever they cost, plans are tried in this order. A breach trims the middle of a strip, or the
-// rock at a pass. A plug fills a pass with one rock, though that can't be drawn.
-type Kind = usual | breach | plug
+// Whatever they cost, plans are tried in this order. A boulder widens a strip's cell and leaves it
+// loose. A breach trims the middle of a strip, or the rock at a pass. A plug fills a pass with one
+// rock, though that can't be drawn.
+type Kind = usual | boulder | breach | plug
 
 data Plan { kind: Kind, changes: List<Change>, cost: Int = 0 }
 
@@ -83,15 +88,14 @@ fn trouble_with(tile: Tile, kit: Kit, bands: Bands) -> Int {
 
 fn Planner.trouble_at(self, territories: Territories, spot: Spot) -> Int {
   if is_at_pass(@ground, territories, spot) { return dire }
-
-  // Widened a block at a time, a strip would be drawn as a row of boulders.
-  if @strips.at(spot) is not none and hangs_by_a_corner(@ground, spot) { return serious }
   tile = wanted_tile(@ground, spot)
-  if is_sliver(@ground, spot, tile) { serious } else { @trouble_by_code[tile.code()] }
+  if is_sliver(@ground, spot, tile) { return serious }
+  is_loose = @strips.at(spot) is not none and hangs_by_a_corner(@ground, spot)
+  max(@trouble_by_code[tile.code()], if is_loose { loose } else { 0 })
 }
 
 pub fn Planner.needs_repair(self, territories: Territories, spot: Spot) -> Bool {
-  @trouble_at(territories, spot) >= serious
+  @trouble_at(territories, spot) >= loose
 }
 
 // Brings the planner's copy of the ground up to date.
@@ -101,24 +105,24 @@ pub fn Planner.apply(edit self, changes: [Change]) {
 
 // The repairs that mend this cell and leave less trouble around it, with the best first.
 pub fn Planner.plans_for(edit self, territories: Territories, spot: Spot) -> List<List<Change>> {
-  at_pass = is_at_pass(@ground, territories, spot)
-  trimming = if at_pass or @strips.at(spot) == :middle { Kind.breach } else { :usual }
-  var ideas = (@widenings(spot) + @trimmings(spot, trimming)).filter_map(idea => Plan {
-    ..idea,
-    changes: try @with_bands(idea.changes),
-  })
-
-  if at_pass { ideas.append(@plugs(spot)) }
-
   var plans = List<Plan>()
-  for idea in ideas {
-    side_effects = @try_out(territories, idea, spot) else continue
+  for idea in @ideas_for(spot, @trouble_at(territories, spot)) {
+    (trouble_left, side_effects) = @try_out(territories, idea, spot) else continue
+    kind = if idea.kind == :usual and trouble_left == loose { Kind.boulder } else { idea.kind }
     severed = idea.changes.count(change => is_link(@ground, change.spot))
     cost = idea.changes.size + severing_cost * severed + side_effect_cost * side_effects
-    plans.push(Plan { ..idea, cost: idea.cost + cost })
+    plans.push(Plan { ..idea, kind, cost: idea.cost + cost })
   }
 
   plans.sorted_by(plan => @rank(plan)).map(plan => plan.changes)
+}
+
+fn Planner.ideas_for(self, spot: Spot, trouble: Int) -> List<Plan> {
+  trimming = if trouble == dire or @strips.at(spot) == :middle { Kind.breach } else { :usual }
+  var ideas = @widenings(spot)
+  if trouble >= serious { ideas.append(@trimmings(spot, trimming)) }
+  banded = ideas.filter_map(idea => Plan { ..idea, changes: try @with_bands(idea.changes) })
+  if trouble == dire { banded + @plugs(spot) } else { banded }
 }
 
 // Of two plans that cost the same, the one that leaves a smoother outline comes first. The seed
@@ -179,15 +183,17 @@ fn Planner.with_bands(self, take changes: List<Change>) -> List<Change>? {
   changes
 }
 
-// Returns how many cells the plan would make worse, or none if it wouldn't be worth making. The
-// territories are those from before it, so a gap between one and new land is taken for a pass.
-fn Planner.try_out(edit self, territories: Territories, plan: Plan, target: Spot) -> Int? {
+// Returns the trouble that the plan would leave at the target, and how many cells it would make
+// worse, or none if it wouldn't be worth making. The territories are those from before it, so a gap
+// between one and new land is taken for a pass.
+fn Planner.try_out(edit self, territories: Territories, plan: Plan, target: Spot) -> (Int, Int)? {
   changes = plan.changes
   undoing = changes.map(change => Change { spot: change.spot, terrain: @ground.at(change.spot) })
   @apply(changes)
 
   // Most plans fail here, which is quicker than looking at all of the cells around them.
-  if @trouble_at(territories, target) >= if plan.kind == :plug { dire } else { serious } {
+  trouble_left = @trouble_at(territories, target)
+  if trouble_left >= if plan.kind == :plug { dire } else { serious } {
     @apply(undoing)
     return none
   }
@@ -197,7 +203,7 @@ fn Planner.try_out(edit self, territories: Territories, plan: Plan, target: Spot
   @apply(undoing)
   before = area.map(spot => @trouble_at(territories, spot))
   if after.sum() >= before.sum() { return none }
-  List.filled_by(area.size, i => after[i] > before[i]).count(is_worse => is_worse)
+  (trouble_left, List.filled_by(area.size, i => after[i] > before[i]).count(is_worse => is_worse))
 }
 
 // A box that holds every cell whose tile the changes could alter.

@@ -113,6 +113,15 @@ test "so is a ridge across the largest map, but one of two cells is a speck" {
   expect with_strip(diagonal(6), pairs[0], 6).ground == Grid.filled(6, 6, Terrain.forest)
 }
 
+test "a strip keeps its cells where a lock beside it leaves room on only one side" (seed: Seed) {
+  var rows =
+    List.filled_by(10, y => List.filled_by(10, x => if x == y and 2 <= y < 8 { "^" } else { "*" }))
+  y = each(3..7)
+  rows[y][each(y - 1, y + 1)] = "F"
+  sketch = sketch_of(rows.map(row => row.join("")).join(" "))
+  expect_widened(diagonal(10), pairs[0], convert(sketch, Kit.starter(), Settings { seed }))
+}
+
 type StripLength = Int where 3 <= it <= 10
 
 test "however a strip winds, it's widened in one piece if it has room" (
