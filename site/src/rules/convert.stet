@@ -148,6 +148,7 @@ pub fn convert(sketch: Sketch, kit: Kit, settings: Settings) -> Conversion {
       and every outcome in result.outcomes { draws_sea(result.tiles, outcome.ground) }
   }
 
+  // The sea that's at a wall's end once the specks have gone is still there in the end.
   claim any sea: Set<Spot> {
     is_sea_at_walls(sea, sketch, result.outcomes[Int(Stage.specks)].ground)
       and is_all_water(result.ground, sea)

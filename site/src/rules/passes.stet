@@ -18,8 +18,7 @@ pub fn rock_at_passes(site: Worksite) -> Set<Spot> {
 }
 
 pub fn is_at_pass(ground: Grid<Terrain>, territories: Territories, spot: Spot) -> Bool {
-  not territories.homes.is_empty()
-    and ground.at(spot) == :rock
+  ground.at(spot) == :rock
     and (has_pass(ground, territories, spot, -1, -1)
       or has_pass(ground, territories, spot, 1, -1)
       or has_pass(ground, territories, spot, 1, 1)

@@ -6,7 +6,7 @@ import ./terrain { Terrain, higher, lower }
 import ./tile { Tile, TileNumber, plain_number }
 import ./walking { can_stand, is_step }
 
-// Why a cell has a plain stand-in.
+// Why a cell has a plain stand-in. Rock at a pass counts as a sliver.
 pub type Flag = sliver | missing_art(Tile)
 
 pub data Laid { number: TileNumber, flag: Flag? }

@@ -54,6 +54,7 @@ pub spec fn keeps_sea(before: Grid<Terrain>, after: Grid<Terrain>) -> Bool {
   }
 }
 
+// This is opaque, since no proof needs to know how the ends are found.
 pub spec fn is_sea_at_walls(sea: Set<Spot>, sketch: Sketch, ground: Grid<Terrain>) -> Bool {
   opaque
   identical(sea, sea_at_wall_ends(ground, sketch.marks))
@@ -146,6 +147,9 @@ pub fn Worksite.repair(edit self, changes: [Change]) fails Refusal {
   }
 
   proof trails_keep_routes(@sketch, ground, new_trails else @trails)
+
+  // Each home is at a mark, which has ground to stand on both before the change and after it.
+  prove every home in @territories.homes { can_stand(@ground, home) and can_stand(ground, home) }
   spots = changes.map(change => change.spot)
   @territories.follow(@ground, ground, spots) catch meeting { fail opened_by(meeting, @sketch) }
   proof territories_keep_apart(@sketch, ground, @territories)
