@@ -62,6 +62,14 @@ test "a beach around a wall is held back, since it would open a route" {
   expect tab.texts(css(".held-back li small")).has("would put land in the sea at a wall's end")
 }
 
+test "a pass that locks keep open is flagged on the map, and held back" {
+  tab = open_with("**RRFF** **RRFF2* *1FFRR** **FFRR**")
+  expect drawn(tab, ".flags") == "M60 20m1.5 1.5h17v17h-17zM80 40m1.5 1.5h17v17h-17z"
+  expect tab.is_visible("No tile can draw 2 cells that are still too thin.")
+  expect tab.texts(css(".held-back li span"))
+    == ["Slivers, column 4, row 2", "Slivers, column 5, row 3"]
+}
+
 test "a speck that keeps two places apart is flagged, and held back under their names" {
   tab = open_with("")
   paste_sketch(tab, "1..^..2\n...^...\n1 = Camp\n2 = Cave")
