@@ -12,7 +12,8 @@ It's written in Stet, whose pages are experimental. It has only been tried in Ch
 
 ## Using it
 
-1. **Paste, type or open a sketch** of up to 128 × 128 cells, or paint on the map.
+1. **Paste, type or open a sketch** of up to 128 × 128 cells, or paint on the map with a mouse or a
+   finger.
 2. Under **Tile set**, tick the transitions or the single tiles that your artists have made, or give
    your studio's own [tile list](#a-tile-list).
 3. Step through **the stages** above the map, and point at a cell to see what happened to it. With
@@ -152,10 +153,9 @@ Walking goes from cell to cell over sand and forest: north, east, south or west,
   back. The need is judged before the other stages, so a cell stays even if they make a shorter way.
 - **Only tiles that are made are placed.** With ticks, the plain tiles always count as made.
 - **A cell is flagged just when it can't be drawn:** it's a sliver, the tile for its corners isn't
-  made, or it's rock at a pass. Any other cell gets that tile.
-  A sliver is ground that's too thin. Either every 2 × 2 block
-  that holds the cell has lower ground, or every one that it shares with some cell beside it has
-  ground lower than both. A cell that touches no lower ground is never flagged.
+  made, or it's rock at a [pass](#walls). Any other cell gets that tile. A sliver is ground that's too
+  thin. Either every 2 × 2 block that holds the cell has lower ground, or every one that it shares with
+  some cell beside it has ground lower than both. A cell that touches no lower ground is never flagged.
 - **The lists of missing art and of slivers are exact.** Each flagged cell is listed once, under its
   own flag. Each tile is listed once, with the most needed first, and none that no cell needs.
 - **The stages' results** lead from the sketch to the ground that's tiled, and each lists just the
@@ -164,10 +164,10 @@ Walking goes from cell to cell over sand and forest: north, east, south or west,
   the sketch joins, one is listed from the lowest digit to each of the others. A mark is listed as
   having no route just if the sketch joins it to no other.
 - **A repair is only refused** if it would change a locked cell, cut a route, open one, or put land on
-  the sea at a wall's end, or on the border's water with "Sea at the border" on.
-  The stage is told a true reason, which is the border
-  just when nothing else is in the way. That "Repairs held back" then shows the right reason is only
-  tested, and so is which cells Specks, Bands and Slivers list there. No cell is listed twice.
+  the sea that's found at a wall's end, or on the border's water with "Sea at the border" on. The stage
+  is told a true reason, which is the border just when nothing else is in the way. That "Repairs held
+  back" then shows the right reason is only tested, and so is which cells Specks, Bands and Slivers
+  list there. No cell is listed twice.
 - **A tile list is what was typed.** It has just the tiles that its lines spell, and is refused just
   as [A tile list](#a-tile-list) says. Which part of a malformed line is blamed is only tested.
 - **Every number that's placed with a list is in the list,** and is turned only if its line allows
@@ -211,6 +211,9 @@ Walking goes from cell to cell over sand and forest: north, east, south or west,
 - That a brush changes only its own cells in the text, and passes over locks and marks.
 - All that the page does: handing its text, tile set, list and settings to the converter, drawing the map
   and the report, opening, downloading, undo and saving.
+- That undo and redo only bring back a sketch or a list that was there before.
+- That a finger changes the same cells as a mouse. That's with Chromium's emulated touch, and not on a
+  real device.
 
 A plain model in site/src/rules/plain.tests also checks the locks, routes, gaps and edges with only the
 typed rows and the JSON. It runs on scribbles, and on a map of 128 × 128 that goes through the page.
@@ -225,13 +228,22 @@ On scribbles, it floods the border by itself too.
 - Border floods the first row, the last row, the first column and then the last. If either of two ways
   along the border would keep a route, the one that it comes to later stays, even if it has more land
   on the border. Later stages may still change such land, and if they make it water, that stays.
+- Border judges what a route needs before the other stages run, so it can keep land that the finished
+  map doesn't need. The exports don't mention land that's kept on the border.
+- A transition that lacks even one straight edge is banded, and that edge isn't listed as missing.
+- Bands and Slivers can use up a thin patch, with no flag, unless it's locked. A ridge of rock on sand
+  that's three cells thick can become forest.
+- With Slivers off, Bands may still leave a pass where a wall juts into the sea. It's flagged.
+- A row that starts with a digit and `=`, after any spaces, names a mark, and so isn't on the map.
+- A sample or a dropped file replaces the sketch without asking. Undo takes that back until a reload.
 - A marked cell's terrain is guessed, and may change between sand and forest. It can't also be locked.
+  Removing a mark leaves its guessed terrain.
 - The CSV has no flags, so a game that reads it can't tell a stand-in from a true tile. The export
   warns of those, and the JSON lists them.
 - Large mazes may be slow. Converting happens on the page's own thread, at each edit and each visit.
-  At 128 × 128, one island or pure noise took up to 0.6 s here. Nine marks on nine islands took 0.1 to
-  0.8 s, the slowest with thousands of repairs held back. But a maze with marks in it took up to 9 s,
-  in which the page doesn't answer.
+  At 128 × 128, one island took up to 0.4 s here, with a wall across it or without, and pure noise
+  0.7 s. Nine marks on nine islands of noise took 1.2 s, and nine in pure noise 2.2 s. But a large maze
+  with marks in it can take half a minute or more, in which the page doesn't answer.
 - Sea at the border added up to 0.4 s to a map of 128 × 128 that kept no route on its border. Each
   cell that a route keeps there takes a search. So with nine marks, several of them on the border,
   converting took 0.5 to 7 s, the slowest with five along one side.
@@ -253,8 +265,9 @@ On scribbles, it floods the border by itself too.
 
 - site/src/rules/ has the converter, with no vars or views. The stages only propose changes, and
   worksite.stet is the one place that makes or refuses them. It asks territories.stet whether one would
-  open a route. notation.stet says what a sketch's text means, for the proofs, and map_file.stet has
-  what goes in the JSON. list_line.stet and tile_list.stet read a tile list, and placing.stet picks
+  open a route. passes.stet finds the passes in walls, and wall_ends.stet the sea at their ends. For
+  the proofs, notation.stet says what a sketch's text means, and gaps.stet what a gap is. map_file.stet
+  has what goes in the JSON. list_line.stet and tile_list.stet read a tile list, and placing.stet picks
   each cell's look from it.
 - site/src/picture/ turns tile numbers into SVG paths.
 - site/src/studio.stet, tools.stet and spotlight.stet hold the page's state, and views/ draws it.
