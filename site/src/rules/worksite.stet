@@ -147,9 +147,8 @@ pub fn Worksite.repair(edit self, changes: [Change]) fails Refusal {
   }
 
   proof trails_keep_routes(@sketch, ground, new_trails else @trails)
-
-  // Each home is at a mark, which has ground to stand on both before the change and after it.
-  prove every home in @territories.homes { can_stand(@ground, home) and can_stand(ground, home) }
+  proof homes_have_ground(@sketch, @ground, @territories.homes)
+  proof homes_have_ground(@sketch, ground, @territories.homes)
   spots = changes.map(change => change.spot)
   @territories.follow(@ground, ground, spots) catch meeting { fail opened_by(meeting, @sketch) }
   proof territories_keep_apart(@sketch, ground, @territories)
@@ -380,6 +379,16 @@ spec fn are_homes(sketch: Sketch, homes: [Spot]) -> Bool {
   homes.size == sketch.marks.size and are_apart(homes, sketch.ground) and every i, home in homes {
     can_walk(sketch.ground, sketch.marks[i].spot, home)
       and sketch.marks.any(mark => mark.spot == home)
+  }
+}
+
+// Each home is at a mark, whose route to itself is kept.
+proof fn homes_have_ground(sketch: Sketch, ground: Grid<Terrain>, homes: [Spot]) {
+  require keeps_routes(sketch, ground) and are_homes(sketch, homes)
+  claim every home in homes { can_stand(ground, home) }
+
+  prove every mark in sketch.marks { can_stand(ground, mark.spot) } by {
+    walk_along(sketch.ground, Walk { path: [mark.spot] }, mark.spot, mark.spot)
   }
 }
 
