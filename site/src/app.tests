@@ -1,7 +1,9 @@
+import json
 import test_tabs { css, open_tab }
 import ./rules/helpers { island_in_spaces, scribble }
 import ./rules/islands { rough_island }
-import ./page_helpers { drawn, open_with, paste_sketch, show_step, step_summaries }
+import ./rules/map_file { MapFile }
+import ./page_helpers { drawn, exported, open_with, paste_sketch, show_step, step_summaries }
 
 with test_tabs
 
@@ -46,6 +48,33 @@ test "the guesses about a rough sketch are listed" {
   ]
 
   expect tab.texts(css(".sketch-field mark, .sketch-field [class*=mark]")) == ["ö", "1"]
+}
+
+test "every unknown letter is underlined, and the guesses list the first five" {
+  tab = open_with(".abcdegh. .........")
+  expect tab.texts(css(".sketch-field mark, .sketch-field [class*=mark]"))
+    == ["a", "b", "c", "d", "e", "g", "h"]
+  expect tab.texts(css(".doubts li")) == [
+    "Read the unknown “a” at column 2, row 1 as sand.",
+    "Read the unknown “b” at column 3, row 1 as sand.",
+    "Read the unknown “c” at column 4, row 1 as sand.",
+    "Read the unknown “d” at column 5, row 1 as sand.",
+    "Read the unknown “e” at column 6, row 1 as sand.",
+    "And 2 more.",
+  ]
+}
+
+test "a mark takes the last name that it's given, and an empty one doesn't count" {
+  tab = open_with("")
+  paste_sketch(tab, ".1.2.\n1 = Camp\n1 = Cave\n1 =")
+  marks = json.decode<MapFile>(exported(tab, "Map (JSON)")).marks
+  expect marks.map(mark => mark.name) == ["Cave", "Mark 2"]
+}
+
+test "a row that starts with a digit and an equals sign is a name, and isn't on the map" {
+  tab = open_with("...... 1===2. ......")
+  expect tab.texts(css(".sketch-facts")) == ["6 × 2 cells, 0 locked, 0 marks"]
+  expect tab.count(css(".doubts")) == 0
 }
 
 test "spaces around an island are its sea, and the guesses say how much they add" {

@@ -13,6 +13,11 @@ pub fn paste_sketch(tab: BrowserTab, text: Str) {
   if text != "" { tab.paste("Sketch text", text) }
 }
 
+pub fn paste_over(tab: BrowserTab, field: Str, text: Str) {
+  tab.press_in(field, "control+a")
+  tab.paste(field, text)
+}
+
 pub fn step_summaries(tab: BrowserTab) -> List<Text> { tab.texts(css(".steps small")) }
 
 pub fn show_step(tab: BrowserTab, title: Str) { tab.click(css(".steps strong", text: title)) }

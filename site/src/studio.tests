@@ -1,6 +1,6 @@
 import json
 import test_tabs { BrowserTab, css, open_tab, wait }
-import ./page_helpers { drawn, open_with, paste_list, step_summaries }
+import ./page_helpers { drawn, open_with, paste_list, paste_over, step_summaries }
 import ./rules/helpers { scribble }
 
 with test_tabs
@@ -20,11 +20,6 @@ test "a run of typing is one step to undo, and a pause starts another" {
   tab.click("Redo")
   tab.press("control+shift+z")
   expect tab.value("Sketch text") == "...." and tab.is_disabled("Redo")
-}
-
-fn paste_over(tab: BrowserTab, field: Str, text: Str) {
-  tab.press_in(field, "control+a")
-  tab.paste(field, text)
 }
 
 test "Ctrl+Z in the sketch's field takes back a stroke, and then a paste" {

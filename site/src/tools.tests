@@ -47,6 +47,26 @@ test "the keys pick a tool and its size, and paint passes over what's locked" {
   expect rows(tab) == "^^^~~~ ^~W~~~ ^~W~~~ ~~~~~~"
 }
 
+// The rows of 8 × 8 water with a square of sand, whose first and last rows count from 1.
+fn sand_square(first: Int, last: Int) -> Text {
+  water = "~".repeat(8)
+  sandy = "~".repeat(first - 1) + ".".repeat(last - first + 1) + "~".repeat(8 - last)
+  List.filled_by(8, y => if first <= y + 1 <= last { sandy } else { water }).join(" ")
+}
+
+test "B takes the brush through its four sizes, and each paints a square around the press" {
+  open_sea = List.filled(8, "~".repeat(8)).join(" ")
+  tab = open_with(open_sea)
+  tab.click("Paint sand")
+  for (first, last) in [(3, 5), (3, 6), (4, 4), (4, 5)] {
+    tab.press("b")
+    press_at(tab, 3, 3)
+    expect rows(tab) == sand_square(first, last)
+    tab.click("Undo")
+    expect rows(tab) == open_sea
+  }
+}
+
 test "a letter that's typed in the sketch doesn't pick a tool" {
   tab = open_with(sea)
   tab.press_in("Sketch text", "r")
@@ -147,6 +167,16 @@ test "marks are put down and taken up, and a bad place is explained" {
   press_at(tab, 0, 0)
   expect tab.is_visible("A mark needs a cell that was typed as sand or forest.")
   expect rows(tab) == "~~~~~~ ~....~ ~...2~ ~~~~~~"
+}
+
+test "a locked cell and a tenth place can't be marked, and the page says why" {
+  tab = open_with("S123456789.")
+  tab.click("Mark a place")
+  press_at(tab, 0, 0)
+  expect tab.is_visible("That cell is locked. Unlock it first.")
+  press_at(tab, 10, 0)
+  expect tab.is_visible("All nine marks are in use.")
+  expect rows(tab) == "S123456789."
 }
 
 test "the inspector names a cell's tile and tells its history, and looking changes nothing" {

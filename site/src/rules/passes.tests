@@ -1,5 +1,5 @@
 import ./convert { Settings, Stage, convert }
-import ./helpers { sketch_of }
+import ./helpers { rows_of, sketch_of }
 import ./kit { Kit }
 
 test rock_at_passes_in {
@@ -19,4 +19,14 @@ test "rock at a pass keeps its flag for missing art" {
   settings = Settings { skipped: Set.of(Stage.all) }
   tiles = convert(sketch_of("1.^^ ..^^ ^^.. ^^.2"), Kit.starter(), settings).tiles
   expect tiles.at(Spot { x: 2, y: 1 }).flag is some(:missing_art(_))
+}
+
+test "a crooked wall in sand gets its bands and stays solid, by these changes and no others" {
+  sketch = sketch_of("...^^^^^... ...^^^^^... 1....^^^..2 ...^^^^^... ...^^^..... ...^^^.....")
+  conversion = convert(sketch, Kit.starter(), Settings {})
+  expect rows_of(conversion.ground)
+    == "...*^^^*... ...**^^*... ....*^^*... ...**^^*... ...*^^^*... ...*^^^*..."
+  expect conversion.outcome(:bands).changed.size == 17
+  expect conversion.outcome(:slivers).changed.size == 5
+  expect conversion.flagged() == []
 }

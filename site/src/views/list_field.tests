@@ -5,7 +5,7 @@ import test_tabs { BrowserTab, css, open_blank_tab, open_tab, wait }
 import ../page_helpers { exported, open_with, paste_list, paste_sketch, step_summaries }
 import ../rules/helpers { largest_rows, shore_list }
 import ../rules/kit { transitions }
-import ../rules/plain { ListedFile, expect_list_kept }
+import ../rules/plain { Cell, ListedFile, expect_list_kept }
 import ../rules/tile { Tile }
 
 with test_tabs
@@ -195,6 +195,19 @@ test "a list that's started from the ticks repairs the map as they did, and one 
 
   // The page gave this digest before it had tile lists.
   expect codec.hex(sha256.sha256(exported(tab, "Map (JSON)"))[..6]) == "91943a8e09ff"
+}
+
+test "a pass is flagged and held back with a tile list too" {
+  tab = open_with("**RRFF** **RRFF2* *1FFRR** **FFRR**")
+  tab.click("Tile set")
+  tab.click("Start from the ticks")
+  file = json.decode<ListedFile>(exported(tab, "Map (JSON)"))
+  expect file.turns == List.filled(4, List.filled(8, 0)) and file.missing_art == []
+  expect file.slivers == [Cell { column: 4, row: 2 }, Cell { column: 5, row: 3 }]
+  expect (file.tiles[1][3], file.tiles[2][4]) == (259, 259)
+  expect tab.texts(css(".held-back li span"))
+    == ["Slivers, column 4, row 2", "Slivers, column 5, row 3"]
+  expect tab.texts(css(".held-back li small")) == List.filled(2, "would change a locked cell")
 }
 
 test "starting from the ticks keeps a comment, and is undone apart from its typing" {

@@ -1,6 +1,9 @@
-import test_tabs { BrowserTab, css, open_blank_tab }
-import ../page_helpers { drawn, exported, open_with, paste_list, show_step, step_summaries }
+import test_tabs { BrowserTab, css, open_blank_tab, open_tab }
+import ../page_helpers {
+  drawn, exported, open_with, paste_list, paste_over, show_step, step_summaries,
+}
 import ../rules/helpers { shore_list }
+import ../samples
 
 with test_tabs
 
@@ -115,4 +118,19 @@ test "an older project opens with the switch off, which is then undone and saved
   tab.click("Repairs")
   expect tab.is_checked("Sea at the border") and not tab.is_checked("Remove specks")
   expect exported(tab, "Numbers (CSV)") == shore_csv
+}
+
+test "a seed's digits are one step to undo, apart from the paste just before them" {
+  tab = open_tab("/")
+  paste_over(tab, "Sketch text", "....")
+  tab.click("Repairs")
+  tab.press_in("Seed", "control+a")
+  for digit in ["2", "3", "4"] { tab.press(digit) }
+  expect tab.value("Seed") == "234"
+  tab.click("Undo")
+  expect tab.value("Seed") == "1"
+  tab.click("Sketch")
+  expect tab.value("Sketch text") == "...."
+  tab.click("Undo")
+  expect tab.value("Sketch text") == samples.granholmen
 }

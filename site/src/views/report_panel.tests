@@ -48,6 +48,23 @@ test "a repair that's held back says where and why" {
     == ["would change a locked cell", "would leave Mark 1 no ground"]
 }
 
+test "the first 50 repairs that are held back are listed, and each line lights up its own cell" {
+  tab = open_with("{"S".repeat(14)} ".repeat(14))
+  tab.click("Repairs")
+  tab.click("Sea at the border")
+  expect tab.texts(css(".held-back .badge")) == ["52"]
+  lines = tab.texts(css(".held-back li span"))
+  expect lines.size == 50
+  expect lines.first() == "Border, column 1, row 1" and lines.last() == "Border, column 14, row 11"
+  expect tab.texts(css(".held-back li")).last() == "And 2 more."
+
+  first_line = css(".held-back li:first-child button")
+  tab.click(first_line)
+  expect drawn(tab, ".veil") == "M0 0H280V280H0zM0 0h20v20h-20z"
+  tab.click(first_line)
+  expect tab.count(css(".veil")) == 0
+}
+
 test "a repair that would cut a route names the two marks" {
   tab = open_with("1..**2")
   tab.click("Tile set")
