@@ -1,11 +1,10 @@
 // The first stage, which gives the map's border to the sea that the game puts around it.
 import ./grid { Grid, Spot }
+import ./promises { keeps_apart, keeps_routes, keeps_sketch }
 import ./sketch { Sketch }
 import ./terrain { Terrain }
 import ./walking { Walk, can_stand, is_walk }
-import ./worksite {
-  Change, Holdup, Refusal, Worksite, changed, keeps_apart, keeps_routes, keeps_sketch,
-}
+import ./worksite { Change, Holdup, Refusal, Worksite, changed }
 
 // Only the border has changed, and only to water. Just its land that's still there is held back,
 // and all of that is needed.

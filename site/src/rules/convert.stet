@@ -12,6 +12,7 @@ import ./placing {
   are_own_numbers, are_picked, fit_in_the_game, new_lines_leave_other_cells, own_numbers,
   pick_looks, picks_fit,
 }
+import ./promises { is_all_water, keeps_apart, keeps_locks, keeps_routes, keeps_sea }
 import ./sketch { Sketch }
 import ./slivers { widen_slivers }
 import ./specks { SpeckSize, remove_specks }
@@ -22,10 +23,8 @@ import ./tiling {
   Laid, agree_or_are_flagged, draw_ground, flags_are_true, flags_only_edges, lay_tiles,
   show_each_step, stand_ins_are_plain,
 }
-import ./worksite {
-  Holdup, Worksite, is_all_water, is_sea_at_walls, keeps_apart, keeps_locks, keeps_routes,
-  keeps_sea,
-}
+import ./wall_ends { is_sea_at_walls }
+import ./worksite { Holdup, Worksite }
 
 pub table Stage | title: Str | task: Str {
   border        | "Border"   | "Sea at the border"

@@ -1,11 +1,11 @@
 // Nobody walks between two cells' corners. But where rock touches rock or water only at a corner,
 // the tiles show a way through. These say what such a gap is, for the claims.
 import ./grid { Grid, Spot }
+import ./promises { joins_all_marks, keeps_apart }
 import ./sketch { Sketch }
 import ./terrain { Terrain }
 import ./tiling { Laid }
 import ./walking { Walk, can_stand, can_walk, is_step, walk_along, walk_back, walks_meet }
-import ./worksite { joins_all_marks, keeps_apart }
 
 spec fn is_gap(ground: Grid<Terrain>, a: Spot, b: Spot) -> Bool {
   (a.x - b.x).abs() == 1

@@ -1,7 +1,7 @@
 // Where a wall between marks meets the sea. A beach around its end would open a route, so it can
 // never be finished, and what's laid of it would only stick out as spits.
 import ./grid { Grid, Spot }
-import ./sketch { Mark }
+import ./sketch { Mark, Sketch }
 import ./terrain { Terrain }
 import ./walking { can_stand }
 
@@ -14,6 +14,12 @@ pub fn sea_at_wall_ends(ground: Grid<Terrain>, marks: [Mark]) -> Set<Spot> {
 
   ends = found_near(ground, shores_of_wall_ends(ground, marks), :rock)
   found_near(ground, ends.keys(), :water)
+}
+
+// This is opaque, since no proof needs to know how the ends are found.
+pub spec fn is_sea_at_walls(sea: Set<Spot>, sketch: Sketch, ground: Grid<Terrain>) -> Bool {
+  opaque
+  identical(sea, sea_at_wall_ends(ground, sketch.marks))
 }
 
 fn found_near(ground: Grid<Terrain>, cells: [Spot], terrain: Terrain) -> Set<Spot> {

@@ -3,65 +3,19 @@
 // stages may propose whatever they like.
 import ./grid { Grid, Spot }
 import ./hubs { are_hubs, find_hubs, hubs_tell_who_is_joined }
+import ./promises {
+  is_all_water, joins_all_marks, keeps_apart, keeps_locks, keeps_route, keeps_routes, keeps_sea,
+  keeps_sketch, opens_route,
+}
 import ./sketch { Mark, Sketch }
 import ./terrain { Terrain }
 import ./territories {
   Meeting, Territories, are_apart, home_is_in_reach, homes_are_apart, is_meeting,
 }
-import ./wall_ends { sea_at_wall_ends }
+import ./wall_ends { is_sea_at_walls, sea_at_wall_ends }
 import ./walking {
   Walk, can_stand, can_walk, can_walk_within, find_walk, is_walk, takes_at_least, walk_along,
   walk_back, walk_back_within, walks_meet,
-}
-
-pub spec fn keeps_locks(sketch: Sketch, ground: Grid<Terrain>) -> Bool {
-  ground.width == sketch.ground.width
-    and ground.height == sketch.ground.height
-    and every spot: Spot {
-      if ground.has(spot) and sketch.is_locked(spot) { ground.at(spot) == sketch.ground.at(spot) }
-    }
-}
-
-// This pairs each mark with itself too, so a lone mark keeps ground to stand on.
-pub spec fn keeps_routes(sketch: Sketch, ground: Grid<Terrain>) -> Bool {
-  every a in sketch.marks {
-    every b in sketch.marks { keeps_route(sketch.ground, ground, a.spot, b.spot) }
-  }
-}
-
-// A route may be moved. But if there's only a longer way round, it has been cut.
-spec fn keeps_route(before: Grid<Terrain>, after: Grid<Terrain>, from: Spot, to: Spot) -> Bool {
-  every walk: Walk {
-    if is_walk(before, walk.path, from, to) { can_walk_within(after, from, to, walk.path.size) }
-  }
-}
-
-// Marks that can't be walked between in the sketch can't be on this ground either.
-pub spec fn keeps_apart(sketch: Sketch, ground: Grid<Terrain>) -> Bool {
-  every a in sketch.marks {
-    every b in sketch.marks { not opens_route(sketch.ground, ground, a.spot, b.spot) }
-  }
-}
-
-spec fn opens_route(before: Grid<Terrain>, after: Grid<Terrain>, from: Spot, to: Spot) -> Bool {
-  can_walk(after, from, to) and not can_walk(before, from, to)
-}
-
-// Water on the border is still water.
-pub spec fn keeps_sea(before: Grid<Terrain>, after: Grid<Terrain>) -> Bool {
-  after.width == before.width and after.height == before.height and every spot: Spot {
-    if before.is_on_border(spot) and before.at(spot) == :water { after.at(spot) == :water }
-  }
-}
-
-// This is opaque, since no proof needs to know how the ends are found.
-pub spec fn is_sea_at_walls(sea: Set<Spot>, sketch: Sketch, ground: Grid<Terrain>) -> Bool {
-  opaque
-  identical(sea, sea_at_wall_ends(ground, sketch.marks))
-}
-
-pub spec fn is_all_water(ground: Grid<Terrain>, spots: Set<Spot>) -> Bool {
-  every spot in spots { ground.has(spot) and ground.at(spot) == :water }
 }
 
 pub data Change { spot: Spot, terrain: Terrain }
@@ -184,11 +138,6 @@ pub fn Worksite.attempt(edit self, changes: [Change]) -> Refusal? {
 
   @repair(changes) catch refusal { return refusal }
   none
-}
-
-// The rules that hold with any settings.
-pub spec fn keeps_sketch(sketch: Sketch, ground: Grid<Terrain>) -> Bool {
-  keeps_locks(sketch, ground) and keeps_routes(sketch, ground) and keeps_apart(sketch, ground)
 }
 
 // The wanted ground really would change a locked cell, or cut or open the named marks' route.
@@ -363,12 +312,6 @@ fn homes_of(sketch: Sketch, hubs: [Size]) -> List<Spot> {
   // With nothing to keep apart, a territory would only slow the repairs down.
   if hubs.all(hub => hub == 0) { return [] }
   hubs.map(hub => sketch.marks[hub].spot)
-}
-
-pub spec fn joins_all_marks(sketch: Sketch) -> Bool {
-  every a in sketch.marks {
-    every b in sketch.marks { can_walk(sketch.ground, a.spot, b.spot) }
-  }
 }
 
 // There are none if all marks are joined. Otherwise each mark can walk to its home in the sketch.
