@@ -4,7 +4,7 @@ import ./border { flood_border, is_flooded }
 import ./chance { Seed }
 import ./gaps { are_at_passes, flagged_passes_are_enough, flags_ways_through }
 import ./grid { Grid, Spot, in_reading_order }
-import ./hubs { are_hubs }
+import ./homes { are_homes }
 import ./kit { Kit }
 import ./list_line { Entry }
 import ./passes { rock_at_passes }
@@ -77,7 +77,7 @@ pub type Conversion {
   // The same tiles as the game is to place them. Without a list, those are the numbers above.
   pub readonly placed: Grid<Look>,
   // For each mark, the position among the marks of the first one that the sketch joins it to.
-  pub readonly hubs: List<Size>,
+  pub readonly homes: List<Size>,
 }
   claim keeps_locks(@sketch, @ground)
   claim keeps_routes(@sketch, @ground) and show_each_step(@tiles, @ground)
@@ -91,7 +91,7 @@ pub type Conversion {
     some(list) => @kit == list.kit and are_picked(@placed, @tiles, list.entries, @seed)
   }
   claim if @list is some(list) { fit_in_the_game(@placed, @tiles, list.entries) }
-  claim are_hubs(@sketch, @hubs)
+  claim are_homes(@sketch, @homes)
   claim @outcomes.size == Stage.all.size and are_outcomes(@sketch, @outcomes, @ground)
 
 // The stages lead from the sketch to this ground, in their order. Each keeps the rules by itself,
@@ -184,7 +184,7 @@ pub fn convert(sketch: Sketch, kit: Kit, settings: Settings) -> Conversion {
     list: none,
     placed: own_numbers(tiles),
     tiles,
-    hubs: site.hubs,
+    homes: site.homes,
   }
 }
 

@@ -1,11 +1,12 @@
 // Finds the gaps that lead out of a territory. gaps.stet says what those are.
 import ./gaps { are_at_passes }
 import ./grid { Grid, Spot }
+import ./homes { homes_tell_lands_apart }
 import ./terrain { Terrain }
 import ./territories { Territories }
 import ./tiling { touches_lower_ground }
 import ./walking { can_stand }
-import ./worksite { Worksite, homes_tell_lands_apart }
+import ./worksite { Worksite }
 
 pub fn rock_at_passes(site: Worksite) -> Set<Spot> {
   claim are_at_passes(result, site.sketch, site.ground)
@@ -13,7 +14,7 @@ pub fn rock_at_passes(site: Worksite) -> Set<Spot> {
     site.ground.has(spot) and touches_lower_ground(site.ground, spot)
   }
 
-  proof homes_tell_lands_apart(site)
+  proof homes_tell_lands_apart(site.sketch, site.ground, site.territories)
   Set.of(site.ground.spots().filter(spot => is_at_pass(site.ground, site.territories, spot)))
 }
 

@@ -1,7 +1,7 @@
 // What a designer needs to know about a conversion.
 import ./convert { Conversion, Stage }
-import ./grid { Grid, Spot, in_reading_order, is_read_before }
-import ./hubs { hubs_tell_who_is_joined }
+import ./grid { Grid, Spot, in_reading_order }
+import ./homes { homes_tell_who_is_joined }
 import ./sketch { Mark }
 import ./terrain { Terrain }
 import ./tile { Tile }
@@ -96,13 +96,13 @@ pub fn routes(conversion: Conversion) -> List<Route> {
     }
   }
 
-  claim result.size == range_list(0, marks.size).count(i => conversion.hubs[i] != i)
+  claim result.size == range_list(0, marks.size).count(i => conversion.homes[i] != i)
 
-  proof hubs_tell_who_is_joined(conversion.sketch, conversion.hubs)
+  proof homes_tell_who_is_joined(conversion.sketch, conversion.homes)
   var found = List<Route>()
   for i, to in conversion.sketch.marks {
-    if conversion.hubs[i] == i { continue }
-    from = conversion.sketch.marks[conversion.hubs[i]]
+    if conversion.homes[i] == i { continue }
+    from = conversion.sketch.marks[conversion.homes[i]]
     (before, after) = (walk(conversion.sketch.ground, from, to), walk(conversion.ground, from, to))
     found.push(Route { from, to, before, after })
   }
@@ -118,7 +118,7 @@ spec fn is_route(route: Route, conversion: Conversion) -> Bool {
     and takes_at_least(conversion.sketch.ground, route.from.spot, route.to.spot, route.before.size)
     and takes_at_least(conversion.ground, route.from.spot, route.to.spot, route.after.size)
     and any i in 0..marks.size {
-      conversion.hubs[i] < i and route.from == marks[conversion.hubs[i]] and route.to == marks[i]
+      conversion.homes[i] < i and route.from == marks[conversion.homes[i]] and route.to == marks[i]
     }
 }
 
@@ -140,12 +140,12 @@ pub fn lone_marks(conversion: Conversion) -> List<Mark> {
   spec marks = conversion.sketch.marks
   claim result == range_list(0, marks.size).filter(i => is_alone(conversion, i)).map(i => marks[i])
 
-  proof hubs_tell_who_is_joined(conversion.sketch, conversion.hubs)
+  proof homes_tell_who_is_joined(conversion.sketch, conversion.homes)
   var alone = List<Mark>()
   for i, mark in conversion.sketch.marks {
     invariant alone == range_list(0, i).filter(j => is_alone(conversion, j)).map(j => marks[j])
 
-    if conversion.hubs[i] == i and not conversion.hubs[i + 1..].has(i) { alone.push(mark) }
+    if conversion.homes[i] == i and not conversion.homes[i + 1..].has(i) { alone.push(mark) }
   }
 
   alone

@@ -1,6 +1,6 @@
 import ./chance { Seed, roll }
 import ./helpers { scribble, sketch_of }
-import ./hubs { find_hubs }
+import ./homes { find_homes }
 import ./plain { steps_from }
 
 fn reach_of(ground: Grid<Terrain>, home: Spot) -> Map<(Int, Int), Int> {
@@ -9,7 +9,7 @@ fn reach_of(ground: Grid<Terrain>, home: Spot) -> Map<(Int, Int), Int> {
 
 test "through any run of changes, the territories are what a plain search finds" (seed: Seed) {
   sketch = sketch_of(scribble(seed, 7, 6, "~.", mark_count: 4).join(" "))
-  homes = find_hubs(sketch).map(hub => sketch.marks[hub].spot)
+  homes = find_homes(sketch).map(home => sketch.marks[home].spot)
   var ground = copy sketch.ground, territories = Territories(ground, homes)
   for turn in 0..20 {
     dice = List.filled_by(3, i => Spot { x: turn, y: i })

@@ -2,17 +2,19 @@
 // cell, to cut a route, to open one, or to fill in the sea at a wall's end or the border. So the
 // stages may propose whatever they like.
 import ./grid { Grid, Spot }
-import ./hubs { are_hubs, find_hubs, hubs_tell_who_is_joined }
+import ./homes {
+  are_home_spots, are_homes, find_homes, home_spots, homes_have_ground, territories_keep_apart,
+}
 import ./promises {
-  is_all_water, joins_all_marks, keeps_apart, keeps_locks, keeps_route, keeps_routes, keeps_sea,
-  keeps_sketch, opens_route,
+  is_all_water, keeps_apart, keeps_locks, keeps_route, keeps_routes, keeps_sea, keeps_sketch,
+  opens_route,
 }
 import ./sketch { Mark, Sketch }
 import ./terrain { Terrain }
-import ./territories { Meeting, Territories, are_apart, home_is_in_reach, homes_are_apart }
+import ./territories { Meeting, Territories }
 import ./trails { Trail, are_trails, find_trails, has_each_pair, rerouted, trails_keep_routes }
 import ./wall_ends { is_sea_at_walls, sea_at_wall_ends }
-import ./walking { Walk, can_stand, can_walk, walk_along, walk_back, walks_meet }
+import ./walking { can_stand }
 
 pub data Change { spot: Spot, terrain: Terrain }
 
@@ -26,12 +28,13 @@ pub type Refusal =
 // A repair that was wanted at this spot, and why it wasn't made.
 pub data Holdup { spot: Spot, refusal: Refusal }
 
-// The territories have the hubs as their homes.
+// The trails tell whether a repair would cut a route, and the territories whether it would open
+// one.
 pub type Worksite {
   pub readonly sketch: Sketch,
   pub readonly sea_at_border: Bool,
   pub readonly ground: Grid<Terrain>,
-  pub readonly hubs: List<Size>,
+  pub readonly homes: List<Size>,
   pub readonly sea_at_walls: Set<Spot> = Set(),
   trails: List<Trail>,
   pub readonly territories: Territories,
@@ -39,7 +42,7 @@ pub type Worksite {
   claim keeps_locks(@sketch, @ground) and keeps_routes(@sketch, @ground)
   claim keeps_apart(@sketch, @ground)
   claim are_trails(@sketch, @ground, @trails) and has_each_pair(@sketch, @trails)
-  claim are_hubs(@sketch, @hubs) and are_homes(@sketch, @territories.homes)
+  claim are_homes(@sketch, @homes) and are_home_spots(@sketch, @territories.homes)
   claim @territories.fit(@ground)
   claim is_all_water(@ground, @sea_at_walls)
 
@@ -47,10 +50,10 @@ pub fn Worksite.new(sketch: Sketch, sea_at_border: Bool = false) -> Worksite {
   claim result.sketch == sketch and result.ground == sketch.ground
   claim result.sea_at_border == sea_at_border and result.sea_at_walls.is_empty()
 
-  hubs = find_hubs(sketch)
-  territories = Territories(sketch.ground, homes_of(sketch, hubs))
+  homes = find_homes(sketch)
+  territories = Territories(sketch.ground, home_spots(sketch, homes))
   trails = find_trails(sketch)
-  Worksite { sketch, sea_at_border, ground: sketch.ground, hubs, trails, territories }
+  Worksite { sketch, sea_at_border, ground: sketch.ground, homes, trails, territories }
 }
 
 // From here on, no repair takes the sea at the ends of the walls that there are now.
@@ -191,100 +194,4 @@ fn breaks_lock(sketch: Sketch, ground: Grid<Terrain>, spot: Spot) -> Bool {
 
 fn fills_border(before: Grid<Terrain>, after: Grid<Terrain>, spot: Spot) -> Bool {
   before.is_on_border(spot) and before.at(spot) == :water and after.at(spot) != :water
-}
-
-fn homes_of(sketch: Sketch, hubs: [Size]) -> List<Spot> {
-  proved require are_hubs(sketch, hubs)
-  claim are_homes(sketch, result)
-
-  proof hubs_tell_who_is_joined(sketch, hubs)
-
-  // With nothing to keep apart, a territory would only slow the repairs down.
-  if hubs.all(hub => hub == 0) { return [] }
-  hubs.map(hub => sketch.marks[hub].spot)
-}
-
-// There are none if all marks are joined. Otherwise each mark can walk to its home in the sketch.
-// That's at a mark too, and no other home is in reach.
-spec fn are_homes(sketch: Sketch, homes: [Spot]) -> Bool {
-  if joins_all_marks(sketch) { return homes.is_empty() }
-
-  homes.size == sketch.marks.size and are_apart(homes, sketch.ground) and every i, home in homes {
-    can_walk(sketch.ground, sketch.marks[i].spot, home)
-      and sketch.marks.any(mark => mark.spot == home)
-  }
-}
-
-// Each home is at a mark, whose route to itself is kept.
-proof fn homes_have_ground(sketch: Sketch, ground: Grid<Terrain>, homes: [Spot]) {
-  require keeps_routes(sketch, ground) and are_homes(sketch, homes)
-  claim every home in homes { can_stand(ground, home) }
-
-  prove every mark in sketch.marks { can_stand(ground, mark.spot) } by {
-    walk_along(sketch.ground, Walk { path: [mark.spot] }, mark.spot, mark.spot)
-  }
-}
-
-proof fn territories_keep_apart(sketch: Sketch, ground: Grid<Terrain>, territories: Territories) {
-  require keeps_routes(sketch, ground)
-  require are_homes(sketch, territories.homes) and territories.fit(ground)
-  claim keeps_apart(sketch, ground)
-
-  if territories.homes.is_empty() { return }
-  prove every i, a in sketch.marks {
-    every j, b in sketch.marks { not opens_route(sketch.ground, ground, a.spot, b.spot) }
-  } by {
-    if can_walk(ground, a.spot, b.spot) {
-      // Both marks can still walk home, so their homes are joined, and must be the same one.
-      (a_home, b_home) = (territories.homes[i], territories.homes[j])
-      walk_back(ground, a.spot, a_home)
-      walk_back(ground, b.spot, b_home)
-      walks_meet(ground, a.spot, b_home, b.spot)
-      walk_back(ground, a.spot, b_home)
-      walks_meet(ground, a_home, b_home, a.spot)
-      homes_are_apart(territories, ground, a_home, b_home)
-      walks_meet(sketch.ground, a.spot, b.spot, a_home)
-    }
-  }
-}
-
-// Two cells have different homes just if some marks are apart, and a mark can walk to only one.
-pub proof fn homes_tell_lands_apart(site: Worksite) {
-  claim every a: Spot {
-    every b: Spot {
-      (site.territories.home_of(a) != site.territories.home_of(b))
-        == (not joins_all_marks(site.sketch) and any mark in site.sketch.marks {
-          can_walk(site.ground, mark.spot, a) != can_walk(site.ground, mark.spot, b)
-        })
-    }
-  }
-
-  (marks, homes) = (site.sketch.marks, site.territories.homes)
-  prove every home: Spot {
-    every spot: Spot {
-      (site.territories.home_of(spot) == home)
-        == (homes.has(home) and can_walk(site.ground, home, spot))
-    }
-  } by {
-    home_is_in_reach(site.territories, site.ground, home, spot)
-  }
-
-  // A mark can walk to just the cells that its home can.
-  prove every i, home in homes {
-    every spot: Spot {
-      can_walk(site.ground, marks[i].spot, spot) == can_walk(site.ground, home, spot)
-    }
-  } by {
-    prove can_walk(site.ground, marks[i].spot, home)
-    walk_back(site.ground, marks[i].spot, home)
-    if can_walk(site.ground, home, spot) {
-      walk_back(site.ground, home, spot)
-      walks_meet(site.ground, marks[i].spot, spot, home)
-    }
-
-    if can_walk(site.ground, marks[i].spot, spot) {
-      walk_back(site.ground, marks[i].spot, spot)
-      walks_meet(site.ground, home, spot, marks[i].spot)
-    }
-  }
 }

@@ -1,5 +1,0 @@
-import ./helpers { sketch_of }
-
-test "each island's first mark is its hub" {
-  expect find_hubs(sketch_of("1.3~2.4")) == [0, 1, 0, 1]
-}
