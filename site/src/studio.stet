@@ -7,7 +7,7 @@ import ./rules/convert { Conversion, convert, convert_with_list }
 import ./rules/kit { Kit }
 import ./rules/sketch { Reading, Unreadable, read_sketch }
 import ./rules/tile { Tile }
-import ./rules/tile_list { Refusal, TileList, read_tile_list }
+import ./rules/tile_list { ListRefusal, TileList, read_tile_list }
 
 // Undo would erase what another tab has saved, so that clears the history.
 live store = storage.slot("project", Project.example(), on.outside_change: forget_history())
@@ -26,7 +26,7 @@ pub live settings = @store.value.settings
 pub live can_undo = @history.can_undo()
 pub live can_redo = @history.can_redo()
 
-pub type TileSet = ticked | listed(TileList) | refused(Refusal)
+pub type TileSet = ticked | listed(TileList) | refused(ListRefusal)
 
 pub live tile_set = tile_set_of(@list_text)
 pub live uses_ticks = @tile_set is :ticked

@@ -1,10 +1,11 @@
 // The third stage, which puts a band between two terrains that have no tiles for meeting.
-import ./grid { Grid, Spot }
+import ./grid { Spot }
 import ./kit { Kit, transitions }
 import ./passes { would_leave_pass }
+import ./repairs { Change, Holdup }
 import ./terrain { Terrain }
 import ./tiling { flag_at }
-import ./worksite { Change, Holdup, Worksite }
+import ./worksite { Worksite }
 
 // For each terrain and each other that it can't meet, the band that goes next to the first.
 pub type Bands { next: List<List<Terrain?>> }

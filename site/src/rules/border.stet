@@ -1,10 +1,11 @@
 // The first stage, which gives the map's border to the sea that the game puts around it.
 import ./grid { Grid, Spot }
 import ./promises { keeps_apart, keeps_routes, keeps_sketch }
+import ./repairs { Change, Holdup, Refusal, changed }
 import ./sketch { Sketch }
 import ./terrain { Terrain }
 import ./walking { Walk, can_stand, is_walk }
-import ./worksite { Change, Holdup, Refusal, Worksite, changed }
+import ./worksite { Worksite }
 
 // Only the border has changed, and only to water. Just its land that's still there is held back,
 // and all of that is needed.

@@ -13,6 +13,7 @@ import ./placing {
   pick_looks, picks_fit,
 }
 import ./promises { is_all_water, keeps_apart, keeps_locks, keeps_routes, keeps_sea }
+import ./repairs { Holdup }
 import ./sketch { Sketch }
 import ./slivers { widen_slivers }
 import ./specks { SpeckSize, remove_specks }
@@ -24,7 +25,7 @@ import ./tiling {
   show_each_step, stand_ins_are_plain,
 }
 import ./wall_ends { is_sea_at_walls }
-import ./worksite { Holdup, Worksite }
+import ./worksite { Worksite }
 
 pub table Stage | title: Str | task: Str {
   border        | "Border"   | "Sea at the border"

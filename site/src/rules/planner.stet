@@ -4,12 +4,12 @@ import ./chance { Seed, roll }
 import ./grid { Grid, Spot }
 import ./kit { Kit, Transition }
 import ./passes { is_at_pass }
+import ./repairs { Change }
 import ./terrain { Terrain }
 import ./territories { Territories }
 import ./tile { Tile }
 import ./tiling { is_sliver, wanted_tile }
 import ./walking { can_stand }
-import ./worksite { Change }
 
 // Anything bigger is redrawing the map, and is left to the designer.
 const most_changes = 12

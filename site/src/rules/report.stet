@@ -2,12 +2,12 @@
 import ./convert { Conversion, Stage }
 import ./grid { Grid, Spot, in_reading_order }
 import ./homes { homes_tell_who_is_joined }
+import ./repairs { Holdup, Refusal }
 import ./sketch { Mark }
 import ./terrain { Terrain }
 import ./tile { Tile }
 import ./tiling { Flag, Laid }
 import ./walking { can_walk, find_walk, is_walk, takes_at_least }
-import ./worksite { Holdup, Refusal }
 
 // A tile that hasn't been made, and the cells that are waiting for it.
 pub data Need { tile: Tile, spots: List<Spot> }

@@ -4,7 +4,8 @@ import ./chance { Seed }
 import ./grid { Spot }
 import ./kit { Kit }
 import ./planner { Planner }
-import ./worksite { Holdup, Refusal, Worksite }
+import ./repairs { Holdup, Refusal }
+import ./worksite { Worksite }
 
 // One repair can make room for another that had no good plan before.
 const most_sweeps = 4

@@ -1,8 +1,9 @@
 // The second stage, which replaces stray patches with the ground around them.
 import ./chance { Seed, roll }
 import ./grid { Grid, Spot }
+import ./repairs { Change, Holdup, Refusal }
 import ./terrain { Terrain }
-import ./worksite { Change, Holdup, Refusal, Worksite }
+import ./worksite { Worksite }
 
 // A patch of this many cells or fewer is a speck.
 pub type SpeckSize = Int where 1 <= it <= 6

@@ -1,6 +1,7 @@
 // Which of a few homes each cell can walk to, kept up to date as the ground changes. That tells
 // whether a change would join two homes, without a search of the whole map for each one.
 import ./grid { Grid, Spot }
+import ./repairs { differ_only_at }
 import ./terrain { Terrain }
 import ./walking { Walk, can_stand, can_walk, is_step, is_walk, walk_along, walks_meet }
 
@@ -73,12 +74,6 @@ pub fn Territories.follow(edit self, before: Grid<Terrain>, after: Grid<Terrain>
     withdraw(edit @posts, @homes, before, spots, edit frontier)
     spread(edit @posts, @homes, before, edit frontier) catch _ { panic("the homes were apart") }
     fail meeting
-  }
-}
-
-pub spec fn differ_only_at(before: Grid<Terrain>, after: Grid<Terrain>, spots: [Spot]) -> Bool {
-  after.width == before.width and after.height == before.height and every spot: Spot {
-    if before.has(spot) and after.at(spot) != before.at(spot) { spots.has(spot) }
   }
 }
 

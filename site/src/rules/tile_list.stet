@@ -65,7 +65,7 @@ pub fn TileList.looks(self, tile: Tile) -> [Look] {
 }
 
 // Lines count from 1.
-pub type Refusal =
+pub type ListRefusal =
   | malformed(line: Int, flaw: Flaw)
   | repeated(line: Int, number: AtlasNumber, first_line: Int)
   | lacks_plain(Terrain)
@@ -89,7 +89,8 @@ spec fn are_sound(lines: [Str], count: Int) -> Bool {
   }
 }
 
-spec fn is_reason(refusal: Refusal, lines: [Str]) -> Bool {
+// The lines really have this fault, and none that would be told before it.
+spec fn is_first_fault(refusal: ListRefusal, lines: [Str]) -> Bool {
   match refusal {
     :malformed(line, flaw) => are_sound(lines, line - 1)
       and line <= lines.size
@@ -114,9 +115,9 @@ spec fn lists_plain(lines: [Str], terrain: Terrain) -> Bool {
 }
 
 // Returns none if every line is skipped.
-pub fn read_tile_list(text: Str) -> TileList? fails Refusal {
+pub fn read_tile_list(text: Str) -> TileList? fails ListRefusal {
   spec lines = text.lines()
-  claim if fails refusal { is_reason(refusal, lines) }
+  claim if fails refusal { is_first_fault(refusal, lines) }
   claim if succeeds { are_sound(lines, lines.size) }
   claim if succeeds {
     match result {
@@ -128,15 +129,15 @@ pub fn read_tile_list(text: Str) -> TileList? fails Refusal {
   entries = read_entries(text.lines())
   if entries.is_empty() { return none }
   if Terrain.all.first_where(terrain => not has_plain(entries, terrain)) is some(terrain) {
-    fail Refusal.lacks_plain(terrain)
+    fail ListRefusal.lacks_plain(terrain)
   }
 
   looks_by_code = List.filled_by(256, code => find_looks(entries, Tile.numbered(code)))
   TileList { entries, kit: kit_with(have_any(looks_by_code)), looks_by_code }
 }
 
-fn read_entries(lines: [Str]) -> List<Entry> fails Refusal {
-  claim if fails refusal { is_reason(refusal, lines) }
+fn read_entries(lines: [Str]) -> List<Entry> fails ListRefusal {
+  claim if fails refusal { is_first_fault(refusal, lines) }
   claim if succeeds {
     are_sound(lines, lines.size) and result.all_distinct(entry => entry.number)
   }
@@ -156,10 +157,10 @@ fn read_entries(lines: [Str]) -> List<Entry> fails Refusal {
 
     match read_line(line) {
       :skipped => {}
-      :malformed(flaw) => fail Refusal.malformed(index + 1, flaw)
+      :malformed(flaw) => fail ListRefusal.malformed(index + 1, flaw)
       :entry(entry) => {
         if line_of.get(entry.number) is some(first_line) {
-          fail Refusal.repeated(index + 1, entry.number, first_line)
+          fail ListRefusal.repeated(index + 1, entry.number, first_line)
         }
 
         line_of[entry.number] = index + 1

@@ -9,24 +9,13 @@ import ./promises {
   is_all_water, keeps_apart, keeps_locks, keeps_route, keeps_routes, keeps_sea, keeps_sketch,
   opens_route,
 }
-import ./sketch { Mark, Sketch }
+import ./repairs { Change, Refusal, changed }
+import ./sketch { Sketch }
 import ./terrain { Terrain }
 import ./territories { Meeting, Territories }
 import ./trails { Trail, are_trails, find_trails, has_each_pair, rerouted, trails_keep_routes }
 import ./wall_ends { is_sea_at_walls, sea_at_wall_ends }
 import ./walking { can_stand }
-
-pub data Change { spot: Spot, terrain: Terrain }
-
-pub type Refusal =
-  | locked
-  | cuts_route(from: Mark, to: Mark)
-  | opens_route(from: Mark, to: Mark)
-  | land_at_wall_end
-  | land_on_border
-
-// A repair that was wanted at this spot, and why it wasn't made.
-pub data Holdup { spot: Spot, refusal: Refusal }
 
 // The trails tell whether a repair would cut a route, and the territories whether it would open
 // one.
@@ -156,36 +145,6 @@ fn opened_by(meeting: Meeting, sketch: Sketch) -> Refusal {
   (some(one), some(other)) =
     (sketch.mark_at(meeting.one), sketch.mark_at(meeting.other)) else panic("each home has a mark")
   if one.digit < other.digit { :opens_route(one, other) } else { :opens_route(other, one) }
-}
-
-pub fn changed(take ground: Grid<Terrain>, changes: [Change]) -> Grid<Terrain> {
-  claim differs_only_at(result, old ground, changes)
-
-  // Where two changes name one cell, the later one stands.
-  claim every i, change in changes {
-    result.has(change.spot)
-      and (result.at(change.spot) == change.terrain
-        or any later in i + 1..changes.size { changes[later].spot == change.spot })
-  }
-
-  // So each cell that's named gets a terrain that was asked for.
-  claim every change in changes {
-    any last in changes {
-      last.spot == change.spot and result.at(last.spot) == last.terrain
-    }
-  }
-
-  for change in changes { ground.set(change.spot, change.terrain) }
-
-  ground
-}
-
-spec fn differs_only_at(after: Grid<Terrain>, before: Grid<Terrain>, changes: [Change]) -> Bool {
-  after.width == before.width and after.height == before.height and every spot: Spot {
-    if before.has(spot) and after.at(spot) != before.at(spot) {
-      changes.any(change => change.spot == spot)
-    }
-  }
 }
 
 fn breaks_lock(sketch: Sketch, ground: Grid<Terrain>, spot: Spot) -> Bool {

@@ -1,4 +1,5 @@
 import ./helpers { rows_of, sketch_of }
+import ./sketch { Mark }
 
 fn turn(x: Int, y: Int, terrain: Terrain) -> Change { Change { spot: Spot { x, y }, terrain } }
 

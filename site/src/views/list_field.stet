@@ -5,7 +5,7 @@ import extra/code_view
 import ../opening
 import ../rules/list_line { Flaw }
 import ../rules/tile { Tile }
-import ../rules/tile_list { Refusal }
+import ../rules/tile_list { ListRefusal }
 import ../studio
 import ./project_field { ProjectField }
 
@@ -25,7 +25,7 @@ pub view ListField() {
     studio.set_list_text(@draft, run: :list_typing)
   }
 
-  live refusal: Refusal? = if studio.tile_set is :refused(why) { why } else { none }
+  live refusal: ListRefusal? = if studio.tile_set is :refused(why) { why } else { none }
   live marks = @refusal.map(why => underlines(why, studio.list_text)) else []
 
   <section class="tile-list">
@@ -58,7 +58,7 @@ pub view ListField() {
   </section>
 }
 
-fn underlines(refusal: Refusal, text: Str) -> List<code_view.Mark> {
+fn underlines(refusal: ListRefusal, text: Str) -> List<code_view.Mark> {
   match refusal {
     :malformed(line, _) | :repeated(line, _, _) => [
       code_view.Mark { line, start: 0, end: text.lines()[line - 1].size },
@@ -67,7 +67,7 @@ fn underlines(refusal: Refusal, text: Str) -> List<code_view.Mark> {
   }
 }
 
-pub fn explain_refusal(refusal: Refusal) -> Text {
+pub fn explain_refusal(refusal: ListRefusal) -> Text {
   match refusal {
     :malformed(line, flaw) => "Line {line}: {explain_flaw(flaw)}"
     :repeated(line, number, first_line) =>
