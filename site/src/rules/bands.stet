@@ -83,7 +83,10 @@ fn Banding.lay(edit self, edit site: Worksite, spot: Spot, terrain: Terrain) -> 
   // A lock is left for the site to refuse, so that it's listed.
   clears = terrain.is_walkable and not site.ground.at(spot).is_walkable
   if clears and not site.sketch.is_locked(spot) and would_leave_pass(site, spot) { return false }
-  refusal = site.attempt([Change { spot, terrain }]) else return true
-  @holdups.push(Holdup { spot, refusal })
-  false
+  site.repair([Change { spot, terrain }]) catch refusal {
+    @holdups.push(Holdup { spot, refusal })
+    return false
+  }
+
+  true
 }

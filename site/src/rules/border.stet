@@ -94,13 +94,16 @@ fn flood(edit site: Worksite, run: [Spot]) -> Refusal? {
   claim if result is not none and run.size == 1 { is_needed(site.sketch, site.ground, run[0]) }
 
   changes = run.map(spot => Change { spot, terrain: :water })
-  refusal = try site.attempt(changes)
-  spec wanted = changed(site.ground, changes)
-  proof if run.size == 1 {
-    refused_land_is_needed(site.sketch, site.ground, wanted, run[0])
+  site.repair(changes) catch refusal {
+    spec wanted = changed(site.ground, changes)
+    proof if run.size == 1 {
+      refused_land_is_needed(site.sketch, site.ground, wanted, run[0])
+    }
+
+    return refusal
   }
 
-  refusal
+  none
 }
 
 spec fn turns_to_water(before: Grid<Terrain>, after: Grid<Terrain>, spots: [Spot]) -> Bool {

@@ -1,8 +1,9 @@
 import ./chance { roll }
 import ./convert { Conversion, Settings, convert }
-import ./grid { Grid }
+import ./grid { Grid, Spot }
 import ./helpers { rows_of, sketch_of }
 import ./kit { transitions }
+import ./repairs { Refusal }
 import ./terrain { Terrain }
 import ./walking { find_walk }
 

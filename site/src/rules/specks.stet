@@ -1,7 +1,7 @@
 // The second stage, which replaces stray patches with the ground around them.
 import ./chance { Seed, roll }
 import ./grid { Grid, Spot }
-import ./repairs { Change, Holdup, Refusal }
+import ./repairs { Change, Holdup }
 import ./terrain { Terrain }
 import ./worksite { Worksite }
 
@@ -17,25 +17,13 @@ pub fn remove_specks(edit site: Worksite, largest: SpeckSize, seed: Seed) -> Lis
   for size in 1..=largest {
     for spot in site.ground.spots() {
       speck = speck_from(site.ground, spot, size) else continue
-      if remove(edit site, speck, seed) is some(refusal) { holdups.push(Holdup { spot, refusal }) }
+      ways = surroundings(site.ground, speck, seed)
+        .map(terrain => speck.map(cell => Change { spot: cell, terrain }))
+      _ = site.repair_somehow(ways) catch refusal { holdups.push(Holdup { spot, refusal }) }
     }
   }
 
   holdups
-}
-
-// Returns why the speck has to stay, if it does. That's the border, if it alone stopped some way to
-// remove it.
-fn remove(edit site: Worksite, speck: [Spot], seed: Seed) -> Refusal? {
-  claim site.follows(old site)
-
-  var refusals = List<Refusal>()
-  for terrain in surroundings(site.ground, speck, seed) {
-    refusal = try site.attempt(speck.map(spot => Change { spot, terrain }))
-    refusals.push(refusal)
-  }
-
-  if refusals.has(:land_on_border) { :land_on_border } else { refusals.last() }
 }
 
 // Returns the patch that starts at this cell in reading order, if it has just this many cells.

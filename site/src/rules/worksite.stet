@@ -104,26 +104,25 @@ pub fn Worksite.repair(edit self, changes: [Change]) fails Refusal {
   @ground = ground
 }
 
-// The same, for a caller that has something else to try. Returns why the repair was refused.
-pub fn Worksite.attempt(edit self, changes: [Change]) -> Refusal? {
-  spec wanted = changed(old @ground, changes)
-  claim match result {
-    none => @ground == wanted
-    some(:land_at_wall_end) => @ground == old @ground
-      and keeps_sketch(@sketch, wanted)
-      and not is_all_water(wanted, @sea_at_walls)
-    some(:land_on_border) => @ground == old @ground
-      and keeps_sketch(@sketch, wanted)
-      and is_all_water(wanted, @sea_at_walls)
-      and @sea_at_border
-      and not keeps_sea(@ground, wanted)
-    some(refusal) => @ground == old @ground and is_reason(refusal, @sketch, wanted)
-  }
-
+// Makes the first of these repairs that's allowed, and returns it. If all are refused, the reason
+// is that of the first, which the stage wanted most. But it's the border if nothing else stopped
+// some way, since the designer then only has to switch that off.
+pub fn Worksite.repair_somehow(edit self, ways: [List<Change>]) -> [Change] fails Refusal {
+  from ways
   claim @follows(old self)
 
-  @repair(changes) catch refusal { return refusal }
-  none
+  var reason: Refusal? = none
+  for changes in ways {
+    @repair(changes) catch refusal {
+      if reason is none or refusal == :land_on_border { reason = refusal }
+      continue
+    }
+
+    return changes
+  }
+
+  if reason is some(refusal) { fail refusal }
+  []
 }
 
 // The wanted ground really would change a locked cell, or cut or open the named marks' route.

@@ -109,3 +109,18 @@ test "the sea at a wall's end stays once it's been found, and is blamed before t
   expect site.repair([turn(3, 1, :rock), turn(3, 2, :sand)]) fails :opens_route(_, _)
   expect rows_of(site.ground) == "~~~~~~~ ~~~~~~~ ...^..."
 }
+
+test "of several ways, the first that's allowed is made" {
+  var site = Worksite(sketch_of("S..."))
+  ways: List<List<Change>> = [[turn(0, 0, :rock)], [turn(1, 0, :rock)], [turn(2, 0, :rock)]]
+  expect site.repair_somehow(ways) == ways[1] and rows_of(site.ground) == ".^.."
+  expect site.repair_somehow([]) == [] and rows_of(site.ground) == ".^.."
+}
+
+test "if every way is refused, the first gives the reason, unless only the border stopped another" {
+  var site = Worksite(sketch_of("S1.2~"), sea_at_border: true)
+  (on_lock, on_route, on_sea) = (turn(0, 0, :rock), turn(2, 0, :rock), turn(4, 0, :rock))
+  expect site.repair_somehow([[on_lock], [on_route]]) fails :locked
+  expect site.repair_somehow([[on_route], [on_lock]]) fails :cuts_route(_, _)
+  expect site.repair_somehow([[on_lock], [on_sea], [on_route]]) fails :land_on_border
+}
