@@ -157,7 +157,7 @@ pub fn convert(sketch: Sketch, kit: Kit, settings: Settings) -> Conversion {
   var site = Worksite(sketch, sea_at_border: settings.sea_at_border), outcomes = List<Outcome>()
   for done, stage in Stage.all {
     invariant outcomes.size == done and are_outcomes(sketch, outcomes, site.ground)
-    invariant done <= 2 or is_sea_at_walls(site.sea_at_walls, sketch, outcomes[1].ground)
+    invariant done <= 2 or is_sea_at_walls(site.sea.at_walls, sketch, outcomes[1].ground)
     invariant if settings.sea_at_border {
       keeps_sea(sketch.ground, site.ground)
         and (done == 0 or is_flooded(sketch, outcomes[0].ground, outcomes[0].holdups))

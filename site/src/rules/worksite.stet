@@ -5,6 +5,7 @@ import ./grid { Grid, Spot }
 import ./homes {
   are_home_spots, are_homes, find_homes, home_spots, homes_have_ground, territories_keep_apart,
 }
+import ./kept_sea { KeptSea }
 import ./promises {
   is_all_water, keeps_apart, keeps_locks, keeps_route, keeps_routes, keeps_sea, keeps_sketch,
   opens_route,
@@ -17,70 +18,62 @@ import ./trails { Trail, are_trails, find_trails, has_each_pair, rerouted, trail
 import ./wall_ends { is_sea_at_walls, sea_at_wall_ends }
 import ./walking { can_stand }
 
-// The trails tell whether a repair would cut a route, and the territories whether it would open
-// one.
+// The trails tell if a repair would cut a route, and the territories if it would open one.
 pub type Worksite {
   pub readonly sketch: Sketch,
-  pub readonly sea_at_border: Bool,
   pub readonly ground: Grid<Terrain>,
   pub readonly homes: List<Size>,
-  pub readonly sea_at_walls: Set<Spot> = Set(),
   trails: List<Trail>,
   pub readonly territories: Territories,
+  pub readonly sea: KeptSea,
 }
   claim keeps_locks(@sketch, @ground) and keeps_routes(@sketch, @ground)
   claim keeps_apart(@sketch, @ground)
   claim are_trails(@sketch, @ground, @trails) and has_each_pair(@sketch, @trails)
   claim are_homes(@sketch, @homes) and are_home_spots(@sketch, @territories.homes)
   claim @territories.fit(@ground)
-  claim is_all_water(@ground, @sea_at_walls)
+  claim is_all_water(@ground, @sea.at_walls)
 
 pub fn Worksite.new(sketch: Sketch, sea_at_border: Bool = false) -> Worksite {
   claim result.sketch == sketch and result.ground == sketch.ground
-  claim result.sea_at_border == sea_at_border and result.sea_at_walls.is_empty()
+  claim result.sea.at_border == sea_at_border and result.sea.at_walls.is_empty()
 
   homes = find_homes(sketch)
   territories = Territories(sketch.ground, home_spots(sketch, homes))
   trails = find_trails(sketch)
-  Worksite { sketch, sea_at_border, ground: sketch.ground, homes, trails, territories }
+  sea = KeptSea { at_border: sea_at_border }
+  Worksite { sketch, ground: sketch.ground, homes, trails, territories, sea }
 }
 
 // From here on, no repair takes the sea at the ends of the walls that there are now.
 pub fn Worksite.keep_sea_at_walls(edit self) {
-  claim is_sea_at_walls(@sea_at_walls, @sketch, @ground)
-  claim identical(self, Worksite { ..old self, sea_at_walls: @sea_at_walls })
+  claim is_sea_at_walls(@sea.at_walls, @sketch, @ground)
+  claim identical(self, Worksite { ..old self, sea: @sea })
+  claim @sea.at_border == old @sea.at_border
 
-  @sea_at_walls = sea_at_wall_ends(@ground, @sketch.marks)
+  @sea.at_walls = sea_at_wall_ends(@ground, @sketch.marks)
 }
 
 // What any run of repairs keeps, besides the site's own claims.
 pub spec fn Worksite.follows(self, earlier: Worksite) -> Bool {
-  @sketch == earlier.sketch
-    and @sea_at_border == earlier.sea_at_border
-    and identical(@sea_at_walls, earlier.sea_at_walls)
-    and if @sea_at_border { keeps_sea(earlier.ground, @ground) }
+  @sketch == earlier.sketch and identical(@sea, earlier.sea) and @sea.stays(earlier.ground, @ground)
 }
 
-// Makes all of the changes, or none.
+// Makes all of the changes, or none. The rules are asked in turn, and the first to object is
+// blamed.
 pub fn Worksite.repair(edit self, changes: [Change]) fails Refusal {
   spec wanted = changed(old @ground, changes)
-  spec fills_sea = (old @sea_at_border) and not keeps_sea(old @ground, wanted)
-  spec keeps_the_rest =
-    keeps_sketch(old @sketch, wanted) and is_all_water(wanted, old @sea_at_walls)
-  claim succeeds == (keeps_the_rest and not fills_sea)
-  claim (fails :land_on_border) == (keeps_the_rest and fills_sea)
-  claim (fails :land_at_wall_end) == (keeps_sketch(@sketch, wanted) and not keeps_the_rest)
-  claim if fails refusal {
-    refusal is :land_on_border | :land_at_wall_end or is_reason(refusal, @sketch, wanted)
-  }
-
+  claim succeeds == (keeps_sketch(@sketch, wanted) and @sea.stays(old @ground, wanted))
+  claim if fails refusal { @is_reason(refusal, wanted) }
   claim @ground == if succeeds { wanted } else { old @ground }
   claim @follows(old self)
 
   ground = changed(@ground, changes)
-  if changes.any(change => breaks_lock(@sketch, ground, change.spot)) { fail Refusal.locked }
+  spots = changes.map(change => change.spot)
+  if spots.any(spot => breaks_lock(@sketch, ground, spot)) { fail Refusal.locked }
+
   var new_trails: List<Trail>? = none
-  if changes.any(change => can_stand(@ground, change.spot) and not can_stand(ground, change.spot)) {
+  if spots.any(spot => can_stand(@ground, spot) and not can_stand(ground, spot)) {
     new_trails = rerouted(@sketch, ground, @trails) catch cut {
       fail Refusal.cuts_route(cut.from, cut.to)
     }
@@ -89,19 +82,36 @@ pub fn Worksite.repair(edit self, changes: [Change]) fails Refusal {
   proof trails_keep_routes(@sketch, ground, new_trails else @trails)
   proof homes_have_ground(@sketch, @ground, @territories.homes)
   proof homes_have_ground(@sketch, ground, @territories.homes)
-  spots = changes.map(change => change.spot)
   @territories.follow(@ground, ground, spots) catch meeting { fail opened_by(meeting, @sketch) }
   proof territories_keep_apart(@sketch, ground, @territories)
 
-  // These come last, so that the border is only blamed where nothing else is in the way.
-  is_at_wall = spots.any(spot => @sea_at_walls.has(spot) and ground.at(spot) != :water)
-  if is_at_wall or (@sea_at_border and spots.any(spot => fills_border(@ground, ground, spot))) {
+  @sea.check(@ground, ground, spots) catch refusal {
     @territories.follow(ground, @ground, spots) catch _ { panic("the homes were apart") }
-    fail if is_at_wall { Refusal.land_at_wall_end } else { Refusal.land_on_border }
+    fail refusal
   }
 
   if take new_trails is some(trails) { @trails = trails }
   @ground = ground
+}
+
+// The wanted ground really would do what the refusal says. The sea is only blamed where no lock or
+// route is in the way, and the border where nothing else is.
+spec fn Worksite.is_reason(self, refusal: Refusal, wanted: Grid<Terrain>) -> Bool {
+  match refusal {
+    :locked => not keeps_locks(@sketch, wanted)
+    :cuts_route(from, to) => @sketch.marks.has(from)
+      and @sketch.marks.has(to)
+      and not keeps_route(@sketch.ground, wanted, from.spot, to.spot)
+    :opens_route(from, to) => @sketch.marks.has(from)
+      and @sketch.marks.has(to)
+      and from.digit <= to.digit
+      and opens_route(@sketch.ground, wanted, from.spot, to.spot)
+    :land_at_wall_end => keeps_sketch(@sketch, wanted) and not is_all_water(wanted, @sea.at_walls)
+    :land_on_border => keeps_sketch(@sketch, wanted)
+      and is_all_water(wanted, @sea.at_walls)
+      and @sea.at_border
+      and not keeps_sea(@ground, wanted)
+  }
 }
 
 // Makes the first of these repairs that's allowed, and returns it. If all are refused, the reason
@@ -125,21 +135,6 @@ pub fn Worksite.repair_somehow(edit self, ways: [List<Change>]) -> [Change] fail
   []
 }
 
-// The wanted ground really would change a locked cell, or cut or open the named marks' route.
-spec fn is_reason(refusal: Refusal, sketch: Sketch, wanted: Grid<Terrain>) -> Bool {
-  match refusal {
-    :locked => not keeps_locks(sketch, wanted)
-    :cuts_route(from, to) => sketch.marks.has(from)
-      and sketch.marks.has(to)
-      and not keeps_route(sketch.ground, wanted, from.spot, to.spot)
-    :opens_route(from, to) => sketch.marks.has(from)
-      and sketch.marks.has(to)
-      and from.digit <= to.digit
-      and opens_route(sketch.ground, wanted, from.spot, to.spot)
-    :land_at_wall_end | :land_on_border => false
-  }
-}
-
 fn opened_by(meeting: Meeting, sketch: Sketch) -> Refusal {
   (some(one), some(other)) =
     (sketch.mark_at(meeting.one), sketch.mark_at(meeting.other)) else panic("each home has a mark")
@@ -148,8 +143,4 @@ fn opened_by(meeting: Meeting, sketch: Sketch) -> Refusal {
 
 fn breaks_lock(sketch: Sketch, ground: Grid<Terrain>, spot: Spot) -> Bool {
   sketch.is_locked(spot) and ground.at(spot) != sketch.ground.at(spot)
-}
-
-fn fills_border(before: Grid<Terrain>, after: Grid<Terrain>, spot: Spot) -> Bool {
-  before.is_on_border(spot) and before.at(spot) == :water and after.at(spot) != :water
 }
