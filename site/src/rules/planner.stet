@@ -2,44 +2,22 @@
 import ./bands { Bands }
 import ./chance { Seed, roll }
 import ./grid { Grid, Spot }
-import ./kit { Kit, Transition }
-import ./passes { is_at_pass }
+import ./kit { Kit }
 import ./repairs { Change }
 import ./terrain { Terrain }
 import ./territories { Territories }
-import ./tile { Tile }
-import ./tiling { is_sliver, wanted_tile }
+import ./trouble { Survey, Trouble, is_link }
 import ./walking { can_stand }
 
 // Anything bigger is redrawing the map, and is left to the designer.
 const most_changes = 12
-
-// The trouble of a strip's cell that can be drawn, but hangs by a corner, as in a row of boulders.
-// The planner is only asked about cells that are at least this bad.
-const loose = 2
-
-// The trouble that a sliver counts for.
-const serious = 3
-
-// The trouble that rock at a pass counts for. A wall is better too thin than open.
-const dire = 30
 
 // These add to a plan's cost, in which each changed cell counts for 1.
 const trimming_cost = 2
 const severing_cost = 4
 const side_effect_cost = 2
 
-// The diagonal strips are found once, at the start. Otherwise trimming a strip's end would make the
-// next cell an end, and so on until nothing was left.
-pub type Planner {
-  ground: Grid<Terrain>,
-  strips: Grid<StripPart?>,
-  bands: Bands,
-  trouble_by_code: List<Int>,
-  seed: Seed,
-}
-
-type StripPart = end | middle
+pub type Planner { ground: Grid<Terrain>, survey: Survey, bands: Bands, seed: Seed }
 
 // Whatever they cost, plans are tried in this order. A boulder widens a strip's cell and leaves it
 // loose. A breach trims the middle of a strip, or the rock at a pass. A plug fills a pass with one
@@ -49,53 +27,15 @@ type Kind = usual | boulder | breach | plug
 data Plan { kind: Kind, changes: List<Change>, cost: Int = 0 }
 
 pub fn Planner.new(ground: Grid<Terrain>, kit: Kit, bands: Bands, seed: Seed) -> Planner {
-  trouble_by_code = List.filled_by(256, code => trouble_with(Tile.numbered(code), kit, bands))
-  strips = Grid.filled_by(ground.width, ground.height, spot => strip_part(ground, spot))
-  Planner { ground, strips, bands, trouble_by_code, seed }
+  Planner { ground, survey: Survey(ground, kit, bands), bands, seed }
 }
 
-fn strip_part(ground: Grid<Terrain>, spot: Spot) -> StripPart? {
-  if not hangs_by_a_corner(ground, spot) or not is_sliver(ground, spot, wanted_tile(ground, spot)) {
-    return none
-  }
-
-  if is_link(ground, spot) { :middle } else { :end }
-}
-
-// Whether the cell touches its own terrain at a corner, with lower ground on both sides of that.
-fn hangs_by_a_corner(ground: Grid<Terrain>, spot: Spot) -> Bool {
-  terrain = ground.at(spot)
-  ring = spot.around().map(near => ground.nearest(near))
-  [1, 3, 5, 7].any(i => {
-    ring[i] == terrain and ring[i - 1].is_below(terrain) and ring[(i + 1) % 8].is_below(terrain)
-  })
-}
-
-// A missing edge or corner is no trouble here. It's a job for the artists, and avoiding it would
-// wear whole islands away.
-fn trouble_with(tile: Tile, kit: Kit, bands: Bands) -> Int {
-  if kit.has(tile) { return 0 }
-  if tile.terrains().any(terrain => bands.between(tile.top(), terrain) is not none) {
-    return serious
-  }
-
-  match tile.shape() {
-    :diagonal if kit.joins(Transition { upper: tile.top(), lower: tile.bottom() }) => serious
-    :junction => 1
-    else => 0
-  }
-}
-
-fn Planner.trouble_at(self, territories: Territories, spot: Spot) -> Int {
-  if is_at_pass(@ground, territories, spot) { return dire }
-  tile = wanted_tile(@ground, spot)
-  if is_sliver(@ground, spot, tile) { return serious }
-  is_loose = @strips.at(spot) is not none and hangs_by_a_corner(@ground, spot)
-  max(@trouble_by_code[tile.code()], if is_loose { loose } else { 0 })
+fn Planner.trouble_at(self, territories: Territories, spot: Spot) -> Trouble {
+  @survey.trouble_at(@ground, territories, spot)
 }
 
 pub fn Planner.needs_repair(self, territories: Territories, spot: Spot) -> Bool {
-  @trouble_at(territories, spot) >= loose
+  @trouble_at(territories, spot).needs_repair
 }
 
 // Brings the planner's copy of the ground up to date.
@@ -108,7 +48,7 @@ pub fn Planner.plans_for(edit self, territories: Territories, spot: Spot) -> Lis
   var plans = List<Plan>()
   for idea in @ideas_for(spot, @trouble_at(territories, spot)) {
     (trouble_left, side_effects) = @try_out(territories, idea, spot) else continue
-    kind = if idea.kind == :usual and trouble_left == loose { Kind.boulder } else { idea.kind }
+    kind = if idea.kind == :usual and trouble_left == :loose { Kind.boulder } else { idea.kind }
     severed = idea.changes.count(change => is_link(@ground, change.spot))
     cost = idea.changes.size + severing_cost * severed + side_effect_cost * side_effects
     plans.push(Plan { ..idea, kind, cost: idea.cost + cost })
@@ -117,12 +57,12 @@ pub fn Planner.plans_for(edit self, territories: Territories, spot: Spot) -> Lis
   plans.sorted_by(plan => @rank(plan)).map(plan => plan.changes)
 }
 
-fn Planner.ideas_for(self, spot: Spot, trouble: Int) -> List<Plan> {
-  trimming = if trouble == dire or @strips.at(spot) == :middle { Kind.breach } else { :usual }
+fn Planner.ideas_for(self, spot: Spot, trouble: Trouble) -> List<Plan> {
+  trimming = if trouble is :pass | :mid_strip { Kind.breach } else { :usual }
   var ideas = @widenings(spot)
-  if trouble >= serious { ideas.append(@trimmings(spot, trimming)) }
+  if trouble != :loose { ideas.append(@trimmings(spot, trimming)) }
   banded = ideas.filter_map(idea => Plan { ..idea, changes: try @with_bands(idea.changes) })
-  if trouble == dire { banded + @plugs(spot) } else { banded }
+  if trouble == :pass { banded + @plugs(spot) } else { banded }
 }
 
 // Of two plans that cost the same, the one that leaves a smoother outline comes first. The seed
@@ -186,22 +126,27 @@ fn Planner.with_bands(self, take changes: List<Change>) -> List<Change>? {
 // Returns the trouble that the plan would leave at the target, and how many cells it would make
 // worse, or none if it wouldn't be worth making. The territories are those from before it, so a gap
 // between one and new land is taken for a pass.
-fn Planner.try_out(edit self, territories: Territories, plan: Plan, target: Spot) -> (Int, Int)? {
+fn Planner.try_out(
+  edit self,
+  territories: Territories,
+  plan: Plan,
+  target: Spot,
+) -> (Trouble, Int)? {
   changes = plan.changes
   undoing = changes.map(change => Change { spot: change.spot, terrain: @ground.at(change.spot) })
   @apply(changes)
 
   // Most plans fail here, which is quicker than looking at all of the cells around them.
   trouble_left = @trouble_at(territories, target)
-  if trouble_left >= if plan.kind == :plug { dire } else { serious } {
+  if trouble_left == :pass or (plan.kind != :plug and trouble_left is :undrawable | :mid_strip) {
     @apply(undoing)
     return none
   }
 
   area = affected_by(@ground, changes, target)
-  after = area.map(spot => @trouble_at(territories, spot))
+  after = area.map(spot => @trouble_at(territories, spot).weight)
   @apply(undoing)
-  before = area.map(spot => @trouble_at(territories, spot))
+  before = area.map(spot => @trouble_at(territories, spot).weight)
   if after.sum() >= before.sum() { return none }
   (trouble_left, List.filled_by(area.size, i => after[i] > before[i]).count(is_worse => is_worse))
 }
@@ -215,10 +160,4 @@ fn affected_by(ground: Grid<Terrain>, changes: [Change], target: Spot) -> List<S
   }
 
   ground.spots_from(first.moved(-1, -1), last.moved(1, 1))
-}
-
-// Whether a cell joins two parts of its own terrain, as one in a stream or a land bridge does.
-fn is_link(ground: Grid<Terrain>, spot: Spot) -> Bool {
-  ring = spot.around().map(near => ground.nearest(near) == ground.at(spot))
-  List.filled_by(8, i => ring[i] and not ring[(i + 1) % 8]).count(ends_run => ends_run) > 1
 }
