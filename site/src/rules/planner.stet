@@ -1,154 +1,117 @@
-// Thinks of small changes that would make a cell drawable, and tries them on a copy of the ground.
+// Tries the remedies for a cell's trouble on a copy of the ground, and ranks those that help. The
+// two tables say all that's special about strips and passes.
 import ./bands { Bands }
 import ./chance { Seed, roll }
 import ./grid { Grid, Spot }
 import ./kit { Kit }
+import ./remedies { Remedy }
 import ./repairs { Change }
 import ./terrain { Terrain }
-import ./territories { Territories }
 import ./trouble { Survey, Trouble, is_link }
-import ./walking { can_stand }
+import ./worksite { Worksite }
 
-// Anything bigger is redrawing the map, and is left to the designer.
-const most_changes = 12
+table is_tried(remedy: Remedy, trouble: Trouble) -> Bool {
+  :widen | _                                  => true
+  :trim  | :undrawable or :mid_strip or :pass => true
+  :plug  | :pass                              => true
+  _      | _                                  => false
+}
+
+// Whatever they cost, plans are offered in this order. A boulder leaves a strip's cell loose. A
+// breach cuts a strip in two, or opens a pass wide. A plug fills a pass, even if that can't be
+// drawn.
+type Kind = usual | boulder | breach | plug
+
+// The kind of a plan, by the cell's trouble before and after it. It's none if the cell isn't
+// mended.
+table kind_of(remedy: Remedy, before: Trouble, after: Trouble) -> Kind? {
+  _     | _                   | :pass                     => none
+  :plug | _                   | _                         => :plug
+  _     | _                   | :undrawable or :mid_strip => none
+  :trim | :mid_strip or :pass | _                         => :breach
+  _     | _                   | :loose                    => :boulder
+  _     | _                   | _                         => :usual
+}
 
 // These add to a plan's cost, in which each changed cell counts for 1.
 const trimming_cost = 2
 const severing_cost = 4
 const side_effect_cost = 2
 
-pub type Planner { ground: Grid<Terrain>, survey: Survey, bands: Bands, seed: Seed }
+data Plan { kind: Kind, cost: Int, changes: List<Change> }
 
-// Whatever they cost, plans are tried in this order. A boulder widens a strip's cell and leaves it
-// loose. A breach trims the middle of a strip, or the rock at a pass. A plug fills a pass with one
-// rock, though that can't be drawn.
-type Kind = usual | boulder | breach | plug
-
-data Plan { kind: Kind, changes: List<Change>, cost: Int = 0 }
+// The draft is the same as the site's ground, except while a plan is being tried on it.
+pub type Planner { draft: Grid<Terrain>, survey: Survey, bands: Bands, seed: Seed }
 
 pub fn Planner.new(ground: Grid<Terrain>, kit: Kit, bands: Bands, seed: Seed) -> Planner {
-  Planner { ground, survey: Survey(ground, kit, bands), bands, seed }
+  Planner { draft: ground, survey: Survey(ground, kit, bands), bands, seed }
 }
 
-fn Planner.trouble_at(self, territories: Territories, spot: Spot) -> Trouble {
-  @survey.trouble_at(@ground, territories, spot)
+pub fn Planner.needs_repair(self, site: Worksite, spot: Spot) -> Bool {
+  @survey.trouble_at(site.ground, site.territories, spot).needs_repair
 }
 
-pub fn Planner.needs_repair(self, territories: Territories, spot: Spot) -> Bool {
-  @trouble_at(territories, spot).needs_repair
-}
-
-// Brings the planner's copy of the ground up to date.
-pub fn Planner.apply(edit self, changes: [Change]) {
-  for change in changes { @ground.set(change.spot, change.terrain) }
+// Makes the draft like the site again, in the cells that these changes name.
+pub fn Planner.match_site(edit self, site: Worksite, changes: [Change]) {
+  for change in changes { @draft.set(change.spot, site.ground.at(change.spot)) }
 }
 
 // The repairs that mend this cell and leave less trouble around it, with the best first.
-pub fn Planner.plans_for(edit self, territories: Territories, spot: Spot) -> List<List<Change>> {
+pub fn Planner.plans_for(edit self, site: Worksite, spot: Spot) -> List<List<Change>> {
+  trouble = @survey.trouble_at(site.ground, site.territories, spot)
   var plans = List<Plan>()
-  for idea in @ideas_for(spot, @trouble_at(territories, spot)) {
-    (trouble_left, side_effects) = @try_out(territories, idea, spot) else continue
-    kind = if idea.kind == :usual and trouble_left == :loose { Kind.boulder } else { idea.kind }
-    severed = idea.changes.count(change => is_link(@ground, change.spot))
-    cost = idea.changes.size + severing_cost * severed + side_effect_cost * side_effects
-    plans.push(Plan { ..idea, kind, cost: idea.cost + cost })
+  for remedy in Remedy.all.filter(remedy => is_tried(remedy, trouble)) {
+    for changes in remedy.ways(site.ground, @bands, spot) {
+      for change in changes { @draft.set(change.spot, change.terrain) }
+      trial = Trial { site, survey: @survey, draft: @draft, target: spot, trouble }
+      if trial.judge(remedy, changes) is some(plan) { plans.push(plan) }
+      @match_site(site, changes)
+    }
   }
 
-  plans.sorted_by(plan => @rank(plan)).map(plan => plan.changes)
-}
-
-fn Planner.ideas_for(self, spot: Spot, trouble: Trouble) -> List<Plan> {
-  trimming = if trouble is :pass | :mid_strip { Kind.breach } else { :usual }
-  var ideas = @widenings(spot)
-  if trouble != :loose { ideas.append(@trimmings(spot, trimming)) }
-  banded = ideas.filter_map(idea => Plan { ..idea, changes: try @with_bands(idea.changes) })
-  if trouble == :pass { banded + @plugs(spot) } else { banded }
+  plans.sorted_by(plan => plan.rank(site.ground, @seed)).map(plan => plan.changes)
 }
 
 // Of two plans that cost the same, the one that leaves a smoother outline comes first. The seed
 // settles what's still tied.
-fn Planner.rank(self, plan: Plan) -> (Int, Int, Int, Int) {
-  like_neighbors = plan.changes.sum(
-    change => change.spot.around().count(near => @ground.nearest(near) == change.terrain)
+fn Plan.rank(self, ground: Grid<Terrain>, seed: Seed) -> (Int, Int, Int, Int) {
+  like_neighbors = @changes.sum(
+    change => change.spot.around().count(near => ground.nearest(near) == change.terrain)
   )
-  lot = roll(@seed, plan.changes[0].spot, 1000, draw: plan.changes.size)
-  (Int(plan.kind), plan.cost, -like_neighbors, lot)
+  lot = roll(seed, @changes[0].spot, 1000, draw: @changes.size)
+  (Int(@kind), @cost, -like_neighbors, lot)
 }
 
-// Each of these raises a small block around the cell to the cell's own terrain.
-fn Planner.widenings(self, spot: Spot) -> List<Plan> {
-  terrain = @ground.at(spot)
-  var plans = List<Plan>()
-  for (west, east) in [(-1, 0), (0, 1), (-1, 1)] {
-    for (north, south) in [(-1, 0), (0, 1), (-1, 1)] {
-      changes = @ground.spots_from(spot.moved(west, north), spot.moved(east, south))
-        .filter(cell => @ground.at(cell).is_below(terrain))
-        .map(cell => Change { spot: cell, terrain })
-      if not changes.is_empty() { plans.push(Plan { kind: :usual, changes }) }
-    }
-  }
-
-  plans
-}
-
-// Each of these gives the cell up to a lower terrain that it touches.
-fn Planner.trimmings(self, spot: Spot, kind: Kind) -> List<Plan> {
-  nearby = @ground.around(spot).map(near => @ground.at(near))
-  Terrain.all
-    .filter(terrain => terrain.is_below(@ground.at(spot)) and nearby.has(terrain))
-    .map(terrain => Plan { kind, changes: [Change { spot, terrain }], cost: trimming_cost })
-}
-
-fn Planner.plugs(self, rock: Spot) -> List<Plan> {
-  rock.beside()
-    .filter(spot => can_stand(@ground, spot))
-    .map(spot => Plan { kind: :plug, changes: [Change { spot, terrain: :rock }] })
-}
-
-// Adds the bands that the changed cells would need. Returns none if that grows too large.
-fn Planner.with_bands(self, take changes: List<Change>) -> List<Change>? {
-  var done = 0
-  while done < changes.size {
-    Change { spot, terrain } = changes[done]
-    for near in @ground.around(spot) {
-      band = @bands.between(terrain, @ground.at(near)) else continue
-      if changes.any(change => change.spot == near) { continue }
-      if changes.size == most_changes { return none }
-      changes.push(Change { spot: near, terrain: band })
-    }
-
-    done += 1
-  }
-
-  changes
-}
-
-// Returns the trouble that the plan would leave at the target, and how many cells it would make
-// worse, or none if it wouldn't be worth making. The territories are those from before it, so a gap
-// between one and new land is taken for a pass.
-fn Planner.try_out(
-  edit self,
-  territories: Territories,
-  plan: Plan,
+// The site as it is, beside a draft in which one plan for the target's trouble has been made.
+type Trial {
+  site: read Worksite,
+  survey: read Survey,
+  draft: read Grid<Terrain>,
   target: Spot,
-) -> (Trouble, Int)? {
-  changes = plan.changes
-  undoing = changes.map(change => Change { spot: change.spot, terrain: @ground.at(change.spot) })
-  @apply(changes)
+  trouble: Trouble,
+}
 
+// Returns none unless the changes mend the target, and leave less trouble around it.
+fn Trial.judge(self, remedy: Remedy, changes: [Change]) -> Plan? {
   // Most plans fail here, which is quicker than looking at all of the cells around them.
-  trouble_left = @trouble_at(territories, target)
-  if trouble_left == :pass or (plan.kind != :plug and trouble_left is :undrawable | :mid_strip) {
-    @apply(undoing)
-    return none
-  }
+  kind = try kind_of(remedy, @trouble, @trouble_on(@draft, @target))
 
-  area = affected_by(@ground, changes, target)
-  after = area.map(spot => @trouble_at(territories, spot).weight)
-  @apply(undoing)
-  before = area.map(spot => @trouble_at(territories, spot).weight)
-  if after.sum() >= before.sum() { return none }
-  (trouble_left, List.filled_by(area.size, i => after[i] > before[i]).count(is_worse => is_worse))
+  growths = affected_by(@draft, changes, @target).map(spot => {
+    @trouble_on(@draft, spot).weight - @trouble_on(@site.ground, spot).weight
+  })
+
+  if growths.sum() >= 0 { return none }
+  cost = changes.size
+    + (if remedy == :trim { trimming_cost } else { 0 })
+    + severing_cost * changes.count(change => is_link(@site.ground, change.spot))
+    + side_effect_cost * growths.count(growth => growth > 0)
+  Plan { kind, cost, changes }
+}
+
+// The territories are the site's even on the draft, so a gap between one and new land is taken for
+// a pass.
+fn Trial.trouble_on(self, ground: Grid<Terrain>, spot: Spot) -> Trouble {
+  @survey.trouble_at(ground, @site.territories, spot)
 }
 
 // A box that holds every cell whose tile the changes could alter.

@@ -18,18 +18,18 @@ pub fn widen_slivers(edit site: Worksite, kit: Kit, bands: Bands, seed: Seed) ->
     before = copy site.ground
     holdups.clear()
     for spot in before.spots() {
-      if not planner.needs_repair(site.territories, spot) { continue }
-      plans = planner.plans_for(site.territories, spot)
+      if not planner.needs_repair(site, spot) { continue }
+      plans = planner.plans_for(site, spot)
       made = site.repair_somehow(plans) catch refusal {
         holdups.push(Holdup { spot, refusal })
         continue
       }
 
-      planner.apply(made)
+      planner.match_site(site, made)
     }
 
     if site.ground == before { break }
   }
 
-  holdups.filter(holdup => planner.needs_repair(site.territories, holdup.spot))
+  holdups.filter(holdup => planner.needs_repair(site, holdup.spot))
 }
