@@ -143,33 +143,31 @@ pub fn convert(sketch: Sketch, kit: Kit, settings: Settings) -> Conversion {
   }
 
   claim if settings.sea_at_border {
-    is_flooded(sketch, result.outcomes[0].ground, result.outcomes[0].holdups)
+    is_flooded(sketch, result.outcome(:border).ground, result.outcome(:border).holdups)
       and draws_sea(result.tiles, sketch.ground)
       and every outcome in result.outcomes { draws_sea(result.tiles, outcome.ground) }
   }
 
   // The sea that's at a wall's end once the specks have gone is still there in the end.
   claim any sea: Set<Spot> {
-    is_sea_at_walls(sea, sketch, result.outcomes[Int(Stage.specks)].ground)
+    is_sea_at_walls(sea, sketch, result.outcome(:specks).ground)
       and is_all_water(result.ground, sea)
   }
 
-  var site = Worksite(sketch, sea_at_border: settings.sea_at_border), outcomes = List<Outcome>()
-  for done, stage in Stage.all {
-    invariant outcomes.size == done and are_outcomes(sketch, outcomes, site.ground)
-    invariant done <= 2 or is_sea_at_walls(site.sea.at_walls, sketch, outcomes[1].ground)
-    invariant if settings.sea_at_border {
-      keeps_sea(sketch.ground, site.ground)
-        and (done == 0 or is_flooded(sketch, outcomes[0].ground, outcomes[0].holdups))
-        and every outcome in outcomes { keeps_sea(outcome.ground, site.ground) }
-    }
+  var site = Worksite(sketch, sea_at_border: settings.sea_at_border)
+  border = run_stage(:border, edit site, kit, settings)
+  specks = run_stage(:specks, edit site, kit, settings)
 
-    // This waits for Specks, so that a puddle in a wall isn't taken for the sea.
-    if stage == :bands { site.keep_sea_at_walls() }
-    before = copy site.ground
-    holdups = run(stage, edit site, kit, settings)
-    changed = changes_between(before, site.ground)
-    outcomes.push(Outcome { stage, ground: site.ground, changed, holdups })
+  // This waits for Specks, so that a puddle in a wall isn't taken for the sea.
+  site.keep_sea_at_walls()
+  bands = run_stage(:bands, edit site, kit, settings)
+  slivers = run_stage(:slivers, edit site, kit, settings)
+  outcomes: List<Outcome> = [border, specks, bands, slivers]
+
+  // Each stage keeps the border's water from the one before, and so the last has all of it.
+  prove if settings.sea_at_border {
+    keeps_sea(sketch.ground, site.ground)
+      and every outcome in outcomes { keeps_sea(outcome.ground, site.ground) }
   }
 
   at_passes = rock_at_passes(site)
@@ -203,17 +201,21 @@ pub fn convert_with_list(sketch: Sketch, list: TileList, settings: Settings) -> 
   Conversion { ..conversion, list, placed }
 }
 
-fn run(stage: Stage, edit site: Worksite, kit: Kit, settings: Settings) -> List<Holdup> {
+pub fn run_stage(stage: Stage, edit site: Worksite, kit: Kit, settings: Settings) -> Outcome {
   proved require stage != :border or site.ground == site.sketch.ground
-  claim site.follows(old site)
+  claim site.follows(old site) and result.stage == stage and identical(result.ground, site.ground)
+  claim are_changes(result.changed, old site.ground, site.ground)
   claim if stage == :border and settings.sea_at_border {
-    is_flooded(site.sketch, site.ground, result)
+    is_flooded(site.sketch, site.ground, result.holdups)
   }
 
-  claim if not settings.runs(stage) { site.ground == old site.ground and result == [] }
+  claim if not settings.runs(stage) {
+    site.ground == old site.ground and result.changed == [] and result.holdups == []
+  }
 
-  if not settings.runs(stage) { return [] }
-  match stage {
+  before = copy site.ground
+  holdups: List<Holdup> = match stage {
+    _ if not settings.runs(stage) => []
     :border => flood_border(edit site)
     :specks => remove_specks(edit site, settings.speck_size, settings.seed)
     :bands => insert_bands(edit site, kit)
@@ -222,6 +224,8 @@ fn run(stage: Stage, edit site: Worksite, kit: Kit, settings: Settings) -> List<
       widen_slivers(edit site, kit, bands, settings.seed)
     }
   }
+
+  Outcome { stage, ground: site.ground, changed: changes_between(before, site.ground), holdups }
 }
 
 fn changes_between(before: Grid<Terrain>, after: Grid<Terrain>) -> List<Spot> {

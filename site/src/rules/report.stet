@@ -166,10 +166,7 @@ pub fn held_back(conversion: Conversion) -> List<HeldBack> {
 
   claim result.all_distinct(held => held.spot)
   claim every held in result {
-    conversion.outcomes[Int(held.stage)].holdups.has(Holdup {
-      spot: held.spot,
-      refusal: held.refusal,
-    })
+    conversion.outcome(held.stage).holdups.has(Holdup { spot: held.spot, refusal: held.refusal })
   }
 
   var seen = Set<Spot>(), found = List<HeldBack>()

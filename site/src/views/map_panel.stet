@@ -1,7 +1,7 @@
 // The preview, with a tab for each step of the conversion.
 import extra/zoomable { Zoomable }
 import widgets/tabs
-import ../rules/convert { Conversion }
+import ../rules/convert { Conversion, Stage }
 import ../rules/grid { longest_side }
 import ../rules/sketch { Unreadable }
 import ../studio
@@ -10,9 +10,7 @@ import ./map_picture { MapPicture, Step }
 import ./sketch_panel { note_on_spaces }
 import ./toolbar { Inspector, Toolbar }
 
-const steps: List<Step> = [
-  :sketch, :repair(:border), :repair(:specks), :repair(:bands), :repair(:slivers), :tiles,
-]
+const steps: List<Step> = [Step.sketch] + Stage.all.map(stage => Step.repair(stage)) + [Step.tiles]
 
 var step = Step.tiles
 
