@@ -30,7 +30,7 @@ view Page() {
   >
     <TopBar/>
     <main class="workspace">
-      <uploads.DropZone on.files={opening.open_files(value)}>
+      <uploads.DropZone on.files={opening.open_sketch(value)}>
         <Panes panes={layout}>
           view pane(index) {
             if index == 0 { <Inputs/> } else { <Results/> }

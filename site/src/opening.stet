@@ -5,7 +5,7 @@ import ./studio
 // This is several times the largest sketch, and keeps a wrong file out of the browser's storage.
 const most_bytes = 200_000
 
-pub action open_files(files: List<File>) {
+pub action open_sketch(files: List<File>) {
   restart if running
 
   file = files.first() else return
@@ -15,7 +15,7 @@ pub action open_files(files: List<File>) {
   }
 
   text = await text_of(file) else return
-  studio.set_text(text)
+  studio.set_text(:sketch, text)
 }
 
 pub action open_list(files: List<File>) {
@@ -23,7 +23,7 @@ pub action open_list(files: List<File>) {
 
   file = files.first() else return
   text = await text_of(file) else return
-  studio.set_list_text(text)
+  studio.set_text(:tile_list, text)
 }
 
 // Returns none once it has told the designer that the file isn't text.

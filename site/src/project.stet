@@ -13,6 +13,26 @@ pub fn Project.example() -> Project {
   Project { sketch: samples.granholmen, kit: Kit.starter(), settings: Settings {} }
 }
 
+// The two texts that a designer types.
+pub table Document | noun: Str {
+  sketch           | "sketch"
+  tile_list        | "tile list"
+}
+
+pub fn Project.text_of(self, document: Document) -> Str {
+  match document {
+    :sketch => @sketch
+    :tile_list => @tile_list
+  }
+}
+
+pub fn Project.set_text(edit self, document: Document, text: Str) {
+  match document {
+    :sketch => @sketch = text
+    :tile_list => @tile_list = text
+  }
+}
+
 // The ticks are set aside while the list has any line that isn't skipped, even if it's refused.
 pub fn Project.uses_ticks(self) -> Bool {
   @tile_list.lines().all(line => read_line(line) == :skipped)

@@ -2,7 +2,7 @@
 import storage
 import extra/undo
 import widgets/toasts
-import ./project { Project }
+import ./project { Document, Project }
 import ./rules/convert { Conversion, convert, convert_with_list }
 import ./rules/kit { Kit }
 import ./rules/sketch { Reading, Unreadable, read_sketch }
@@ -15,10 +15,10 @@ live store = storage.slot("project", Project.example(), on.outside_change: forge
 var history = undo.History<Project>.new(max_steps: 200)
 
 // The changes in a run of typing, or in one stroke of a brush, are undone together.
-pub type Run = sketch_typing | list_typing | seed_typing | stroke
+pub type Run = typing(Document) | seed_typing | stroke
 var open_run: Run? = none
 
-pub live text = @store.value.sketch
+pub live sketch_text = @store.value.sketch
 pub live list_text = @store.value.tile_list
 live ticks = @store.value.kit
 pub live settings = @store.value.settings
@@ -45,7 +45,7 @@ fn tile_set_of(list: Str) -> TileSet {
 
 pub type Attempt = readable(Reading) | unreadable(Unreadable)
 
-pub live attempt = try_reading(@text)
+pub live attempt = try_reading(@sketch_text)
 pub live reading: Reading? = if @attempt is :readable(found) { found } else { none }
 
 pub live conversion: Conversion? = match @tile_set {
@@ -75,27 +75,24 @@ pub fn change(make_change: fn(edit Project), run: Run? = none) {
   @store.set(after)
 }
 
-pub fn set_text(sketch: Str, run: Run? = none) {
-  shown = copy @text
-  if sketch == shown { return }
-  if newest().sketch != shown { return warn_of_newer("sketch") }
-  change((edit project) => project.sketch = sketch, run: run)
+pub fn text_of(document: Document) -> Text { @store.value.text_of(document) }
+
+// An edit to a text that another tab has replaced is dropped.
+pub fn set_text(document: Document, text: Str, run: Run? = none) {
+  shown = text_of(document)
+  if text == shown { return }
+  if newest().text_of(document) != shown { return warn_of_newer(document) }
+  change((edit project) => project.set_text(document, text), run: run)
 }
 
-pub fn set_list_text(list: Str, run: Run? = none) {
-  shown = copy @list_text
-  if list == shown { return }
-  if newest().tile_list != shown { return warn_of_newer("tile list") }
-  change((edit project) => project.tile_list = list, run: run)
-}
-
-fn warn_of_newer(part: Str) {
-  toasts.show("Another tab has changed the {part}, so that's shown here instead.", kind: :warning)
+fn warn_of_newer(document: Document) {
+  notice = "Another tab has changed the {document.noun}, so that's shown here instead."
+  toasts.show(notice, kind: :warning)
 }
 
 // The ticks aren't offered beside a list, but this tab may not have heard of one.
 pub fn change_while_ticked(make_change: fn(edit Project)) {
-  if not newest().uses_ticks() { return warn_of_newer("tile list") }
+  if not newest().uses_ticks() { return warn_of_newer(:tile_list) }
   change(make_change)
 }
 
@@ -110,7 +107,7 @@ pub fn set_made(tiles: [Tile], is_made: Bool) {
 pub fn end_run() { @open_run = none }
 
 task end_typing_at_a_pause {
-  run while @open_run is some(:sketch_typing | :list_typing | :seed_typing)
+  run while @open_run is some(:typing(_) | :seed_typing)
   restart on @store.value
 
   await sleep(1500ms)

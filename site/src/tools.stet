@@ -99,17 +99,17 @@ pub fn leave(event: PointerEvent) {
 fn draw(brush: Brush, path: [Spot]) {
   reading = studio.reading else return
   spots = path.flat_map(spot => dab(spot, @brush_width))
-  studio.set_text(brushed(studio.text, reading, brush, spots), run: :stroke)
+  studio.set_text(:sketch, brushed(studio.sketch_text, reading, brush, spots), run: :stroke)
 }
 
 fn toggle_mark(spot: Spot) {
   reading = studio.reading else return
   if not reading.sketch.ground.has(spot) { return }
-  text = with_mark_toggled(studio.text, reading, spot) catch refusal {
+  text = with_mark_toggled(studio.sketch_text, reading, spot) catch refusal {
     return toasts.show(explain(refusal), kind: :warning)
   }
 
-  studio.set_text(text)
+  studio.set_text(:sketch, text)
 }
 
 table explain(refusal: MarkRefusal) -> Str {

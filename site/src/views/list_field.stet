@@ -10,21 +10,6 @@ import ../studio
 import ./project_field { ProjectField }
 
 pub view ListField() {
-  // The field edits a var of its own, which is kept in step with the project.
-  var draft = studio.list_text
-
-  task follow_project {
-    restart on studio.list_text
-
-    @draft = studio.list_text
-  }
-
-  task update_project {
-    restart on @draft
-
-    studio.set_list_text(@draft, run: :list_typing)
-  }
-
   live refusal: ListRefusal? = if studio.tile_set is :refused(why) { why } else { none }
   live marks = @refusal.map(why => underlines(why, studio.list_text)) else []
 
@@ -33,7 +18,7 @@ pub view ListField() {
     <ProjectField
       aria-label="Tile list"
       aria-invalid={@refusal is not none}
-      value={edit @draft}
+      document={:tile_list}
       marks={@marks}
       placeholder="Your own tiles, in place of the ticks"
     />

@@ -2,10 +2,28 @@
 import extra/code_view
 import widgets/shortcuts { Command }
 import ../commands { Action }
+import ../project { Document }
+import ../studio
 
-pub view ProjectField(edit value: Text, marks: [code_view.Mark], ...textarea) {
+pub view ProjectField(document: Document, marks: [code_view.Mark], ...textarea) {
+  // The field edits a var of its own, which is kept in step with the project.
+  var draft = studio.text_of(document)
+  live saved = studio.text_of(document)
+
+  task follow_project {
+    restart on @saved
+
+    @draft = @saved
+  }
+
+  task update_project {
+    restart on @draft
+
+    studio.set_text(document, @draft, run: :typing(document))
+  }
+
   <code_view.CodeField
-    value={edit @value}
+    value={edit @draft}
     marks={marks}
     on.keydown={press_key(event)}
     on.beforeinput={replace_own_undo(event)}

@@ -8,27 +8,12 @@ import ./project_field { ProjectField }
 const most_doubts_listed = 5
 
 pub view SketchPanel() {
-  // The field edits a var of its own, which is kept in step with the project.
-  var draft = studio.text
-
-  task follow_project {
-    restart on studio.text
-
-    @draft = studio.text
-  }
-
-  task update_project {
-    restart on @draft
-
-    studio.set_text(@draft, run: :sketch_typing)
-  }
-
-  live doubts = studio.reading.map(reading => underlines(reading, studio.text)) else []
+  live doubts = studio.reading.map(reading => underlines(reading, studio.sketch_text)) else []
 
   <div class="sketch-field">
     <ProjectField
       aria-label="Sketch text"
-      value={edit @draft}
+      document={:sketch}
       marks={@doubts}
       placeholder="Paste or type a map here"
     />

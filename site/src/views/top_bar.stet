@@ -34,7 +34,7 @@ pub view TopBar() {
     <uploads.FileButton
       accept=".txt,text/plain"
       multiple={false}
-      on.files={opening.open_files(value)}
+      on.files={opening.open_sketch(value)}
     >
       <Icon name={icons.folder_open}/>"Open"
     </uploads.FileButton>
@@ -43,17 +43,17 @@ pub view TopBar() {
 }
 
 view Samples() {
+  fn load(sample: Str) { studio.set_text(:sketch, sample) }
+
   <menus.Menu>
     view label() { <Icon name={icons.map}/>"Samples" }
-    <menus.MenuItem on.click={studio.set_text(samples.granholmen)}>"Granholmen"</menus.MenuItem>
-    <menus.MenuItem on.click={studio.set_text(samples.the_pass)}>"The narrow pass"</menus.MenuItem>
-    <menus.MenuItem on.click={studio.set_text(samples.napkin)}>"Typed in a hurry"</menus.MenuItem>
-    <menus.MenuItem on.click={studio.set_text(rough_island(Random.below(1_000_000), 44, 26))}>
+    <menus.MenuItem on.click={load(samples.granholmen)}>"Granholmen"</menus.MenuItem>
+    <menus.MenuItem on.click={load(samples.the_pass)}>"The narrow pass"</menus.MenuItem>
+    <menus.MenuItem on.click={load(samples.napkin)}>"Typed in a hurry"</menus.MenuItem>
+    <menus.MenuItem on.click={load(rough_island(Random.below(1_000_000), 44, 26))}>
       "A random island"
     </menus.MenuItem>
-    <menus.MenuItem on.click={studio.set_text(samples.open_sea())}>
-      "Open sea, to paint on"
-    </menus.MenuItem>
+    <menus.MenuItem on.click={load(samples.open_sea())}>"Open sea, to paint on"</menus.MenuItem>
   </menus.Menu>
 }
 
