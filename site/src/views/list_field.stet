@@ -3,11 +3,11 @@ import icons { Icon }
 import uploads
 import extra/code_view
 import ../opening
-import ../rules/list_line { Flaw }
 import ../rules/tile { Tile }
 import ../rules/tile_list { ListRefusal }
 import ../studio
 import ./project_field { ProjectField }
+import ./sentences { explain_refusal }
 
 pub view ListField() {
   live refusal: ListRefusal? = if studio.tile_set is :refused(why) { why } else { none }
@@ -50,20 +50,4 @@ fn underlines(refusal: ListRefusal, text: Str) -> List<code_view.Mark> {
     ]
     :lacks_plain(_) => []
   }
-}
-
-pub fn explain_refusal(refusal: ListRefusal) -> Text {
-  match refusal {
-    :malformed(line, flaw) => "Line {line}: {explain_flaw(flaw)}"
-    :repeated(line, number, first_line) =>
-      "Line {line}: the number {number} is already used on line {first_line}."
-    :lacks_plain(terrain) => "The list has no plain {terrain.name} tile, with the corners “{Tile.plain(terrain).symbols()}”."
-  }
-}
-
-table explain_flaw(flaw: Flaw) -> Str {
-  :no_equals_sign => "it needs a number, “=” and four corners, as in “10 = ~~..”."
-  :bad_number     => "the number has to be a whole one from 0 to 9999."
-  :bad_corners    => "it needs just four corners, each of them ~ . * or ^, with nothing between them."
-  :bad_ending     => "only the word “turns” may follow the corners."
 }

@@ -5,9 +5,8 @@ import ../rules/convert { Conversion, Stage }
 import ../rules/grid { longest_side }
 import ../rules/sketch { Unreadable }
 import ../studio
-import ./list_field { explain_refusal }
 import ./map_picture { MapPicture, Step }
-import ./sketch_panel { note_on_spaces }
+import ./sentences { explain_refusal, note_on_spaces }
 import ./toolbar { Inspector, Toolbar }
 
 const steps: List<Step> = [Step.sketch] + Stage.all.map(stage => Step.repair(stage)) + [Step.tiles]

@@ -1,9 +1,10 @@
 // The text of the sketch, with its legend and whatever had to be guessed.
 import extra/code_view
-import ../rules/sketch { Doubt, Margin, Reading, Symbol, characters }
+import ../rules/sketch { Doubt, Reading, Symbol, characters }
 import ../rules/terrain { Terrain }
 import ../studio
 import ./project_field { ProjectField }
+import ./sentences { note_on_spaces }
 
 const most_doubts_listed = 5
 
@@ -53,14 +54,6 @@ view ReadingNotes(reading: Reading) {
       }
     </ul>
   }
-}
-
-pub fn note_on_spaces(margin: Margin) -> Text? {
-  var parts = List<Text>()
-  if margin.columns > 0 { parts.push(margin.columns.with_noun("column", "columns")) }
-  if margin.rows > 0 { parts.push(margin.rows.with_noun("row", "rows")) }
-  if parts.is_empty() { return none }
-  "Spaces at the ends of lines add {parts.join(" and ")} of water."
 }
 
 fn describe(doubt: Doubt) -> Text {
