@@ -2,7 +2,7 @@ import ./chance { Seed }
 import ./convert { Conversion, Settings, Stage, convert, convert_with_list }
 import ./exports { as_csv }
 import ./grid { Spot }
-import ./helpers { list_of, rows_of, scribble, shore_list, sketch_of }
+import ./helpers { after_stage, list_of, rows_of, scribble, shore_list, sketch_of }
 import ./kit { Kit }
 import ./plain { plain_border, plain_sketch }
 import ./report { held_back, history_of, missing_art }
@@ -87,25 +87,21 @@ test "the new coast is drawn from a tile list too" {
     == ["0,11,10,11r90,0", "0,10r270,1,10r90,0"]
 }
 
-fn flooded(rows: Str) -> (Text, List<Holdup>) {
-  var site = Worksite(sketch_of(rows), sea_at_border: true)
-  holdups = flood_border(edit site)
-  (rows_of(site.ground), holdups)
-}
-
 test "locked land and a mark's ground stay on the border, and say why" {
-  (rows, holdups) = flooded(".R.W. ..... ...1.")
+  (rows, holdups) = after_stage(:border, ".R.W. ..... ...1.", sea_at_border: true)
   expect rows == "~^~~~ ~...~ ~~~.~"
   expect holdups.map(holdup => holdup.spot) == [Spot { x: 1, y: 0 }, Spot { x: 3, y: 2 }]
   expect holdups[0].refusal == :locked and holdups[1].refusal is :cuts_route(_, _)
 }
 
 test "a route stays on the border, unless there's as short a way inland" {
-  (rows, holdups) = flooded("....... .1.^.2. ...^... ....... .......")
+  (rows, holdups) =
+    after_stage(:border, "....... .1.^.2. ...^... ....... .......", sea_at_border: true)
   expect rows == "~~...~~ ~..^..~ ~..^..~ ~.....~ ~~~~~~~"
   expect holdups.map(holdup => holdup.spot.x) == [2, 3, 4]
   expect holdups.all(holdup => holdup.refusal is :cuts_route(_, _))
-  expect flooded("....... .1.^.2. ....... .......") == ("~~~~~~~ ~..^..~ ~.....~ ~~~~~~~", [])
+  expect after_stage(:border, "....... .1.^.2. ....... .......", sea_at_border: true)
+    == ("~~~~~~~ ~..^..~ ~.....~ ~~~~~~~", [])
 }
 
 test "a cell that Border flooded isn't widened into, beside one that it held back" (seed: Seed) {

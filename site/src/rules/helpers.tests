@@ -1,10 +1,15 @@
 // Lets a test write a map as its rows with spaces between them, as in "~~~ ~.~ ~~~".
 import ./chance { Seed, roll }
+import ./convert { Settings, Stage, run_stage }
 import ./grid { Grid, Spot }
 import ./islands { rough_island }
+import ./kit { Kit }
+import ./repairs { Holdup }
 import ./sketch { Sketch, read_sketch }
+import ./specks { SpeckSize }
 import ./terrain { Terrain }
 import ./tile_list { TileList, read_tile_list }
+import ./worksite { Worksite }
 
 pub fn sketch_of(rows: Str) -> Sketch {
   reading = read_sketch(rows.replace(" ", "\n")) catch _ {
@@ -16,6 +21,20 @@ pub fn sketch_of(rows: Str) -> Sketch {
 
 pub fn rows_of(ground: Grid<Terrain>) -> Text {
   ground.rows.map(row => row.map(terrain => "{terrain.symbol}").join("")).join(" ")
+}
+
+// Runs one stage by itself, and returns the rows that it leaves and the repairs that it held back.
+pub fn after_stage(
+  stage: Stage,
+  rows: Str,
+  kit: Kit = Kit.starter(),
+  seed: Seed = 1,
+  speck_size: SpeckSize = 2,
+  sea_at_border: Bool = false,
+) -> (Text, List<Holdup>) {
+  var site = Worksite(sketch_of(rows), sea_at_border: sea_at_border)
+  outcome = run_stage(stage, edit site, kit, Settings { seed, speck_size, sea_at_border })
+  (rows_of(outcome.ground), outcome.holdups)
 }
 
 // The plain tiles, and a shore of sand that may be turned. It has eight lines.
