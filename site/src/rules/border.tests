@@ -1,16 +1,17 @@
 import ./chance { Seed }
-import ./convert { Conversion, Settings, Stage, convert, convert_with_list }
+import ./convert { Conversion, Settings, Stage }
 import ./exports { as_csv }
 import ./grid { Spot }
-import ./helpers { after_stage, list_of, rows_of, scribble, shore_list, sketch_of }
-import ./kit { Kit }
+import ./helpers {
+  after_stage, converted, converted_with_list, levels_of, one_look, rows_of, scribble, shore_list,
+}
 import ./plain { plain_border, plain_sketch }
 import ./report { held_back, history_of, missing_art }
 
 const sea_on = Settings { sea_at_border: true }
 
-fn converted(rows: Str, settings: Settings = sea_on) -> Conversion {
-  convert(sketch_of(rows), Kit { ..Kit.starter(), looks: 1 }, settings)
+fn with_sea(rows: Str, seed: Seed = 1) -> Conversion {
+  converted(rows, kit: one_look, settings: Settings { ..sea_on, seed })
 }
 
 fn square_of(symbol: Str, side: Int) -> Text { List.filled(side, symbol.repeat(side)).join(" ") }
@@ -20,14 +21,14 @@ fn counts(conversion: Conversion) -> List<Int> {
 }
 
 test "land that fills the map gets a shore all round, but only with the switch on" {
-  conversion = converted(square_of(".", 5))
+  conversion = with_sea(square_of(".", 5))
   expect counts(conversion) == [16, 0, 0, 0] and conversion.flagged() == []
   expect as_csv(conversion) == "0,0,0,0,0\n0,4,5,1,0\n0,20,85,65,0\n0,16,80,64,0\n0,0,0,0,0\n"
-  expect as_csv(converted(square_of(".", 5), settings: Settings {})) == "85,85,85,85,85\n".repeat(5)
+  expect as_csv(converted(square_of(".", 5), kit: one_look)) == "85,85,85,85,85\n".repeat(5)
 }
 
 test "a spit ends short of the border, and its cells there tell why" {
-  conversion = converted("~~~~~~~ ~...~~~ ~...... ~...... ~~~~~~~")
+  conversion = with_sea("~~~~~~~ ~...~~~ ~...... ~...... ~~~~~~~")
   expect as_csv(conversion) == """
     0,0,0,0,0,0,0
     0,4,5,1,0,0,0
@@ -42,7 +43,7 @@ test "a spit ends short of the border, and its cells there tell why" {
 }
 
 test "a forest's new coast gets its beach" {
-  conversion = converted(square_of("*", 6))
+  conversion = with_sea(square_of("*", 6))
   expect counts(conversion) == [20, 0, 12, 0] and conversion.flagged() == []
   expect as_csv(conversion).lines()[2] == "0,20,89,86,65,0"
 }
@@ -55,11 +56,11 @@ test "the border is flooded though the other stages are off" {
 }
 
 test "a bar beside the border is widened inward, or trimmed if there's no room" {
-  settings = Settings { ..sea_on, seed: each(1..=20) }
-  widened = converted("~~~~~~~ ~.....~ ~~~~~~~ ~~~~~~~", settings: settings)
+  seed = each(1..=20)
+  widened = with_sea("~~~~~~~ ~.....~ ~~~~~~~ ~~~~~~~", seed: seed)
   expect counts(widened) == [0, 0, 0, 5]
   expect rows_of(widened.ground) == "~~~~~~~ ~.....~ ~.....~ ~~~~~~~"
-  trimmed = converted("~~~~~~~ ~.....~ ~~~~~~~", settings: settings)
+  trimmed = with_sea("~~~~~~~ ~.....~ ~~~~~~~", seed: seed)
   expect as_csv(trimmed) == "0,0,0,0,0,0,0\n".repeat(3) and trimmed.flagged() == []
   expect held_back(widened) == [] and held_back(trimmed) == []
 }
@@ -70,20 +71,20 @@ test "with the switch off, that bar may still be widened into the border" {
 }
 
 test "a map that's one or two cells wide or high is all border" {
-  conversion = converted("^^^^^ ^^^^^")
+  conversion = with_sea("^^^^^ ^^^^^")
   expect counts(conversion) == [10, 0, 0, 0] and as_csv(conversion) == "0,0,0,0,0\n".repeat(2)
-  expect as_csv(converted(".")) == "0\n"
-  expect as_csv(converted("** ** ** **")) == "0,0\n".repeat(4)
+  expect as_csv(with_sea(".")) == "0\n"
+  expect as_csv(with_sea("** ** ** **")) == "0,0\n".repeat(4)
 }
 
 test "the largest map loses just its border" {
-  conversion = converted(square_of(".", 128))
+  conversion = with_sea(square_of(".", 128))
   expect counts(conversion) == [508, 0, 0, 0] and conversion.flagged() == []
 }
 
 test "the new coast is drawn from a tile list too" {
-  list = list_of(shore_list.replace("12 = ~... turns", ""))
-  expect as_csv(convert_with_list(sketch_of(square_of(".", 5)), list, sea_on)).lines()[1..3]
+  list = shore_list.replace("12 = ~... turns", "")
+  expect as_csv(converted_with_list(square_of(".", 5), list, settings: sea_on)).lines()[1..3]
     == ["0,11,10,11r90,0", "0,10r270,1,10r90,0"]
 }
 
@@ -105,7 +106,7 @@ test "a route stays on the border, unless there's as short a way inland" {
 }
 
 test "a cell that Border flooded isn't widened into, beside one that it held back" (seed: Seed) {
-  conversion = converted("..S.. ..... ..... ..... .....", settings: Settings { ..sea_on, seed })
+  conversion = with_sea("..S.. ..... ..... ..... .....", seed: seed)
   expect rows_of(conversion.ground) == "~~.~~ ~...~ ~...~ ~...~ ~~~~~"
   expect conversion.flagged() == [Spot { x: 2, y: 0 }, Spot { x: 2, y: 1 }]
   expect held_back(conversion).map(held => (held.stage, held.spot.y, held.refusal))
@@ -122,14 +123,12 @@ test "a scribble's border is flooded as a plain model does it, a cell at a time"
   mark_count: MarkCount,
 ) {
   rows = scribble(seed, width, height, each("~~...***^^WSR", "......^"), mark_count: mark_count)
-  ground = converted(rows.join(" ")).outcome(:border).ground
-  expect ground.rows.map(row => row.map(terrain => Int(terrain)))
-    == plain_border(plain_sketch(rows))
+  ground = with_sea(rows.join(" ")).outcome(:border).ground
+  expect levels_of(ground) == plain_border(plain_sketch(rows))
 }
 
 test "a scribble's new coast is mended in full, if nothing in it is locked or marked" {
   seed = each(0..20)
-  conversion =
-    converted(scribble(seed, 20, 20, "~.*^").join(" "), settings: Settings { ..sea_on, seed })
+  conversion = with_sea(scribble(seed, 20, 20, "~.*^").join(" "), seed: seed)
   expect conversion.flagged() == [] and held_back(conversion) == []
 }

@@ -1,9 +1,10 @@
-import codec
 import json
-import sha256
 import ../samples
 import ./exports { as_csv, as_json }
-import ./helpers { crooked_wall, rows_of, scribble, sketch_of, walled_island }
+import ./helpers {
+  converted, crooked_wall, digest_of, levels_of, rows_of, scribble, sketch_of, steps_between_marks,
+  walled_island,
+}
 import ./islands { rough_island }
 import ./kit { junctions, transitions }
 import ./plain { Cell, GameFile, corner_digits, steps_from }
@@ -65,7 +66,7 @@ test "a made-up island is mended in full, and is then left alone" {
   settings = Settings { seed, skipped: Set.of([Stage.specks]) }
   first = convert(read_sketch(rough_island(seed, 48, 32)).sketch, Kit.starter(), settings)
   expect first.flagged() == []
-  expect convert(sketch_of(rows_of(first.ground)), Kit.starter(), settings).ground == first.ground
+  expect converted(rows_of(first.ground), settings: settings).ground == first.ground
 }
 
 // Gives the cells that can be walked between the same label, by passing the smallest one along.
@@ -95,7 +96,7 @@ test "a scribble's tile numbers keep every rule, with any kit" (seed: Seed, kit_
   sketch = sketch_of(scribble(seed, size, size, "~~~....****^^^WSFR", mark_count: 5).join(" "))
   tiles = convert(sketch, kit_of(kit_bits), Settings { seed }).tiles
   corners = tiles.rows.map(row => row.map(laid => corner_digits(laid.number)))
-  typed = sketch.ground.rows.map(row => row.map(terrain => Int(terrain)))
+  typed = levels_of(sketch.ground)
   drawn = corners.map(row => row.map(digits => digits.max() else 0))
 
   for spot in tiles.spots() {
@@ -125,10 +126,6 @@ test "even a scribble is mended in full, if nothing in it is locked or marked" {
   expect convert(sketch, Kit.starter(), Settings { seed }).flagged() == []
 }
 
-fn steps_between_marks(sketch: Sketch, ground: Grid<Terrain>) -> Int? {
-  (try find_walk(ground, sketch.marks[0].spot, sketch.marks[1].spot)).size - 1
-}
-
 test "a bridge between two marks is kept and flagged, though there's a long way round" {
   sketch =
     sketch_of("...1........... ............... WWW.WWWWWWWWW.. ............... ...2...........")
@@ -153,7 +150,7 @@ test "bands open no way around a locked wall that ends at unlocked water" {
 }
 
 test "a wall from coast to coast keeps two marks apart" {
-  conversion = convert(sketch_of(walled_island), Kit.starter(), Settings {})
+  conversion = converted(walled_island)
   expect are_apart_at_each_stage(conversion)
   for outcome in conversion.outcomes {
     expect outcome.ground.rows[6][7..10] == [:rock, :rock, :rock]
@@ -161,7 +158,7 @@ test "a wall from coast to coast keeps two marks apart" {
 }
 
 test "so does a locked one, all of which stays" {
-  conversion = convert(sketch_of(walled_island.replace("^", "R")), Kit.starter(), Settings {})
+  conversion = converted(walled_island.replace("^", "R"))
   expect are_apart_at_each_stage(conversion)
   expect conversion.ground.rows[3..10].all(row => row[7..10] == [:rock, :rock, :rock])
 }
@@ -198,7 +195,7 @@ test "no stage takes any sea from an island that a crooked wall divides" (
   rows = sea + land.map(row => "~~~~{row}~~~~") + sea
   var kit = Kit.starter()
   kit.set_made(junctions, has_junctions)
-  conversion = convert(sketch_of(rows.join(" ")), kit, settings)
+  conversion = converted(rows.join(" "), kit: kit, settings: settings)
   expect keeps_all_sea(conversion)
   if has_junctions { return }
 
@@ -210,7 +207,7 @@ test "no stage takes any sea from an island that a crooked wall divides" (
 
 test "a locked rock in open water gets a ring of forest and a ring of sand" {
   sea = "~~~~~~~~ ".repeat(3)
-  conversion = convert(sketch_of("{sea}~~~RR~~~ ~~~RR~~~ {sea}"), Kit.starter(), Settings {})
+  conversion = converted("{sea}~~~RR~~~ ~~~RR~~~ {sea}")
   expect rows_of(conversion.ground)
     == "~~~~~~~~ ~......~ ~.****.~ ~.*^^*.~ ~.*^^*.~ ~.****.~ ~......~ ~~~~~~~~"
   expect conversion.flagged() == []
@@ -223,14 +220,14 @@ test "Granholmen keeps its two flags and its routes" {
 }
 
 test "with a mark on only one side, the wall gets its beaches" {
-  conversion = convert(sketch_of(walled_island.replace("2", "*")), Kit.starter(), Settings {})
+  conversion = converted(walled_island.replace("2", "*"))
   expect conversion.outcome(:bands).changed.size == 12
   expect conversion.flagged() == [] and conversion.outcomes.all(outcome => outcome.holdups == [])
 }
 
 test "of two specks between two marks, one goes and the other is held back" {
   settings = Settings { skipped: Set.of([Stage.bands, Stage.slivers]) }
-  conversion = convert(sketch_of("1..^..^..2 ...^..^..."), Kit.starter(), settings)
+  conversion = converted("1..^..^..2 ...^..^...", settings: settings)
   expect rows_of(conversion.ground) == "......^... ......^..."
   expect conversion.outcome(:specks).changed.size == 2
   expect conversion.outcome(:specks).holdups.map(holdup => holdup.spot) == [Spot { x: 6, y: 0 }]
@@ -261,13 +258,13 @@ test "a wall between marks ends up solid, whether its gaps were typed or a band 
     "^******* *^****1* **^***** ***^**** ****^*** *****^** *2****^* *******^",
     unlocked(locked_gap),
   )
-  conversion = convert(sketch_of(rows), Kit.starter(), Settings { seed: each(1..=20) })
+  conversion = converted(rows, settings: Settings { seed: each(1..=20) })
   expect has_solid_wall(conversion.ground) and conversion.flagged() == []
 }
 
 test "so does any crooked wall that has room" (seed: Seed, thickness: Thickness) {
   rows = crooked_wall(seed, 12, each(".", "*"), each("^", "R"), thickness)
-  conversion = convert(sketch_of(rows.join(" ")), Kit.starter(), Settings { seed })
+  conversion = converted(rows.join(" "), settings: Settings { seed })
   expect has_solid_wall(conversion.ground) and conversion.flagged() == []
 
   // A thicker one is solid as it's typed, and its bands keep it so, in case Slivers is off.
@@ -277,7 +274,7 @@ test "so does any crooked wall that has room" (seed: Seed, thickness: Thickness)
 test "a gap that locks keep open, or that Slivers isn't there to close, is flagged as too thin" {
   (rows, skipped) =
     each((Text(locked_gap), Set<Stage>()), (unlocked(locked_gap), Set.of([Stage.slivers])))
-  conversion = convert(sketch_of(rows), Kit.starter(), Settings { skipped })
+  conversion = converted(rows, settings: Settings { skipped })
   expect conversion.ground == conversion.sketch.ground
   expect conversion.flagged() == [Spot { x: 3, y: 1 }, Spot { x: 4, y: 2 }]
   expect json.decode<GameFile>(as_json(conversion)).slivers
@@ -298,7 +295,7 @@ test "the tiles don't depend on the order in which art was ticked or stages swit
 test "the seed reaches each stage that has ties to settle" {
   (rows, stage) = each(("*** *^. ...", Stage.specks), ("~~.~~ ~~.~~ ~~.~~", Stage.slivers))
   grounds = List.filled_by(20, seed => {
-    rows_of(convert(sketch_of(rows), Kit.starter(), Settings { seed }).outcome(stage).ground)
+    rows_of(converted(rows, settings: Settings { seed }).outcome(stage).ground)
   })
 
   expect Set.of(grounds).size == 2
@@ -306,12 +303,12 @@ test "the seed reaches each stage that has ties to settle" {
 
 // A studio that kept a sketch and a seed expects its tiles back. So a change to these digests
 // should be one that's meant, and that they're told of.
-fn digest_of(text: Str, seed: Seed) -> Text {
+fn csv_digest(text: Str, seed: Seed) -> Text {
   conversion = convert(read_sketch(text).sketch, Kit.starter(), Settings { seed })
-  codec.hex(sha256.sha256(as_csv(conversion))[..6])
+  digest_of(as_csv(conversion))
 }
 
-test digest_of {
+test csv_digest {
   samples.granholmen, 4_294_967_295 => "652c306a9dd3"
   samples.the_pass, 1               => "ffb4a3cd5cb6"
   samples.napkin, 2                 => "8afa533926c5"

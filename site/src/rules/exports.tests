@@ -1,27 +1,22 @@
-import codec
-import sha256
 import ./chance { Seed, roll }
 import ./convert { Settings, Stage, convert, convert_with_list }
 import ./helpers {
-  island_in_spaces, largest_rows, list_of, scribble, scribbled_list, shore_list, sketch_of,
+  converted, converted_with_list, digest_of, island_in_spaces, largest_rows, list_of, one_look,
+  scribble, scribbled_list, shore_list, sketch_of, small_island,
 }
-import ./kit { Kit, transitions }
+import ./kit { Kit }
 import ./plain {
   Cell, GameFile, ListedFile, expect_list_kept, expect_rules_kept, expect_sea_kept, plain_looks,
 }
 import ./sketch { read_sketch }
 import ./tile { Code, Looks, Tile }
 
-fn converted(rows: Str) -> Conversion {
-  convert(sketch_of(rows), Kit.of(transitions[..3]), Settings { seed: 7 })
-}
-
 test "the CSV has a line of numbers for each row" {
-  expect as_csv(converted("~~~~ ~..~ ~..~")) == "0,0,0,0\n0,4,1,0\n0,20,65,0\n"
+  expect as_csv(converted("~~~~ ~..~ ~..~", kit: one_look)) == "0,0,0,0\n0,4,1,0\n0,20,65,0\n"
 }
 
 test "the JSON has the numbers, the marks and what's missing" {
-  conversion = converted(`WF1FW 1="Bo\"`)
+  conversion = converted(`WF1FW 1="Bo\"`, kit: one_look, settings: Settings { seed: 7 })
   expect as_json(conversion) == """
     \{
       "width": 5,
@@ -85,7 +80,7 @@ test "the art list says where each tile is needed, and where no tile would do" {
 
 // Goes from the typed rows to the three files, and returns the one that the game reads.
 fn expect_true_files(rows: [Text], kit: Kit, settings: Settings) -> GameFile {
-  conversion = convert(sketch_of(rows.join(" ")), kit, settings)
+  conversion = converted(rows.join(" "), kit: kit, settings: settings)
   file = json.decode<GameFile>(as_json(conversion))
   var made = Set<Int>()
   for code in kit.made { made.add(code) }
@@ -159,14 +154,8 @@ test "so do the largest map's, with the repairs and without them" {
   expect file.marks.last() == Cell { column: 127, row: 127 }
 }
 
-fn with_list(rows: Str, list: Str, settings: Settings = Settings {}) -> Conversion {
-  convert_with_list(sketch_of(rows), list_of(list), settings)
-}
-
-const small_island = "~~~~~ ~...~ ~...~ ~...~ ~~~~~"
-
 test "with a list, the files have its numbers, and how each is turned" {
-  conversion = with_list(small_island, shore_list)
+  conversion = converted_with_list(small_island, shore_list)
   csv = """
     0,0,0,0,0
     0,11,10,11r90,0
@@ -178,11 +167,12 @@ test "with a list, the files have its numbers, and how each is turned" {
   expect as_csv(conversion) == csv and conversion.flagged() == []
   file = json.decode<ListedFile>(as_json(conversion))
   expect file.tiles[3] == [0, 11, 10, 11, 0] and file.turns[3] == [0, 270, 180, 180, 0]
-  expect as_csv(with_list(small_island, shore_list + "20 = ..~~")) == csv.replace("10r180", "20")
+  expect as_csv(converted_with_list(small_island, shore_list + "20 = ..~~"))
+    == csv.replace("10r180", "20")
 }
 
 test "a tile that a list lacks is known by its corners" {
-  conversion = with_list(small_island, shore_list.replace("~~.~ turns", "~~.~"))
+  conversion = converted_with_list(small_island, shore_list.replace("~~.~ turns", "~~.~"))
   expect as_json(conversion) == """
     \{
       "width": 5,
@@ -220,30 +210,31 @@ test "a tile that a list lacks is known by its corners" {
 test "the bands and the flags follow what a list makes" {
   forest = "~~~~~~ {"~****~ ".repeat(4)}~~~~~~"
   list = shore_list + "20 = ..** turns\n21 = ..*. turns\n"
-  banded = with_list(forest, list)
+  banded = converted_with_list(forest, list)
   expect banded.outcome(:bands).changed.size == 12 and banded.flagged() == []
   expect as_csv(banded).lines()[2] == "0,10r270,21,21r90,10r90,0"
 
-  edged = with_list(forest, list + "30 = ~~** turns")
+  edged = converted_with_list(forest, list + "30 = ~~** turns")
   expect edged.outcome(:bands).changed == []
   expect edged.flagged().map(spot => (spot.x, spot.y)) == [(1, 1), (4, 1), (1, 4), (4, 4)]
   expect as_csv(edged).lines()[1] == "0,2,30,30,2,0"
 
-  cornered = with_list(forest, list + "30 = ~~** turns\n31 = ~~*~ turns")
+  cornered = converted_with_list(forest, list + "30 = ~~** turns\n31 = ~~*~ turns")
   expect cornered.flagged() == [] and as_csv(cornered).lines()[1] == "0,31,30,30,31r90,0"
 }
 
 test "a tile that fits by two turns takes the smaller" {
   settings = Settings { skipped: Set.of(Stage.all) }
-  expect as_csv(with_list("..~ ... ~..", shore_list + "13=~.~.turns", settings: settings))
+  expect as_csv(converted_with_list("..~ ... ~..", shore_list + "13=~.~.turns", settings: settings))
     == "1,10r90,0\n10r180,13r90,10\n0,10r270,1\n"
 }
 
 test "a list with its lines in reverse gives the same JSON" {
   (sea, list) =
     ("{"~".repeat(128)} ".repeat(128), shore_list + "4 = ~~~~ turns\n5 = ~~~~\n9 = ~~~~")
-  expect as_json(with_list(sea, list.lines().reversed().map(line => Text(line)).join("\n")))
-    == as_json(with_list(sea, list))
+  expect as_json(
+    converted_with_list(sea, list.lines().reversed().map(line => Text(line)).join("\n"))
+  ) == as_json(converted_with_list(sea, list))
 }
 
 test "with any list, a scribble's files keep every rule, and draw what ticking its tiles would" (
@@ -254,7 +245,7 @@ test "with any list, a scribble's files keep every rule, and draw what ticking i
 ) {
   rows = scribble(settings.seed, width, height, "~~~....****^^^WSFR?", mark_count: 5)
   list = scribbled_list(settings.seed, line_count).join("\n")
-  conversion = with_list(rows.join(" "), list, settings: settings)
+  conversion = converted_with_list(rows.join(" "), list, settings: settings)
   file = json.decode<ListedFile>(as_json(conversion))
   ticks = Kit {
     made: Set.of(plain_looks(list).keys().filter(code => code % 85 != 0).map(code => Code(code))),
@@ -287,7 +278,7 @@ fn digest_of_scribbles() -> Text {
     }
   }
 
-  codec.hex(sha256.sha256(files)[..6])
+  digest_of(files)
 }
 
 test "with no sea at the border, the files of 200 scribbles keep their digest" {

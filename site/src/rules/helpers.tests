@@ -1,14 +1,17 @@
 // Lets a test write a map as its rows with spaces between them, as in "~~~ ~.~ ~~~".
+import codec
+import sha256
 import ./chance { Seed, roll }
-import ./convert { Settings, Stage, run_stage }
+import ./convert { Conversion, Settings, Stage, convert, convert_with_list, run_stage }
 import ./grid { Grid, Spot }
 import ./islands { rough_island }
-import ./kit { Kit }
+import ./kit { Kit, transitions }
 import ./repairs { Holdup }
 import ./sketch { Sketch, read_sketch }
 import ./specks { SpeckSize }
 import ./terrain { Terrain }
 import ./tile_list { TileList, read_tile_list }
+import ./walking { find_walk }
 import ./worksite { Worksite }
 
 pub fn sketch_of(rows: Str) -> Sketch {
@@ -21,6 +24,33 @@ pub fn sketch_of(rows: Str) -> Sketch {
 
 pub fn rows_of(ground: Grid<Terrain>) -> Text {
   ground.rows.map(row => row.map(terrain => "{terrain.symbol}").join("")).join(" ")
+}
+
+// The ground as the plain models know it.
+pub fn levels_of(ground: Grid<Terrain>) -> List<List<Int>> {
+  ground.rows.map(row => row.map(terrain => Int(terrain)))
+}
+
+pub fn digest_of(text: Str) -> Text { codec.hex(sha256.sha256(text)[..6]) }
+
+// The fewest steps between the sketch's first two marks, on this ground.
+pub fn steps_between_marks(sketch: Sketch, ground: Grid<Terrain>) -> Int? {
+  (try find_walk(ground, sketch.marks[0].spot, sketch.marks[1].spot)).size - 1
+}
+
+// The starter tile set with one look for each plain tile, so that the seed doesn't pick any.
+pub const one_look = Kit.of(transitions[..3])
+
+pub fn converted(
+  rows: Str,
+  kit: Kit = Kit.starter(),
+  settings: Settings = Settings {},
+) -> Conversion {
+  convert(sketch_of(rows), kit, settings)
+}
+
+pub fn converted_with_list(rows: Str, list: Str, settings: Settings = Settings {}) -> Conversion {
+  convert_with_list(sketch_of(rows), list_of(list), settings)
 }
 
 // Runs one stage by itself, and returns the rows that it leaves and the repairs that it held back.
@@ -54,6 +84,8 @@ pub fn list_of(text: Str) -> TileList {
   list = read_tile_list(text) catch _ { panic("the test's list is refused") }
   list else panic("the test's list has no tiles")
 }
+
+pub const small_island = "~~~~~ ~...~ ~...~ ~...~ ~~~~~"
 
 // Two marks, with a wall of rock from coast to coast between them.
 pub const walled_island: Str = """

@@ -1,5 +1,5 @@
 import ./convert { Settings, Stage, convert }
-import ./helpers { rows_of, sketch_of }
+import ./helpers { converted, rows_of, sketch_of }
 import ./kit { Kit }
 
 test rock_at_passes_in {
@@ -17,7 +17,7 @@ fn rock_at_passes_in(rows: Str) -> List<(Int, Int)> {
 
 test "rock at a pass keeps its flag for missing art" {
   settings = Settings { skipped: Set.of(Stage.all) }
-  tiles = convert(sketch_of("1.^^ ..^^ ^^.. ^^.2"), Kit.starter(), settings).tiles
+  tiles = converted("1.^^ ..^^ ^^.. ^^.2", settings: settings).tiles
   expect tiles.at(Spot { x: 2, y: 1 }).flag is some(:missing_art(_))
 }
 

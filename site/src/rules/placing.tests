@@ -1,8 +1,8 @@
-import ./convert { Settings, Stage, convert, convert_with_list }
-import ./helpers { list_of, scribble, scribbled_list, shore_list, sketch_of }
+import ./convert { Settings, Stage, convert_with_list }
+import ./helpers { converted_with_list, list_of, scribble, scribbled_list, shore_list, sketch_of }
 
 fn placed(rows: Str, list: Str, settings: Settings = Settings {}) -> List<Look> {
-  convert_with_list(sketch_of(rows), list_of(list), settings).placed.rows.flatten()
+  converted_with_list(rows, list, settings: settings).placed.rows.flatten()
 }
 
 fn percent_with(looks: [Look], number: Int) -> F64 {
@@ -51,7 +51,7 @@ test "a line that makes no new tile changes only the cells that then take its nu
   may_turn: Bool,
 ) {
   (rows, text) = (scribbled_rows(settings.seed), scribbled_list(settings.seed, 60).join("\n"))
-  before = convert_with_list(sketch_of(rows), list_of(text), settings)
+  before = converted_with_list(rows, text, settings: settings)
   for spot in before.tiles.spots()[20..24] {
     turns = if may_turn { "turns" } else { "" }
     list = list_of("5001 = {before.tiles.at(spot).tile().symbols()} {turns}\n{text}")

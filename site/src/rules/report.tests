@@ -1,9 +1,6 @@
-import ./convert { Settings, convert }
-import ./helpers { scribble, sketch_of }
-import ./kit { Kit }
+import ./convert { Settings }
+import ./helpers { converted, levels_of, scribble }
 import ./plain { steps_from }
-
-fn converted(rows: Str) -> Conversion { convert(sketch_of(rows), Kit.starter(), Settings {}) }
 
 test "missing art is grouped by tile, with the most needed first, and slivers are apart" {
   conversion = converted("RRWFFWFFFWSW")
@@ -36,13 +33,13 @@ test "a cell that two stages wanted to change is held back once" {
 }
 
 fn fewest_steps(ground: Grid<Terrain>, route: Route) -> Int? {
-  levels = ground.rows.map(row => row.map(terrain => Int(terrain)))
+  levels = levels_of(ground)
   steps_from(levels, route.from.spot.x, route.from.spot.y).get((route.to.spot.x, route.to.spot.y))
 }
 
 test "a listed route is a shortest one, before the repairs and after them" (settings: Settings) {
   rows = scribble(settings.seed, 12, 9, "~....**^W", mark_count: 9)
-  conversion = convert(sketch_of(rows.join(" ")), Kit.starter(), settings)
+  conversion = converted(rows.join(" "), settings: settings)
   for route in routes(conversion) {
     expect route.before.size - 1 == fewest_steps(conversion.sketch.ground, route)
     expect route.after.size - 1 == fewest_steps(conversion.ground, route)
@@ -53,7 +50,7 @@ test "a cell's history goes from what was typed to what's tiled, by the stages t
   settings: Settings,
 ) {
   rows = scribble(settings.seed, 7, 7, "~~..**^^WF")
-  conversion = convert(sketch_of(rows.join(" ")), Kit.starter(), settings)
+  conversion = converted(rows.join(" "), settings: settings)
   for spot in conversion.ground.spots() {
     story = history_of(conversion, spot)
     terrains = story.replace(".", "").words().list().filter_map(word => Terrain.from_name(word))

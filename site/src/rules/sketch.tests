@@ -1,5 +1,5 @@
 import ./chance { Seed }
-import ./helpers { rows_of, scribble, sketch_of }
+import ./helpers { levels_of, rows_of, scribble, sketch_of }
 import ./plain { PlainMark, plain_sketch }
 
 test "each terrain has a symbol and some other spellings" {
@@ -79,7 +79,7 @@ test "any text is read or refused, and its marks can be stood on" (text: Text) {
 fn expect_plain_reading(rows: [Text]) {
   reading = read_sketch("7 = Seven\r\n\r\n{rows.join("\r\n")}\r\n 9=Nine \r\n")
   (sketch, plain) = (reading.sketch, plain_sketch(rows))
-  expect sketch.ground.rows.map(row => row.map(terrain => Int(terrain))) == plain.levels
+  expect levels_of(sketch.ground) == plain.levels
   expect sketch.locks.rows == plain.locks
   expect sketch.marks.map(mark => PlainMark { digit: mark.digit, x: mark.spot.x, y: mark.spot.y })
     == plain.marks

@@ -1,7 +1,7 @@
 import ./chance { roll }
 import ./convert { Conversion, Settings, convert }
 import ./grid { Grid, Spot }
-import ./helpers { after_stage, rows_of, sketch_of }
+import ./helpers { after_stage, converted, rows_of, sketch_of }
 import ./kit { transitions }
 import ./repairs { Refusal }
 import ./terrain { Terrain }
@@ -80,7 +80,7 @@ const pairs = [
 fn with_strip(strip: [Spot], pair: Pair, side: Int, seed: Seed = 1) -> Conversion {
   var ground = Grid.filled(side, side, pair.lower)
   for spot in strip { ground.set(spot, pair.upper) }
-  convert(sketch_of(rows_of(ground)), Kit.starter(), Settings { seed })
+  converted(rows_of(ground), settings: Settings { seed })
 }
 
 fn expect_widened(strip: [Spot], pair: Pair, conversion: Conversion) {

@@ -1,10 +1,10 @@
 import ./chance { Seed, roll }
-import ./helpers { scribble, sketch_of }
+import ./helpers { levels_of, scribble, sketch_of }
 import ./homes { find_homes }
 import ./plain { steps_from }
 
 fn reach_of(ground: Grid<Terrain>, home: Spot) -> Map<(Int, Int), Int> {
-  steps_from(ground.rows.map(row => row.map(terrain => Int(terrain))), home.x, home.y)
+  steps_from(levels_of(ground), home.x, home.y)
 }
 
 test "through any run of changes, the territories are what a plain search finds" (seed: Seed) {

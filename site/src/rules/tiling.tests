@@ -1,8 +1,8 @@
-import ./helpers { sketch_of }
+import ./helpers { one_look, sketch_of }
 import ./kit { transitions }
 import ./tile { Code }
 
-fn lay(rows: Str, kit: Kit = Kit.of(transitions[..3]), seed: Seed = 1) -> Grid<Laid> {
+fn lay(rows: Str, kit: Kit = one_look, seed: Seed = 1) -> Grid<Laid> {
   lay_tiles(sketch_of(rows).ground, Set(), kit, seed)
 }
 

@@ -1,21 +1,20 @@
-import ./helpers { sketch_of }
+import ./helpers { sketch_of, steps_between_marks }
 
-fn steps_between_marks(rows: Str) -> Int? {
-  sketch = sketch_of(rows)
-  (try find_walk(sketch.ground, sketch.marks[0].spot, sketch.marks[1].spot)).size - 1
+test "a walk crosses sand and forest" {
+  sketch = sketch_of("1.*2")
+  expect steps_between_marks(sketch, sketch.ground) == 3
 }
 
-test "a walk crosses sand and forest" { expect steps_between_marks("1.*2") == 3 }
-
 test "water, rock and a gap between corners all stop a walk" {
-  expect steps_between_marks("1~2") is none
-  expect steps_between_marks("1^2") is none
-  expect steps_between_marks("1~ ~2") is none
+  sketch = sketch_of(each("1~2", "1^2", "1~ ~2"))
+  expect steps_between_marks(sketch, sketch.ground) is none
 }
 
 test "the shorter way round is taken" {
-  expect steps_between_marks("..... .^^^. 1^^^2 .^^^. .^^^. .....") == 8
-  expect steps_between_marks("..... .^^^. .^^^. 1^^^2 .....") == 6
+  (rows, steps) =
+    each(("..... .^^^. 1^^^2 .^^^. .^^^. .....", 8), ("..... .^^^. .^^^. 1^^^2 .....", 6))
+  sketch = sketch_of(rows)
+  expect steps_between_marks(sketch, sketch.ground) == steps
 }
 
 test "a walk from a cell to itself needs ground to stand on" {

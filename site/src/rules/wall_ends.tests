@@ -1,12 +1,11 @@
-import ./convert { Conversion, Settings, convert }
-import ./helpers { rows_of, sketch_of }
-import ./kit { Kit }
+import ./convert { Conversion }
+import ./helpers { converted, rows_of }
 
 // Land that runs from side to side and is four rows high, with sea to its north and south.
 fn between_seas(row: Str) -> Conversion {
   sea = "{"~".repeat(row.size)} ".repeat(3)
   unmarked = "{row.replace("1", ".").replace("2", ".")} "
-  convert(sketch_of("{sea}{unmarked}{row} {unmarked.repeat(2)}{sea}"), Kit.starter(), Settings {})
+  converted("{sea}{unmarked}{row} {unmarked.repeat(2)}{sea}")
 }
 
 fn north_shore(row: Str) -> Text { rows_of(between_seas(row).ground).split(' ').list()[2] }
@@ -31,12 +30,12 @@ test "a locked wall gets a beach where that leads nowhere new" {
     ..............
     ..............
     """
-  conversion = convert(sketch_of(rows), Kit.starter(), Settings {})
+  conversion = converted(rows)
   expect rows_of(conversion.ground).starts_with("~~..........~~ ~~.********.~~")
   expect conversion.flagged() == []
 }
 
 test "a puddle in a wall is removed as a speck" {
-  conversion = convert(sketch_of("**^^** **^^** 1*~~*2 **^^** **^^**"), Kit.starter(), Settings {})
+  conversion = converted("**^^** **^^** 1*~~*2 **^^** **^^**")
   expect rows_of(conversion.ground) == "**^^** **^^** **^^** **^^** **^^**"
 }

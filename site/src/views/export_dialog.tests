@@ -1,11 +1,9 @@
-import codec
 import json
-import sha256
 import test_tabs { css, open_tab }
 import ../page_helpers { drawn, open_with, paste_sketch, step_summaries }
 import ../rules/convert { Settings, convert }
 import ../rules/exports { as_csv }
-import ../rules/helpers { largest_rows }
+import ../rules/helpers { digest_of, largest_rows }
 import ../rules/kit { Kit }
 import ../rules/plain { GameFile, expect_rules_kept }
 import ../rules/sketch { read_sketch }
@@ -75,7 +73,7 @@ test "the page's export is what the rules give for the same sketch and seed" {
     == as_csv(convert(sketch, Kit.starter(), Settings { seed: 4_294_967_295 }))
 
   // convert.tests pins the same digest for native code.
-  expect codec.hex(sha256.sha256(tab.downloads()[0].text())[..6]) == "652c306a9dd3"
+  expect digest_of(tab.downloads()[0].text()) == "652c306a9dd3"
 }
 
 // The edges and corners of sand on water, forest on sand, and rock on forest.

@@ -1,16 +1,12 @@
-import codec
 import json
-import sha256
 import test_tabs { BrowserTab, css, open_blank_tab, open_tab, wait }
 import ../page_helpers { exported, open_with, paste_list, paste_sketch, step_summaries }
-import ../rules/helpers { largest_rows, shore_list }
+import ../rules/helpers { digest_of, largest_rows, shore_list, small_island }
 import ../rules/kit { transitions }
 import ../rules/plain { Cell, ListedFile, expect_list_kept }
 import ../rules/tile { Tile }
 
 with test_tabs
-
-const small_island = "~~~~~ ~...~ ~...~ ~...~ ~~~~~"
 
 fn ticked(tab: BrowserTab) -> List<Text> {
   transitions.map(transition => transition.title()).filter(title => tab.is_checked(title))
@@ -194,7 +190,7 @@ test "a list that's started from the ticks repairs the map as they did, and one 
   expect tab.value("Tile list") == "" and tab.is_visible("Start from the ticks")
 
   // The page gave this digest before it had tile lists.
-  expect codec.hex(sha256.sha256(exported(tab, "Map (JSON)"))[..6]) == "91943a8e09ff"
+  expect digest_of(exported(tab, "Map (JSON)")) == "91943a8e09ff"
 }
 
 test "a pass is flagged and held back with a tile list too" {
