@@ -2,20 +2,15 @@ import json
 import ../samples
 import ./exports { as_csv, as_json }
 import ./helpers {
-  converted, crooked_wall, digest_of, levels_of, rows_of, scribble, sketch_of, steps_between_marks,
+  converted, crooked_wall, digest_of, kit_of, rows_of, scribble, sketch_of, steps_between_marks,
   walled_island,
 }
 import ./islands { rough_island }
 import ./kit { junctions, transitions }
-import ./plain { Cell, GameFile, corner_digits, steps_from }
+import ./plain { Cell, GameFile, steps_from }
 import ./report { routes }
 import ./sketch { read_sketch }
 import ./walking { find_walk }
-
-// Each of the low six bits ticks a transition.
-fn kit_of(bits: u8) -> Kit {
-  Kit.of(List.filled_by(6, i => i).filter(i => (bits >> i) & 1 == 1).map(i => transitions[i]))
-}
 
 test "each stage starts from the last one's ground, and lists the cells that it changed" {
   sketch = sketch_of("~****~^~~.W ~****~~~~.W ~****~~~~.W")
@@ -67,57 +62,6 @@ test "a made-up island is mended in full, and is then left alone" {
   first = convert(read_sketch(rough_island(seed, 48, 32)).sketch, Kit.starter(), settings)
   expect first.flagged() == []
   expect converted(rows_of(first.ground), settings: settings).ground == first.ground
-}
-
-// Gives the cells that can be walked between the same label, by passing the smallest one along.
-fn regions(levels: List<List<Int>>) -> List<List<Int>> {
-  size = levels.size
-  var labels = List.filled_by(size, y => List.filled_by(size, x => {
-    if levels[y][x] is 1 | 2 { y * size + x } else { -1 }
-  }))
-
-  loop {
-    before = copy labels
-    for y in 0..size {
-      for x in 0..size {
-        for (near_x, near_y) in [(x - 1, y), (x + 1, y), (x, y - 1), (x, y + 1)] {
-          label = before.get(near_y)?.get(near_x) else continue
-          if 0 <= label < labels[y][x] { labels[y][x] = label }
-        }
-      }
-    }
-
-    if labels == before { return labels }
-  }
-}
-
-test "a scribble's tile numbers keep every rule, with any kit" (seed: Seed, kit_bits: u8) {
-  size = 9
-  sketch = sketch_of(scribble(seed, size, size, "~~~....****^^^WSFR", mark_count: 5).join(" "))
-  tiles = convert(sketch, kit_of(kit_bits), Settings { seed }).tiles
-  corners = tiles.rows.map(row => row.map(laid => corner_digits(laid.number)))
-  typed = levels_of(sketch.ground)
-  drawn = corners.map(row => row.map(digits => digits.max() else 0))
-
-  for spot in tiles.spots() {
-    Spot { x, y } = spot
-    if sketch.locks.at(spot) { expect drawn[y][x] == typed[y][x] }
-    if tiles.at(spot).flag is not none { continue }
-    if x + 1 < size and tiles.rows[y][x + 1].flag is none {
-      expect corners[y][x][1..3] == [corners[y][x + 1][0], corners[y][x + 1][3]]
-    }
-
-    if y + 1 < size and tiles.rows[y + 1][x].flag is none {
-      expect corners[y][x][2..4] == [corners[y + 1][x][1], corners[y + 1][x][0]]
-    }
-  }
-
-  (was, now) = (regions(typed), regions(drawn))
-  for a in sketch.marks.map(mark => mark.spot) {
-    for b in sketch.marks.map(mark => mark.spot) {
-      if was[a.y][a.x] == was[b.y][b.x] { expect 0 <= now[a.y][a.x] == now[b.y][b.x] }
-    }
-  }
 }
 
 test "even a scribble is mended in full, if nothing in it is locked or marked" {

@@ -1,8 +1,8 @@
 import ./chance { Seed, roll }
 import ./convert { Settings, Stage, convert, convert_with_list }
 import ./helpers {
-  converted, converted_with_list, digest_of, island_in_spaces, largest_rows, list_of, one_look,
-  scribble, scribbled_list, shore_list, sketch_of, small_island,
+  converted, converted_with_list, digest_of, island_in_spaces, kit_of, largest_rows, list_of,
+  one_look, scribble, scribbled_list, shore_list, sketch_of, small_island,
 }
 import ./kit { Kit }
 import ./plain {
@@ -121,6 +121,11 @@ test "a scribble's files keep every rule, with any tiles made and any settings" 
   codes = List.filled_by(256, code => Code(code))
   made = codes.filter(code => roll(settings.seed, Spot { x: code, y: -2 }, 4) < share_made)
   _ = expect_true_files(rows, Kit { made: Set.of(made), looks }, settings)
+}
+
+test "a scribble's files keep every rule, with any transitions ticked" (seed: Seed, kit_bits: u8) {
+  rows = scribble(seed, 9, 9, "~~~....****^^^WSFR", mark_count: 5)
+  _ = expect_true_files(rows, kit_of(kit_bits), Settings { seed })
 }
 
 test "so do those of a map with many narrow ways between its marks" (seed: Seed) {

@@ -41,6 +41,11 @@ pub fn steps_between_marks(sketch: Sketch, ground: Grid<Terrain>) -> Int? {
 // The starter tile set with one look for each plain tile, so that the seed doesn't pick any.
 pub const one_look = Kit.of(transitions[..3])
 
+// Each of the low six bits ticks a transition.
+pub fn kit_of(bits: u8) -> Kit {
+  Kit.of(List.filled_by(6, i => i).filter(i => (bits >> i) & 1 == 1).map(i => transitions[i]))
+}
+
 pub fn converted(
   rows: Str,
   kit: Kit = Kit.starter(),
