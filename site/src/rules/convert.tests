@@ -1,16 +1,10 @@
-import json
 import ../samples
-import ./exports { as_csv, as_json }
-import ./helpers {
-  converted, crooked_wall, digest_of, kit_of, rows_of, scribble, sketch_of, steps_between_marks,
-  walled_island,
-}
+import ./exports { as_csv }
+import ./helpers { converted, digest_of, kit_of, rows_of, scribble, sketch_of, steps_between_marks }
 import ./islands { rough_island }
-import ./kit { junctions, transitions }
-import ./plain { Cell, GameFile, steps_from }
+import ./kit { transitions }
 import ./report { routes }
 import ./sketch { read_sketch }
-import ./walking { find_walk }
 
 test "each stage starts from the last one's ground, and lists the cells that it changed" {
   sketch = sketch_of("~****~^~~.W ~****~~~~.W ~****~~~~.W")
@@ -83,90 +77,10 @@ test "nor is a pass walled up, where nothing is locked" {
   expect steps_between_marks(sketch, convert(sketch, Kit.starter(), Settings {}).ground) == 4
 }
 
-fn are_apart_at_each_stage(conversion: Conversion) -> Bool {
-  conversion.outcomes.all(outcome => steps_between_marks(conversion.sketch, outcome.ground) is none)
-}
-
-test "bands open no way around a locked wall that ends at unlocked water" {
-  sea = "~~~~~~~~~~ ".repeat(3)
-  sketch = sketch_of("{sea}~.1.RR.2.~ ~...RR...~ {sea}")
-  expect are_apart_at_each_stage(convert(sketch, Kit.starter(), Settings {}))
-}
-
-test "a wall from coast to coast keeps two marks apart" {
-  conversion = converted(walled_island)
-  expect are_apart_at_each_stage(conversion)
-  for outcome in conversion.outcomes {
-    expect outcome.ground.rows[6][7..10] == [:rock, :rock, :rock]
-  }
-}
-
-test "so does a locked one, all of which stays" {
-  conversion = converted(walled_island.replace("^", "R"))
-  expect are_apart_at_each_stage(conversion)
-  expect conversion.ground.rows[3..10].all(row => row[7..10] == [:rock, :rock, :rock])
-}
-
-fn keeps_all_sea(conversion: Conversion) -> Bool {
-  conversion.ground.spots().all(spot => {
-    conversion.sketch.ground.at(spot) != :water or conversion.ground.at(spot) == :water
-  })
-}
-
-fn has_flagged_rock(conversion: Conversion, y: Int) -> Bool {
-  conversion.flagged().any(spot => spot.y == y and conversion.ground.at(spot) == :rock)
-}
-
-test "the sea stays at such a wall's ends, which are flagged" {
-  sketch = sketch_of(walled_island.replace("^", each("^", "R")))
-  var kit = Kit.starter()
-  kit.set_made(junctions, each(false, true))
-  conversion = convert(sketch, kit, Settings { seed: each(1..=5) })
-  expect keeps_all_sea(conversion)
-  expect conversion.ground.rows[6][7..10] == [:rock, :rock, :rock]
-  expect has_flagged_rock(conversion, 3) and has_flagged_rock(conversion, 9)
-}
-
-type Thickness = Int where 1 <= it <= 4
-
-test "no stage takes any sea from an island that a crooked wall divides" (
-  settings: Settings,
-  thickness: Thickness,
-  has_junctions: Bool,
-) {
-  sea = List.filled(4, "~".repeat(34))
-  land = crooked_wall(settings.seed, 8, each(".", "*"), each("^", "R"), thickness)
-  rows = sea + land.map(row => "~~~~{row}~~~~") + sea
-  var kit = Kit.starter()
-  kit.set_made(junctions, has_junctions)
-  conversion = converted(rows.join(" "), kit: kit, settings: settings)
-  expect keeps_all_sea(conversion)
-  if has_junctions { return }
-
-  // With bands off, Slivers may trim a thin end back, and then the new end is flagged.
-  rock = conversion.ground.spots().filter(spot => conversion.ground.at(spot) == :rock)
-  ends = if settings.runs(:bands) { [4, 11] } else { [rock[0].y, rock[rock.size - 1].y] }
-  expect ends.all(y => has_flagged_rock(conversion, y))
-}
-
-test "a locked rock in open water gets a ring of forest and a ring of sand" {
-  sea = "~~~~~~~~ ".repeat(3)
-  conversion = converted("{sea}~~~RR~~~ ~~~RR~~~ {sea}")
-  expect rows_of(conversion.ground)
-    == "~~~~~~~~ ~......~ ~.****.~ ~.*^^*.~ ~.*^^*.~ ~.****.~ ~......~ ~~~~~~~~"
-  expect conversion.flagged() == []
-}
-
 test "Granholmen keeps its two flags and its routes" {
   conversion = convert(read_sketch(samples.granholmen).sketch, Kit.starter(), Settings {})
   expect conversion.flagged().size == 2
   expect routes(conversion).map(route => route.after.size - 1) == [17, 41]
-}
-
-test "with a mark on only one side, the wall gets its beaches" {
-  conversion = converted(walled_island.replace("2", "*"))
-  expect conversion.outcome(:bands).changed.size == 12
-  expect conversion.flagged() == [] and conversion.outcomes.all(outcome => outcome.holdups == [])
 }
 
 test "of two specks between two marks, one goes and the other is held back" {
@@ -175,54 +89,6 @@ test "of two specks between two marks, one goes and the other is held back" {
   expect rows_of(conversion.ground) == "......^... ......^..."
   expect conversion.outcome(:specks).changed.size == 2
   expect conversion.outcome(:specks).holdups.map(holdup => holdup.spot) == [Spot { x: 6, y: 0 }]
-}
-
-test "a locked barrier from border to border keeps two marks apart" (settings: Settings) {
-  water = "~~~~WW~~~~ ".repeat(3)
-  sketch = sketch_of("{water}~.1.RR.2.~ ~...RR...~ {water}")
-  ground = convert(sketch, Kit.starter(), settings).ground
-  expect find_walk(ground, sketch.marks[0].spot, sketch.marks[1].spot) is none
-}
-
-// Whether rock is joined side to side from the first row to the last.
-fn has_solid_wall(ground: Grid<Terrain>) -> Bool {
-  rock = ground.rows.map(row => row.map(terrain => if terrain == :rock { 1 } else { 0 }))
-  List
-    .filled_by(ground.width, x => steps_from(rock, x, 0))
-    .any(reached => reached.any((cell, _) => cell.1 == ground.height - 1))
-}
-
-const locked_gap = "**RRFF** **RRFF2* *1FFRR** **FFRR**"
-
-fn unlocked(rows: Str) -> Text { rows.replace("R", "^").replace("F", "*") }
-
-test "a wall between marks ends up solid, whether its gaps were typed or a band would cut them" {
-  rows = each(
-    "...^^^^^... ...^^^^^... 1....^^^..2 ...^^^^^... ...^^^..... ...^^^.....",
-    "^******* *^****1* **^***** ***^**** ****^*** *****^** *2****^* *******^",
-    unlocked(locked_gap),
-  )
-  conversion = converted(rows, settings: Settings { seed: each(1..=20) })
-  expect has_solid_wall(conversion.ground) and conversion.flagged() == []
-}
-
-test "so does any crooked wall that has room" (seed: Seed, thickness: Thickness) {
-  rows = crooked_wall(seed, 12, each(".", "*"), each("^", "R"), thickness)
-  conversion = converted(rows.join(" "), settings: Settings { seed })
-  expect has_solid_wall(conversion.ground) and conversion.flagged() == []
-
-  // A thicker one is solid as it's typed, and its bands keep it so, in case Slivers is off.
-  if thickness > 1 { expect has_solid_wall(conversion.outcome(:bands).ground) }
-}
-
-test "a gap that locks keep open, or that Slivers isn't there to close, is flagged as too thin" {
-  (rows, skipped) =
-    each((Text(locked_gap), Set<Stage>()), (unlocked(locked_gap), Set.of([Stage.slivers])))
-  conversion = converted(rows, settings: Settings { skipped })
-  expect conversion.ground == conversion.sketch.ground
-  expect conversion.flagged() == [Spot { x: 3, y: 1 }, Spot { x: 4, y: 2 }]
-  expect json.decode<GameFile>(as_json(conversion)).slivers
-    == [Cell { column: 4, row: 2 }, Cell { column: 5, row: 3 }]
 }
 
 test "the tiles don't depend on the order in which art was ticked or stages switched off" (

@@ -109,6 +109,8 @@ pub const walled_island: Str = """
   ~~~~~~~~~~~~~~~~~
   """
 
+pub type Thickness = Int where 1 <= it <= 4
+
 // Ground that's 26 cells wide, with a mark near each side, and between them a wall from the first
 // row to the last. Each of its rows is up to a cell from the one before.
 pub fn crooked_wall(seed: Seed, height: Int, ground: Str, rock: Str, thickness: Int) -> List<Text> {

@@ -7,6 +7,18 @@ import ../samples
 
 with test_tabs
 
+test "a stage can be switched off, and a speck's size changed" {
+  tab = open_with("~~~~ ~..~ ~..~ ~~~~ ~~~. ~~~~")
+  tab.click("Repairs")
+  expect step_summaries(tab)[2] == "1 changed"
+  tab.type("Largest speck", "4 cells")
+  expect step_summaries(tab)[2] == "5 changed"
+  tab.click("Remove specks")
+  expect step_summaries(tab)[2] == "off" and drawn(tab, "[data-paint=sand]") != ""
+  tab.click("Remove specks")
+  expect step_summaries(tab)[2] == "5 changed"
+}
+
 const all_sand = "..... ..... ..... ..... ....."
 const shore_csv = "0,0,0,0,0\n0,4,5,1,0\n0,20,85,65,0\n0,16,80,64,0\n0,0,0,0,0\n"
 
@@ -118,6 +130,21 @@ test "an older project opens with the switch off, which is then undone and saved
   tab.click("Repairs")
   expect tab.is_checked("Sea at the border") and not tab.is_checked("Remove specks")
   expect exported(tab, "Numbers (CSV)") == shore_csv
+}
+
+test "a seed brings its own tiles back, and a mistyped one changes nothing" {
+  tab = open_with("******** ********")
+  tab.click("Repairs")
+  first = drawn(tab, "[data-paint=trees]")
+  tab.click("New seed")
+  expect drawn(tab, "[data-paint=trees]") != first
+  tab.type("Seed", "1")
+  expect drawn(tab, "[data-paint=trees]") == first
+  tab.type("Seed", "-4")
+  expect tab.is_visible("A seed is a whole number from 0 to 4294967295. Still using 1.")
+  expect drawn(tab, "[data-paint=trees]") == first
+  tab.press("tab")
+  expect tab.value("Seed") == "1"
 }
 
 test "a seed's digits are one step to undo, apart from the paste just before them" {

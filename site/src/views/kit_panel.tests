@@ -38,33 +38,6 @@ test "taking away one tile flags the cell that needs it" {
   expect drawn(tab, ".flags") == "M40 20m1.5 1.5h17v17h-17z"
 }
 
-test "a stage can be switched off, and a speck's size changed" {
-  tab = open_with("~~~~ ~..~ ~..~ ~~~~ ~~~. ~~~~")
-  tab.click("Repairs")
-  expect step_summaries(tab)[2] == "1 changed"
-  tab.type("Largest speck", "4 cells")
-  expect step_summaries(tab)[2] == "5 changed"
-  tab.click("Remove specks")
-  expect step_summaries(tab)[2] == "off" and drawn(tab, "[data-paint=sand]") != ""
-  tab.click("Remove specks")
-  expect step_summaries(tab)[2] == "5 changed"
-}
-
-test "a seed brings its own tiles back, and a mistyped one changes nothing" {
-  tab = open_with("******** ********")
-  tab.click("Repairs")
-  first = drawn(tab, "[data-paint=trees]")
-  tab.click("New seed")
-  expect drawn(tab, "[data-paint=trees]") != first
-  tab.type("Seed", "1")
-  expect drawn(tab, "[data-paint=trees]") == first
-  tab.type("Seed", "-4")
-  expect tab.is_visible("A seed is a whole number from 0 to 4294967295. Still using 1.")
-  expect drawn(tab, "[data-paint=trees]") == first
-  tab.press("tab")
-  expect tab.value("Seed") == "1"
-}
-
 test "with one look, the seed makes no difference to plain tiles" {
   tab = open_with("**")
   tab.click("Tile set")
