@@ -65,7 +65,7 @@ test "a bar beside the border is widened inward, or trimmed if there's no room" 
   expect held_back(widened) == [] and held_back(trimmed) == []
 }
 
-test "with the switch off, that bar may still be widened into the border" {
+test "with the switch off, a bar beside the border may be widened into it" {
   conversion = converted("~~~~~~~ ~.....~ ~~~~~~~ ~~~~~~~", settings: Settings { seed: 2 })
   expect rows_of(conversion.ground) == "~.....~ ~.....~ ~~~~~~~ ~~~~~~~"
 }

@@ -72,7 +72,7 @@ test "a bridge between two marks is kept and flagged, though there's a long way 
   expect conversion.flagged().has(Spot { x: 3, y: 2 })
 }
 
-test "nor is a pass walled up, where nothing is locked" {
+test "a narrow route through rock stays as short, though nothing is locked" {
   sketch = sketch_of("^1**^*^ **^*2^* *^^^*^^ ******* *^^*^^^ ^*****^")
   expect steps_between_marks(sketch, convert(sketch, Kit.starter(), Settings {}).ground) == 4
 }

@@ -74,7 +74,7 @@ test "a brush changes only its own cells, and never a locked one's terrain" (
   expect_only_its_cells_change("\n1 = Camp\n{rows.join("\n")}\n", brush, dab(at(x, y), 3))
 }
 
-test "nor does it among short rows that end in spaces and tabs" (
+test "a brush changes only its own cells among short rows that end in spaces and tabs" (
   seed: Seed,
   brush: Brush,
   x: Near,
@@ -85,7 +85,7 @@ test "nor does it among short rows that end in spaces and tabs" (
   expect_only_its_cells_change("......\n{rows.join("\n")}", brush, dab(at(x, y), 2))
 }
 
-test "nor does it in the far corner of the largest map" {
+test "a brush changes only its own cells in the far corner of the largest map" {
   brush = each(Brush.paint(:rock), Brush.lock, Brush.unlock)
   expect_only_its_cells_change(largest_rows(3).join("\n"), brush, dab(at(125, 125), 4))
 }

@@ -128,12 +128,12 @@ test "a scribble's files keep every rule, with any transitions ticked" (seed: Se
   _ = expect_true_files(rows, kit_of(kit_bits), Settings { seed })
 }
 
-test "so do those of a map with many narrow ways between its marks" (seed: Seed) {
+test "the files of a map with many narrow ways between its marks keep every rule" (seed: Seed) {
   rows = scribble(seed, 12, 12, each("....W", "***^"), mark_count: 9)
   _ = expect_true_files(rows, Kit.starter(), Settings { seed })
 }
 
-test "so do those of nine islands of the largest size, with narrow straits between them" {
+test "the files of nine islands that fill the largest map, with narrow straits, keep every rule" {
   set_time_limit(120s)
   land = scribble(1, 128, 128, "....**^~FF")
   rows = List.filled_by(
@@ -149,7 +149,7 @@ test "so do those of nine islands of the largest size, with narrow straits betwe
   expect expect_true_files(rows, Kit.starter(), Settings {}).marks.size == 9
 }
 
-test "so do the largest map's, with the repairs and without them" {
+test "the largest map's files keep every rule, with the repairs and without them" {
   set_time_limit(120s)
   skipped = each(Set<Stage>(), Set.of(Stage.all))
   file = expect_true_files(largest_rows(3), Kit.starter(), Settings { skipped })

@@ -47,7 +47,10 @@ test "a wall between marks ends up solid, whether its gaps were typed or a band 
   expect has_solid_wall(conversion.ground) and conversion.flagged() == []
 }
 
-test "so does any crooked wall that has room" (seed: Seed, thickness: Thickness) {
+test "any crooked wall between marks ends up solid, if it has room" (
+  seed: Seed,
+  thickness: Thickness,
+) {
   rows = crooked_wall(seed, 12, each(".", "*"), each("^", "R"), thickness)
   conversion = converted(rows.join(" "), settings: Settings { seed })
   expect has_solid_wall(conversion.ground) and conversion.flagged() == []

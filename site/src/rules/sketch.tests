@@ -113,7 +113,7 @@ test "a scribble is read as a plain model reads it" (
   expect_plain_reading(scribble(seed, width, height, "W~w  S.sF*ftTR^r#??01279"))
 }
 
-test "so is one of the largest size, with marks all over it" {
+test "a scribble of the largest size, with marks all over it, is read as a plain model reads it" {
   (width, height) = each((128, 128), (128, 3), (3, 128))
   expect_plain_reading(scribble(1, width, height, "W~w  S.sF*ftTR^r#??0", mark_count: 9))
 }

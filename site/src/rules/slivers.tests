@@ -32,7 +32,7 @@ test "a sliver that can't be widened is kept if it carries a route, and says why
   expect holdups == [1, 2, 3].map(y => Holdup { spot: Spot { x: 2, y }, refusal: :locked })
 }
 
-test "a ridge isn't widened across a pass" (seed: Seed) {
+test "a ridge isn't widened across a route" (seed: Seed) {
   expect after_stage(:slivers, "^^1^** ^^*^** ^^*^** ^^2^**", seed: seed).0
     == "^^*^^* ^^*^^* ^^*^^* ^^*^^*"
 }
@@ -104,7 +104,7 @@ test "a diagonal ridge, line of forest or sandbar is widened" {
   expect_widened(strip, pair, with_strip(strip, pair, 10, seed: each(1..=20)))
 }
 
-test "so is a ridge across the largest map, but one of two cells is a speck" {
+test "a diagonal ridge across the largest map is widened, but one of two cells is a speck" {
   expect_widened(diagonal(128), pairs[0], with_strip(diagonal(128), pairs[0], 128))
   expect with_strip(diagonal(6), pairs[0], 6).ground == Grid.filled(6, 6, Terrain.forest)
 }

@@ -23,7 +23,7 @@ test "a wall from coast to coast keeps two marks apart" {
   }
 }
 
-test "so does a locked one, all of which stays" {
+test "a locked wall from coast to coast keeps two marks apart, and all of it stays" {
   conversion = converted(walled_island.replace("^", "R"))
   expect are_apart_at_each_stage(conversion)
   expect conversion.ground.rows[3..10].all(row => row[7..10] == [:rock, :rock, :rock])
@@ -46,7 +46,7 @@ fn has_flagged_rock(conversion: Conversion, y: Int) -> Bool {
   conversion.flagged().any(spot => spot.y == y and conversion.ground.at(spot) == :rock)
 }
 
-test "the sea stays at such a wall's ends, which are flagged" {
+test "the sea stays at the ends of a wall between marks, and they're flagged" {
   sketch = sketch_of(walled_island.replace("^", each("^", "R")))
   var kit = Kit.starter()
   kit.set_made(junctions, each(false, true))
@@ -76,7 +76,7 @@ test "no stage takes any sea from an island that a crooked wall divides" (
   expect ends.all(y => has_flagged_rock(conversion, y))
 }
 
-test "with a mark on only one side, the wall gets its beaches" {
+test "a wall with a mark on only one side gets its beaches" {
   conversion = converted(walled_island.replace("2", "*"))
   expect conversion.outcome(:bands).changed.size == 12
   expect conversion.flagged() == [] and conversion.outcomes.all(outcome => outcome.holdups == [])
