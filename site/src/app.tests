@@ -3,9 +3,22 @@ import test_tabs { css, open_tab }
 import ./rules/helpers { island_in_spaces, scribble }
 import ./rules/islands { rough_island }
 import ./rules/map_file { MapFile }
-import ./page_helpers { drawn, exported, open_with, paste_sketch, show_step, step_summaries }
+import ./page_helpers {
+  drawn, exported, open_with, paste_over, paste_sketch, show_step, step_summaries,
+}
 
 with test_tabs
+
+const readme: Str = embed "../../README.md"
+
+test "the first map in README.md is repaired and exported just as it's shown there" {
+  [_, sketch, _, file, _] = readme.split_text("```").list() else panic("it has two fenced blocks")
+  tab = open_tab("/")
+  paste_over(tab, "Sketch text", sketch.trim())
+  expect step_summaries(tab)
+    == ["8 × 7", "off", "1 changed", "18 changed", "0 changed", "0 flagged"]
+  expect exported(tab, "Map (JSON)") == file.strip_prefix("json\n")
+}
 
 test "each step says how many cells it changed, and draws its own ground" {
   tab = open_with("~****~^~~.W ~****~~~~.W ~****~~~~.W")

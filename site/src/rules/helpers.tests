@@ -1,4 +1,4 @@
-// Lets a test write a map as its rows with spaces between them, as in "~~~ ~.~ ~~~".
+// What the tests share. They write a map as its rows with spaces between them, as in "~~~ ~.~ ~~~".
 import codec
 import sha256
 import ./chance { Seed, roll }
